@@ -1,0 +1,29 @@
+// What flows one way between a caller and the relay: packets, numbered from 0 in each session.
+
+pub const max_payload_size = 1280  // With its headers, this fits in a cellular link's 1,400 bytes.
+pub const max_count = 1 << 62
+
+pub type Payload = List<u8> where it.size <= max_payload_size
+pub type Number = Int where 0 <= it < max_count
+pub type Count = Int where 0 <= it <= max_count
+
+pub data Packet { number: Number, payload: Payload }
+
+// Packets that are lost for good.
+pub data Gap { first: Number, last: Number } where first <= last
+
+pub type Item = packet(Packet) | gap(Gap)
+
+pub fn Item.first(self) -> Number {
+  match self {
+    :packet(packet) => packet.number
+    :gap(gap) => gap.first
+  }
+}
+
+pub fn Item.last(self) -> Number {
+  match self {
+    :packet(packet) => packet.number
+    :gap(gap) => gap.last
+  }
+}
