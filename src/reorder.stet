@@ -16,11 +16,46 @@ pub type Reorder {
   held: SortedMap<Int, Item> = SortedMap(),
   waits: Deque<Wait> = Deque(),
 }
+  claim @held.is_valid()
+  claim every number: Int {
+    if @held.value_of(number) is some(item) { item.first() == number and number >= @next }
+  }
+
+  claim if @waits.first() is some(wait) { wait.count > @next }
 
 pub fn Reorder.new(max_wait: Duration) -> Reorder { Reorder { max_wait } }
 
+// Whether the wait for the first `count` packets is over by `time`.
+spec fn Reorder.is_due(self, count: Int, time: Duration) -> Bool {
+  if count <= @next { return true }
+  last = @waits.last() else return false
+  count <= last.count and every i in 0..@waits.size {
+    if i == 0 or @waits[i - 1].count < count { @waits[i].deadline <= time }
+  }
+}
+
+// Whether a wait that begins now would be the last to end, as it is unless the clock goes backward.
+spec fn Reorder.is_current(self, now: Duration) -> Bool {
+  every i in 0..@waits.size { @waits[i].deadline <= now + @max_wait }
+}
+
 // Takes a packet, or the sender's word that some will never come. Repeats are dropped.
 pub fn Reorder.offer(edit self, take item: Item, now: Duration) {
+  spec is_new = (old item).first() >= old @next and (old @held).value_of((old item).first()) is none
+  claim @next == old @next
+  claim every number: Int {
+    if is_new and number == (old item).first() {
+      @held.value_of(number) == old item
+    } else {
+      @held.value_of(number) == (old @held).value_of(number)
+    }
+  }
+
+  claim if is_new and (old self).is_current(now) { @is_due((old item).last() + 1, now + @max_wait) }
+  claim every count: Int, time: Duration {
+    if (old self).is_due(count, time) { @is_due(count, time) }
+  }
+
   first = item.first()
   if first < @next or @held.has(first) { return }
   @expect_count(item.last() + 1, now)
@@ -29,15 +64,52 @@ pub fn Reorder.offer(edit self, take item: Item, now: Duration) {
 
 // Starts the wait for whichever of the first `count` packets are missing.
 pub fn Reorder.expect_count(edit self, count: Count, now: Duration) {
+  claim identical(self, Reorder { ..old self, waits: @waits })
+  claim if (old self).is_current(now) { @is_due(count, now + @max_wait) }
+  claim every other: Int, time: Duration {
+    if (old self).is_due(other, time) { @is_due(other, time) }
+  }
+
   if count <= @next or @waits.last() is some(last) and count <= last.count { return }
   @waits.push_back(Wait { count, deadline: now + @max_wait })
 }
 
 // Returns the next item in order, or none if that's still worth waiting for.
 pub fn Reorder.pop(edit self, now: Duration) -> Item? {
+  // No number is repeated, out of order or passed over in silence.
+  claim if result is some(item) { item.first() == old @next and @next == item.last() + 1 }
+  claim if result is none { @next == old @next }
+
+  // A packet is the one that arrived, and no packet that arrived in time is dropped.
+  claim if result is some(:packet(packet)) { (old @held).value_of(packet.number) == result }
+  claim if (old @held).value_of(old @next) is some(:packet(_)) { result is some(:packet(_)) }
+  claim every number: Int {
+    if number > old @next { @held.value_of(number) == (old @held).value_of(number) }
+  }
+
+  // No wait is extended, and nothing is awaited once its wait is over.
+  claim every count: Int, time: Duration {
+    if (old self).is_due(count, time) { @is_due(count, time) }
+  }
+
+  claim if result is none { not @is_due(@next + 1, now) }
+  claim if result is none { @waits.size <= max_held }
+
+  // A gap is declared early only on the sender's word, or for want of room.
+  claim if result is some(:gap(_)) and (old @held).value_of(old @next) is none {
+    (old self).is_full() or (old @waits)[0].deadline <= now
+  }
+
   item = try @due(now)
   @next = item.last() + 1
-  while @waits.first() is some(wait) and wait.count <= @next { @waits.pop_front() }
+  while @waits.first() is some(wait) and wait.count <= @next {
+    invariant every count: Int, time: Duration {
+      if (old self).is_due(count, time) { @is_due(count, time) }
+    }
+
+    @waits.pop_front()
+  }
+
   item
 }
 
