@@ -1,0 +1,41 @@
+// A simulated one-way line, with a speed, a queue, a delay and losses.
+import random
+
+pub data Quality {
+  delay: Duration = 20ms,
+  speed: Int = 1_000_000,
+  loss: F64 = 0.0,
+  jitter_ms: Int = 0,  // Jitter also reorders datagrams.
+  repeats: F64 = 0.0,
+}
+
+const max_queue = 1s
+
+pub type Line<T> {
+  pub quality: Quality,
+  rng: random.Rng,
+  busy_until: Duration = 0s,
+  on_the_way: List<(Duration, T)> = [],
+}
+
+pub fn new<T>(quality: Quality, seed: Int = 0) -> Line<T> {
+  Line { quality, rng: random.new(seed) }
+}
+
+pub fn Line.send<T: Copy + Owned>(edit self, item: T, size: Int, now: Duration) {
+  if @busy_until - now > max_queue { return }
+  @busy_until = max(@busy_until, now) + 1s * size / @quality.speed
+  if @rng.chance(@quality.loss) { return }
+  for _ in 0..(if @rng.chance(@quality.repeats) { 2 } else { 1 }) {
+    arrival = @busy_until + @quality.delay + @rng.below(@quality.jitter_ms + 1) * 1ms
+    @on_the_way.insert(@on_the_way.partition_point(each => each.0 <= arrival), (arrival, item))
+  }
+}
+
+pub fn Line.receive<T>(edit self, now: Duration) -> T? {
+  if (try @on_the_way.first()).0 > now { return none }
+  (_, item) = @on_the_way.remove(0)
+  item
+}
+
+pub fn Line.queue<T>(self, now: Duration) -> Duration { max(@busy_until - now, 0s) }

@@ -1,0 +1,148 @@
+// Measures one path's delay, loss and speed, from what was sent on it and the receipts that come
+// back.
+import ./tally { Receipt, Serial }
+
+pub const report_interval = 100ms
+pub const down_after = 1s  // without a new receipt
+
+const max_samples = 30            // Delay and loss are judged over about three seconds.
+const min_sample_interval = 20ms  // This bounds the work that a flood of receipts can cause.
+const max_in_flight = 65_536
+const max_round_trip = 5s
+
+// A lost packet comes later by parity, or never. This is the delay that's taken to be as bad.
+const cost_of_loss = 500ms
+
+// A path is taken to have this speed until it's been seen at work.
+const assumed_speed = 125_000
+const min_speed = 1_000
+const max_speed = 4_000_000_000
+const speed_lifetime = 10s
+
+pub type Speed = Int where min_speed <= it <= max_speed  // in bytes per second
+pub type PerMille = Int where 0 <= it <= 1000
+
+pub data Estimate { round_trip: Duration = 0s, loss: PerMille = 0, speed: Speed = assumed_speed }
+
+data Sent { serial: Serial, size: u16, at: Duration }
+
+// A receipt, and when its newest datagram was sent.
+data Sample { receipt: Receipt, sent_at: Duration }
+
+// The one-way delay, plus the difference between the two ends' clocks. That difference is unknown,
+// but it's the same on every path, so it drops out when they're compared.
+fn Sample.transit(self) -> Duration { @receipt.arrived_at - @sent_at }
+
+pub type Meter {
+  pub readonly estimate: Estimate = Estimate {},
+  pub readonly confirmed_at: Duration? = none,  // when the latest new receipt came
+  last_serial: Serial = 0,
+  in_flight: Deque<Sent> = Deque(),
+  samples: Deque<Sample> = Deque(),
+  base_transit: Duration = 0s,  // the transit when nothing is queued
+  busy_until: Duration = 0s,    // when all that's been sent should have left the path's queue
+  saturated_at: Duration = 0s,
+}
+
+pub fn Meter.new() -> Meter { Meter {} }
+
+// A path is up while datagrams are known to cross it both ways.
+pub fn Meter.is_up(self, now: Duration) -> Bool {
+  @confirmed_at is some(time) and now - time < down_after
+}
+
+// When a datagram that's sent now should be delivered, by the far end's clock.
+pub fn Meter.expected_arrival(self, size: u16, now: Duration) -> Duration {
+  loss_cost = cost_of_loss * @estimate.loss / max(1000 - @estimate.loss, 1)
+
+  // Late receipts are the first sign of an outage, well before the path is declared down.
+  silence = now - (@confirmed_at else now)
+  overdue = max(silence - report_interval * 2, 0s)
+  max(@busy_until, now) + time_to_send(size, @estimate.speed) + @base_transit + loss_cost + overdue
+}
+
+fn time_to_send(size: u16, speed: Speed) -> Duration { 1s * Int(size) / speed }
+
+// Records a datagram that's being sent, and returns its serial.
+pub fn Meter.send(edit self, size: u16, now: Duration) -> Serial {
+  @last_serial += 1
+  @in_flight.push_back(Sent { serial: @last_serial, size, at: now })
+  if @in_flight.size > max_in_flight { @in_flight.pop_front() }
+  while @in_flight.first() is some(sent) and now - sent.at > max_round_trip {
+    @in_flight.pop_front()
+  }
+
+  @busy_until = max(@busy_until, now) + time_to_send(size, @estimate.speed)
+  @last_serial
+}
+
+// Learns from a receipt that the far end sent at `written_at`, by its own clock. A receipt with
+// nothing new in it is ignored, so a recording can't keep a dead path up.
+pub fn Meter.confirm(edit self, receipt: Receipt, written_at: Duration, now: Duration) {
+  if @confirmed_at is some(time) and now - time < min_sample_interval { return }
+  sent = @take_in_flight(receipt.newest) else return
+  sample = Sample { receipt, sent_at: sent.at }
+
+  round_trip = max(now - sent.at - (written_at - receipt.arrived_at), 0s)
+  @estimate.round_trip = if @confirmed_at is none {
+    round_trip
+  } else {
+    (@estimate.round_trip * 3 + round_trip) / 4
+  }
+
+  @confirmed_at = now
+
+  @base_transit = sample.transit()
+  for each in @samples { @base_transit = min(@base_transit, each.transit()) }
+
+  if @samples.first() is some(oldest) { @estimate.loss = loss_between(oldest.receipt, receipt) }
+  if @samples.last() is some(previous) { @update_speed(previous, sample, now) }
+  @samples.push_back(sample)
+  if @samples.size > max_samples { @samples.pop_front() }
+
+  // The receipt shows when that datagram really left the queue. The rest are behind it.
+  @busy_until = receipt.arrived_at - @base_transit
+  for each in @in_flight {
+    @busy_until = max(@busy_until, each.at) + time_to_send(each.size, @estimate.speed)
+  }
+}
+
+// Removes the datagram with this serial, and those before it.
+fn Meter.take_in_flight(edit self, serial: Serial) -> Sent? {
+  if serial > @last_serial { return none }
+  var found: Sent? = none
+  while @in_flight.first() is some(sent) and sent.serial <= serial {
+    found = @in_flight.pop_front()
+  }
+
+  found
+}
+
+fn loss_between(earlier: Receipt, later: Receipt) -> PerMille {
+  sent = Int(u32.wrap(later.newest -% earlier.newest))
+  received = Int(later.datagrams -% earlier.datagrams)
+
+  // More can be received than were sent, when datagrams from before `earlier` come late.
+  if received >= sent { 0 } else { (sent - received) * 1000 / sent }
+}
+
+// What a path delivers is its speed only while it has a queue. Otherwise it's a lower bound.
+fn Meter.update_speed(edit self, earlier: Sample, later: Sample, now: Duration) {
+  elapsed = (later.receipt.arrived_at - earlier.receipt.arrived_at).micros()
+  if elapsed < min_sample_interval.micros() { return }
+  bytes = Int(later.receipt.bytes -% earlier.receipt.bytes)
+  delivered = bytes * 1_000_000 / elapsed
+  was_queued = later.sent_at + @base_transit <= earlier.receipt.arrived_at
+
+  var speed: Int = @estimate.speed
+  if was_queued and bytes >= 500 {  // Reports alone are too few to fill any path.
+    speed = (speed + delivered) / 2
+    @saturated_at = now
+  } else if delivered >= speed * 3 / 4 {
+    speed = max(delivered, speed + speed / 16)  // It keeps up, so see whether it can take more.
+  } else if now - @saturated_at > speed_lifetime {
+    speed = max(speed, assumed_speed)  // A path that was slow for a while gets another chance.
+  }
+
+  @estimate.speed = speed.clamp(min_speed, max_speed)
+}
