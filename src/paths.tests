@@ -1,0 +1,31 @@
+import ./tally { Receipt }
+
+// A path whose only receipt came at 1s.
+fn measured(id: PathId, delay: Duration, is_backup: Bool = false) -> Route {
+  var route = Route { label: Label { id, is_backup } }
+  newest = route.meter.send(90, 0s)
+  route.meter.confirm(Receipt { newest, arrived_at: delay }, delay, 1s)
+  route
+}
+
+fn unanswered(id: PathId) -> Route { Route { label: Label { id } } }
+
+expect choose([], 1000, 1s) is none
+expect choose([unanswered(0)], 1000, 1s) is none
+expect choose([measured(0, 30ms), measured(1, 20ms), unanswered(2)], 1000, 1s) == 1
+expect choose([measured(0, 20ms), measured(1, 20ms)], 1000, 1s) == 0
+expect choose([measured(0, 20ms)], 1000, 2s) is none
+
+expect choose([measured(0, 1ms, is_backup: true), measured(1, 900ms)], 1000, 1s) == 1
+expect choose([unanswered(0), measured(1, 9ms, true), measured(2, 5ms, true)], 1000, 1s) == 2
+
+test "a burst spills onto a slower path once the queue makes up the difference" {
+  var routes = [measured(0, 20ms), measured(1, 40ms)], chosen = List<Int>()
+  for _ in 0..7 {
+    at = choose(routes, 1000, 1s) else panic("both are up")
+    _ = routes[at].meter.send(1000, 1s)  // This takes 8 ms.
+    chosen.push(at)
+  }
+
+  expect chosen == [0, 0, 0, 1, 0, 1, 0]
+}
