@@ -40,7 +40,7 @@ pub fn Relay.receive<Address: Plain>(
       bytes = @welcome(hello, datagram) else return
       out.push(Datagram { to: sender, bytes })
     }
-    :welcome(_) => {}
+    :welcome(_) | :frame(_) => {}
   }
 }
 

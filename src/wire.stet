@@ -1,6 +1,12 @@
-// The messages of the protocol, and their bytes.
+// The messages of the protocol, and their bytes. PROTOCOL.md describes them.
 import cursor { Cursor }
+import ./meter { Estimate, PerMille, Speed }
 import ./pairs { Name, Side, max_name_size }
+import ./parity { GroupSize, Parity, Sum }
+import ./paths { Label, PathId }
+import ./signing
+import ./stream { Count, Gap, Item, Number, Packet, Payload, max_count }
+import ./tally { Receipt, Serial }
 
 const version: u8 = 1
 pub const max_datagram_size = 1400
@@ -9,26 +15,66 @@ pub const max_datagram_size = 1400
 // fooled by a recording of an earlier session.
 pub data SessionId { ticket: u64, nonce: u64 }
 
-pub data Hello { pair: Name, side: Side, nonce: u64 }
+// `current` is the session that the caller has now, or all zeros.
+pub data Hello { pair: Name, side: Side, nonce: u64, current: SessionId = no_session }
 
-pub type Message = hello(Hello) | welcome(SessionId)
+pub const no_session: SessionId = SessionId { ticket: 0, nonce: 0 }
+
+// What one end knows of a path, which it sends on that path.
+pub data Report {
+  written_at: Duration,
+  receipt: Receipt,
+  count: Count,  // At least this many packets have been numbered.
+  estimate: Estimate,
+  is_up: Bool,
+  is_paired: Bool,  // whether the relay can reach the pair's other side
+}
+
+pub type Body = item(Item) | parity(Parity) | report(Report)
+pub data Frame { session: SessionId, path: Label, serial: Serial, body: Body }
+pub type Message = hello(Hello) | welcome(SessionId) | frame(Frame)
 
 table Kind | code: u8 {
   hello    | 1
   welcome  | 2
+  packet   | 3
+  gap      | 4
+  parity   | 5
+  report   | 6
+}
+
+fn kind_of(message: Message) -> Kind {
+  match message {
+    :hello(_) => :hello
+    :welcome(_) => :welcome
+    :frame(frame) => match frame.body {
+      :item(:packet(_)) => :packet
+      :item(:gap(_)) => :gap
+      :parity(_) => :parity
+      :report(_) => :report
+    }
+  }
+}
+
+// The size of the signed datagram that would carry this.
+pub fn datagram_size(body: Body) -> u16 {
+  header_size = 28
+  body_size = match body {
+    :item(:packet(packet)) => 8 + packet.payload.size
+    :item(:gap(_)) => 16
+    :parity(parity) => 11 + parity.sum.bytes.size
+    :report(_) => 56
+  }
+
+  u16(header_size + body_size + signing.tag_size)
 }
 
 pub fn encode(message: Message) -> List<u8> {
-  var out: List<u8> = [version]
+  var out: List<u8> = [version, kind_of(message).code]
   match message {
-    :hello(hello) => {
-      out.push(Kind.hello.code)
-      put_hello(edit out, hello)
-    }
-    :welcome(session) => {
-      out.push(Kind.welcome.code)
-      put_session(edit out, session)
-    }
+    :hello(hello) => put_hello(edit out, hello)
+    :welcome(session) => put_session(edit out, session)
+    :frame(frame) => put_frame(edit out, frame)
   }
 
   out
@@ -40,7 +86,49 @@ fn put_hello(edit out: List<u8>, hello: Hello) {
   out.grow_by(max_name_size - hello.pair.size, 0)
   put_flag(edit out, hello.side is :partner)
   out.put_be64(hello.nonce)
+  put_session(edit out, hello.current)
 }
+
+fn put_frame(edit out: List<u8>, frame: Frame) {
+  put_session(edit out, frame.session)
+  out.push(frame.path.id)
+  put_flag(edit out, frame.path.is_backup)
+  out.put_be64(frame.serial)
+  match frame.body {
+    :item(:packet(packet)) => {
+      out.put_be64(u64(packet.number))
+      out.extend(packet.payload)
+    }
+    :item(:gap(gap)) => {
+      out.put_be64(u64(gap.first))
+      out.put_be64(u64(gap.last))
+    }
+    :parity(parity) => {
+      out.put_be64(u64(parity.first))
+      out.push(u8(parity.count))
+      out.put_be16(parity.sum.size)
+      out.extend(parity.sum.bytes)
+    }
+    :report(report) => put_report(edit out, report)
+  }
+}
+
+fn put_report(edit out: List<u8>, report: Report) {
+  put_time(edit out, report.written_at)
+  out.put_be64(report.receipt.newest)
+  put_time(edit out, report.receipt.arrived_at)
+  out.put_be32(report.receipt.datagrams)
+  out.put_be32(report.receipt.bytes)
+  out.put_be64(u64(report.count))
+  put_time(edit out, report.estimate.round_trip)
+  out.put_be16(u16(report.estimate.loss))
+  out.put_be32(u32(report.estimate.speed))
+  put_flag(edit out, report.is_up)
+  put_flag(edit out, report.is_paired)
+}
+
+// A time is signed.
+fn put_time(edit out: List<u8>, time: Duration) { out.put_be64(u64.wrap(time.micros())) }
 
 fn put_session(edit out: List<u8>, session: SessionId) {
   out.put_be64(session.ticket)
@@ -67,6 +155,10 @@ fn read_message(edit input: Cursor) -> Message {
   match kind {
     :hello => :hello(read_hello(edit input))
     :welcome => :welcome(read_session(edit input))
+    :packet => read_frame(edit input, rest => :item(:packet(read_packet(edit rest))))
+    :gap => read_frame(edit input, rest => :item(:gap(read_gap(edit rest))))
+    :parity => read_frame(edit input, rest => :parity(read_parity(edit rest)))
+    :report => read_frame(edit input, rest => :report(read_report(edit rest)))
   }
 }
 
@@ -79,7 +171,66 @@ fn read_hello(edit input: Cursor) -> Hello {
     pair: Name.of(name) else fail Malformed {},
     side: if read_flag(edit input) { :partner } else { :device },
     nonce: input.be64(),
+    current: read_session(edit input),
   }
+}
+
+fn read_frame(
+  edit input: Cursor,
+  read_body: fn(edit Cursor) -> Body fails Malformed | cursor.Error,
+) -> Message {
+  session = read_session(edit input)
+  id = PathId.of(input.u8()) else fail Malformed {}
+  path = Label { id, is_backup: read_flag(edit input) }
+  :frame(Frame { session, path, serial: input.be64(), body: read_body(edit input) })
+}
+
+fn read_packet(edit input: Cursor) -> Packet {
+  Packet { number: read_number(edit input), payload: read_payload(edit input) }
+}
+
+fn read_gap(edit input: Cursor) -> Gap {
+  first = read_number(edit input)
+  last = read_number(edit input)
+  if first > last { fail Malformed {} }
+  Gap { first, last }
+}
+
+fn read_parity(edit input: Cursor) -> Parity {
+  first = read_number(edit input)
+  count = GroupSize.of(input.u8()) else fail Malformed {}
+  if first > max_count - count { fail Malformed {} }
+  Parity { first, count, sum: Sum { size: input.be16(), bytes: read_payload(edit input) } }
+}
+
+fn read_report(edit input: Cursor) -> Report {
+  Report {
+    written_at: read_time(edit input),
+    receipt: Receipt {
+      newest: input.be64(),
+      arrived_at: read_time(edit input),
+      datagrams: input.be32(),
+      bytes: input.be32(),
+    },
+    count: Count.of(input.be64()) else fail Malformed {},
+    estimate: Estimate {
+      round_trip: read_time(edit input),
+      loss: PerMille.of(input.be16()) else fail Malformed {},
+      speed: Speed.of(input.be32()) else fail Malformed {},
+    },
+    is_up: read_flag(edit input),
+    is_paired: read_flag(edit input),
+  }
+}
+
+fn read_number(edit input: Cursor) -> Number { Number.of(input.be64()) else fail Malformed {} }
+
+fn read_payload(edit input: Cursor) -> Payload {
+  Payload.of(copy input.bytes(input.remaining())) else fail Malformed {}
+}
+
+fn read_time(edit input: Cursor) -> Duration {
+  Duration.checked_from_micros(Int.wrap(input.be64())) else fail Malformed {}
 }
 
 fn read_session(edit input: Cursor) -> SessionId {

@@ -17,3 +17,22 @@ test "damaged bytes are refused, unless they spell another message exactly" (
 test "a welcome is smaller than any hello" (hello: Hello, session: SessionId) {
   expect encode(:welcome(session)).size < encode(:hello(hello)).size
 }
+
+test "a datagram's size is known before it's written" (frame: Frame) {
+  expect Int(datagram_size(frame.body)) == encode(:frame(frame)).size + signing.tag_size
+}
+
+fn frame_of(body: Body) -> Message {
+  :frame(Frame { session: no_session, path: Label { id: 7 }, serial: 1, body })
+}
+
+test "the largest payload fits in a datagram, and one more byte is refused" {
+  payload = List.filled(stream.max_payload_size, u8(1))
+  body: Body = each(
+    :item(:packet(Packet { number: max_count - 1, payload })),
+    :parity(Parity { first: max_count - 8, count: 8, sum: Sum { bytes: payload } }),
+  )
+  expect datagram_size(body) <= max_datagram_size
+  expect decode(encode(frame_of(body))) == frame_of(body)
+  expect decode(encode(frame_of(body)) + [1]) is none
+}

@@ -1,0 +1,61 @@
+# Protocol
+A *caller* is either side of a pair, the device or the partner. It has a *session* with the relay,
+over up to eight *paths*. Once the session has begun, both ends do the same things.
+
+Each message is one UDP datagram: the version (1), a byte for its kind, the fields below, and a tag.
+The tag is the first 16 bytes of the HMAC-SHA-256 of all that comes before it. Numbers are
+big-endian, and their sizes are given in bytes. A flag is a byte that's 0 or 1. A time is 8 bytes of
+signed microseconds, by the writer's own steady clock. Anything else is dropped without a reply.
+
+## Joining
+These two are signed with the pair's secret.
+
+| Kind | Fields |
+|-|-|
+| 1, hello | the pair's name (32, padded with zeros), flag: is the partner, nonce (8), the current session's ticket (8) and nonce (8), or zeros |
+| 2, welcome | ticket (8), the hello's nonce (8) |
+
+A caller sends a hello with a random nonce, on every path, until it's welcomed. The ticket and the
+nonce name the new session. The session begins at the relay with its first frame, and replaces any
+earlier one for that side.
+
+While all its paths are down, a caller sends hellos again, with a new nonce. The relay ignores them
+if it still has the current session, and the caller ignores a welcome with the current ticket. So a
+session survives an outage, and is replaced after the relay restarts.
+
+## Frames
+The caller signs frames with the key HMAC(secret, "caller" + ticket + nonce), and the relay with
+HMAC(secret, "relay" + ticket + nonce).
+
+A frame begins with the ticket (8), the nonce (8), the path's number (1, below 8), flag: is a backup,
+and a serial (8). Each end counts serials from 1 on each path. A path's first frame adds it to the
+session, and settles whether it's a backup. The relay sends to wherever its highest serial came from.
+
+| Kind | Further fields |
+|-|-|
+| 3, packet | number (8), payload (up to 1,280) |
+| 4, gap | the first (8) and last (8) numbers of packets that will never come |
+| 5, parity | the first number (8) and the count (1, from 1 to 8) of a group of packets, the XOR of their sizes (2), the XOR of their payloads padded with zeros |
+| 6, report | see below |
+
+Packets are numbered from 0 in each direction of each session, across all its paths, and stay below
+2^62. Nothing is sent again. A receiver releases packets in order and drops repeats. It declares a
+gap when it's told of one, or when it has known of a missing packet for as long as it will wait.
+
+## Reports
+Each end sends a report on every path each 100 ms.
+
+| Field | Meaning |
+|-|-|
+| time | when the report was written |
+| 8 | the highest serial received on this path, or 0 |
+| time | when that frame arrived |
+| 4, 4 | how many frames, and how many bytes of them, have been received on this path. Both wrap |
+| 8 | how many packets the writer has numbered, so that a loss at the end is noticed. It's 0 on a path that wouldn't be chosen for data, where it could overtake them |
+| time | the path's round trip |
+| 2 | the share of the writer's frames that it loses, in thousandths |
+| 4 | its speed from the writer, in bytes per second, from 1,000 to 4,000,000,000 |
+| flag | the writer takes the path to be up |
+| flag | from the relay: it has a path up to the pair's other side |
+
+A path is up for one second after each report that shows a higher serial than those before it.
