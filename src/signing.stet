@@ -14,6 +14,10 @@ fn Key.digest(self, message: [u8]) -> [u8; 32] {
   hmac.digest().to_send()
 }
 
+// Returns a key for one purpose. That mustn't begin as a message does, or a tag would give half of
+// the key away.
+pub fn Key.derive(self, purpose: [u8]) -> Key { Key { hmac: sha256.Hmac.new(@digest(purpose)) } }
+
 // Returns the message with its tag after it.
 pub fn Key.sign(self, take message: List<u8>) -> List<u8> {
   digest = @digest(message)

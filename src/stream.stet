@@ -27,3 +27,11 @@ pub fn Item.last(self) -> Number {
     :gap(gap) => gap.last
   }
 }
+
+// Whether the items cover each number from `start` up to `end` once, and in order.
+pub spec fn runs_between(items: [Item], start: Int, end: Int) -> Bool {
+  last = items.last() else return start == end
+  items[0].first() == start
+    and last.last() + 1 == end
+    and every i in 1..items.size { items[i].first() == items[i - 1].last() + 1 }
+}

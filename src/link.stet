@@ -1,0 +1,170 @@
+// One end of a session. It spreads what it sends over the paths, and merges what they bring. The
+// relay and its callers both use it.
+import ./groups { Grouper, Rebuilder }
+import ./meter { report_interval }
+import ./paths { Label, PathId, Route, may_carry_data }
+import ./reorder { Reorder }
+import ./signing { Key }
+import ./stream { Count, Gap, Item, Packet, max_count }
+import ./wire { Body, Frame, Report, SessionId }
+
+// How often `tick` and `release` should be called.
+pub const tick_interval = 10ms
+
+// The relay stops reporting on a path that's been silent this long, until it's heard from again.
+const quiet_after = 10s
+
+pub type End = caller | relay
+pub data Outgoing { path: PathId, bytes: List<u8> }
+
+pub type Link {
+  pub readonly session: SessionId,
+  end: End,
+  own_key: Key,
+  far_key: Key,
+  pub readonly routes: List<Route> = [],
+  next_report_at: Duration = 0s,
+  count: Count = 0,  // how many packets have been numbered
+  grouper: Grouper = Grouper(),
+  rebuilder: Rebuilder = Rebuilder(),
+  reorder: Reorder,
+}
+
+pub fn Link.new(end: End, pair_key: Key, session: SessionId, max_wait: Duration) -> Link {
+  far_end: End = if end is :caller { :relay } else { :caller }
+  Link {
+    session,
+    end,
+    own_key: session_key(pair_key, session, end),
+    far_key: session_key(pair_key, session, far_end),
+    reorder: Reorder(max_wait),
+  }
+}
+
+// Each end has its own key, so that a frame can't be reflected back to its sender.
+fn session_key(pair_key: Key, session: SessionId, signer: End) -> Key {
+  pair_key.derive(concat([signer.name, session.ticket.be_bytes(), session.nonce.be_bytes()]))
+}
+
+// Returns the path's position. A path that's already known keeps its label.
+pub fn Link.add_path(edit self, label: Label) -> Int {
+  claim 0 <= result < @routes.size
+
+  if @routes.find_where(route => route.label.id == label.id) is some(at) { return at }
+  @routes.push(Route { label })
+  @routes.size - 1
+}
+
+pub fn Link.is_up(self, now: Duration) -> Bool { @routes.any(route => route.meter.is_up(now)) }
+
+// Whether a frame was accepted, and if so, whether it's the newest on its path.
+pub type Verdict = forged | newest | older
+
+// Takes a frame, with the datagram that it was read from. Call `release` next.
+pub fn Link.receive(edit self, take frame: Frame, datagram: [u8], now: Duration) -> Verdict {
+  claim (result is :forged) == not (old @far_key).has_signed(datagram)
+  claim if result is :forged { identical(self, old self) }
+
+  if not @far_key.has_signed(datagram) { return :forged }
+  at = @add_path(frame.path)
+  is_newest = @routes[at].tally.add(frame.serial, wire.datagram_size(frame.body), now)
+  match take frame.body {
+    :item(item) => {
+      if item is :packet(packet) and @rebuilder.add_packet(packet) is some(rebuilt) {
+        @reorder.offer(:packet(rebuilt), now)
+      }
+
+      @reorder.offer(item, now)
+    }
+    :parity(parity) => {
+      @reorder.expect_count(parity.first + parity.count, now)
+      if @rebuilder.add_parity(parity) is some(rebuilt) { @reorder.offer(:packet(rebuilt), now) }
+    }
+    :report(report) => {
+      @routes[at].meter.confirm(report.receipt, report.written_at, now)
+      @reorder.expect_count(report.count, now)
+    }
+  }
+
+  if is_newest { :newest } else { :older }
+}
+
+// Returns the packets and gaps that are next in order.
+pub fn Link.release(edit self, now: Duration) -> List<Item> {
+  // Each item begins where the one before it ended, in this call or an earlier one.
+  claim stream.runs_between(result, old @reorder.next, @reorder.next)
+
+  var items = List<Item>()
+  while @reorder.pop(now) is some(item) {
+    invariant stream.runs_between(items, old @reorder.next, @reorder.next)
+
+    items.push(item)
+  }
+
+  @rebuilder.forget_before(@reorder.next)
+  items
+}
+
+// Ends the session, and returns what it was holding back.
+pub fn Link.finish(take self) -> List<Item> { @release(forever) }
+
+// The session has used up its packet numbers, so it has to be replaced.
+pub data OutOfNumbers {}
+
+// Gives a packet or a gap this link's next numbers, and sends it. If every path is down it's
+// dropped, and the far end later finds a gap in its place.
+pub fn Link.send(edit self, take item: Item, now: Duration, edit out: List<Outgoing>)
+    fails OutOfNumbers {
+  first = @count
+  span = item.last() - item.first()
+  if span >= max_count - first { fail OutOfNumbers {} }
+  @count = first + span + 1
+  match take item {
+    :gap(_) => @send_data(:item(:gap(Gap { first, last: first + span })), now, edit out)
+    :packet(original) => {
+      packet = Packet { number: first, payload: take original.payload }
+      @send_data(:item(:packet(packet)), now, edit out)
+      if @grouper.add(packet, now) is some(parity) { @send_data(:parity(parity), now, edit out) }
+    }
+  }
+}
+
+fn Link.send_data(edit self, take body: Body, now: Duration, edit out: List<Outgoing>) {
+  at = paths.choose(@routes, wire.datagram_size(body), now) else return
+  @transmit(at, body, now, edit out)
+}
+
+// Sends the parity and the reports that are due.
+pub fn Link.tick(edit self, is_paired: Bool, now: Duration, edit out: List<Outgoing>) {
+  if @grouper.close_if_old(now) is some(parity) { @send_data(:parity(parity), now, edit out) }
+  if now < @next_report_at { return }
+  @next_report_at = now + report_interval
+
+  // On any other path the count could overtake the packets, and make them look lost.
+  data_path = paths.choose(@routes, wire.max_datagram_size, now)
+  for at in 0..@routes.size {
+    route = @routes[at]
+    if @end is :relay and now - route.tally.receipt.arrived_at > quiet_after { continue }
+    report = Report {
+      written_at: now,
+      receipt: route.tally.receipt,
+      count: if data_path == at { @count } else { 0 },
+      estimate: route.meter.estimate,
+      is_up: route.meter.is_up(now),
+      is_paired,
+    }
+
+    @transmit(at, :report(report), now, edit out)
+  }
+}
+
+// Every frame is sent from here.
+fn Link.transmit(edit self, at: Int, take body: Body, now: Duration, edit out: List<Outgoing>) {
+  require 0 <= at < @routes.size
+  proved require body is :report(_) or may_carry_data(@routes, @routes[at], now)
+
+  edit route = @routes[at]
+  serial = route.meter.send(wire.datagram_size(body), now)
+  frame = Frame { session: @session, path: route.label, serial, body }
+  out.push(Outgoing { path: route.label.id, bytes: @own_key.sign(wire.encode(:frame(frame))) })
+}
