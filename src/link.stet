@@ -57,15 +57,17 @@ pub fn Link.add_path(edit self, label: Label) -> Int {
 
 pub fn Link.is_up(self, now: Duration) -> Bool { @routes.any(route => route.meter.is_up(now)) }
 
+pub fn Link.is_authentic(self, datagram: [u8]) -> Bool { @far_key.has_signed(datagram) }
+
 // Whether a frame was accepted, and if so, whether it's the newest on its path.
 pub type Verdict = forged | newest | older
 
 // Takes a frame, with the datagram that it was read from. Call `release` next.
 pub fn Link.receive(edit self, take frame: Frame, datagram: [u8], now: Duration) -> Verdict {
-  claim (result is :forged) == not (old @far_key).has_signed(datagram)
+  claim (result is :forged) == not (old self).is_authentic(datagram)
   claim if result is :forged { identical(self, old self) }
 
-  if not @far_key.has_signed(datagram) { return :forged }
+  if not @is_authentic(datagram) { return :forged }
   at = @add_path(frame.path)
   is_newest = @routes[at].tally.add(frame.serial, wire.datagram_size(frame.body), now)
   match take frame.body {

@@ -1,5 +1,8 @@
 // These tests run the real main on a simulated network and clock.
-import server/scenarios { checkpoint, send_sigterm, udp_connect_to, write_bytes }
+import server/scenarios { checkpoint, send_sigterm, udp_connect_to, wait, write_bytes }
+import ./link { Link, Outgoing }
+import ./paths
+import ./stream
 import ./signing { Key }
 import ./wire { Hello }
 
@@ -47,5 +50,83 @@ test "the relay stops at once when it's told to" {
     since = checkpoint()
     send_sigterm()
     expect since.exit_codes() == [0] and checkpoint().at - since.at < 1000
+  })
+}
+
+// A caller that's worked by hand. It has one path, on the socket with its name.
+type Phone { name: Text, link: Link }
+
+fn now() -> Duration { Clock.now() - Moment.epoch() }
+
+fn message_in(datagram: [u8]) -> wire.Message? { wire.decode(try signing.without_tag(datagram)) }
+
+fn Phone.new(name: Str, pair: Str, side: pairs.Side) -> Phone {
+  hello = Hello { pair: pairs.parse(pair).name, side, nonce: wire.random_id() }
+  reply = exchange(name, key_of(pair).sign(wire.encode(:hello(hello))))
+  some(:welcome(session)) = message_in(reply) else panic("{name} wasn't welcomed")
+  var link = Link(:caller, key_of(pair), session, 1m)
+  _ = link.add_path(paths.Label { id: 0 })
+  Phone { name, link }
+}
+
+// Sends a datagram, unless it's empty, and takes in what has arrived.
+fn Phone.write(edit self, datagram: [u8]) {
+  var bytes = write_bytes(@name, datagram, 1ms).bytes()
+  while message_in(bytes) is some(:frame(frame)) {
+    expect @link.receive(frame, bytes, now()) is not :forged
+    bytes = write_bytes(@name, [], 1ms).bytes()
+  }
+}
+
+// Returns the frame for the next packet, without its parity.
+fn Phone.packet(edit self, text: Str) -> List<u8> {
+  var out = List<Outgoing>()
+  @link.send(:packet(stream.Packet { number: 0, payload: copy text.bytes }), now(), edit out)
+  out[0].bytes
+}
+
+// Each packet's text, and a question mark for each that was lost.
+fn Phone.heard(edit self) -> Text {
+  @link.release(now())
+    .map(item => match item {
+      :packet(packet) => packet.payload.utf8_lossy()
+      :gap(gap) => "?".repeat(gap.last - gap.first + 1)
+    })
+    .join("")
+}
+
+// The phones trade reports with the relay. They send no parity.
+fn keep_alive(edit phones: List<Phone>, length: Duration) {
+  end = now() + length
+  while now() < end {
+    for edit phone in phones {
+      var out = List<Outgoing>()
+      phone.link.tick(false, now(), edit out)
+      for frame in out {
+        if message_in(frame.bytes) is some(:frame(each)) and each.body is :report(_) {
+          phone.write(frame.bytes)
+        }
+      }
+    }
+
+    wait(20ms)
+  }
+}
+
+test "the partner gets packets in order and once each, and a gap after the wait" {
+  with_relay(() => {
+    var phones: List<Phone> = [Phone("device", north, :device), Phone("partner", north, :partner)]
+    keep_alive(edit phones, 500ms)
+    frames = ["a", "b", "c", "d", "e"].map(text => phones[0].packet(text))
+    for at in [1, 0, 1, 4, 2] { phones[0].write(frames[at]) }
+    keep_alive(edit phones, 300ms)
+    expect phones[1].heard() == "abc"
+    keep_alive(edit phones, 400ms)
+    expect phones[1].heard() == "?e"
+
+    phones[0].write(frames[3])
+    phones[1].write(phones[1].packet("z"))
+    keep_alive(edit phones, 200ms)
+    expect phones[1].heard() == "" and phones[0].heard() == "z"
   })
 }

@@ -36,7 +36,7 @@ fn Sample.transit(self) -> Duration { @receipt.arrived_at - @sent_at }
 pub type Meter {
   pub readonly estimate: Estimate = Estimate {},
   pub readonly confirmed_at: Duration? = none,  // when the latest new receipt came
-  last_serial: Serial = 0,
+  last_serial: u64 = 0,
   in_flight: Deque<Sent> = Deque(),
   samples: Deque<Sample> = Deque(),
   base_transit: Duration = 0s,  // the transit when nothing is queued
@@ -108,7 +108,7 @@ pub fn Meter.confirm(edit self, receipt: Receipt, written_at: Duration, now: Dur
 }
 
 // Removes the datagram with this serial, and those before it.
-fn Meter.take_in_flight(edit self, serial: Serial) -> Sent? {
+fn Meter.take_in_flight(edit self, serial: u64) -> Sent? {
   if serial > @last_serial { return none }
   var found: Sent? = none
   while @in_flight.first() is some(sent) and sent.serial <= serial {

@@ -1,52 +1,183 @@
 // The relay's state and rules. Nothing here waits or touches a socket. An address is a parameter,
 // so that tests can make their own.
+import ./link { Link, Outgoing }
 import ./pairs { Name, Pair, Side }
+import ./paths { PathId }
 import ./signing { Key }
-import ./wire { Hello, SessionId }
+import ./stream { Item }
+import ./wire { Frame, Hello, SessionId }
 
 pub data Datagram<Address> { to: Address, bytes: List<u8> }
 
+// A session, and where each of its paths was last heard from.
+type Call<Address: Plain> { link: Link, addresses: Map<PathId, Address> = Map() }
+
 // The place for one side of a pair.
-type Seat {
+type Seat<Address: Plain> {
   key: Key,
   offer: u64,  // the ticket for its next session
+  call: Call<Address>? = none,
 }
 
-pub type Relay { seats: Map<(Name, Side), Seat> }
+data SeatId { pair: Name, side: Side }
 
-pub fn Relay.new(pairs: [Pair]) -> Relay {
-  var seats = Map<(Name, Side), Seat>()
+fn SeatId.opposite(self) -> SeatId {
+  SeatId { pair: @pair, side: if @side is :device { :partner } else { :device } }
+}
+
+pub type Relay<Address: Plain> {
+  max_wait: Duration,
+  seats: Map<SeatId, Seat<Address>> = Map(),
+  tickets: Map<u64, SeatId> = Map(),  // each seat's offer, and its session's ticket
+}
+
+pub fn Relay.new<Address: Plain>(pairs: [Pair], max_wait: Duration) -> Relay<Address> {
+  var relay = Relay<Address> { max_wait }
   for pair in pairs {
     for side in Side.all {
-      seats[(pair.name, side)] = Seat { key: Key(pair.secret), offer: new_ticket() }
+      id = SeatId { pair: pair.name, side }
+      offer = relay.issue_ticket(id)
+      relay.seats[id] = Seat { key: Key(pair.secret), offer }
     }
   }
 
-  Relay { seats }
+  relay
 }
 
-fn new_ticket() -> u64 { Random.bytes(8).be64(0) else panic("eight bytes make a u64") }
+fn Relay.issue_ticket(edit self, id: SeatId) -> u64 {
+  loop {
+    ticket = wire.random_id()
+    if @tickets.has(ticket) { continue }
+    @tickets[ticket] = id
+    return ticket
+  }
+}
+
+fn Relay.seat(self, id: SeatId) -> edit Seat<Address> {
+  @seats.get(id) else panic("both sides of each pair keep their seats")
+}
 
 // Handles a datagram, and adds what should be sent to `out`. One that isn't well formed and signed
 // gets no reply.
-pub fn Relay.receive<Address: Plain>(
-  self,
+pub fn Relay.receive(
+  edit self,
   sender: Address,
   datagram: [u8],
+  now: Duration,
   edit out: List<Datagram<Address>>,
 ) {
-  match wire.decode(signing.without_tag(datagram) else return) else return {
+  match take wire.decode(signing.without_tag(datagram) else return) else return {
     :hello(hello) => {
       bytes = @welcome(hello, datagram) else return
       out.push(Datagram { to: sender, bytes })
     }
-    :welcome(_) | :frame(_) => {}
+    :frame(frame) => @receive_frame(sender, frame, datagram, now, edit out)
+    :welcome(_) => {}
   }
 }
 
 // This changes nothing, so a recorded hello can't disturb a call.
 fn Relay.welcome(self, hello: Hello, datagram: [u8]) -> List<u8>? {
-  seat = try @seats.get((hello.pair, hello.side))
-  if not seat.key.has_signed(datagram) { return none }
+  seat = try @seats.get(SeatId { pair: hello.pair, side: hello.side })
+  if not seat.key.has_signed(datagram) or seat.call?.link.session == hello.current { return none }
   seat.key.sign(wire.encode(:welcome(SessionId { ticket: seat.offer, nonce: hello.nonce })))
+}
+
+fn Relay.receive_frame(
+  edit self,
+  sender: Address,
+  take frame: Frame,
+  datagram: [u8],
+  now: Duration,
+  edit out: List<Datagram<Address>>,
+) {
+  id = copy (@tickets.get(frame.session.ticket) else return)
+  if frame.session.ticket == @seat(id).offer {
+    link = Link(:relay, @seat(id).key, frame.session, @max_wait)
+    if not link.is_authentic(datagram) { return }
+    @begin_call(id, link, now, edit out)
+  }
+
+  edit call = @seat(id).call else panic("a ticket is a seat's offer, or else its session's")
+  path = frame.path.id
+  match call.link.receive(frame, datagram, now) {
+    :forged => return
+    :newest => call.addresses[path] = sender  // A modem's address can change.
+    :older => {}                              // It may be a recording, sent from anywhere.
+  }
+
+  @forward(id, call.link.release(now), now, edit out)
+}
+
+fn Relay.begin_call(
+  edit self,
+  id: SeatId,
+  take link: Link,
+  now: Duration,
+  edit out: List<Datagram<Address>>,
+) {
+  @forward(id, @end_call(id), now, edit out)
+  offer = @issue_ticket(id)
+  edit seat = @seat(id)
+  seat.offer = offer
+  seat.call = Call { link }
+  Log.line("{id.pair}: the {id.side} has joined")
+}
+
+// Returns what the session was holding back.
+fn Relay.end_call(edit self, id: SeatId) -> List<Item> {
+  call = @seat(id).call.take() else return []
+  @tickets.swap_remove(call.link.session.ticket)
+  (take call.link).finish()
+}
+
+// Passes what one side sent to the other, if that has joined.
+fn Relay.forward(
+  edit self,
+  source: SeatId,
+  take items: List<Item>,
+  now: Duration,
+  edit out: List<Datagram<Address>>,
+) {
+  if items.is_empty() { return }
+  id = source.opposite()
+  edit call = @seat(id).call else return
+  if call.send(items, now, edit out) { return }
+  Log.line("{id.pair}: the {id.side}'s session has run out of packet numbers")
+  @forward(id, @end_call(id), now, edit out)
+}
+
+// Returns false if the session has to be replaced.
+fn Call.send(
+  edit self,
+  take items: List<Item>,
+  now: Duration,
+  edit out: List<Datagram<Address>>,
+) -> Bool {
+  for item in take items {
+    var frames = List<Outgoing>()
+    @link.send(item, now, edit frames) catch _ { return false }
+    @address(frames, edit out)
+  }
+
+  true
+}
+
+fn Call.address(self, take frames: List<Outgoing>, edit out: List<Datagram<Address>>) {
+  for frame in take frames {
+    to = @addresses.get(frame.path) else panic("a path's first frame gave its address")
+    out.push(Datagram { to, bytes: take frame.bytes })
+  }
+}
+
+// Declares the gaps that are overdue, and sends the parity and the reports that are due.
+pub fn Relay.tick(edit self, now: Duration, edit out: List<Datagram<Address>>) {
+  for id in @seats.filter_map((id, seat) => if seat.call is none { none } else { copy id }) {
+    is_paired = @seat(id.opposite()).call is some(other) and other.link.is_up(now)
+    edit call = @seat(id).call else continue
+    var frames = List<Outgoing>()
+    call.link.tick(is_paired, now, edit frames)
+    call.address(frames, edit out)
+    @forward(id, call.link.release(now), now, edit out)
+  }
 }

@@ -1,11 +1,11 @@
 // Counts what arrives on one path, so that the sender can be told.
 
 // Each datagram on a path has the next serial number, from 1.
-pub type Serial = u64
+pub type Serial = u64 where it >= 1
 
 // The totals wrap, since only the difference between two receipts is used.
 pub data Receipt {
-  newest: Serial = 0,
+  newest: u64 = 0,            // the highest serial, or 0 before any has come
   arrived_at: Duration = 0s,  // when the newest arrived, by the receiver's clock
   datagrams: u32 = 0,
   bytes: u32 = 0,

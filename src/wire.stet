@@ -15,6 +15,8 @@ pub const max_datagram_size = 1400
 // fooled by a recording of an earlier session.
 pub data SessionId { ticket: u64, nonce: u64 }
 
+pub fn random_id() -> u64 { Random.bytes(8).be64(0) else panic("eight bytes make a u64") }
+
 // `current` is the session that the caller has now, or all zeros.
 pub data Hello { pair: Name, side: Side, nonce: u64, current: SessionId = no_session }
 
@@ -182,7 +184,8 @@ fn read_frame(
   session = read_session(edit input)
   id = PathId.of(input.u8()) else fail Malformed {}
   path = Label { id, is_backup: read_flag(edit input) }
-  :frame(Frame { session, path, serial: input.be64(), body: read_body(edit input) })
+  serial = Serial.of(input.be64()) else fail Malformed {}
+  :frame(Frame { session, path, serial, body: read_body(edit input) })
 }
 
 fn read_packet(edit input: Cursor) -> Packet {
