@@ -1,0 +1,111 @@
+// The rules for one side of a pair: it joins the relay, and joins again if its session is lost.
+// Nothing here waits or touches a socket.
+import ./link { Link, Outgoing }
+import ./pairs { Name, Pair, Side }
+import ./paths { Label, PathId }
+import ./signing { Key }
+import ./stream { Item, Packet, Payload }
+import ./wire { Frame, Hello, Report, SessionId }
+
+const hello_interval = 500ms
+
+pub type Event =
+  | joined        // A session has begun, so packets are numbered from 0 again.
+  | paired(Bool)  // whether the other side can now be reached
+  | item(Item)
+
+pub data Effects { datagrams: List<Outgoing> = [], events: List<Event> = [] }
+
+pub type Caller {
+  pair: Name,
+  side: Side,
+  key: Key,
+  labels: List<Label>,
+  max_wait: Duration,
+  nonce: u64,  // for the next session
+  next_hello_at: Duration = 0s,
+  pub readonly link: Link? = none,
+  pub readonly reports: Map<PathId, Report> = Map(),  // the relay's latest on each path
+  is_paired: Bool = false,
+}
+
+pub fn Caller.new(pair: Pair, side: Side, take labels: List<Label>, max_wait: Duration) -> Caller {
+  Caller { pair: pair.name, side, key: Key(pair.secret), labels, max_wait, nonce: wire.random_id() }
+}
+
+// A packet is dropped if there's no session.
+pub fn Caller.send(edit self, take payload: Payload, now: Duration, edit out: Effects) {
+  edit link = @link else return
+  link.send(:packet(Packet { number: 0, payload }), now, edit out.datagrams) catch _ {
+    @end_session(edit out)
+  }
+}
+
+pub fn Caller.receive(edit self, datagram: [u8], now: Duration, edit out: Effects) {
+  match take wire.decode(signing.without_tag(datagram) else return) else return {
+    :welcome(session) => {
+      is_new = session.nonce == @nonce and session.ticket != @link?.session.ticket
+      if is_new and @key.has_signed(datagram) { @begin_session(session, edit out) }
+    }
+    :frame(frame) => @receive_frame(frame, datagram, now, edit out)
+    :hello(_) => {}
+  }
+}
+
+fn Caller.begin_session(edit self, session: SessionId, edit out: Effects) {
+  @end_session(edit out)
+  var link = Link(:caller, @key, session, @max_wait)
+  for label in @labels { _ = link.add_path(label) }
+  @link = link
+
+  // With the same nonce, a recorded welcome could bring this session back and replay its packets.
+  @nonce = wire.random_id()
+  out.events.push(:joined)
+}
+
+fn Caller.end_session(edit self, edit out: Effects) {
+  link = @link.take() else return
+  for item in link.finish() { out.events.push(:item(item)) }
+  @reports.clear()
+}
+
+fn Caller.receive_frame(
+  edit self,
+  take frame: Frame,
+  datagram: [u8],
+  now: Duration,
+  edit out: Effects,
+) {
+  if not @labels.has(frame.path) { return }
+  edit link = @link else return
+  path = frame.path.id
+  report: Report? = if frame.body is :report(each) { each } else { none }
+  if link.receive(frame, datagram, now) is :newest and report is some(latest) {
+    @reports[path] = latest
+  }
+
+  for item in link.release(now) { out.events.push(:item(item)) }
+}
+
+pub fn Caller.tick(edit self, now: Duration, edit out: Effects) {
+  if edit @link is some(link) {
+    link.tick(false, now, edit out.datagrams)
+    for item in link.release(now) { out.events.push(:item(item)) }
+  }
+
+  is_up = @link is some(link) and link.is_up(now)
+  if not is_up and now >= @next_hello_at {
+    @next_hello_at = now + hello_interval
+    @say_hello(edit out)
+  }
+
+  is_paired = is_up and @reports.values().max_by(report => report.written_at)?.is_paired == true
+  if is_paired != @is_paired { out.events.push(:paired(is_paired)) }
+  @is_paired = is_paired
+}
+
+fn Caller.say_hello(self, edit out: Effects) {
+  current = @link?.session else wire.no_session
+  bytes = @key.sign(wire.encode(:hello(Hello { pair: @pair, side: @side, nonce: @nonce, current })))
+  for label in @labels { out.datagrams.push(Outgoing { path: label.id, bytes }) }
+}

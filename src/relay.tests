@@ -1,0 +1,268 @@
+// These tests join real callers to the relay, over simulated lines.
+import ./caller { Caller, Effects, Event }
+import ./line { Line, Quality }
+import ./paths { Label }
+import ./stream { Gap, Packet, max_count }
+
+// `port` stands for what a modem's network may change.
+data Place { phone: Int, path: PathId, port: Int = 0 }
+
+type Phone {
+  caller: Caller,
+  up: List<Line<List<u8>>>,
+  down: List<Line<List<u8>>>,
+  port: Int = 0,
+  events: List<Event> = [],
+  recording: List<List<u8>> = [],  // all that it has sent and been sent
+}
+
+// Each pair's device is at an even position, and its partner is next.
+type World { relay: Relay<Place>, phones: List<Phone> = [], now: Duration = 0s }
+
+fn pair(number: Int) -> Pair {
+  pairs.parse("pair-{number}:0123456789abcdef-{number}") catch _ { panic("that's a valid pair") }
+}
+
+fn new_relay() -> Relay<Place> { Relay<Place>([pair(0), pair(1), pair(2)], 500ms) }
+
+fn new_caller(phone: Int) -> Caller {
+  labels: List<Label> = [Label { id: 0 }, Label { id: 1 }]
+  Caller(pair(phone / 2), if phone % 2 == 0 { :device } else { :partner }, labels, 500ms)
+}
+
+fn World.new(phones: Int = 2, quality: Quality = Quality {}) -> World {
+  var world = World { relay: new_relay() }
+  for at in 0..phones {
+    world.phones.push(Phone {
+      caller: new_caller(at),
+      up: List.filled_by(2, path => line.new(quality, at * 4 + path)),
+      down: List.filled_by(2, path => line.new(quality, at * 4 + path + 2)),
+    })
+  }
+
+  world.run(1s)
+  world
+}
+
+fn Phone.apply(edit self, take effects: Effects, now: Duration) {
+  for each in effects.datagrams {
+    @up[each.path].send(each.bytes, each.bytes.size, now)
+    @recording.push(each.bytes)
+  }
+
+  @events.extend(effects.events)
+}
+
+fn Phone.set_loss(edit self, loss: F64) {
+  for edit each in @up { each.quality.loss = loss }
+  for edit each in @down { each.quality.loss = loss }
+}
+
+// Each packet's text, and a question mark for each that was lost.
+fn Phone.heard(self) -> List<Text> {
+  @events.flat_map(event => match event {
+    :item(:packet(packet)) => [packet.payload.utf8_lossy()]
+    :item(:gap(gap)) => List.filled_by(gap.last - gap.first + 1, _ => "?")
+    :joined | :paired(_) => []
+  })
+}
+
+fn Phone.joins(self) -> Int { @events.count(event => event is :joined) }
+
+fn World.say(edit self, phone: Int, text: Str) {
+  var effects = Effects {}
+  @phones[phone].caller.send(copy text.bytes, @now, edit effects)
+  @phones[phone].apply(effects, @now)
+}
+
+fn World.run(edit self, length: Duration) {
+  for _ in 0..length / link.tick_interval {
+    @now += link.tick_interval
+    var out = List<Datagram<Place>>()
+    for at, edit phone in @phones {
+      var effects = Effects {}
+      for path in 0..2 {
+        place = Place { phone: at, path: u8(path), port: phone.port }
+        while phone.up[path].receive(@now) is some(bytes) {
+          @relay.receive(place, bytes, @now, edit out)
+        }
+
+        while phone.down[path].receive(@now) is some(bytes) {
+          phone.caller.receive(bytes, @now, edit effects)
+          phone.recording.push(bytes)
+        }
+      }
+
+      phone.caller.tick(@now, edit effects)
+      phone.apply(effects, @now)
+    }
+
+    @relay.tick(@now, edit out)
+    for each in out {
+      edit phone = @phones[each.to.phone]
+      if each.to.port == phone.port {
+        phone.down[each.to.path].send(each.bytes, each.bytes.size, @now)
+      }
+    }
+  }
+}
+
+test "a caller is told when the other side comes and goes, and gets a report on each path" {
+  var world = World()
+  expect world.phones[0].events == [:joined, :paired(true)]
+  for path in [u8(0), 1] {
+    report = world.phones[0].caller.reports[path]
+    expect report.is_up and report.estimate.loss == 0 and report.estimate.round_trip == 60ms
+  }
+
+  world.phones[1].set_loss(1.0)
+  world.run(1.5s)
+  expect world.phones[0].events[2..] == [:paired(false)]
+}
+
+test "several pairs talk at once over rough paths, and each hears only its own, in order" {
+  var world = World(6, Quality { loss: 0.1, repeats: 0.1, jitter_ms: 60 })
+  world.run(1s)
+  for number in 0..150 {
+    for phone in 0..6 { world.say(phone, "{phone}:{number}") }
+    world.run(10ms)
+  }
+
+  world.run(2s)
+  for at, phone in world.phones {
+    heard = phone.heard()
+    expect heard.size == 150 and heard.count(text => text == "?") < 20
+    for number, text in heard { expect text == "?" or text == "{at ^ 1}:{number}" }
+  }
+}
+
+test "a session outlasts either side's outage, and what was lost is declared" {
+  var world = World()
+  broken = each(0, 1)
+  world.phones[broken].set_loss(1.0)
+  for _ in 0..3 {
+    world.say(0, "lost")
+    world.run(5s)
+  }
+
+  world.phones[broken].set_loss(0.0)
+  world.run(1s)
+  world.say(0, "a")
+  world.run(1s)
+  expect world.phones[1].heard() == ["?", "?", "?", "a"] and world.phones[broken].joins() == 1
+}
+
+test "a call carries on when a modem's address changes" {
+  var world = World()
+  world.phones[0].port = 1
+  world.run(200ms)
+  world.say(1, "a")
+  world.run(100ms)
+  expect world.phones[0].heard() == ["a"]
+}
+
+test "a device that restarts takes over its seat, and what it had sent isn't held back" {
+  var world = World()
+  world.phones[0].set_loss(1.0)
+  world.say(0, "a")
+  world.say(0, "b")
+  world.phones[0].set_loss(0.0)
+  world.say(0, "c")
+  world.phones[0].caller = new_caller(0)
+  world.run(400ms)
+  expect world.phones[1].heard() == ["?", "?", "c"]
+  world.say(0, "d")
+  world.run(100ms)
+  expect world.phones[1].heard() == ["?", "?", "c", "d"]
+  expect world.relay.tickets.size == 6 + 2
+}
+
+test "callers join again after the relay restarts, and a recording then changes nothing" {
+  var world = World()
+  world.say(0, "a")
+  world.run(100ms)
+  if each(true, false) { world.relay = new_relay() } else { world.phones[0].caller = new_caller(0) }
+  world.run(2s)
+  world.say(0, "b")
+  world.run(100ms)
+
+  // Every datagram so far is played to everyone, from a stranger's address.
+  stranger = Place { phone: 0, path: 0, port: 666 }
+  var out = List<Datagram<Place>>(), effects = Effects {}
+  for bytes in world.phones[0].recording + world.phones[1].recording {
+    world.relay.receive(stranger, bytes, world.now, edit out)
+    for edit phone in world.phones { phone.caller.receive(bytes, world.now, edit effects) }
+  }
+
+  expect effects == Effects {}
+  for each in out { expect each.bytes.size == 34 }  // a welcome, which is no use without the secret
+
+  world.say(0, "c")
+  world.say(1, "z")
+  world.run(1s)
+  expect world.phones[1].heard() == ["a", "b", "c"] and world.phones[0].heard() == ["z"]
+}
+
+// The device's frame, signed with the secret of any pair.
+fn signed(take frame: Frame, by_pair: Int) -> List<u8> {
+  purpose = concat(["caller", frame.session.ticket.be_bytes(), frame.session.nonce.be_bytes()])
+  Key(pair(by_pair).secret).derive(purpose).sign(wire.encode(:frame(frame)))
+}
+
+fn World.inject(edit self, datagram: [u8]) -> List<Datagram<Place>> {
+  var out = List<Datagram<Place>>()
+  @relay.receive(Place { phone: 0, path: 0, port: 666 }, datagram, @now, edit out)
+  out
+}
+
+fn World.device_session(self) -> SessionId {
+  @phones[0].caller.link?.session else panic("the device has joined")
+}
+
+test "another pair's secret can't add to a call, or take its seat" {
+  var world = World()
+  offer = SessionId {
+    ticket: world.relay.seat(SeatId { pair: "pair-0", side: :device }).offer,
+    nonce: 1,
+  }
+
+  session = each(world.device_session(), offer)
+  body: wire.Body = :item(:packet(Packet { number: 0, payload: ['x'] }))
+  frame = Frame { session, path: Label { id: 0 }, serial: 999, body }
+  expect world.inject(signed(frame, by_pair: 1)) == []
+
+  world.say(0, "a")
+  world.say(1, "z")
+  world.run(100ms)
+  expect world.phones[1].heard() == ["a"] and world.phones[0].heard() == ["z"]
+}
+
+test "a session that runs out of numbers is replaced" {
+  var world = World()
+  body: wire.Body = :item(:gap(Gap { first: 0, last: max_count - 1 }))
+  _ = world.inject(
+    signed(Frame { session: world.device_session(), path: Label { id: 0 }, serial: 1, body }, 0)
+  )
+  world.phones[0].caller = new_caller(0)
+  world.run(1s)
+  world.say(0, "a")
+  world.run(2s)
+  expect world.phones[1].joins() == 2
+
+  world.phones[1].events.clear()
+  world.say(0, "b")
+  world.run(100ms)
+  expect world.phones[1].heard() == ["b"]
+}
+
+test "whatever one device signs, another pair's call goes on" (frames: List<Frame>) {
+  var world = World(4)
+  for frame in frames {
+    _ = world.inject(signed(Frame { ..frame, session: world.device_session() }, 0))
+    world.run(10ms)
+  }
+
+  world.say(2, "a")
+  world.run(600ms)
+  expect world.phones[3].heard() == ["a"]
+}
