@@ -1,5 +1,7 @@
 stet 55 sha384:26ddffcae810c9e652173bd82c143449b901fbec22662ef3d37be99e9c436ea6b13803723d2f2c6d0cbd96cded67af8a
 
 // All that this program may access. If its code needs more, stet check says what to add.
+// `args:0` is for each --path and --backup. Check warns that it isn't enough, but it is at run time.
 limits src/main.stet
-  may listen on $--listen
+  may listen on $--listen, args:0
+  may connect to $--relay, $--deliver

@@ -1,4 +1,5 @@
-// A UDP relay that spreads each caller's traffic over several unreliable paths.
+// A UDP relay that spreads each caller's traffic over several unreliable paths, and a caller for
+// it.
 must only panic explicitly
 
 import cli
@@ -7,62 +8,92 @@ import net
 import serving
 import settings
 import tasks
-import ./link
-import ./pairs
-import ./relay { Datagram, Relay }
-import ./wire
+import ./call { Sockets }
+import ./caller { Caller }
+import ./pairs { Side }
+import ./paths { Label, PathId }
+import ./relay { Relay }
+import ./serve
 
 type MaxWait = Duration where 10ms <= it <= 1m, "has to be from 10ms to 1m"
+type Interval = Duration where it >= 100ms, "has to be at least 100ms"
 
-// Relays packets between the two sides of each pair in PAIRS, which holds NAME:SECRET,NAME:SECRET.
-data Options is cli.Cli {
+// Carries UDP packets between a device and its partner, over several unreliable paths.
+type Command =
+  | serve(ServeOptions)  // run the relay, for the pairs in PAIRS (NAME:SECRET,NAME:SECRET)
+  | call(CallOptions)    // join the relay as one side of the pair in PAIR (NAME:SECRET)
+
+Command is cli.Cli
+
+data ServeOptions {
   listen: net.Address,        // where callers reach the relay
   max_wait: MaxWait = 500ms,  // how long to wait for a missing packet
 }
 
-// Returns when it's canceled, or if the socket fails.
-fn serve(socket: net.Socket, edit relay: Relay<net.Peer>) {
-  start = Clock.monotonic()
-  var bytes = List<u8>(), out = List<Datagram<net.Peer>>(), next_tick = 0s
-  while not tasks.is_canceled() {
-    now = Clock.monotonic() - start
-    if now >= next_tick {
-      relay.tick(now, edit out)
-      next_tick = now + link.tick_interval
-    }
+data CallOptions {
+  side: Side,
+  relay: settings.Peer,          // the relay's address
+  path: List<net.Host>,          // a path's own IP address on this machine
+  backup: List<net.Host>,        // the same, for a path that's only used while the others are down
+  listen: net.Address,           // where your program sends its packets
+  deliver: settings.Peer,        // where your program gets the other side's
+  max_wait: MaxWait = 500ms,     // how long to wait for a missing packet
+  report_every: Interval = 10s,  // how often to print each path's report
+} where 1 <= path.size + backup.size <= paths.max_paths, "give from 1 to 8 paths"
 
-    // A datagram that can't be sent is one more loss on its path.
-    for datagram in out { _ = Udp.reply(socket, datagram.to, datagram.bytes) }
-    out.clear()
+CallOptions is cli.Cli { side as "SIDE" }
 
-    bytes.clear()
-    match tasks.limit_waits(
-      next_tick - now,
-      () => Udp.receive(socket, edit bytes, wire.max_datagram_size),
-    ) {
-      :ok(_, sender) => relay.receive(sender, bytes, Clock.monotonic() - start, edit out)
-      :refused | :timed_out | :canceled => {}
-      :closed | :malformed => return
-    }
+// The exit code is 2 for a bad option or setting, and 1 if a socket fails.
+fn main() -> u8 {
+  command = cli.read<Command>("weaklinks") catch e { return cli.report(e) }
+  _serving = serving.begin()
+  match command {
+    :serve(options) => run_relay(options)
+    :call(options) => run_caller(options)
   }
 }
 
-// The exit code is 2 for a bad setting, and 1 if a socket fails.
-fn main() -> u8 {
-  options = cli.read<Options>("weaklinks") catch e { return cli.report(e) }
+fn run_relay(options: ServeOptions) -> u8 {
   listed = settings.secret("PAIRS") else return io.report(2, "PAIRS isn't set")
   allowed = pairs.parse_list(listed.expose()) catch e { return io.report(2, "PAIRS: {e.message}") }
-
-  _serving = serving.begin()
+  var relay = Relay<net.Peer>(allowed, options.max_wait)
   socket = net.listen_udp(options.listen.host, options.listen.port)
   Console.line("listening on {options.listen}")
-  var relay = Relay<net.Peer>(allowed, options.max_wait)
+  until_stopped(() => serve.run(socket, edit relay))
+}
+
+fn run_caller(options: CallOptions) -> u8 {
+  given = settings.secret("PAIR") else return io.report(2, "PAIR isn't set")
+  pair = pairs.parse(given.expose()) catch e { return io.report(2, "PAIR: {e.message}") }
+
+  var path_sockets = List<net.Socket>()
+  for host in options.path { path_sockets.push(net.listen_udp(host, 0)) }
+  for host in options.backup { path_sockets.push(net.listen_udp(host, 0)) }
+  labels = List.filled_by(path_sockets.size, at => Label {
+    id: PathId.of(at) else panic("the options allow no more paths"),
+    is_backup: at >= options.path.size,
+  })
+
+  sockets = Sockets {
+    paths: path_sockets,
+    relay: options.relay,
+    local: net.listen_udp(options.listen.host, options.listen.port),
+    deliver: options.deliver,
+  }
+
+  Console.line("listening on {options.listen}")
+  var caller = Caller(pair, options.side, labels, options.max_wait)
+  until_stopped(() => call.run(sockets, edit caller, options.report_every))
+}
+
+// `work` returns only when it's canceled, or if a socket fails.
+fn until_stopped(work: fn()) -> u8 {
   was_told_to_stop = tasks.cancel_when(
     () => {
-      serve(socket, edit relay)
+      work()
       tasks.is_canceled()
     },
     () => { _ = Signal.wait_for_term() },
   )
-  if was_told_to_stop { 0 } else { io.report(1, "the socket failed") }
+  if was_told_to_stop { 0 } else { io.report(1, "a socket failed") }
 }

@@ -1,5 +1,8 @@
 // These tests run the real main on a simulated network and clock.
-import server/scenarios { checkpoint, send_sigterm, udp_connect_to, wait, write_bytes }
+import server/scenarios {
+  HostProcess, checkpoint, run_command, send_sigterm, start_command, udp_connect_to, udp_listen_at,
+  wait, write_bytes,
+}
 import ./link { Link, Outgoing }
 import ./paths
 import ./stream
@@ -12,7 +15,11 @@ const north = "north:0123456789abcdef"
 const south = "south:fedcba9876543210"
 
 fn with_relay(scenario: fn()) {
-  scenarios.run(main, settings: ["--listen", "127.0.0.1:8090", "PAIRS={north},{south}"], scenario)
+  scenarios.run(
+    main,
+    settings: ["serve", "--listen", "127.0.0.1:8090", "PAIRS={north},{south}"],
+    scenario,
+  )
 }
 
 fn key_of(pair: Str) -> Key { Key(pairs.parse(pair).secret) }
@@ -128,5 +135,64 @@ test "the partner gets packets in order and once each, and a gap after the wait"
     phones[1].write(phones[1].packet("z"))
     keep_alive(edit phones, 200ms)
     expect phones[1].heard() == "" and phones[0].heard() == "z"
+  })
+}
+
+// Starts a real caller, and a socket with its side's name for the program that uses it.
+fn start_caller(side: Str, port: net.Port, more: Str) -> HostProcess {
+  udp_listen_at(side, port + 1)
+  udp_connect_to(side, port)
+  ends = "--listen 127.0.0.1:{port} --deliver 127.0.0.1:{port + 1}"
+  start_command("call {side} --relay 127.0.0.1:8090 {ends} {more}")
+}
+
+fn say(side: Str, text: Str) { _ = write_bytes(side, text, 1ms) }
+
+fn hear(side: Str) -> Text { write_bytes(side, [], 200ms).bytes().utf8_lossy() }
+
+test "programs talk through two callers, and again after the relay restarts" {
+  scenarios.run(main, autostart: false, settings: ["PAIRS={north}", "PAIR={north}"], () => {
+    relay = start_command("serve --listen 127.0.0.1:8090")
+    wait(10ms)
+    device = start_caller("device", 7000, "--path 127.0.0.1 --backup 127.0.0.1 --report-every 2s")
+    partner = start_caller("partner", 7100, "--path 127.0.0.1")
+    wait(2.1s)
+    expect device.stdout().lines()[1..] == [
+      "joined",
+      "paired",
+      "path 0 up, round trip 0 ms, sending 1000 kbit/s with 0.0% lost, receiving 1000 kbit/s with 0.0% lost",
+      "backup 1 up, round trip 0 ms, sending 1000 kbit/s with 0.0% lost, receiving 1000 kbit/s with 0.0% lost",
+    ]
+
+    say("device", "x".repeat(1281))
+    say("device", "x".repeat(1280))
+    say("device", "hello")
+    expect hear("partner") == "x".repeat(1280)
+      and hear("partner") == "hello"
+      and hear("partner") == ""
+    expect device.stderr().contains("more than 1280 bytes")
+
+    relay.signal(:kill)
+    expect relay.wait_for_exit(1s) is not none
+    _ = start_command("serve --listen 127.0.0.1:8090")
+    wait(2s)
+    say("partner", "again")
+    expect hear("device") == "again"
+    expect partner.stdout().lines()[1..] == ["joined", "paired", "unpaired", "joined", "paired"]
+  })
+}
+
+test "a bad option or setting is refused" {
+  call = "call device --relay 127.0.0.1:1 --listen 127.0.0.1:2 --deliver 127.0.0.1:3"
+  (arguments, message) = each(
+    ("serve --listen 127.0.0.1:1", "at least 16 bytes"),
+    ("serve --listen 127.0.0.1:1 --max-wait 0s", "from 10ms to 1m"),
+    (copy call, "from 1 to 8 paths"),
+    ("{call}{" --path 127.0.0.1".repeat(9)}", "from 1 to 8 paths"),
+    ("{call} --path 127.0.0.1", "PAIR isn't set"),
+  )
+  scenarios.run(main, autostart: false, settings: ["PAIRS=north:short"], () => {
+    result = run_command(arguments)
+    expect result.exit_code == 2 and result.stderr.contains(message)
   })
 }

@@ -144,7 +144,10 @@ fn Relay.forward(
   edit call = @seat(id).call else return
   if call.send(items, now, edit out) { return }
   Log.line("{id.pair}: the {id.side}'s session has run out of packet numbers")
-  @forward(id, @end_call(id), now, edit out)
+  held = @end_call(id)
+
+  // If this session has run out too, its next packet will end it.
+  if edit @seat(source).call is some(other) { _ = other.send(held, now, edit out) }
 }
 
 // Returns false if the session has to be replaced.

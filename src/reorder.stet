@@ -129,6 +129,8 @@ fn Reorder.is_full(self) -> Bool { @held.size > max_held or @waits.size > max_he
 
 // A gap stops short of anything that has arrived.
 fn Reorder.gap_below(self, count: Count) -> Item {
+  proved require count > @next and @held.value_of(@next) is none
+
   end = if @held.first() is some(entry) { min(entry.key, count) } else { count }
   :gap(Gap { first: @next, last: end - 1 })
 }

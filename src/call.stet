@@ -1,0 +1,136 @@
+// Runs a caller on its sockets, between the relay and a program that speaks plain UDP.
+import net
+import queue { Queue, Request, Response }
+import settings
+import tasks
+import ./caller { Caller, Effects, Event }
+import ./link
+import ./meter { Estimate }
+import ./paths { Route }
+import ./stream { Payload, max_payload_size }
+import ./wire { Report }
+
+const max_udp_size = 65_536
+
+// One stalled modem mustn't hold up the other paths.
+const max_send_wait = 1ms
+
+// A path's number is the position of its socket.
+pub data Sockets {
+  paths: List<net.Socket>,
+  relay: settings.Peer,
+  local: net.Socket,
+  deliver: settings.Peer,
+}
+
+type Arrival = from_relay(List<u8>) | from_program(List<u8>)
+
+// Returns when it's canceled, or if a socket fails. Each socket has a task that reads it, and one
+// task does all the rest, which keeps what's delivered in order.
+pub fn run(sockets: Sockets, edit caller: Caller, report_every: Duration) {
+  Queue<Arrival>.new(256).with_handle(
+    inbox => tasks.cancel_when(
+      () => handle_arrivals(sockets, edit caller, report_every, inbox),
+      () => {
+        _ = tasks.map_index(sockets.paths.size + 1, at => {
+          socket = sockets.paths.get(at) else sockets.local
+          while receive(socket) is some(bytes) {
+            arrival: Arrival = if at < sockets.paths.size {
+              :from_relay(bytes)
+            } else {
+              :from_program(bytes)
+            }
+
+            if not queue.put(inbox, arrival) { break }
+          }
+
+          queue.close(inbox)
+        })
+      },
+    )
+  )
+}
+
+fn receive(socket: net.Socket) -> List<u8>? {
+  var bytes = List<u8>()
+  loop {
+    match Udp.receive(socket, edit bytes, max_udp_size) {
+      :ok(_, _) => return bytes
+      :refused | :timed_out => {}
+      :closed | :canceled | :malformed => return none
+    }
+  }
+}
+
+fn handle_arrivals(
+  sockets: Sockets,
+  edit caller: Caller,
+  report_every: Duration,
+  inbox: concurrent fn(take Request<Arrival>) -> Response<Arrival>,
+) {
+  start = Clock.monotonic()
+  var now = 0s, next_tick = 0s, next_report = report_every
+  while not tasks.is_canceled() {
+    arrival = tasks.limit_waits(next_tick - now, () => queue.pop(inbox))
+    now = Clock.monotonic() - start
+    var effects = Effects {}
+    match take arrival {
+      :ok(:from_relay(bytes)) => caller.receive(bytes, now, edit effects)
+      :ok(:from_program(bytes)) => match Payload.of(bytes) {
+        some(payload) => caller.send(payload, now, edit effects)
+        none => Log.line("dropped a packet of more than {max_payload_size} bytes")
+      }
+      :not_yet => {}
+      :done => return
+    }
+
+    if now >= next_tick {
+      caller.tick(now, edit effects)
+      next_tick = now + link.tick_interval
+    }
+
+    for datagram in effects.datagrams {
+      socket = sockets.paths.get(datagram.path) else panic("each path has a socket")
+      _ = tasks.limit_waits(
+        max_send_wait,
+        () => Udp.send(socket, sockets.relay.host, sockets.relay.port, datagram.bytes),
+      )
+    }
+
+    for event in effects.events { pass_on(sockets, event) }
+    if now >= next_report and caller.link is some(session) {
+      for route in session.routes {
+        Console.print(describe(route, caller.reports.get(route.label.id), now))
+      }
+
+      next_report = now + report_every
+    }
+  }
+}
+
+fn pass_on(sockets: Sockets, event: Event) {
+  match event {
+    :joined => Console.print("joined")
+    :paired(is_paired) => Console.print(if is_paired { "paired" } else { "unpaired" })
+    :item(:gap(gap)) => Console.print("gap {gap.first}-{gap.last}")
+    :item(:packet(packet)) => {
+      if Udp.send(sockets.local, sockets.deliver.host, sockets.deliver.port, packet.payload)
+          is not :sent {
+        Log.line("couldn't deliver packet {packet.number}")
+      }
+    }
+  }
+}
+
+// This end measures what it sends, and the relay's report has the other direction.
+fn describe(route: Route, report: read Report?, now: Duration) -> Text {
+  name = if route.label.is_backup { "backup {route.label.id}" } else { "path {route.label.id}" }
+  if not route.meter.is_up(now) { return "{name} down" }
+  sending = route.meter.estimate
+  line = "{name} up, round trip {sending.round_trip.ms()} ms, sending {describe_flow(sending)}"
+  if report is some(latest) { "{line}, receiving {describe_flow(latest.estimate)}" } else { line }
+}
+
+fn describe_flow(estimate: Estimate) -> Text {
+  "{estimate.speed * 8 / 1000} kbit/s with {estimate.loss / 10}.{estimate.loss % 10}% lost"
+}

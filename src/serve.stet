@@ -1,0 +1,33 @@
+// Runs the relay on its socket.
+import net
+import tasks
+import ./link
+import ./relay { Datagram, Relay }
+import ./wire
+
+// Returns when it's canceled, or if the socket fails.
+pub fn run(socket: net.Socket, edit relay: Relay<net.Peer>) {
+  start = Clock.monotonic()
+  var bytes = List<u8>(), out = List<Datagram<net.Peer>>(), next_tick = 0s
+  while not tasks.is_canceled() {
+    now = Clock.monotonic() - start
+    if now >= next_tick {
+      relay.tick(now, edit out)
+      next_tick = now + link.tick_interval
+    }
+
+    // A datagram that can't be sent is one more loss on its path.
+    for datagram in out { _ = Udp.reply(socket, datagram.to, datagram.bytes) }
+    out.clear()
+
+    bytes.clear()
+    match tasks.limit_waits(
+      next_tick - now,
+      () => Udp.receive(socket, edit bytes, wire.max_datagram_size),
+    ) {
+      :ok(_, sender) => relay.receive(sender, bytes, Clock.monotonic() - start, edit out)
+      :refused | :timed_out | :canceled => {}
+      :closed | :malformed => return
+    }
+  }
+}
