@@ -19,6 +19,10 @@ const min_speed = 1_000
 const max_speed = 4_000_000_000
 const speed_lifetime = 10s
 
+// A longer delay than `long_queue` is put down to a full path, and not to jitter.
+const short_queue = 20ms
+const long_queue = 60ms
+
 pub type Speed = Int where min_speed <= it <= max_speed  // in bytes per second
 pub type PerMille = Int where 0 <= it <= 1000
 
@@ -132,14 +136,16 @@ fn Meter.update_speed(edit self, earlier: Sample, later: Sample, now: Duration) 
   if elapsed < min_sample_interval.micros() { return }
   bytes = Int(later.receipt.bytes -% earlier.receipt.bytes)
   delivered = bytes * 1_000_000 / elapsed
-  was_queued = later.sent_at + @base_transit <= earlier.receipt.arrived_at
+  queue = later.transit() - @base_transit
 
   var speed: Int = @estimate.speed
-  if was_queued and bytes >= 500 {  // Reports alone are too few to fill any path.
+  if queue > long_queue and bytes >= 500 {  // Reports alone are too few to fill any path.
     speed = (speed + delivered) / 2
     @saturated_at = now
-  } else if delivered >= speed * 3 / 4 {
-    speed = max(delivered, speed + speed / 16)  // It keeps up, so see whether it can take more.
+  } else if delivered > speed {
+    speed = delivered
+  } else if delivered >= speed * 3 / 4 and queue < short_queue {
+    speed = speed + speed / 16  // It keeps up, so see whether it can take more.
   } else if now - @saturated_at > speed_lifetime {
     speed = max(speed, assumed_speed)  // A path that was slow for a while gets another chance.
   }
