@@ -2,6 +2,7 @@
 import net
 import queue { Queue, Request, Response }
 import settings
+import sockets as socket_options { Datagrams }
 import tasks
 import ./caller { Caller, Effects, Event }
 import ./link
@@ -21,6 +22,16 @@ pub data Sockets {
   relay: settings.Peer,
   local: net.Socket,
   deliver: settings.Peer,
+}
+
+// When a gap ends, all that waited behind it comes at once, which would overflow the usual buffer.
+pub fn open_path(host: net.Host) -> net.Socket {
+  socket = net.listen_udp(host, 0)
+  if Datagrams.set_option(socket, :receive_buffer, :number(4 << 20)) is not :done {
+    Log.line("couldn't enlarge the receive buffer for {host}")
+  }
+
+  socket
 }
 
 type Arrival = from_relay(List<u8>) | from_program(List<u8>)

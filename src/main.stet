@@ -67,8 +67,8 @@ fn run_caller(options: CallOptions) -> u8 {
   pair = pairs.parse(given.expose()) catch e { return io.report(2, "PAIR: {e.message}") }
 
   var path_sockets = List<net.Socket>()
-  for host in options.path { path_sockets.push(net.listen_udp(host, 0)) }
-  for host in options.backup { path_sockets.push(net.listen_udp(host, 0)) }
+  for host in options.path { path_sockets.push(call.open_path(host)) }
+  for host in options.backup { path_sockets.push(call.open_path(host)) }
   labels = List.filled_by(path_sockets.size, at => Label {
     id: PathId.of(at) else panic("the options allow no more paths"),
     is_backup: at >= options.path.size,
