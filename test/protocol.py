@@ -1,0 +1,169 @@
+#!/usr/bin/env python3
+"""Callers written from PROTOCOL.md alone, against the built relay, at its largest sizes."""
+import hmac, os, random, socket, struct, subprocess, time
+
+PORT = int(os.environ["PORT"])
+PAIR_COUNT, MAX_PAYLOAD, MAX_HELD = 100, 1280, 4096
+HELLO, WELCOME, PACKET, GAP, PARITY, REPORT = range(1, 7)
+REPORT_FIELDS = ">qQqIIQqHI??"
+rng = random.Random(1)
+
+
+def name(pair):
+    return f"{pair:032}"
+
+
+def secret(pair):
+    return f"the secret of pair {pair}"
+
+
+def sign(key, message):
+    return message + hmac.digest(key, message, "sha256")[:16]
+
+
+def micros():
+    return time.monotonic_ns() // 1000
+
+
+class Caller:
+    """It has one path, and keeps what it's sent in the order of arrival."""
+
+    def __init__(self, pair, is_partner):
+        self.socket = socket.socket(socket.AF_INET, socket.SOCK_DGRAM)
+        self.socket.setsockopt(socket.SOL_SOCKET, socket.SO_RCVBUF, 1 << 20)
+        self.socket.connect(("127.0.0.1", PORT))
+        self.socket.settimeout(10)
+        key, nonce = secret(pair).encode(), rng.randbytes(8)
+        hello = bytes([1, HELLO]) + name(pair).encode() + bytes([is_partner]) + nonce + bytes(16)
+        self.socket.send(sign(key, hello))
+        welcome = self.socket.recv(2000)
+        self.session = welcome[2:10] + nonce
+        assert welcome == sign(key, bytes([1, WELCOME]) + self.session)
+        self.own_key = hmac.digest(key, b"caller" + self.session, "sha256")
+        self.relay_key = hmac.digest(key, b"relay" + self.session, "sha256")
+        self.socket.setblocking(False)
+        self.serial = self.newest = self.arrived_at = self.frames = self.bytes = self.reported_at = 0
+        self.is_paired, self.items, self.parities = False, [], []
+
+    def send(self, kind, body):
+        self.serial += 1
+        header = bytes([1, kind]) + self.session + struct.pack(">B?Q", 0, False, self.serial)
+        self.socket.send(sign(self.own_key, header + body))
+
+    def send_packet(self, number, payload):
+        self.send(PACKET, struct.pack(">Q", number) + payload)
+
+    def poll(self):
+        try:
+            while True:
+                self.receive(self.socket.recv(2000))
+        except BlockingIOError:
+            pass
+        if micros() - self.reported_at >= 100_000:
+            self.reported_at = micros()
+            receipt = self.newest, self.arrived_at, self.frames, self.bytes
+            self.send(REPORT, struct.pack(REPORT_FIELDS, micros(), *receipt, 0, 0, 0, 1000, 1, 0))
+
+    def receive(self, datagram):
+        assert datagram == sign(self.relay_key, datagram[:-16]) and datagram[2:18] == self.session
+        kind, body = datagram[1], datagram[28:-16]
+        self.newest, self.arrived_at = int.from_bytes(datagram[20:28], "big"), micros()
+        self.frames += 1
+        self.bytes += len(datagram)
+        if kind == PACKET:
+            self.items.append((int.from_bytes(body[:8], "big"), body[8:]))
+        elif kind == GAP:
+            self.items.append(struct.unpack(">QQ", body))
+        elif kind == PARITY:
+            self.parities.append(body)
+        else:
+            self.is_paired = struct.unpack(REPORT_FIELDS, body)[-1]
+
+
+def parity(first, payloads):
+    size, total, longest = 0, 0, max(map(len, payloads))
+    for payload in payloads:
+        size ^= len(payload)
+        total ^= int.from_bytes(payload, "little")
+    return struct.pack(">QBH", first, len(payloads), size) + total.to_bytes(longest, "little")
+
+
+def poll_until(callers, is_done, what):
+    deadline = time.monotonic() + 20
+    while not all(is_done(caller) for caller in callers):
+        assert time.monotonic() < deadline, what
+        for caller in callers:
+            caller.poll()
+        time.sleep(0.001)
+
+
+def join(pairs):
+    callers = [Caller(pair, is_partner) for pair in pairs for is_partner in (False, True)]
+    poll_until(callers, lambda caller: caller.is_paired, "a caller wasn't paired")
+    return callers
+
+
+def everyone_talks_at_once():
+    callers = join(range(PAIR_COUNT))
+    groups = [[rng.randbytes(size) for size in (MAX_PAYLOAD, 0, 77, 500)] for _ in callers]
+    for at, caller in enumerate(callers):
+        caller.send(PARITY, parity(0, groups[at]))
+        for number in (3, 2, 1, 0):
+            if number != at % 4:
+                caller.send_packet(number, groups[at][number])
+        for each in callers:
+            each.poll()
+    poll_until(callers, lambda caller: caller.parities, "a group didn't arrive")
+    for at, caller in enumerate(callers):
+        assert caller.items == list(enumerate(groups[at ^ 1]))
+        assert caller.parities == [parity(0, groups[at ^ 1])]
+
+
+def a_full_buffer_gives_up_early():
+    device, partner = callers = join([0])
+    for number in range(1, MAX_HELD + 2):
+        assert partner.items == []
+        device.send_packet(number, bytes(MAX_PAYLOAD))
+        if number % 16 == 0:
+            time.sleep(0.002)
+            partner.poll()
+    poll_until(callers, lambda _: partner.items, "the gap wasn't declared")
+    assert partner.items[:2] == [(0, 0), (1, bytes(MAX_PAYLOAD))]
+
+
+def junk_gets_no_reply():
+    device, partner = join([1])
+    stranger = socket.socket(socket.AF_INET, socket.SOCK_DGRAM)
+    stranger.connect(("127.0.0.1", PORT))
+    for _ in range(50_000):
+        header = bytes([1, rng.randrange(8)]) + device.session + bytes(2)
+        stranger.send(header[: rng.choice((0, 2, 20, 20))] + rng.randbytes(rng.randrange(1500)))
+    stranger.send(bytes(65_507))
+    time.sleep(0.5)
+    device.is_paired = partner.is_paired = False
+    poll_until([device, partner], lambda caller: caller.is_paired, "the flood ended the call")
+    device.send_packet(0, b"still here")
+    poll_until([device, partner], lambda _: partner.items, "nothing arrived after the flood")
+    assert partner.items == [(0, b"still here")]
+    try:
+        assert not stranger.recv(2000, socket.MSG_DONTWAIT), "a stranger got a reply"
+    except BlockingIOError:
+        pass
+
+
+pairs = ",".join(f"{name(pair)}:{secret(pair)}" for pair in range(PAIR_COUNT))
+relay = subprocess.Popen(
+    [os.environ["PROGRAM"], "serve", "--listen", f"127.0.0.1:{PORT}", "--max-wait", "1m"],
+    env={**os.environ, "PAIRS": pairs},
+    stdout=subprocess.PIPE,
+    stderr=subprocess.DEVNULL,
+)
+try:
+    assert relay.stdout.readline().startswith(b"listening")
+    everyone_talks_at_once()
+    a_full_buffer_gives_up_early()
+    junk_gets_no_reply()
+    relay.terminate()
+    assert relay.wait(10) == 0
+finally:
+    relay.kill()
