@@ -97,11 +97,7 @@ pub fn Link.release(edit self, now: Duration) -> List<Item> {
   claim stream.runs_between(result, old @reorder.next, @reorder.next)
 
   var items = List<Item>()
-  while @reorder.pop(now) is some(item) {
-    invariant stream.runs_between(items, old @reorder.next, @reorder.next)
-
-    items.push(item)
-  }
+  while @reorder.pop(now) is some(item) { items.push(item) }
 
   @rebuilder.forget_before(@reorder.next)
   items

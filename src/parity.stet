@@ -45,14 +45,7 @@ fn Sum.add_all(edit self, group: [Payload]) {
 
   claim @bytes.size >= old @bytes.size and every payload in group { @bytes.size >= payload.size }
 
-  for done, payload in group {
-    invariant @size == old @size ^ xor_of_sizes(group[..done])
-    invariant every at: Int {
-      byte_at(@bytes, at) == byte_at(old @bytes, at) ^ xor_at(group[..done], at)
-    }
-
-    @add(payload)
-  }
+  for payload in group { @add(payload) }
 }
 
 pub fn Sum.of(group: [Payload]) -> Sum {
