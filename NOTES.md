@@ -17,3 +17,28 @@
 5. Each packet goes by the path that's expected to deliver it soonest.
 6. Nobody without our secret can join our call, add to it or be sent our traffic.
 7. No datagram, whoever sends it, stops the relay or makes it hold memory without limit.
+
+## Other rules
+- A side is owed only what reaches the relay after its session begins. Earlier packets are dropped
+  with no gap, and so are those given to `call` before it has joined. The sender isn't yet `paired`.
+- A session lasts through any outage, and what was lost meanwhile is declared when a path is back.
+- A session ends when the relay restarts, or another caller joins for the same side. What it had in
+  flight may then be lost with no gap. Two callers on one side keep replacing each other.
+- A gap's numbers are those of the receiver's session. They match the sender's only if both sessions
+  were there before the first packet.
+- The wait begins when a later packet, a parity or a report shows that a packet was sent. A gap is
+  declared within 10 ms of its end, or early if over 4,096 packets are waiting. A packet that comes
+  after its gap is dropped.
+- The packets that waited behind a gap are passed on in one burst, so a program that takes a fast
+  stream from `call` needs a receive buffer for that much.
+- Nothing is sent again, and a sender isn't slowed down. What the paths can't carry is lost.
+- A path is down until its first answer, after a second without one, or if its round trip is over 5 s.
+  So a backup that answers first may carry data at the start of a call. Each end judges for itself.
+- Loss counts against a path's expected arrival, by 500 ms for each frame lost per frame delivered,
+  and so does the time by which its reports are overdue.
+- A path's speed is taken to be 1,000 kbit/s until traffic shows otherwise. A lower estimate is
+  forgotten after ten seconds in which the path wasn't full.
+- Parity adds a quarter to steady traffic. A short group is closed after 50 ms, so a lone packet is
+  in effect sent twice.
+- Reports cost each path, even an idle backup, about 1.3 KB a second each way.
+- `call` drops a packet of over 1,280 bytes with a line in its log, and gives it no number.
