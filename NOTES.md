@@ -11,7 +11,7 @@
 
 ## Rules that must always hold
 1. I get my partner's packets in the order they were sent, and none of them twice.
-2. No packet goes missing without my being told, and I never wait for one longer than the bound.
+2. While our sessions last, I am told of every lost packet, and never wait for one past the bound.
 3. A rebuilt packet is the original, byte for byte, and one loss in a group is rebuilt.
 4. My backup path carries data only while all my other paths are down.
 5. Each packet goes by the path that's expected to deliver it soonest.
