@@ -8,6 +8,9 @@
   Datagrams are signed with it, but not encrypted.
 - **How long is the bounded wait?** 500 ms on each hop, unless the operator sets another.
 - **Is parity "data" for a backup path?** Yes. Only greetings and reports cross an idle backup.
+- **Is a path that hasn't answered yet "down"?** Not in a session's first 5 s, which is the longest
+  round trip that's allowed. That spares the backup as a call begins. The price is that a call whose
+  other paths are dead from the start isn't `paired` for 5 s.
 
 ## Rules that must always hold
 1. I get my partner's packets in the order they were sent, and none of them twice.
@@ -32,8 +35,10 @@
 - The packets that waited behind a gap are passed on in one burst, so a program that takes a fast
   stream from `call` needs a receive buffer for that much.
 - Nothing is sent again, and a sender isn't slowed down. What the paths can't carry is lost.
-- A path is down until its first answer, after a second without one, or if its round trip is over 5 s.
-  So a backup that answers first may carry data at the start of a call. Each end judges for itself.
+- A path carries data from its first answer. It's down after a second without another, or if its
+  round trip is over 5 s, and stays down until it answers again. Each end judges for itself.
+- The relay learns of a path from its first frame, so it uses no backup in a session's first 2.5 s.
+  What's sent while no path may carry it is lost, and declared as a gap.
 - Loss counts against a path's expected arrival, by 500 ms for each frame lost per frame delivered,
   and so does the time by which its reports are overdue.
 - A path's speed is taken to be 1,000 kbit/s until traffic shows otherwise. A lower estimate is

@@ -56,6 +56,8 @@ Each end sends a report on every path each 100 ms.
 | 2 | the share of the writer's frames that it loses, in thousandths |
 | 4 | its speed from the writer, in bytes per second, from 1,000 to 4,000,000,000 |
 | flag | the writer takes the path to be up |
-| flag | from the relay: it has a path up to the pair's other side |
+| flag | from the relay: it has a path that may carry data to the pair's other side |
 
 A path is up for one second after each report that shows a higher serial than those before it.
+A backup carries packets, gaps and parity only while no other path is up. In a session's first 5 s it
+also waits for the other paths' first answers, and in the first 2.5 s the relay doesn't use one.

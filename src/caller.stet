@@ -45,16 +45,16 @@ pub fn Caller.receive(edit self, datagram: [u8], now: Duration, edit out: Effect
   match take wire.decode(signing.without_tag(datagram) else return) else return {
     :welcome(session) => {
       is_new = session.nonce == @nonce and session.ticket != @link?.session.ticket
-      if is_new and @key.has_signed(datagram) { @begin_session(session, edit out) }
+      if is_new and @key.has_signed(datagram) { @begin_session(session, now, edit out) }
     }
     :frame(frame) => @receive_frame(frame, datagram, now, edit out)
     :hello(_) => {}
   }
 }
 
-fn Caller.begin_session(edit self, session: SessionId, edit out: Effects) {
+fn Caller.begin_session(edit self, session: SessionId, now: Duration, edit out: Effects) {
   @end_session(edit out)
-  var link = Link(:caller, @key, session, @max_wait)
+  var link = Link(:caller, @key, session, @max_wait, now)
   for label in @labels { _ = link.add_path(label) }
   @link = link
 
@@ -99,7 +99,8 @@ pub fn Caller.tick(edit self, now: Duration, edit out: Effects) {
     @say_hello(edit out)
   }
 
-  is_paired = is_up and @reports.values().max_by(report => report.written_at)?.is_paired == true
+  can_send = @link is some(link) and link.can_send(now)
+  is_paired = can_send and @reports.values().max_by(report => report.written_at)?.is_paired == true
   if is_paired != @is_paired { out.events.push(:paired(is_paired)) }
   @is_paired = is_paired
 }

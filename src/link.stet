@@ -2,7 +2,7 @@
 // relay and its callers both use it.
 import ./groups { Grouper, Rebuilder }
 import ./meter { report_interval }
-import ./paths { Label, PathId, Route, may_carry_data }
+import ./paths { Label, PathId, Route, Start, may_carry_data }
 import ./reorder { Reorder }
 import ./signing { Key }
 import ./stream { Count, Gap, Item, Packet, max_count }
@@ -22,6 +22,7 @@ pub type Link {
   end: End,
   own_key: Key,
   far_key: Key,
+  start: Start,
   pub readonly routes: List<Route> = [],
   next_report_at: Duration = 0s,
   count: Count = 0,  // how many packets have been numbered
@@ -30,13 +31,20 @@ pub type Link {
   reorder: Reorder,
 }
 
-pub fn Link.new(end: End, pair_key: Key, session: SessionId, max_wait: Duration) -> Link {
+pub fn Link.new(
+  end: End,
+  pair_key: Key,
+  session: SessionId,
+  max_wait: Duration,
+  now: Duration,
+) -> Link {
   far_end: End = if end is :caller { :relay } else { :caller }
   Link {
     session,
     end,
     own_key: session_key(pair_key, session, end),
     far_key: session_key(pair_key, session, far_end),
+    start: Start { at: now, knows_every_path: end is :caller },
     reorder: Reorder(max_wait),
   }
 }
@@ -56,6 +64,11 @@ pub fn Link.add_path(edit self, label: Label) -> Int {
 }
 
 pub fn Link.is_up(self, now: Duration) -> Bool { @routes.any(route => route.meter.is_up(now)) }
+
+// Whether some path may carry data. That takes longer than being up, if only a backup has answered.
+pub fn Link.can_send(self, now: Duration) -> Bool {
+  paths.choose(@routes, @start, wire.max_datagram_size, now) is not none
+}
 
 pub fn Link.is_authentic(self, datagram: [u8]) -> Bool { @far_key.has_signed(datagram) }
 
@@ -109,7 +122,7 @@ pub fn Link.finish(take self) -> List<Item> { @release(forever) }
 // The session has used up its packet numbers, so it has to be replaced.
 pub data OutOfNumbers {}
 
-// Gives a packet or a gap this link's next numbers, and sends it. If every path is down it's
+// Gives a packet or a gap this link's next numbers, and sends it. If no path may carry it, it's
 // dropped, and the far end later finds a gap in its place.
 pub fn Link.send(edit self, take item: Item, now: Duration, edit out: List<Outgoing>)
     fails OutOfNumbers {
@@ -128,7 +141,7 @@ pub fn Link.send(edit self, take item: Item, now: Duration, edit out: List<Outgo
 }
 
 fn Link.send_data(edit self, take body: Body, now: Duration, edit out: List<Outgoing>) {
-  at = paths.choose(@routes, wire.datagram_size(body), now) else return
+  at = paths.choose(@routes, @start, wire.datagram_size(body), now) else return
   @transmit(at, body, now, edit out)
 }
 
@@ -139,7 +152,7 @@ pub fn Link.tick(edit self, is_paired: Bool, now: Duration, edit out: List<Outgo
   @next_report_at = now + report_interval
 
   // On any other path the count could overtake the packets, and make them look lost.
-  data_path = paths.choose(@routes, wire.max_datagram_size, now)
+  data_path = paths.choose(@routes, @start, wire.max_datagram_size, now)
   for at in 0..@routes.size {
     route = @routes[at]
     if @end is :relay and now - route.tally.receipt.arrived_at > quiet_after { continue }
@@ -159,7 +172,7 @@ pub fn Link.tick(edit self, is_paired: Bool, now: Duration, edit out: List<Outgo
 // Every frame is sent from here.
 fn Link.transmit(edit self, at: Int, take body: Body, now: Duration, edit out: List<Outgoing>) {
   require 0 <= at < @routes.size
-  proved require body is :report(_) or may_carry_data(@routes, @routes[at], now)
+  proved require body is :report(_) or may_carry_data(@routes, @routes[at], @start, now)
 
   edit route = @routes[at]
   serial = route.meter.send(wire.datagram_size(body), now)

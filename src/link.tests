@@ -3,8 +3,8 @@ import ./stream { Payload }
 
 const session: SessionId = SessionId { ticket: 1, nonce: 2 }
 
-fn new_link(end: End) -> Link {
-  Link(end, Key(copy "0123456789abcdef".bytes), session, 500ms)
+fn new_link(end: End, now: Duration = 0s) -> Link {
+  Link(end, Key(copy "0123456789abcdef".bytes), session, 500ms, now)
 }
 
 fn frame_in(datagram: [u8]) -> Frame {
@@ -18,7 +18,7 @@ fn payload(number: Int) -> Payload { List.filled_by(900 + number % 200, i => u8.
 // A caller that sends to the relay, with a line each way for each path.
 type Bench {
   caller: Link = new_link(:caller),
-  relay: Link = new_link(:relay),
+  relay: Link = new_link(:relay, 1h),
   up: List<Line<List<u8>>> = [],
   down: List<Line<List<u8>>> = [],
   now: Duration = 0s,
@@ -198,7 +198,7 @@ test "a frame is refused if it's reflected, or from another session" {
   caller.tick(false, 0s, edit out)
   bytes = out[0].bytes
   var other =
-    Link(:relay, Key(copy "0123456789abcdef".bytes), SessionId { ticket: 1, nonce: 3 }, 1s)
+    Link(:relay, Key(copy "0123456789abcdef".bytes), SessionId { ticket: 1, nonce: 3 }, 1s, 0s)
   var relay = new_link(:relay)
   expect caller.receive(frame_in(bytes), bytes, 0s) == :forged
   expect other.receive(frame_in(bytes), bytes, 0s) == :forged

@@ -71,7 +71,7 @@ fn Phone.new(name: Str, pair: Str, side: pairs.Side) -> Phone {
   hello = Hello { pair: pairs.parse(pair).name, side, nonce: wire.random_id() }
   reply = exchange(name, key_of(pair).sign(wire.encode(:hello(hello))))
   some(:welcome(session)) = message_in(reply) else panic("{name} wasn't welcomed")
-  var link = Link(:caller, key_of(pair), session, 1m)
+  var link = Link(:caller, key_of(pair), session, 1m, now())
   _ = link.add_path(paths.Label { id: 0 })
   Phone { name, link }
 }

@@ -1,5 +1,5 @@
 // Chooses the path for each packet.
-import ./meter { Meter }
+import ./meter { Meter, max_round_trip }
 import ./tally { Tally }
 
 pub const max_paths = 8
@@ -11,32 +11,68 @@ pub data Label { id: PathId, is_backup: Bool = false }
 
 pub data Route { label: Label, meter: Meter = Meter(), tally: Tally = Tally() }
 
-pub spec fn may_carry_data(routes: [Route], route: Route, now: Duration) -> Bool {
-  route.meter.is_up(now)
+// How a session began. For a while after that, a path that hasn't answered may only be slow.
+pub data Start {
+  at: Duration,
+  knows_every_path: Bool,  // The relay doesn't, since it learns of a path from its first frame.
+}
+
+// These three are the backup rule. They share no function or constant with the code.
+pub spec fn is_working(route: Route, now: Duration) -> Bool {
+  route.meter.confirmed_at is some(time) and now - time < 1s
+}
+
+spec fn is_down(route: Route, start: Start, now: Duration) -> Bool {
+  match route.meter.confirmed_at {
+    some(time) => now - time >= 1s
+    none => now - start.at >= 5s
+  }
+}
+
+pub spec fn may_carry_data(routes: [Route], route: Route, start: Start, now: Duration) -> Bool {
+  is_working(route, now)
     and if route.label.is_backup {
-      every other in routes { other.label.is_backup or not other.meter.is_up(now) }
+      (start.knows_every_path or now - start.at >= 2.5s)
+        and every other in routes { other.label.is_backup or is_down(other, start, now) }
     }
 }
 
 // Returns the position of the path for a datagram of this size.
-pub fn choose(routes: [Route], size: u16, now: Duration) -> Int? {
-  claim (result is none) == every route in routes { not route.meter.is_up(now) }
+pub fn choose(routes: [Route], start: Start, size: u16, now: Duration) -> Int? {
+  claim if result is none {
+    every route in routes { not may_carry_data(routes, route, start, now) }
+  }
+
   claim if result is some(at) {
-    0 <= at < routes.size and may_carry_data(routes, routes[at], now)
+    0 <= at < routes.size and may_carry_data(routes, routes[at], start, now)
   }
 
   claim if result is some(at) {
     every other in routes {
-      if may_carry_data(routes, other, now) {
+      if may_carry_data(routes, other, start, now) {
         routes[at].meter.expected_arrival(size, now) <= other.meter.expected_arrival(size, now)
       }
     }
   }
 
+  // Waiting for a path that never answers holds up a call for five seconds at most.
+  claim if now - start.at >= 5s and result is none {
+    every route in routes { not is_working(route, now) }
+  }
+
   best = try routes.find_min_by(route => rank(route, size, now))
-  if routes[best].meter.is_up(now) { best } else { none }
+  if not routes[best].meter.is_up(now) { return none }
+  if routes[best].label.is_backup and awaits_main_path(routes, start, now) { none } else { best }
 }
 
 fn rank(route: Route, size: u16, now: Duration) -> (Bool, Bool, Duration) {
   (not route.meter.is_up(now), route.label.is_backup, route.meter.expected_arrival(size, now))
+}
+
+// Whether a path that isn't a backup may be about to give its first answer.
+fn awaits_main_path(routes: [Route], start: Start, now: Duration) -> Bool {
+  age = now - start.at
+  if not start.knows_every_path and age < max_round_trip / 2 { return true }
+  age < max_round_trip
+    and routes.any(route => not route.label.is_backup and route.meter.confirmed_at is none)
 }

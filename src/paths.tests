@@ -10,19 +10,37 @@ fn measured(id: PathId, delay: Duration, is_backup: Bool = false) -> Route {
 
 fn unanswered(id: PathId) -> Route { Route { label: Label { id } } }
 
-expect choose([], 1000, 1s) is none
-expect choose([unanswered(0)], 1000, 1s) is none
-expect choose([measured(0, 30ms), measured(1, 20ms), unanswered(2)], 1000, 1s) == 1
-expect choose([measured(0, 20ms), measured(1, 20ms)], 1000, 1s) == 0
-expect choose([measured(0, 20ms)], 1000, 2s) is none
+const long_ago: Start = Start { at: -1h, knows_every_path: false }
 
-expect choose([measured(0, 1ms, is_backup: true), measured(1, 900ms)], 1000, 1s) == 1
-expect choose([unanswered(0), measured(1, 9ms, true), measured(2, 5ms, true)], 1000, 1s) == 2
+expect choose([], long_ago, 1000, 1s) is none
+expect choose([unanswered(0)], long_ago, 1000, 1s) is none
+expect choose([measured(0, 30ms), measured(1, 20ms), unanswered(2)], long_ago, 1000, 1s) == 1
+expect choose([measured(0, 20ms), measured(1, 20ms)], long_ago, 1000, 1s) == 0
+expect choose([measured(0, 20ms)], long_ago, 1000, 2s) is none
+
+expect choose([measured(0, 1ms, is_backup: true), measured(1, 900ms)], long_ago, 1000, 1s) == 1
+
+expect choose([unanswered(0), measured(1, 9ms, true), measured(2, 5ms, true)], long_ago, 1000, 1s)
+  == 2
+
+test "a backup waits five seconds for a path that has never answered" {
+  routes = [unanswered(0), measured(1, 5ms, is_backup: true)]
+  knows_every_path = each(true, false)
+  expect choose(routes, Start { at: 1s - 4999ms, knows_every_path }, 1000, 1s) is none
+  expect choose(routes, Start { at: 1s - 5s, knows_every_path }, 1000, 1s) == 1
+}
+
+test "at the relay, a backup also waits for paths that haven't been heard of" {
+  routes = [measured(1, 5ms, is_backup: true)]
+  expect choose(routes, Start { at: 1s, knows_every_path: true }, 1000, 1s) == 0
+  expect choose(routes, Start { at: 1s - 2499ms, knows_every_path: false }, 1000, 1s) is none
+  expect choose(routes, Start { at: 1s - 2.5s, knows_every_path: false }, 1000, 1s) == 0
+}
 
 test "a burst spills onto a slower path once the queue makes up the difference" {
   var routes = [measured(0, 20ms), measured(1, 40ms)], chosen = List<Int>()
   for _ in 0..7 {
-    at = choose(routes, 1000, 1s) else panic("both are up")
+    at = choose(routes, long_ago, 1000, 1s) else panic("both are up")
     _ = routes[at].meter.send(1000, 1s)  // This takes 8 ms.
     chosen.push(at)
   }

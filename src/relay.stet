@@ -93,7 +93,7 @@ fn Relay.receive_frame(
 ) {
   id = copy (@tickets.get(frame.session.ticket) else return)
   if frame.session.ticket == @seat(id).offer {
-    link = Link(:relay, @seat(id).key, frame.session, @max_wait)
+    link = Link(:relay, @seat(id).key, frame.session, @max_wait, now)
     if not link.is_authentic(datagram) { return }
     @begin_call(id, link, now, edit out)
   }
@@ -176,7 +176,7 @@ fn Call.address(self, take frames: List<Outgoing>, edit out: List<Datagram<Addre
 // Declares the gaps that are overdue, and sends the parity and the reports that are due.
 pub fn Relay.tick(edit self, now: Duration, edit out: List<Datagram<Address>>) {
   for id in @seats.filter_map((id, seat) => if seat.call is none { none } else { copy id }) {
-    is_paired = @seat(id.opposite()).call is some(other) and other.link.is_up(now)
+    is_paired = @seat(id.opposite()).call is some(other) and other.link.can_send(now)
     edit call = @seat(id).call else continue
     var frames = List<Outgoing>()
     call.link.tick(is_paired, now, edit frames)

@@ -14,6 +14,7 @@ type Phone {
   port: Int = 0,
   events: List<Event> = [],
   recording: List<List<u8>> = [],  // all that it has sent and been sent
+  carried: [Int; 2] = [0, 0],      // the packets, gaps and parities put on each path, either way
 }
 
 // Each pair's device is at an even position, and its partner is next.
@@ -25,29 +26,36 @@ fn pair(number: Int) -> Pair {
 
 fn new_relay() -> Relay<Place> { Relay<Place>([pair(0), pair(1), pair(2)], 500ms) }
 
-fn new_caller(phone: Int) -> Caller {
-  labels: List<Label> = [Label { id: 0 }, Label { id: 1 }]
+fn new_caller(phone: Int, has_backup: Bool = false) -> Caller {
+  labels: List<Label> = [Label { id: 0 }, Label { id: 1, is_backup: has_backup }]
   Caller(pair(phone / 2), if phone % 2 == 0 { :device } else { :partner }, labels, 500ms)
+}
+
+fn Phone.new(at: Int, qualities: [Quality; 2], has_backup: Bool = false) -> Phone {
+  Phone {
+    caller: new_caller(at, has_backup),
+    up: List.filled_by(2, path => line.new(qualities[path], at * 4 + path)),
+    down: List.filled_by(2, path => line.new(qualities[path], at * 4 + path + 2)),
+  }
 }
 
 fn World.new(phones: Int = 2, quality: Quality = Quality {}) -> World {
   var world = World { relay: new_relay() }
-  for at in 0..phones {
-    world.phones.push(Phone {
-      caller: new_caller(at),
-      up: List.filled_by(2, path => line.new(quality, at * 4 + path)),
-      down: List.filled_by(2, path => line.new(quality, at * 4 + path + 2)),
-    })
-  }
-
+  for at in 0..phones { world.phones.push(Phone(at, [quality, quality])) }
   world.run(1s)
   world
+}
+
+fn is_data(datagram: [u8]) -> Bool {
+  wire.decode(datagram[..datagram.size - signing.tag_size]) is some(:frame(frame))
+    and frame.body is not :report(_)
 }
 
 fn Phone.apply(edit self, take effects: Effects, now: Duration) {
   for each in effects.datagrams {
     @up[each.path].send(each.bytes, each.bytes.size, now)
     @recording.push(each.bytes)
+    if is_data(each.bytes) { @carried[each.path] += 1 }
   }
 
   @events.extend(effects.events)
@@ -100,12 +108,23 @@ fn World.run(edit self, length: Duration) {
     @relay.tick(@now, edit out)
     for each in out {
       edit phone = @phones[each.to.phone]
+      if is_data(each.bytes) { phone.carried[each.to.path] += 1 }
       if each.to.port == phone.port {
         phone.down[each.to.path].send(each.bytes, each.bytes.size, @now)
       }
     }
   }
 }
+
+// The first pair's sides each send 50 packets a second.
+fn World.talk(edit self, length: Duration, text: Str) {
+  for _ in 0..length / 20ms {
+    for phone in 0..2 { @say(phone, text) }
+    @run(20ms)
+  }
+}
+
+fn Phone.times_heard(self, text: Str) -> Int { @heard().count(each => each == text) }
 
 test "a caller is told when the other side comes and goes, and gets a report on each path" {
   var world = World()
@@ -150,6 +169,50 @@ test "a session outlasts either side's outage, and what was lost is declared" {
   world.say(0, "a")
   world.run(1s)
   expect world.phones[1].heard() == ["?", "?", "?", "a"] and world.phones[broken].joins() == 1
+}
+
+// A call that's about to begin, whose device has this main path and a quick backup.
+fn World.with_backup(main: Quality) -> World {
+  device = Phone(0, [main, Quality { delay: 5ms }], has_backup: true)
+  World { relay: new_relay(), phones: [device, Phone(1, [Quality {}, Quality {}])] }
+}
+
+test "a backup carries nothing as a call begins, though it answers long before the main path" {
+  var world = World.with_backup(Quality { delay: each(150ms, 700ms, 1.5s) })
+  world.talk(6s, "early")
+  world.talk(1s, "late")
+  world.run(2s)
+  expect world.phones[0].carried[1] == 0
+  for phone in world.phones { expect phone.times_heard("late") == 50 }
+}
+
+test "a call with only its backup working is paired after five seconds, and then loses nothing" {
+  var world = World.with_backup(Quality { loss: 1.0 })
+  world.run(2.5s)
+  for phone in world.phones { expect phone.events == [:joined] }
+
+  // The relay hasn't heard of the main path, so it waits only half as long as the device.
+  world.run(2.5s)
+  expect world.phones[0].events == [:joined] and world.phones[1].events.last() == :paired(true)
+  world.run(200ms)
+  for phone in world.phones { expect phone.events == [:joined, :paired(true)] }
+
+  // The main path is then heard from, but one that doesn't answer mustn't displace the backup.
+  world.phones[0].up[0].quality.loss = 0.0
+  world.talk(1s, "a")
+  world.run(200ms)
+  for phone in world.phones { expect phone.heard() == List.filled(50, "a") }
+}
+
+test "a backup takes over a second after the main path fails, even early in a call" {
+  var world = World.with_backup(Quality {})
+  world.run(1.5s)
+  world.phones[0].up[0].quality.loss = 1.0
+  world.phones[0].down[0].quality.loss = 1.0
+  world.run(1.1s)
+  world.talk(1s, "a")
+  world.run(200ms)
+  for phone in world.phones { expect phone.heard() == List.filled(50, "a") }
 }
 
 test "a call carries on when a modem's address changes" {
