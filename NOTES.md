@@ -39,6 +39,10 @@
   round trip is over 5 s, and stays down until it answers again. Each end judges for itself.
 - The relay learns of a path from its first frame, so it uses no backup in a session's first 2.5 s.
   What's sent while no path may carry it is lost, and declared as a gap.
+- When a modem's address changes, what the relay sends on that path is lost for about 300 ms, or
+  longer on a slow path, until the new address has answered a probe.
+- Someone who copies a caller's datagrams can be sent a welcome, and a report while that path is new,
+  down or silent. A report has the path's measurements, and none of the call's packets.
 - Loss counts against a path's expected arrival, by 500 ms for each frame lost per frame delivered,
   and so does the time by which its reports are overdue.
 - A path's speed is taken to be 1,000 kbit/s until traffic shows otherwise. A lower estimate is

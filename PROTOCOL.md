@@ -29,7 +29,7 @@ HMAC(secret, "relay" + ticket + nonce).
 
 A frame begins with the ticket (8), the nonce (8), the path's number (1, below 8), flag: is a backup,
 and a serial (8). Each end counts serials from 1 on each path. A path's first frame adds it to the
-session, and settles whether it's a backup. The relay sends to wherever its highest serial came from.
+session, and settles whether it's a backup.
 
 | Kind | Further fields |
 |-|-|
@@ -61,3 +61,14 @@ Each end sends a report on every path each 100 ms.
 A path is up for one second after each report that shows a higher serial than those before it.
 A backup carries packets, gaps and parity only while no other path is up. In a session's first 5 s it
 also waits for the other paths' first answers, and in the first 2.5 s the relay doesn't use one.
+
+## Addresses
+Anyone can copy a frame and send it from their own address, so that alone moves nothing. The relay
+sends a path's frames to its *home*, an address that has been shown to reach the caller.
+
+A path is in doubt if it has no home yet, if it's down, or if no frame has come from its home for
+150 ms. The relay then answers each recent report from another address with a *probe*, which is a
+report that goes to that address alone. If the path is still in doubt when the caller's report gives
+that probe's serial as the highest received, that address becomes its home.
+
+A caller treats a probe like any other report.

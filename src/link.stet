@@ -6,6 +6,7 @@ import ./paths { Label, PathId, Route, Start, may_carry_data }
 import ./reorder { Reorder }
 import ./signing { Key }
 import ./stream { Count, Gap, Item, Packet, max_count }
+import ./tally { Serial }
 import ./wire { Body, Frame, Report, SessionId }
 
 // How often `tick` and `release` should be called.
@@ -61,6 +62,10 @@ pub fn Link.add_path(edit self, label: Label) -> Int {
   if @routes.find_where(route => route.label.id == label.id) is some(at) { return at }
   @routes.push(Route { label })
   @routes.size - 1
+}
+
+pub fn Link.route(self, path: PathId) -> read Route? {
+  @routes.first_where(route => route.label.id == path)
 }
 
 pub fn Link.is_up(self, now: Duration) -> Bool { @routes.any(route => route.meter.is_up(now)) }
@@ -142,11 +147,17 @@ pub fn Link.send(edit self, take item: Item, now: Duration, edit out: List<Outgo
 
 fn Link.send_data(edit self, take body: Body, now: Duration, edit out: List<Outgoing>) {
   at = paths.choose(@routes, @start, wire.datagram_size(body), now) else return
-  @transmit(at, body, now, edit out)
+  out.push(@transmit(at, body, now))
 }
 
-// Sends the parity and the reports that are due.
-pub fn Link.tick(edit self, is_paired: Bool, now: Duration, edit out: List<Outgoing>) {
+// Sends the parity and the reports that are due. The relay skips the paths that have no address.
+pub fn Link.tick(
+  edit self,
+  is_paired: Bool,
+  now: Duration,
+  edit out: List<Outgoing>,
+  skipped: [PathId] = [],
+) {
   if @grouper.close_if_old(now) is some(parity) { @send_data(:parity(parity), now, edit out) }
   if now < @next_report_at { return }
   @next_report_at = now + report_interval
@@ -155,27 +166,38 @@ pub fn Link.tick(edit self, is_paired: Bool, now: Duration, edit out: List<Outgo
   data_path = paths.choose(@routes, @start, wire.max_datagram_size, now)
   for at in 0..@routes.size {
     route = @routes[at]
+    if skipped.has(route.label.id) { continue }
     if @end is :relay and now - route.tally.receipt.arrived_at > quiet_after { continue }
-    report = Report {
-      written_at: now,
-      receipt: route.tally.receipt,
-      count: if data_path == at { @count } else { 0 },
-      estimate: route.meter.estimate,
-      is_up: route.meter.is_up(now),
-      is_paired,
-    }
+    report = report_on(route, if data_path == at { @count } else { 0 }, is_paired, now)
+    out.push(@transmit(at, :report(report), now))
+  }
+}
 
-    @transmit(at, :report(report), now, edit out)
+// Returns an extra report for the relay to try an address with, and its serial.
+pub fn Link.probe(edit self, path: PathId, is_paired: Bool, now: Duration) -> (Serial, List<u8>)? {
+  at = try @routes.find_where(route => route.label.id == path)
+  frame = @transmit(at, :report(report_on(@routes[at], 0, is_paired, now)), now)
+  (try Serial.of(@routes[at].meter.last_serial), take frame.bytes)
+}
+
+fn report_on(route: Route, count: Count, is_paired: Bool, now: Duration) -> Report {
+  Report {
+    written_at: now,
+    receipt: route.tally.receipt,
+    count,
+    estimate: route.meter.estimate,
+    is_up: route.meter.is_up(now),
+    is_paired,
   }
 }
 
 // Every frame is sent from here.
-fn Link.transmit(edit self, at: Int, take body: Body, now: Duration, edit out: List<Outgoing>) {
+fn Link.transmit(edit self, at: Int, take body: Body, now: Duration) -> Outgoing {
   require 0 <= at < @routes.size
   proved require body is :report(_) or may_carry_data(@routes, @routes[at], @start, now)
 
   edit route = @routes[at]
   serial = route.meter.send(wire.datagram_size(body), now)
   frame = Frame { session: @session, path: route.label, serial, body }
-  out.push(Outgoing { path: route.label.id, bytes: @own_key.sign(wire.encode(:frame(frame))) })
+  Outgoing { path: route.label.id, bytes: @own_key.sign(wire.encode(:frame(frame))) }
 }

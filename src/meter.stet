@@ -40,7 +40,7 @@ fn Sample.transit(self) -> Duration { @receipt.arrived_at - @sent_at }
 pub type Meter {
   pub readonly estimate: Estimate = Estimate {},
   pub readonly confirmed_at: Duration? = none,  // when the latest new receipt came
-  last_serial: u64 = 0,
+  pub readonly last_serial: u64 = 0,
   in_flight: Deque<Sent> = Deque(),
   samples: Deque<Sample> = Deque(),
   base_transit: Duration = 0s,  // the transit when nothing is queued

@@ -1,6 +1,7 @@
 // The relay's state and rules. Nothing here waits or touches a socket. An address is a parameter,
 // so that tests can make their own.
 import ./link { Link, Outgoing }
+import ./locator { Locator, Probe }
 import ./pairs { Name, Pair, Side }
 import ./paths { PathId }
 import ./signing { Key }
@@ -9,11 +10,11 @@ import ./wire { Frame, Hello, SessionId }
 
 pub data Datagram<Address> { to: Address, bytes: List<u8> }
 
-// A session, and where each of its paths was last heard from.
-type Call<Address: Plain> { link: Link, addresses: Map<PathId, Address> = Map() }
+// A session, and where each of its paths leads.
+type Call<Address: Plain + Equal> { link: Link, locators: Map<PathId, Locator<Address>> = Map() }
 
 // The place for one side of a pair.
-type Seat<Address: Plain> {
+type Seat<Address: Plain + Equal> {
   key: Key,
   offer: u64,  // the ticket for its next session
   call: Call<Address>? = none,
@@ -25,13 +26,13 @@ fn SeatId.opposite(self) -> SeatId {
   SeatId { pair: @pair, side: if @side is :device { :partner } else { :device } }
 }
 
-pub type Relay<Address: Plain> {
+pub type Relay<Address: Plain + Equal> {
   max_wait: Duration,
   seats: Map<SeatId, Seat<Address>> = Map(),
   tickets: Map<u64, SeatId> = Map(),  // each seat's offer, and its session's ticket
 }
 
-pub fn Relay.new<Address: Plain>(pairs: [Pair], max_wait: Duration) -> Relay<Address> {
+pub fn Relay.new<Address: Plain + Equal>(pairs: [Pair], max_wait: Duration) -> Relay<Address> {
   var relay = Relay<Address> { max_wait }
   for pair in pairs {
     for side in Side.all {
@@ -98,15 +99,65 @@ fn Relay.receive_frame(
     @begin_call(id, link, now, edit out)
   }
 
-  edit call = @seat(id).call else panic("a ticket is a seat's offer, or else its session's")
   path = frame.path.id
-  match call.link.receive(frame, datagram, now) {
+  match @call(id).receive(sender, frame, datagram, now) {
     :forged => return
-    :newest => call.addresses[path] = sender  // A modem's address can change.
-    :older => {}                              // It may be a recording, sent from anywhere.
+    :accepted => {}
+    :from_elsewhere => {
+      is_paired = @is_paired(id, now)
+      out.push(@call(id).probe(path, sender, is_paired, now))
+    }
   }
 
-  @forward(id, call.link.release(now), now, edit out)
+  items = @call(id).link.release(now)
+  @forward(id, items, now, edit out)
+}
+
+fn Relay.call(self, id: SeatId) -> edit Call<Address> {
+  @seat(id).call else panic("a ticket is a seat's offer, or else its session's")
+}
+
+fn Relay.is_paired(self, id: SeatId, now: Duration) -> Bool {
+  @seat(id.opposite()).call is some(other) and other.link.can_send(now)
+}
+
+// A frame `from_elsewhere` is accepted too, and its sender is worth a probe.
+type Arrival = forged | accepted | from_elsewhere
+
+fn Call.receive(
+  edit self,
+  sender: Address,
+  take frame: Frame,
+  datagram: [u8],
+  now: Duration,
+) -> Arrival {
+  (path, serial) = (frame.path.id, frame.serial)
+  confirmed: u64? = if frame.body is :report(report) { report.receipt.newest } else { none }
+  was_up = @link.route(path) is some(before) and before.meter.is_up(now)
+  if @link.receive(frame, datagram, now) is :forged { return :forged }
+
+  edit locator = @locators.get_or_insert_by(path, () => Locator())
+  locator.hear(sender, now)
+
+  // Only a report earns a probe, so a forged address is never sent more than it seemed to send.
+  locator.confirm(confirmed else return :accepted, was_up, now)
+  route = @link.route(path) else panic("a frame adds its path")
+  is_worth_probing = locator.home != sender
+    and locator.is_in_doubt(route.meter.is_up(now), now)
+    and route.tally.is_recent(serial, now)
+  if is_worth_probing { :from_elsewhere } else { :accepted }
+}
+
+fn Call.probe(
+  edit self,
+  path: PathId,
+  to: Address,
+  is_paired: Bool,
+  now: Duration,
+) -> Datagram<Address> {
+  (serial, bytes) = @link.probe(path, is_paired, now) else panic("a frame adds its path")
+  @locators.get_or_insert_by(path, () => Locator()).add_probe(Probe { serial, to })
+  Datagram { to, bytes }
 }
 
 fn Relay.begin_call(
@@ -166,9 +217,11 @@ fn Call.send(
   true
 }
 
+// A path can be up and have no home, if a flood pushed out the probe that was answered. What's sent
+// on it is then lost, until another is.
 fn Call.address(self, take frames: List<Outgoing>, edit out: List<Datagram<Address>>) {
   for frame in take frames {
-    to = @addresses.get(frame.path) else panic("a path's first frame gave its address")
+    to = @locators.get(frame.path)?.home else continue
     out.push(Datagram { to, bytes: take frame.bytes })
   }
 }
@@ -176,10 +229,11 @@ fn Call.address(self, take frames: List<Outgoing>, edit out: List<Datagram<Addre
 // Declares the gaps that are overdue, and sends the parity and the reports that are due.
 pub fn Relay.tick(edit self, now: Duration, edit out: List<Datagram<Address>>) {
   for id in @seats.filter_map((id, seat) => if seat.call is none { none } else { copy id }) {
-    is_paired = @seat(id.opposite()).call is some(other) and other.link.can_send(now)
+    is_paired = @is_paired(id, now)
     edit call = @seat(id).call else continue
     var frames = List<Outgoing>()
-    call.link.tick(is_paired, now, edit frames)
+    homeless = call.locators.filter_map((path, each) => if each.home is none { path } else { none })
+    call.link.tick(is_paired, now, edit frames, skipped: homeless)
     call.address(frames, edit out)
     @forward(id, call.link.release(now), now, edit out)
   }

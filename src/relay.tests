@@ -17,8 +17,23 @@ type Phone {
   carried: [Int; 2] = [0, 0],      // the packets, gaps and parities put on each path, either way
 }
 
+// Someone with no secret, who sees what the first device sends. From each of their ports, they get
+// a copy to the relay ahead of the original.
+data Stranger {
+  ports: Int = 0,
+  passes_reports_on: Bool = false,  // to the device, as if from the relay
+  received: List<List<u8>> = [],
+}
+
+const first_stranger_port = 666
+
 // Each pair's device is at an even position, and its partner is next.
-type World { relay: Relay<Place>, phones: List<Phone> = [], now: Duration = 0s }
+type World {
+  relay: Relay<Place>,
+  phones: List<Phone> = [],
+  stranger: Stranger = Stranger {},
+  now: Duration = 0s,
+}
 
 fn pair(number: Int) -> Pair {
   pairs.parse("pair-{number}:0123456789abcdef-{number}") catch _ { panic("that's a valid pair") }
@@ -39,8 +54,8 @@ fn Phone.new(at: Int, qualities: [Quality; 2], has_backup: Bool = false) -> Phon
   }
 }
 
-fn World.new(phones: Int = 2, quality: Quality = Quality {}) -> World {
-  var world = World { relay: new_relay() }
+fn World.new(phones: Int = 2, quality: Quality = Quality {}, stranger_ports: Int = 0) -> World {
+  var world = World { relay: new_relay(), stranger: Stranger { ports: stranger_ports } }
   for at in 0..phones { world.phones.push(Phone(at, [quality, quality])) }
   world.run(1s)
   world
@@ -92,6 +107,15 @@ fn World.run(edit self, length: Duration) {
       for path in 0..2 {
         place = Place { phone: at, path: u8(path), port: phone.port }
         while phone.up[path].receive(@now) is some(bytes) {
+          for each in 0..(if at == 0 { @stranger.ports } else { 0 }) {
+            @relay.receive(
+              Place { ..place, port: first_stranger_port + each },
+              bytes,
+              @now,
+              edit out,
+            )
+          }
+
           @relay.receive(place, bytes, @now, edit out)
         }
 
@@ -109,7 +133,10 @@ fn World.run(edit self, length: Duration) {
     for each in out {
       edit phone = @phones[each.to.phone]
       if is_data(each.bytes) { phone.carried[each.to.path] += 1 }
-      if each.to.port == phone.port {
+      is_to_stranger = each.to.port >= first_stranger_port
+      if is_to_stranger { @stranger.received.push(each.bytes) }
+      if each.to.port == phone.port
+          or is_to_stranger and @stranger.passes_reports_on and not is_data(each.bytes) {
         phone.down[each.to.path].send(each.bytes, each.bytes.size, @now)
       }
     }
@@ -218,10 +245,49 @@ test "a backup takes over a second after the main path fails, even early in a ca
 test "a call carries on when a modem's address changes" {
   var world = World()
   world.phones[0].port = 1
-  world.run(200ms)
+  world.run(300ms)  // Two reports come from the new address, and the third answers a probe.
   world.say(1, "a")
   world.run(100ms)
   expect world.phones[0].heard() == ["a"]
+}
+
+test "a stranger whose copies come first is sent nothing, and can't divert a path that works" {
+  var world = World()
+  world.stranger = Stranger { ports: each(1, 5), passes_reports_on: each(true, false) }
+  world.talk(4s, "a")
+  world.run(200ms)
+  expect world.stranger.received.size == 0
+  for phone in world.phones { expect phone.heard() == List.filled(200, "a") }
+}
+
+test "a stranger gets no data as a call begins, or through an outage or a change of address" {
+  var world = World(stranger_ports: each(1, 5))
+  world.talk(1s, "first")
+  world.run(200ms)
+  match each("outage", "one way", "new address") {
+    "outage" => world.phones[0].set_loss(1.0)
+    "one way" => for edit each in world.phones[0].down { each.quality.loss = 1.0 }
+    else => world.phones[0].port = 1
+  }
+
+  world.talk(2s, "meanwhile")
+  world.phones[0].set_loss(0.0)
+  world.run(500ms)
+  world.talk(1s, "last")
+  world.run(1s)
+  expect world.stranger.received.count(bytes => is_data(bytes)) == 0
+  for phone in world.phones {
+    expect phone.times_heard("first") == 50 and phone.times_heard("last") == 50
+  }
+}
+
+test "a stranger gets no data when rough paths lose the originals" {
+  var world = World(2, Quality { loss: 0.3, repeats: 0.1, jitter_ms: 60 }, stranger_ports: 1)
+  world.run(1s)
+  world.talk(4s, "a")
+  world.run(2s)
+  expect world.stranger.received.count(bytes => is_data(bytes)) == 0
+  expect world.phones[0].heard().size == 200 and world.phones[0].times_heard("a") > 120
 }
 
 test "a device that restarts takes over its seat, and what it had sent isn't held back" {
@@ -250,7 +316,7 @@ test "callers join again after the relay restarts, and a recording then changes 
   world.run(100ms)
 
   // Every datagram so far is played to everyone, from a stranger's address.
-  stranger = Place { phone: 0, path: 0, port: 666 }
+  stranger = Place { phone: 0, path: 0, port: first_stranger_port }
   var out = List<Datagram<Place>>(), effects = Effects {}
   for bytes in world.phones[0].recording + world.phones[1].recording {
     world.relay.receive(stranger, bytes, world.now, edit out)
@@ -274,12 +340,26 @@ fn signed(take frame: Frame, by_pair: Int) -> List<u8> {
 
 fn World.inject(edit self, datagram: [u8]) -> List<Datagram<Place>> {
   var out = List<Datagram<Place>>()
-  @relay.receive(Place { phone: 0, path: 0, port: 666 }, datagram, @now, edit out)
+  @relay.receive(Place { phone: 0, path: 0, port: first_stranger_port }, datagram, @now, edit out)
   out
 }
 
 fn World.device_session(self) -> SessionId {
   @phones[0].caller.link?.session else panic("the device has joined")
+}
+
+test "an old recording earns no probe, even while its path is down" {
+  var world = World()
+  recording = world.phones[0].recording.filter(bytes => bytes.size == 100)  // the reports
+  if each(true, false) {
+    world.phones[0].set_loss(1.0)
+  } else {
+    for edit each in world.phones[0].down { each.quality.loss = 1.0 }
+  }
+
+  world.run(7s)
+  expect recording.size > 0
+  for bytes in recording { expect world.inject(bytes) == [] }
 }
 
 test "another pair's secret can't add to a call, or take its seat" {

@@ -38,3 +38,8 @@ pub fn Tally.add(edit self, serial: Serial, size: u16, now: Duration) -> Bool {
 
   is_newest
 }
+
+// Whether a datagram that has just been added may be new, and isn't plainly an old recording.
+pub fn Tally.is_recent(self, serial: Serial, now: Duration) -> Bool {
+  @receipt.newest.saturating_sub(serial) < 64 and now - @receipt.arrived_at < 1s
+}

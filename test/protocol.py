@@ -28,7 +28,8 @@ def micros():
 class Caller:
     """It has one path, and keeps what it's sent in the order of arrival."""
 
-    def __init__(self, pair, is_partner):
+    def __init__(self, pair, is_partner, stranger=None):
+        self.stranger = stranger  # a socket that gets a copy of each frame to the relay first
         self.socket = socket.socket(socket.AF_INET, socket.SOCK_DGRAM)
         self.socket.setsockopt(socket.SOL_SOCKET, socket.SO_RCVBUF, 1 << 20)
         self.socket.connect(("127.0.0.1", PORT))
@@ -48,7 +49,10 @@ class Caller:
     def send(self, kind, body):
         self.serial += 1
         header = bytes([1, kind]) + self.session + struct.pack(">B?Q", 0, False, self.serial)
-        self.socket.send(sign(self.own_key, header + body))
+        datagram = sign(self.own_key, header + body)
+        if self.stranger:
+            self.stranger.send(datagram)
+        self.socket.send(datagram)
 
     def send_packet(self, number, payload):
         self.send(PACKET, struct.pack(">Q", number) + payload)
@@ -131,6 +135,23 @@ def a_full_buffer_gives_up_early():
     assert partner.items[:2] == [(0, 0), (1, bytes(MAX_PAYLOAD))]
 
 
+def a_stranger_who_copies_frames_gets_no_data():
+    stranger = socket.socket(socket.AF_INET, socket.SOCK_DGRAM)
+    stranger.connect(("127.0.0.1", PORT))
+    device, partner = callers = [Caller(2, False, stranger), Caller(2, True)]
+    poll_until(callers, lambda caller: caller.is_paired, "a stranger kept a caller out")
+    for number in range(200):
+        partner.send_packet(number, b"private")
+        poll_until(callers, lambda _: len(device.items) > number, "a packet was diverted")
+        time.sleep(0.005)
+    assert device.items == [(number, b"private") for number in range(200)]
+    try:
+        while True:
+            assert stranger.recv(2000, socket.MSG_DONTWAIT)[1] == REPORT, "a stranger got data"
+    except BlockingIOError:
+        pass
+
+
 def junk_gets_no_reply():
     device, partner = join([1])
     stranger = socket.socket(socket.AF_INET, socket.SOCK_DGRAM)
@@ -162,6 +183,7 @@ try:
     assert relay.stdout.readline().startswith(b"listening")
     everyone_talks_at_once()
     a_full_buffer_gives_up_early()
+    a_stranger_who_copies_frames_gets_no_data()
     junk_gets_no_reply()
     relay.terminate()
     assert relay.wait(10) == 0
