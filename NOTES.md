@@ -6,6 +6,10 @@
   protocol, the partner is a caller like the device, and traffic flows both ways.
 - **Who may be paired?** The operator lists each pair with a secret that its two sides share.
   Datagrams are signed with it, but not encrypted.
+- **Is someone who carries a path's datagrams both ways a stranger?** One who sees the device's
+  frames, and can also forge the relay's address to it, looks just like a modem's network. They can
+  take over a path while it's new, down or silent, which rule 6 doesn't cover. They still can't add
+  to the call. Only encryption would keep its contents from them.
 - **How long is the bounded wait?** 500 ms on each hop, unless the operator sets another.
 - **Is parity "data" for a backup path?** Yes. Only greetings and reports cross an idle backup.
 - **Is a path that hasn't answered yet "down"?** Not in a session's first 5 s, which is the longest

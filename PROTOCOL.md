@@ -71,4 +71,5 @@ A path is in doubt if it has no home yet, if it's down, or if no frame has come 
 report that goes to that address alone. If the path is still in doubt when the caller's report gives
 that probe's serial as the highest received, that address becomes its home.
 
-A caller treats a probe like any other report.
+A caller treats a probe like any other report. It drops datagrams that don't come from the relay's
+address, or a stranger could pass on a probe and be taken for the path's home.

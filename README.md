@@ -31,6 +31,9 @@ comes out at 5001:
 - Each `--path` or `--backup` is the address of one modem or line, and there can be eight. The device
   has to route by source address (`ip rule`), and `call` needs a restart if one of them changes.
   Give `--relay` and `--deliver` as IP addresses too, so that no packet waits for a name lookup.
+- `call` takes the relay's datagrams only from the `--relay` address, so a relay with several should
+  `--listen` on that one. If `--relay` is a name this check is off, and a stranger who can see the
+  device's traffic and send to it could take over a path.
 - A packet has up to 1,280 bytes. `call` takes them from anyone who can reach its `--listen`.
 - `--max-wait`, on either command, is how long it waits for a missing packet (500ms).
 

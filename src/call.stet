@@ -1,4 +1,5 @@
 // Runs a caller on its sockets, between the relay and a program that speaks plain UDP.
+import addr { Endpoint }
 import net
 import queue { Queue, Request, Response }
 import settings
@@ -39,13 +40,14 @@ type Arrival = from_relay(List<u8>) | from_program(List<u8>)
 // Returns when it's canceled, or if a socket fails. Each socket has a task that reads it, and one
 // task does all the rest, which keeps what's delivered in order.
 pub fn run(sockets: Sockets, edit caller: Caller, report_every: Duration) {
+  relay = endpoint_of(sockets.relay)
   Queue<Arrival>.new(256).with_handle(
     inbox => tasks.cancel_when(
       () => handle_arrivals(sockets, edit caller, report_every, inbox),
       () => {
         _ = tasks.map_index(sockets.paths.size + 1, at => {
           socket = sockets.paths.get(at) else sockets.local
-          while receive(socket) is some(bytes) {
+          while receive(socket, if at < sockets.paths.size { relay } else { none }) is some(bytes) {
             arrival: Arrival = if at < sockets.paths.size {
               :from_relay(bytes)
             } else {
@@ -62,11 +64,20 @@ pub fn run(sockets: Sockets, edit caller: Caller, report_every: Duration) {
   )
 }
 
-fn receive(socket: net.Socket) -> List<u8>? {
+// Returns none if the host is a name.
+fn endpoint_of(peer: settings.Peer) -> Endpoint? {
+  (address, _) = try addr.parse_with_zone(peer.host)
+  Endpoint { address: address.unmapped(), port: u16(peer.port) }
+}
+
+// A path listens to the relay alone. Otherwise a stranger could pass on a probe that was sent to
+// them, and so be taken for the path's home.
+fn receive(socket: net.Socket, only_from: Endpoint?) -> List<u8>? {
   var bytes = List<u8>()
   loop {
     match Udp.receive(socket, edit bytes, max_udp_size) {
-      :ok(_, _) => return bytes
+      :ok(_, sender) if only_from is none or sender.endpoint() == only_from => return bytes
+      :ok(_, _) => bytes.clear()
       :refused | :timed_out => {}
       :closed | :canceled | :malformed => return none
     }
