@@ -11,7 +11,7 @@ pub const max_held = 4096
 data Wait { count: Count, deadline: Duration }
 
 pub type Reorder {
-  max_wait: Duration,
+  pub readonly max_wait: Duration,
   pub readonly next: Count = 0,  // Each number below this has been released, as a packet or a gap.
   held: SortedMap<Int, Item> = SortedMap(),
   waits: Deque<Wait> = Deque(),
@@ -23,10 +23,43 @@ pub type Reorder {
 
   claim if @waits.first() is some(wait) { wait.count > @next }
 
-pub fn Reorder.new(max_wait: Duration) -> Reorder { Reorder { max_wait } }
+  // Nothing is held without a wait that will let it out.
+  claim every number: Int {
+    if @held.value_of(number) is some(item) {
+      @waits.last() is some(wait) and item.last() < wait.count
+    }
+  }
+
+pub fn Reorder.new(max_wait: Duration) -> Reorder {
+  claim result.max_wait == max_wait and result.next == 0
+  claim every number: Int { result.holds(number) is none }
+  claim every number: Int, time: Duration { not result.has_expired(number, time) }
+
+  Reorder { max_wait }
+}
+
+// The packet with this number, or the sender's gap that begins with it.
+pub spec fn Reorder.holds(self, number: Int) -> Item? { @held.value_of(number) }
+
+pub spec fn Reorder.has_room(self) -> Bool { @held.size <= 4096 and @waits.size <= 4096 }
+
+// Whether this packet is known to have been sent, and some wait for it has ended by `time`.
+pub spec fn Reorder.has_expired(self, number: Int, time: Duration) -> Bool {
+  any wait in @waits { number < wait.count and wait.deadline <= time }
+}
+
+// Whether the sender has said that all of these will never come.
+pub spec fn Reorder.was_told_of(self, gap: Gap) -> Bool {
+  @holds(gap.first) is some(:gap(told)) and gap.last <= told.last
+}
+
+// The only three reasons to give up on packets.
+pub spec fn Reorder.may_declare(self, gap: Gap, now: Duration) -> Bool {
+  @has_expired(gap.last, now) or @was_told_of(gap) or not @has_room()
+}
 
 // Whether the wait for the first `count` packets is over by `time`.
-spec fn Reorder.is_due(self, count: Int, time: Duration) -> Bool {
+pub spec fn Reorder.is_due(self, count: Int, time: Duration) -> Bool {
   if count <= @next { return true }
   last = @waits.last() else return false
   count <= last.count and every i in 0..@waits.size {
@@ -35,14 +68,14 @@ spec fn Reorder.is_due(self, count: Int, time: Duration) -> Bool {
 }
 
 // Whether a wait that begins now would be the last to end, as it is unless the clock goes backward.
-spec fn Reorder.is_current(self, now: Duration) -> Bool {
+pub spec fn Reorder.is_current(self, now: Duration) -> Bool {
   every i in 0..@waits.size { @waits[i].deadline <= now + @max_wait }
 }
 
 // Takes a packet, or the sender's word that some will never come. Repeats are dropped.
 pub fn Reorder.offer(edit self, take item: Item, now: Duration) {
   spec is_new = (old item).first() >= old @next and (old @held).value_of((old item).first()) is none
-  claim @next == old @next
+  claim @next == old @next and @max_wait == old @max_wait
   claim every number: Int {
     if is_new and number == (old item).first() {
       @held.value_of(number) == old item
@@ -51,9 +84,16 @@ pub fn Reorder.offer(edit self, take item: Item, now: Duration) {
     }
   }
 
+  claim if (old self).is_current(now) { @is_current(now) }
   claim if is_new and (old self).is_current(now) { @is_due((old item).last() + 1, now + @max_wait) }
   claim every count: Int, time: Duration {
     if (old self).is_due(count, time) { @is_due(count, time) }
+  }
+
+  claim every number: Int, time: Duration {
+    if @has_expired(number, time) and not (old self).has_expired(number, time) {
+      number <= (old item).last() and time >= now + @max_wait
+    }
   }
 
   first = item.first()
@@ -65,9 +105,16 @@ pub fn Reorder.offer(edit self, take item: Item, now: Duration) {
 // Starts the wait for whichever of the first `count` packets are missing.
 pub fn Reorder.expect_count(edit self, count: Count, now: Duration) {
   claim identical(self, Reorder { ..old self, waits: @waits })
-  claim if (old self).is_current(now) { @is_due(count, now + @max_wait) }
+  claim if (old self).is_current(now) { @is_current(now) and @is_due(count, now + @max_wait) }
   claim every other: Int, time: Duration {
     if (old self).is_due(other, time) { @is_due(other, time) }
+  }
+
+  // A new wait lasts its whole length, and is only for packets that were sent.
+  claim every number: Int, time: Duration {
+    if @has_expired(number, time) and not (old self).has_expired(number, time) {
+      number < count and time >= now + @max_wait
+    }
   }
 
   if count <= @next or @waits.last() is some(last) and count <= last.count { return }
@@ -79,6 +126,7 @@ pub fn Reorder.pop(edit self, now: Duration) -> Item? {
   // No number is repeated, out of order or passed over in silence.
   claim if result is some(item) { item.first() == old @next and @next == item.last() + 1 }
   claim if result is none { @next == old @next }
+  claim @max_wait == old @max_wait
 
   // A packet is the one that arrived, and no packet that arrived in time is dropped.
   claim if result is some(:packet(packet)) { (old @held).value_of(packet.number) == result }
@@ -92,12 +140,19 @@ pub fn Reorder.pop(edit self, now: Duration) -> Item? {
     if (old self).is_due(count, time) { @is_due(count, time) }
   }
 
-  claim if result is none { not @is_due(@next + 1, now) }
-  claim if result is none { @waits.size <= max_held }
+  claim if result is none {
+    not @is_due(@next + 1, now) and @holds(@next) is none and @has_room()
+  }
 
-  // A gap is declared early only on the sender's word, or for want of room.
-  claim if result is some(:gap(_)) and (old @held).value_of(old @next) is none {
-    (old self).is_full() or (old @waits)[0].deadline <= now
+  // A gap is declared early only on the sender's word, or for want of room. No wait is cut short.
+  claim if result is some(:gap(gap)) { (old self).may_declare(gap, now) }
+  claim if (old self).has_room() { @has_room() }
+  claim every time: Duration {
+    if (old self).is_current(time) { @is_current(time) }
+  }
+
+  claim every number: Int, time: Duration {
+    if @has_expired(number, time) { (old self).has_expired(number, time) }
   }
 
   item = try @due(now)
@@ -106,6 +161,8 @@ pub fn Reorder.pop(edit self, now: Duration) -> Item? {
     invariant every count: Int, time: Duration {
       if (old self).is_due(count, time) { @is_due(count, time) }
     }
+
+    invariant every each in @waits { (old @waits).has(each) }
 
     @waits.pop_front()
   }
