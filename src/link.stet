@@ -15,6 +15,8 @@ pub const tick_interval = 10ms
 // The relay stops reporting on a path that's been silent this long, until it's heard from again.
 const quiet_after = 10s
 
+const end_of_time = 1us * (1 << 60)  // the longest Duration
+
 pub type End = caller | relay
 pub data Outgoing { path: PathId, bytes: List<u8> }
 
@@ -29,7 +31,7 @@ pub type Link {
   count: Count = 0,  // how many packets have been numbered
   grouper: Grouper = Grouper(),
   rebuilder: Rebuilder = Rebuilder(),
-  reorder: Reorder,
+  pub readonly reorder: Reorder,
 }
 
 pub fn Link.new(
@@ -39,6 +41,9 @@ pub fn Link.new(
   max_wait: Duration,
   now: Duration,
 ) -> Link {
+  claim result.reorder.max_wait == max_wait and result.reorder.next == 0
+  claim result.start.at == now and result.start.knows_every_path == (end is :caller)
+
   far_end: End = if end is :caller { :relay } else { :caller }
   Link {
     session,
@@ -114,15 +119,34 @@ pub fn Link.release(edit self, now: Duration) -> List<Item> {
   // Each item begins where the one before it ended, in this call or an earlier one.
   claim stream.runs_between(result, old @reorder.next, @reorder.next)
 
+  // They're all that are due, and no more.
+  claim every item in result { (old @reorder).may_release(item, now) }
+  claim @reorder.is_waiting(now) and @reorder.carries_on_from(old @reorder)
+
   var items = List<Item>()
-  while @reorder.pop(now) is some(item) { items.push(item) }
+  while @reorder.pop(now) is some(item) {
+    invariant stream.runs_between(items, old @reorder.next, @reorder.next)
+    invariant @reorder.carries_on_from(old @reorder)
+    invariant every each in items { (old @reorder).may_release(each, now) }
+
+    items.push(item)
+  }
 
   @rebuilder.forget_before(@reorder.next)
   items
 }
 
 // Ends the session, and returns what it was holding back.
-pub fn Link.finish(take self) -> List<Item> { @release(forever) }
+pub fn Link.finish(take self) -> List<Item> {
+  spec end = if result.last() is some(last) { last.last() + 1 } else { old @reorder.next }
+  claim stream.runs_between(result, old @reorder.next, end)
+  claim every item in result { (old @reorder).may_release(item, end_of_time) }
+  claim every number: Int {
+    if number >= end { (old @reorder).holds(number) is none }
+  }
+
+  @release(end_of_time)
+}
 
 // The session has used up its packet numbers, so it has to be replaced.
 pub data OutOfNumbers {}

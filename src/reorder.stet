@@ -58,6 +58,39 @@ pub spec fn Reorder.may_declare(self, gap: Gap, now: Duration) -> Bool {
   @has_expired(gap.last, now) or @was_told_of(gap) or not @has_room()
 }
 
+// A packet has to be the one that arrived, and a gap mustn't hide one that did.
+pub spec fn Reorder.may_release(self, item: Item, now: Duration) -> Bool {
+  match item {
+    :packet(packet) => @holds(packet.number) == item
+    :gap(gap) => @may_declare(gap, now)
+      and every number in gap.first..=gap.last { @holds(number) is not some(:packet(_)) }
+  }
+}
+
+// Whether the next packet is neither here nor overdue, so that there's nothing to release.
+pub spec fn Reorder.is_waiting(self, now: Duration) -> Bool {
+  @holds(@next) is none and not @is_due(@next + 1, now) and @has_room()
+}
+
+// Whether it holds the same later items as `earlier` did, and each wait is as long as it was.
+pub spec fn Reorder.carries_on_from(self, earlier: Reorder) -> Bool {
+  @max_wait == earlier.max_wait
+    and @next >= earlier.next
+    and (every number: Int {
+      if number >= @next { @holds(number) == earlier.holds(number) }
+    })
+    and (every count: Int, time: Duration {
+      if earlier.is_due(count, time) { @is_due(count, time) }
+    })
+    and (every number: Int, time: Duration {
+      if @has_expired(number, time) { earlier.has_expired(number, time) }
+    })
+    and (every time: Duration {
+      if earlier.is_current(time) { @is_current(time) }
+    })
+    and if earlier.has_room() { @has_room() }
+}
+
 // Whether the wait for the first `count` packets is over by `time`.
 pub spec fn Reorder.is_due(self, count: Int, time: Duration) -> Bool {
   if count <= @next { return true }
@@ -126,34 +159,10 @@ pub fn Reorder.pop(edit self, now: Duration) -> Item? {
   // No number is repeated, out of order or passed over in silence.
   claim if result is some(item) { item.first() == old @next and @next == item.last() + 1 }
   claim if result is none { @next == old @next }
-  claim @max_wait == old @max_wait
 
-  // A packet is the one that arrived, and no packet that arrived in time is dropped.
-  claim if result is some(:packet(packet)) { (old @held).value_of(packet.number) == result }
-  claim if (old @held).value_of(old @next) is some(:packet(_)) { result is some(:packet(_)) }
-  claim every number: Int {
-    if number > old @next { @held.value_of(number) == (old @held).value_of(number) }
-  }
-
-  // No wait is extended, and nothing is awaited once its wait is over.
-  claim every count: Int, time: Duration {
-    if (old self).is_due(count, time) { @is_due(count, time) }
-  }
-
-  claim if result is none {
-    not @is_due(@next + 1, now) and @holds(@next) is none and @has_room()
-  }
-
-  // A gap is declared early only on the sender's word, or for want of room. No wait is cut short.
-  claim if result is some(:gap(gap)) { (old self).may_declare(gap, now) }
-  claim if (old self).has_room() { @has_room() }
-  claim every time: Duration {
-    if (old self).is_current(time) { @is_current(time) }
-  }
-
-  claim every number: Int, time: Duration {
-    if @has_expired(number, time) { (old self).has_expired(number, time) }
-  }
+  // Nothing is given up on early, and nothing is kept back once it's due.
+  claim if result is some(item) { (old self).may_release(item, now) } else { @is_waiting(now) }
+  claim @carries_on_from(old self)
 
   item = try @due(now)
   @next = item.last() + 1
