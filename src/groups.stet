@@ -3,7 +3,7 @@
 import sorted { SortedMap }
 import ./parity { Parity, Sum, max_group_size }
 import ./reorder { max_held }
-import ./stream { Count, Number, Packet, Payload, max_count }
+import ./stream { Count, History, Number, Packet, Payload, max_count }
 
 pub const group_size = 4
 
@@ -21,8 +21,33 @@ pub type Grouper { open: Group? = none }
 
 pub fn Grouper.new() -> Grouper { Grouper {} }
 
+pub spec fn Grouper.is_true_to(self, sent: History) -> Bool {
+  group = @open else return true
+  every i, payload in group.payloads { sent.payloads.get(group.first + i) == payload }
+}
+
+// Whether this packet is waiting for its parity, which is due by `time`.
+pub spec fn Grouper.owes(self, number: Int, time: Duration) -> Bool {
+  @open is some(group)
+    and group.first <= number < group.first + group.payloads.size
+    and group.deadline <= time
+}
+
 // Returns a parity if that's due. A group's numbers run in a row, so a jump closes it.
 pub fn Grouper.add(edit self, take packet: Packet, now: Duration) -> Parity? {
+  claim every sent: History {
+    if (old self).is_true_to(sent) and sent.has(old packet) {
+      @is_true_to(sent) and if result is some(parity) { parity.is_true_to(sent) }
+    }
+  }
+
+  // No packet is left out of every group.
+  claim covers(result, (old packet).number)
+    or @owes((old packet).number, max(now + 50ms, (old @open)?.deadline else now))
+  claim every number: Int, time: Duration {
+    if (old self).owes(number, time) { covers(result, number) or @owes(number, time) }
+  }
+
   if edit @open is some(group) and group.continues_with(packet.number) {
     group.payloads.push(take packet.payload)
     return if group.payloads.size == group_size { @close() } else { none }
@@ -33,12 +58,43 @@ pub fn Grouper.add(edit self, take packet: Packet, now: Duration) -> Parity? {
   parity
 }
 
+pub spec fn covers(parity: Parity?, number: Int) -> Bool {
+  parity is some(each) and each.first <= number < each.first + each.count
+}
+
 pub fn Grouper.close_if_old(edit self, now: Duration) -> Parity? {
+  claim every sent: History {
+    if (old self).is_true_to(sent) {
+      @is_true_to(sent) and if result is some(parity) { parity.is_true_to(sent) }
+    }
+  }
+
+  claim every number: Int, time: Duration {
+    if (old self).owes(number, time) {
+      covers(result, number) or time > now and @owes(number, time)
+    }
+  }
+
   if @open is some(group) and now >= group.deadline { @close() } else { none }
 }
 
 fn Grouper.close(edit self) -> Parity? {
+  claim @open is none
+  claim every sent: History {
+    if (old self).is_true_to(sent) and result is some(parity) { parity.is_true_to(sent) }
+  }
+
+  claim every number: Int, time: Duration {
+    if (old self).owes(number, time) { covers(result, number) }
+  }
+
   group = try @open.take()
+  prove every sent: History {
+    if (old self).is_true_to(sent) {
+      sent.between(group.first, group.first + group.payloads.size) == group.payloads
+    }
+  }
+
   Parity { first: group.first, count: group.payloads.size, sum: Sum.of(group.payloads) }
 }
 

@@ -1,5 +1,5 @@
 // The parity of a group of packets, from which any one of them can be rebuilt.
-import ./stream { Number, Payload, max_count }
+import ./stream { History, Number, Payload, max_count }
 
 pub const max_group_size = 8
 
@@ -48,7 +48,21 @@ fn Sum.add_all(edit self, group: [Payload]) {
   for payload in group { @add(payload) }
 }
 
+pub spec fn Sum.is_of(self, group: [Payload]) -> Bool {
+  @size == xor_of_sizes(group)
+    and (every at: Int { byte_at(@bytes, at) == xor_at(group, at) })
+    and every payload in group { @bytes.size >= payload.size }
+}
+
+// Whether this is the parity of the packets that it names.
+pub spec fn Parity.is_true_to(self, sent: History) -> Bool {
+  (every number in @first..@first + @count { sent.payloads.has(number) })
+    and @sum.is_of(sent.between(@first, @first + @count))
+}
+
 pub fn Sum.of(group: [Payload]) -> Sum {
+  claim result.is_of(group)
+
   var sum = Sum {}
   sum.add_all(group)
   sum

@@ -35,3 +35,17 @@ pub spec fn runs_between(items: [Item], start: Int, end: Int) -> Bool {
     and last.last() + 1 == end
     and every i in 1..items.size { items[i].first() == items[i - 1].last() + 1 }
 }
+
+// For claims: the payload that a session's sender gave each number.
+pub spec data History { payloads: SpecMap<Int, Payload> }
+
+pub spec fn History.has(self, packet: Packet) -> Bool {
+  @payloads.get(packet.number) == packet.payload
+}
+
+// The payloads from `start` up to `end`.
+pub spec fn History.between(self, start: Int, end: Int) -> [Payload] {
+  claim result.size == max(end - start, 0)
+
+  range_list(start, end).map(number => @payloads.get(number) else [])
+}
