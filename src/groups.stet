@@ -1,7 +1,7 @@
 // Parity over a stream: the sender closes groups of packets, and the receiver finds the group that
 // lacks just one.
 import sorted { SortedMap }
-import ./parity { Parity, Sum, max_group_size }
+import ./parity { Parity, Sum, max_group_size, rebuilds_what_was_sent }
 import ./reorder { max_held }
 import ./stream { Count, History, Number, Packet, Payload, max_count }
 
@@ -103,14 +103,81 @@ pub type Rebuilder {
   payloads: SortedMap<Int, Payload> = SortedMap(),
   parities: SortedMap<Int, Parity> = SortedMap(),  // those that can't be used yet, by first number
 }
+  claim @payloads.is_valid() and @parities.is_valid() and @parities.size <= 4096
+  claim every first: Int {
+    if @parities.value_of(first) is some(parity) { parity.first == first }
+  }
 
-pub fn Rebuilder.new() -> Rebuilder { Rebuilder {} }
+pub fn Rebuilder.new() -> Rebuilder {
+  claim every sent: History { result.is_true_to(sent) }
+
+  Rebuilder {}
+}
+
+pub spec fn Rebuilder.is_true_to(self, sent: History) -> Bool {
+  (every number: Int {
+    if @payloads.value_of(number) is some(payload) { sent.payloads.get(number) == payload }
+  })
+    and every first: Int {
+      if @parities.value_of(first) is some(parity) { parity.is_true_to(sent) }
+    }
+}
+
+spec fn Rebuilder.keeps(self, number: Int) -> Bool { @payloads.value_of(number) is not none }
+
+// Whether `lost` is still wanted, and is the only packet of this parity's group that isn't here.
+spec fn Rebuilder.lacks_only(self, lost: Int, parity: Parity) -> Bool {
+  lost >= @next
+    and covers(parity, lost)
+    and every number in parity.first..parity.first + parity.count {
+      @keeps(number) == (number != lost)
+    }
+}
 
 // Returns another packet, if this one lets it be rebuilt.
 pub fn Rebuilder.add_packet(edit self, packet: Packet) -> Packet? {
+  claim every sent: History {
+    if (old self).is_true_to(sent) and sent.has(packet) {
+      @is_true_to(sent) and if result is some(rebuilt) { sent.has(rebuilt) }
+    }
+  }
+
+  // It's kept for as long as it could help, and if it leaves a kept parity one short, that's used.
+  claim every number: Int {
+    if (old self).keeps(number) or number == packet.number and number > @next - 8 { @keeps(number) }
+  }
+
+  claim every sent: History, first: Int, lost: Int {
+    if (old self).is_true_to(sent)
+        and sent.has(packet)
+        and not (old self).keeps(packet.number)
+        and (old @parities).value_of(first) is some(parity)
+        and covers(parity, packet.number)
+        and @lacks_only(lost, parity) {
+      result is not none
+    }
+  }
+
   if packet.number <= @next - max_group_size or @payloads.has(packet.number) { return none }
   _ = @payloads.put(packet.number, packet.payload)
   for first in packet.number - max_group_size + 1..=packet.number {
+    invariant every sent: History {
+      if (old self).is_true_to(sent) and sent.has(packet) { @is_true_to(sent) }
+    }
+
+    invariant every other: Int {
+      if other >= first { @parities.value_of(other) == (old @parities).value_of(other) }
+    }
+
+    invariant every sent: History, other: Int, lost: Int {
+      not (other < first
+        and (old self).is_true_to(sent)
+        and sent.has(packet)
+        and (old @parities).value_of(other) is some(parity)
+        and covers(parity, packet.number)
+        and @lacks_only(lost, parity))
+    }
+
     if @parities.remove(first) is some(parity) and @add_parity(parity) is some(rebuilt) {
       return rebuilt
     }
@@ -121,31 +188,111 @@ pub fn Rebuilder.add_packet(edit self, packet: Packet) -> Packet? {
 
 // Returns the packet that this lets be rebuilt, if there is one.
 pub fn Rebuilder.add_parity(edit self, take parity: Parity) -> Packet? {
+  // What's rebuilt is the packet that was sent with that number.
+  claim every sent: History {
+    if (old self).is_true_to(sent) and (old parity).is_true_to(sent) {
+      @is_true_to(sent) and if result is some(rebuilt) { sent.has(rebuilt) }
+    }
+  }
+
+  // One loss in a group is always rebuilt.
+  claim every sent: History, lost: Int {
+    if (old self).is_true_to(sent)
+        and (old parity).is_true_to(sent)
+        and (old self).lacks_only(lost, old parity) {
+      result?.number == lost
+    }
+  }
+
+  // With more than one missing, it's kept until the others come, if there's room.
+  claim every a: Int, b: Int {
+    if a < b
+        and covers(old parity, a)
+        and covers(old parity, b)
+        and b >= @next
+        and not @keeps(a)
+        and not @keeps(b)
+        and old @parities.size < 4096 {
+      @parities.value_of((old parity).first) == old parity
+    }
+  }
+
+  claim identical(self, Rebuilder { ..old self, parities: @parities })
+  claim every first: Int {
+    if first != (old parity).first { @parities.value_of(first) == (old @parities).value_of(first) }
+  }
+
   end = parity.first + parity.count
   if end <= @next { return none }
 
-  var missing = List<Number>()
-  for number in parity.first..end {
-    if not @payloads.has(number) { missing.push(number) }
+  lost = try @first_missing(parity.first, end)
+  if @first_missing(lost + 1, end) is not none {
+    if @parities.size < max_held { _ = @parities.put(parity.first, parity) }
+    return none
   }
 
-  match missing[..] {
-    [] => none
-    [number] => {
-      others = @payloads.iter().at_least(parity.first).less_than(end).map((_, each) => copy each)
-      Packet { number, payload: try parity.sum.rebuild(others) }
+  others = @between(parity.first, lost) + @between(lost + 1, end)
+  prove every sent: History {
+    if @is_true_to(sent) and parity.is_true_to(sent) {
+      parity.sum.rebuild(others) == sent.payloads.get(lost)
     }
-    else => {
-      if @parities.size < max_held { _ = @parities.put(parity.first, parity) }
-      none
-    }
+  } by {
+    prove others == sent.between(parity.first, lost) + sent.between(lost + 1, end)
+    rebuilds_what_was_sent(parity, sent, lost, others)
   }
+
+  Packet { number: lost, payload: try parity.sum.rebuild(others) }
+}
+
+fn Rebuilder.first_missing(self, start: Count, end: Count) -> Number? {
+  claim if result is some(number) { start <= number < end and not @keeps(number) }
+  claim every number in start..(result else end) { @keeps(number) }
+
+  for number in start..end {
+    if not @payloads.has(number) { return number }
+  }
+
+  none
+}
+
+fn Rebuilder.between(self, start: Count, end: Count) -> List<Payload> {
+  proved require start <= end and every number in start..end { @keeps(number) }
+  claim result.size == end - start
+    and every i, payload in result { @payloads.value_of(start + i) == payload }
+
+  var payloads = List<Payload>()
+  for number in start..end {
+    payloads.push(@payloads.get(number) else panic("none is missing"))
+  }
+
+  payloads
 }
 
 // Drops what can't help to rebuild `next` or a later packet.
 pub fn Rebuilder.forget_before(edit self, next: Count) {
+  claim every sent: History {
+    if (old self).is_true_to(sent) { @is_true_to(sent) }
+  }
+
+  claim @next == next
+  claim every number: Int {
+    @keeps(number) == ((old self).keeps(number) and number > next - 8)
+  }
+
+  claim every first: Int {
+    @parities.value_of(first)
+      == if first > next - 8 { (old @parities).value_of(first) } else { none }
+  }
+
   @next = next
   oldest = next - max_group_size + 1
   while @payloads.first() is some(entry) and entry.key < oldest { _ = @payloads.pop_first() }
-  while @parities.first() is some(entry) and entry.key < oldest { _ = @parities.pop_first() }
+  while @parities.first() is some(entry) and entry.key < oldest {
+    invariant every first: Int {
+      @parities.value_of(first) == (old @parities).value_of(first)
+        or first < oldest and @parities.value_of(first) is none
+    }
+
+    _ = @parities.pop_first()
+  }
 }

@@ -83,6 +83,28 @@ pub proof fn rebuilds_the_original(before: [Payload], lost: Payload, after: [Pay
   require before.size + after.size < max_group_size
   claim Sum.of(before + [lost] + after).rebuild(before + after) == lost
 
+  any_sum_rebuilds(Sum.of(before + [lost] + after), before, lost, after)
+}
+
+// The same for a parity that names its packets, given those that were sent.
+pub proof fn rebuilds_what_was_sent(parity: Parity, sent: History, lost: Int, others: [Payload]) {
+  spec end = parity.first + parity.count
+
+  require parity.is_true_to(sent) and parity.first <= lost < end
+  require others == sent.between(parity.first, lost) + sent.between(lost + 1, end)
+
+  claim parity.sum.rebuild(others) == sent.payloads.get(lost)
+
+  (before, after) = (sent.between(parity.first, lost), sent.between(lost + 1, end))
+  payload = sent.payloads.get(lost) else []
+  prove sent.between(parity.first, end) == before + [payload] + after
+  any_sum_rebuilds(parity.sum, before, payload, after)
+}
+
+proof fn any_sum_rebuilds(sum: Sum, before: [Payload], lost: Payload, after: [Payload]) {
+  require before.size + after.size < max_group_size and sum.is_of(before + [lost] + after)
+  claim sum.rebuild(before + after) == lost
+
   one_size_is_left(before, lost, after)
   prove every at: Int {
     xor_at(before + [lost] + after, at) == xor_at(before + after, at) ^ byte_at(lost, at)
