@@ -5,7 +5,7 @@ import ./meter { report_interval }
 import ./paths { Label, PathId, Route, Start, may_carry_data }
 import ./reorder { Reorder }
 import ./signing { Key }
-import ./stream { Count, Gap, Item, Packet, max_count }
+import ./stream { Count, Gap, History, Item, Packet, max_count }
 import ./tally { Serial }
 import ./wire { Body, Frame, Report, SessionId }
 
@@ -32,7 +32,12 @@ pub type Link {
   grouper: Grouper = Grouper(),
   rebuilder: Rebuilder = Rebuilder(),
   pub readonly reorder: Reorder,
+  pub readonly sent: ProofOnly<History> = proof_only(History { count: 0, payloads: SpecMap() }),
 }
+  claim @sent.count == @count and @grouper.is_true_to(@sent)
+  claim every number: Int {
+    if @sent.payloads.has(number) { number < @count }
+  }
 
 pub fn Link.new(
   end: End,
@@ -155,10 +160,29 @@ pub data OutOfNumbers {}
 // dropped, and the far end later finds a gap in its place.
 pub fn Link.send(edit self, take item: Item, now: Duration, edit out: List<Outgoing>)
     fails OutOfNumbers {
+  spec size = (old item).last() - (old item).first() + 1
+  claim fails == (old @sent.count + size > 1 << 62)
+  claim if succeeds { @sent == (old @sent).then(old item) } else { identical(self, old self) }
+  claim @sent.extends(old @sent)
+
+  // It goes out under those numbers, and a packet joins a group, whose parity goes out too.
+  claim if succeeds {
+    any Link.send_data(_, body, _, _) returned _ {
+      body is :item(each) and each.first() == old @sent.count and each.last() + 1 == @sent.count
+    }
+  }
+
+  claim if succeeds and (old item) is :packet(_) {
+    any Grouper.add(_, packet, _) returned _ { packet.number == old @sent.count }
+  }
+
+  claim after Grouper.add returned some(parity) { Link.send_data(body: :parity(parity)) called }
+
   first = @count
   span = item.last() - item.first()
   if span >= max_count - first { fail OutOfNumbers {} }
   @count = first + span + 1
+  @sent = proof_only(@sent.then(item))
   match take item {
     :gap(_) => @send_data(:item(:gap(Gap { first, last: first + span })), now, edit out)
     :packet(original) => {
@@ -170,6 +194,20 @@ pub fn Link.send(edit self, take item: Item, now: Duration, edit out: List<Outgo
 }
 
 fn Link.send_data(edit self, take body: Body, now: Duration, edit out: List<Outgoing>) {
+  proved require body.is_true_to(@sent)
+  spec size = wire.datagram_size(old body)
+
+  // It's sent once, by the chosen path, if there is one.
+  claim before Link.transmit(_, at, each, _) {
+    paths.choose(old @routes, old @start, size, now) == at and each == old body
+  }
+
+  claim if paths.choose(old @routes, old @start, size, now) is none {
+    out == old out
+  } else {
+    last Link.transmit returned frame and out == old out + [frame]
+  }
+
   at = paths.choose(@routes, @start, wire.datagram_size(body), now) else return
   out.push(@transmit(at, body, now))
 }
@@ -182,6 +220,11 @@ pub fn Link.tick(
   edit out: List<Outgoing>,
   skipped: [PathId] = [],
 ) {
+  claim Grouper.close_if_old(now: now) called
+  claim after Grouper.close_if_old returned some(parity) {
+    Link.send_data(body: :parity(parity)) called
+  }
+
   if @grouper.close_if_old(now) is some(parity) { @send_data(:parity(parity), now, edit out) }
   if now < @next_report_at { return }
   @next_report_at = now + report_interval
@@ -219,6 +262,7 @@ fn report_on(route: Route, count: Count, is_paired: Bool, now: Duration) -> Repo
 fn Link.transmit(edit self, at: Int, take body: Body, now: Duration) -> Outgoing {
   require 0 <= at < @routes.size
   proved require body is :report(_) or may_carry_data(@routes, @routes[at], @start, now)
+  proved require body.is_true_to(@sent)
 
   edit route = @routes[at]
   serial = route.meter.send(wire.datagram_size(body), now)

@@ -36,8 +36,27 @@ pub spec fn runs_between(items: [Item], start: Int, end: Int) -> Bool {
     and every i in 1..items.size { items[i].first() == items[i - 1].last() + 1 }
 }
 
-// For claims: the payload that a session's sender gave each number.
-pub spec data History { payloads: SpecMap<Int, Payload> }
+// For claims: how many numbers a session's sender has used, and the payload that it gave each. A
+// number that it gave to a gap has none.
+pub spec data History { count: Int, payloads: SpecMap<Int, Payload> }
+
+// The item takes the next numbers, whatever its own are.
+pub spec fn History.then(self, item: Item) -> History {
+  match item {
+    :packet(packet) => History {
+      count: @count + 1,
+      payloads: @payloads.with_entry(@count, packet.payload),
+    }
+    :gap(gap) => History { count: @count + gap.last - gap.first + 1, payloads: @payloads }
+  }
+}
+
+// Whether all that had been sent by `earlier` is unchanged.
+pub spec fn History.extends(self, earlier: History) -> Bool {
+  @count >= earlier.count and every number: Int {
+    if number < earlier.count { @payloads.get(number) == earlier.payloads.get(number) }
+  }
+}
 
 pub spec fn History.has(self, packet: Packet) -> Bool {
   @payloads.get(packet.number) == packet.payload

@@ -5,7 +5,7 @@ import ./pairs { Name, Side, max_name_size }
 import ./parity { GroupSize, Parity, Sum }
 import ./paths { Label, PathId }
 import ./signing
-import ./stream { Count, Gap, Item, Number, Packet, Payload, max_count }
+import ./stream { Count, Gap, History, Item, Number, Packet, Payload, max_count }
 import ./tally { Receipt, Serial }
 
 const version: u8 = 1
@@ -35,6 +35,36 @@ pub data Report {
 pub type Body = item(Item) | parity(Parity) | report(Report)
 pub data Frame { session: SessionId, path: Label, serial: Serial, body: Body }
 pub type Message = hello(Hello) | welcome(SessionId) | frame(Frame)
+
+// How many packets this shows to have been sent.
+pub spec fn Body.count(self) -> Int {
+  match self {
+    :item(item) => item.last() + 1
+    :parity(parity) => parity.first + parity.count
+    :report(report) => report.count
+  }
+}
+
+// Whether all that this says of the sender's packets is so.
+pub spec fn Body.is_true_to(self, sent: History) -> Bool {
+  @count() <= sent.count and match self {
+    :item(:packet(packet)) => sent.has(packet)
+    :item(:gap(gap)) => every number in gap.first..=gap.last { not sent.payloads.has(number) }
+    :parity(parity) => parity.is_true_to(sent)
+    :report(_) => true
+  }
+}
+
+// A frame is still true when it arrives, whatever has been sent since.
+pub proof fn stays_true(body: Body, earlier: History, later: History) {
+  require body.is_true_to(earlier) and later.extends(earlier)
+  claim body.is_true_to(later)
+
+  if body is :parity(parity) {
+    end = parity.first + parity.count
+    prove later.between(parity.first, end) == earlier.between(parity.first, end)
+  }
+}
 
 table Kind | code: u8 {
   hello    | 1
