@@ -23,7 +23,8 @@ pub fn Grouper.new() -> Grouper { Grouper {} }
 
 pub spec fn Grouper.is_true_to(self, sent: History) -> Bool {
   group = @open else return true
-  every i, payload in group.payloads { sent.payloads.get(group.first + i) == payload }
+  group.first + group.payloads.size <= sent.count
+    and every i, payload in group.payloads { sent.payloads.get(group.first + i) == payload }
 }
 
 // Whether this packet is waiting for its parity, which is due by `time`.

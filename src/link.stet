@@ -1,7 +1,7 @@
 // One end of a session. It spreads what it sends over the paths, and merges what they bring. The
 // relay and its callers both use it.
 import ./groups { Grouper, Rebuilder }
-import ./meter { report_interval }
+import ./meter { Meter, report_interval }
 import ./paths { Label, PathId, Route, Start, may_carry_data }
 import ./reorder { Reorder }
 import ./signing { Key }
@@ -48,6 +48,9 @@ pub fn Link.new(
 ) -> Link {
   claim result.reorder.max_wait == max_wait and result.reorder.next == 0
   claim result.start.at == now and result.start.knows_every_path == (end is :caller)
+  claim result.sent.count == 0 and every far: History {
+    if far.count >= 0 { result.has_heard_only(far) }
+  }
 
   far_end: End = if end is :caller { :relay } else { :caller }
   Link {
@@ -87,13 +90,65 @@ pub fn Link.can_send(self, now: Duration) -> Bool {
 
 pub fn Link.is_authentic(self, datagram: [u8]) -> Bool { @far_key.has_signed(datagram) }
 
+// Whether all that this end has kept of the far end's frames is true to what that end sent.
+pub spec fn Link.has_heard_only(self, far: History) -> Bool {
+  @rebuilder.is_true_to(far) and @reorder.is_within(far.count) and every number: Int {
+    if @reorder.holds(number) is some(:packet(packet)) { far.has(packet) }
+  }
+}
+
 // Whether a frame was accepted, and if so, whether it's the newest on its path.
 pub type Verdict = forged | newest | older
 
 // Takes a frame, with the datagram that it was read from. Call `release` next.
 pub fn Link.receive(edit self, take frame: Frame, datagram: [u8], now: Duration) -> Verdict {
+  spec body = (old frame).body
+  spec deadline = now + old @reorder.max_wait
   claim (result is :forged) == not (old self).is_authentic(datagram)
   claim if result is :forged { identical(self, old self) }
+  claim every far: History {
+    if (old self).has_heard_only(far) and body.is_true_to(far) { @has_heard_only(far) }
+  }
+
+  // Nothing that has come is dropped, and a packet that's still wanted is kept, even a rebuilt one.
+  claim @reorder.next == old @reorder.next and @reorder.max_wait == old @reorder.max_wait
+  claim every number: Int {
+    if (old @reorder).holds(number) is some(item) { @reorder.holds(number) == item }
+  }
+
+  claim if result is not :forged {
+    match body {
+      :item(:packet(packet)) =>
+        @reorder.has_had(packet.number) and Rebuilder.add_packet(packet: packet) called
+      :item(:gap(gap)) => @reorder.has_had(gap.first)
+      :parity(parity) => Rebuilder.add_parity(parity: parity) called
+      :report(report) => Meter.confirm(receipt: report.receipt, now: now) called
+    }
+  }
+
+  claim every Rebuilder.add_packet returned rebuilt {
+    if rebuilt is some(each) { @reorder.has_had(each.number) }
+  }
+
+  claim every Rebuilder.add_parity returned rebuilt {
+    if rebuilt is some(each) { @reorder.has_had(each.number) }
+  }
+
+  // The wait for what this frame shows to be missing is no longer than `max_wait`, and no shorter.
+  claim if result is not :forged and body is not :item(:gap(_)) and (old @reorder).is_current(now) {
+    @reorder.is_due(body.count(), deadline)
+  }
+
+  claim if (old @reorder).is_current(now) { @reorder.is_current(now) }
+  claim every count: Int, time: Duration {
+    if (old @reorder).is_due(count, time) { @reorder.is_due(count, time) }
+  }
+
+  claim every number: Int, time: Duration {
+    if @reorder.has_expired(number, time) {
+      (old @reorder).has_expired(number, time) or time >= deadline
+    }
+  }
 
   if not @is_authentic(datagram) { return :forged }
   at = @add_path(frame.path)
@@ -127,6 +182,18 @@ pub fn Link.release(edit self, now: Duration) -> List<Item> {
   // They're all that are due, and no more.
   claim every item in result { (old @reorder).may_release(item, now) }
   claim @reorder.is_waiting(now) and @reorder.carries_on_from(old @reorder)
+
+  // Each packet is the one that was sent with its number, and no gap goes past what was sent.
+  claim every far: History {
+    if (old self).has_heard_only(far) {
+      @has_heard_only(far) and every item in result {
+        item.last() < far.count and if item is :packet(packet) { far.has(packet) }
+      }
+    }
+  }
+
+  // What could still rebuild a packet is kept.
+  claim every Rebuilder.forget_before(_, next) returned _ { next == @reorder.next }
 
   var items = List<Item>()
   while @reorder.pop(now) is some(item) {

@@ -56,7 +56,8 @@ pub spec fn Sum.is_of(self, group: [Payload]) -> Bool {
 
 // Whether this is the parity of the packets that it names.
 pub spec fn Parity.is_true_to(self, sent: History) -> Bool {
-  (every number in @first..@first + @count { sent.payloads.has(number) })
+  @first + @count <= sent.count
+    and (every number in @first..@first + @count { sent.payloads.has(number) })
     and @sum.is_of(sent.between(@first, @first + @count))
 }
 

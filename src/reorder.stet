@@ -31,9 +31,10 @@ pub type Reorder {
   }
 
 pub fn Reorder.new(max_wait: Duration) -> Reorder {
-  claim result.max_wait == max_wait and result.next == 0
+  claim result.max_wait == max_wait and result.next == 0 and result.is_within(0)
   claim every number: Int { result.holds(number) is none }
   claim every number: Int, time: Duration { not result.has_expired(number, time) }
+  claim every time: Duration { result.is_current(time) }
 
   Reorder { max_wait }
 }
@@ -41,11 +42,20 @@ pub fn Reorder.new(max_wait: Duration) -> Reorder {
 // The packet with this number, or the sender's gap that begins with it.
 pub spec fn Reorder.holds(self, number: Int) -> Item? { @held.value_of(number) }
 
+pub spec fn Reorder.has_had(self, number: Int) -> Bool {
+  number < @next or @holds(number) is not none
+}
+
 pub spec fn Reorder.has_room(self) -> Bool { @held.size <= 4096 and @waits.size <= 4096 }
 
 // Whether this packet is known to have been sent, and some wait for it has ended by `time`.
 pub spec fn Reorder.has_expired(self, number: Int, time: Duration) -> Bool {
   any wait in @waits { number < wait.count and wait.deadline <= time }
+}
+
+// Whether it has released and awaited only numbers below `count`.
+pub spec fn Reorder.is_within(self, count: Int) -> Bool {
+  @next <= count and every wait in @waits { wait.count <= count }
 }
 
 // Whether the sender has said that all of these will never come.
@@ -88,6 +98,9 @@ pub spec fn Reorder.carries_on_from(self, earlier: Reorder) -> Bool {
     and (every time: Duration {
       if earlier.is_current(time) { @is_current(time) }
     })
+    and (every count: Int {
+      if earlier.is_within(count) { @is_within(count) }
+    })
     and if earlier.has_room() { @has_room() }
 }
 
@@ -118,7 +131,10 @@ pub fn Reorder.offer(edit self, take item: Item, now: Duration) {
   }
 
   claim if (old self).is_current(now) { @is_current(now) }
-  claim if is_new and (old self).is_current(now) { @is_due((old item).last() + 1, now + @max_wait) }
+  claim if (is_new or (old item) is :packet(_)) and (old self).is_current(now) {
+    @is_due((old item).last() + 1, now + @max_wait)
+  }
+
   claim every count: Int, time: Duration {
     if (old self).is_due(count, time) { @is_due(count, time) }
   }
@@ -127,6 +143,10 @@ pub fn Reorder.offer(edit self, take item: Item, now: Duration) {
     if @has_expired(number, time) and not (old self).has_expired(number, time) {
       number <= (old item).last() and time >= now + @max_wait
     }
+  }
+
+  claim every count: Int {
+    if (old self).is_within(count) and (old item).last() < count { @is_within(count) }
   }
 
   first = item.first()
@@ -148,6 +168,10 @@ pub fn Reorder.expect_count(edit self, count: Count, now: Duration) {
     if @has_expired(number, time) and not (old self).has_expired(number, time) {
       number < count and time >= now + @max_wait
     }
+  }
+
+  claim every other: Int {
+    if (old self).is_within(other) and count <= other { @is_within(other) }
   }
 
   if count <= @next or @waits.last() is some(last) and count <= last.count { return }

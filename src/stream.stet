@@ -59,7 +59,7 @@ pub spec fn History.extends(self, earlier: History) -> Bool {
 }
 
 pub spec fn History.has(self, packet: Packet) -> Bool {
-  @payloads.get(packet.number) == packet.payload
+  packet.number < @count and @payloads.get(packet.number) == packet.payload
 }
 
 // The payloads from `start` up to `end`.
