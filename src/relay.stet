@@ -23,6 +23,8 @@ type Seat<Address: Plain + Equal> {
 data SeatId { pair: Name, side: Side }
 
 fn SeatId.opposite(self) -> SeatId {
+  claim result.pair == @pair and result.side != @side
+
   SeatId { pair: @pair, side: if @side is :device { :partner } else { :device } }
 }
 
@@ -92,6 +94,13 @@ fn Relay.receive_frame(
   now: Duration,
   edit out: List<Datagram<Address>>,
 ) {
+  claim never uses Link.release except [Relay.pass_on, Relay.begin_call]
+  claim never uses Link.send except [Relay.pass_on, Relay.begin_call]
+  claim after Call.receive returned :accepted | :from_elsewhere { Relay.pass_on(now: now) called }
+  claim before Relay.pass_on(_, source, _, _) {
+    (old @tickets).get((old frame).session.ticket) == source
+  }
+
   id = copy (@tickets.get(frame.session.ticket) else return)
   if frame.session.ticket == @seat(id).offer {
     link = Link(:relay, @seat(id).key, frame.session, @max_wait, now)
@@ -109,8 +118,7 @@ fn Relay.receive_frame(
     }
   }
 
-  items = @call(id).link.release(now)
-  @forward(id, items, now, edit out)
+  @pass_on(id, now, edit out)
 }
 
 fn Relay.call(self, id: SeatId) -> edit Call<Address> {
@@ -177,9 +185,47 @@ fn Relay.begin_call(
 
 // Returns what the session was holding back.
 fn Relay.end_call(edit self, id: SeatId) -> List<Item> {
+  claim stream.is_run(result)
+
   call = @seat(id).call.take() else return []
   @tickets.swap_remove(call.link.session.ticket)
   (take call.link).finish()
+}
+
+spec fn Relay.link_of(self, id: SeatId) -> Link? { (try (try @seats.get(id)).call).link }
+
+// Joins the two hops: what's due from one side's session goes into the other's.
+fn Relay.pass_on(edit self, source: SeatId, now: Duration, edit out: List<Datagram<Address>>) {
+  // While both sessions last, the second's numbers are the first's plus a constant. Each has the
+  // packet that came from the source, or else a gap in place of one that didn't.
+  claim if (old self).link_of(source) is some(inbound)
+      and (old self).link_of(source.opposite()) is some(outbound)
+      and @link_of(source.opposite()) is some(after) {
+    @link_of(source) is some(drained)
+      and drained.reorder.is_waiting(now)
+      and after.sent.extends(outbound.sent)
+      and after.sent.count - drained.reorder.next == outbound.sent.count - inbound.reorder.next
+      and every number in inbound.reorder.next..drained.reorder.next {
+        after.sent.payloads.get(number + outbound.sent.count - inbound.reorder.next)
+          == if inbound.reorder.holds(number) is some(:packet(packet)) {
+            packet.payload
+          } else {
+            none
+          }
+      }
+  }
+
+  edit link = @call(source).link
+  spec start = link.reorder.next
+  items = link.release(now)
+  spec end = link.reorder.next
+  prove every number in start..end {
+    any item in items { item.first() <= number <= item.last() }
+  } by {
+    stream.a_run_has_each_number(items, start, end, number)
+  }
+
+  @forward(source, items, now, edit out)
 }
 
 // Passes what one side sent to the other, if that has joined.
@@ -190,6 +236,22 @@ fn Relay.forward(
   now: Duration,
   edit out: List<Datagram<Address>>,
 ) {
+  proved require stream.is_run(items)
+
+  // The other side's session carries on with these items, unless it runs out of numbers and ends.
+  claim if (old self).link_of(source.opposite()) is some(before) {
+    if @link_of(source.opposite()) is some(after) {
+      after.sent.passes_on(old items, before.sent)
+        and identical(@link_of(source), (old self).link_of(source))
+    } else {
+      Call.send returned false
+    }
+  }
+
+  claim every id: SeatId {
+    if id.pair != source.pair { identical(@seats.get(id), (old @seats).get(id)) }
+  }
+
   if items.is_empty() { return }
   id = source.opposite()
   edit call = @seat(id).call else return
@@ -208,7 +270,16 @@ fn Call.send(
   now: Duration,
   edit out: List<Datagram<Address>>,
 ) -> Bool {
-  for item in take items {
+  proved require stream.is_run(items)
+  claim if result { @link.sent.passes_on(old items, old @link.sent) }
+  claim if not result {
+    (old items).last() is some(last)
+      and old @link.sent.count + last.last() - (old items)[0].first() >= 1 << 62
+  }
+
+  for at, item in take items {
+    invariant @link.sent.passes_on((old items)[..at], old @link.sent)
+
     var frames = List<Outgoing>()
     @link.send(item, now, edit frames) catch _ { return false }
     @address(frames, edit out)
@@ -228,6 +299,9 @@ fn Call.address(self, take frames: List<Outgoing>, edit out: List<Datagram<Addre
 
 // Declares the gaps that are overdue, and sends the parity and the reports that are due.
 pub fn Relay.tick(edit self, now: Duration, edit out: List<Datagram<Address>>) {
+  claim never uses Link.release except [Relay.pass_on]
+  claim never uses Link.send except [Relay.pass_on]
+
   for id in @seats.filter_map((id, seat) => if seat.call is none { none } else { copy id }) {
     is_paired = @is_paired(id, now)
     edit call = @seat(id).call else continue
@@ -235,6 +309,6 @@ pub fn Relay.tick(edit self, now: Duration, edit out: List<Datagram<Address>>) {
     homeless = call.locators.filter_map((path, each) => if each.home is none { path } else { none })
     call.link.tick(is_paired, now, edit frames, skipped: homeless)
     call.address(frames, edit out)
-    @forward(id, call.link.release(now), now, edit out)
+    @pass_on(id, now, edit out)
   }
 }

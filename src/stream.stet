@@ -68,3 +68,30 @@ pub spec fn History.between(self, start: Int, end: Int) -> [Payload] {
 
   range_list(start, end).map(number => @payloads.get(number) else [])
 }
+
+pub spec fn is_run(items: [Item]) -> Bool {
+  last = items.last() else return true
+  runs_between(items, items[0].first(), last.last() + 1)
+}
+
+// Whether this is `earlier` and then the items. All their numbers are shifted by the same amount,
+// so each packet and each gap keeps its place.
+pub spec fn History.passes_on(self, items: [Item], earlier: History) -> Bool {
+  last = items.last() else return self == earlier
+  shift = earlier.count - items[0].first()
+  @extends(earlier) and @count == last.last() + 1 + shift and every item in items {
+    item.last() + shift < @count and every number in item.first() + shift..=item.last() + shift {
+      @payloads.get(number) == if item is :packet(packet) { packet.payload } else { none }
+    }
+  }
+}
+
+pub proof fn a_run_has_each_number(items: [Item], start: Int, end: Int, number: Int) {
+  require runs_between(items, start, end) and start <= number < end
+  claim any item in items { item.first() <= number <= item.last() }
+
+  last = items[items.size - 1]
+  if number < last.first() {
+    a_run_has_each_number(items[..items.size - 1], start, last.first(), number)
+  }
+}
