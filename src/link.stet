@@ -24,7 +24,7 @@ pub type Link {
   pub readonly session: SessionId,
   end: End,
   own_key: Key,
-  far_key: Key,
+  pub readonly far_key: Key,
   start: Start,
   pub readonly routes: List<Route> = [],
   next_report_at: Duration = 0s,
@@ -64,7 +64,7 @@ pub fn Link.new(
 }
 
 // Each end has its own key, so that a frame can't be reflected back to its sender.
-fn session_key(pair_key: Key, session: SessionId, signer: End) -> Key {
+pub fn session_key(pair_key: Key, session: SessionId, signer: End) -> Key {
   pair_key.derive(concat([signer.name, session.ticket.be_bytes(), session.nonce.be_bytes()]))
 }
 
@@ -309,6 +309,14 @@ pub fn Link.tick(
 
 // Returns an extra report for the relay to try an address with, and its serial.
 pub fn Link.probe(edit self, path: PathId, is_paired: Bool, now: Duration) -> (Serial, List<u8>)? {
+  // It holds no data, and no earlier frame on its path had its serial.
+  claim before Link.transmit(_, _, body, _) { body is :report(_) }
+  claim if result is some((serial, bytes)) {
+    (last Link.transmit returned frame and frame.path == path and frame.bytes == bytes)
+      and (old self).route(path) is some(route)
+      and serial == route.meter.last_serial + 1
+  }
+
   at = try @routes.find_where(route => route.label.id == path)
   frame = @transmit(at, :report(report_on(@routes[at], 0, is_paired, now)), now)
   (try Serial.of(@routes[at].meter.last_serial), take frame.bytes)

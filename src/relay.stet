@@ -60,6 +60,28 @@ fn Relay.seat(self, id: SeatId) -> edit Seat<Address> {
   @seats.get(id) else panic("both sides of each pair keep their seats")
 }
 
+// Whether this is signed with the secret of the pair that it names, or the key of the session.
+spec fn Relay.is_signed(self, datagram: [u8]) -> Bool {
+  unsigned = signing.without_tag(datagram) else return false
+  message = wire.decode(unsigned) else return false
+  match message {
+    :hello(hello) => @seats.get(SeatId { pair: hello.pair, side: hello.side }) is some(seat)
+      and seat.key.has_signed(datagram)
+    :frame(frame) => @key_for(frame.session) is some(key) and key.has_signed(datagram)
+    :welcome(_) => false
+  }
+}
+
+spec fn Relay.key_for(self, session: SessionId) -> Key? {
+  id = try @tickets.get(session.ticket)
+  seat = try @seats.get(id)
+  if session.ticket == seat.offer {
+    link.session_key(seat.key, session, :caller)
+  } else {
+    seat.call?.link.far_key
+  }
+}
+
 // Handles a datagram, and adds what should be sent to `out`. One that isn't well formed and signed
 // gets no reply.
 pub fn Relay.receive(
@@ -69,6 +91,11 @@ pub fn Relay.receive(
   now: Duration,
   edit out: List<Datagram<Address>>,
 ) {
+  // Whoever lacks the secret changes nothing, and is sent nothing.
+  claim if not (old self).is_signed(datagram) {
+    identical(self, old self) and out.size == old out.size
+  }
+
   match take wire.decode(signing.without_tag(datagram) else return) else return {
     :hello(hello) => {
       bytes = @welcome(hello, datagram) else return
@@ -94,6 +121,10 @@ fn Relay.receive_frame(
   now: Duration,
   edit out: List<Datagram<Address>>,
 ) {
+  claim if not ((old self).key_for((old frame).session) is some(key) and key.has_signed(datagram)) {
+    identical(self, old self) and out.size == old out.size
+  }
+
   claim never uses Link.release except [Relay.pass_on, Relay.begin_call]
   claim never uses Link.send except [Relay.pass_on, Relay.begin_call]
   claim after Call.receive returned :accepted | :from_elsewhere { Relay.pass_on(now: now) called }
@@ -129,6 +160,12 @@ fn Relay.is_paired(self, id: SeatId, now: Duration) -> Bool {
   @seat(id.opposite()).call is some(other) and other.link.can_send(now)
 }
 
+spec fn Call.home(self, path: PathId) -> Address? { (try @locators.get(path)).home }
+
+spec fn Call.is_home(self, address: Address) -> Bool {
+  any _, locator in @locators { locator.home == address }
+}
+
 // A frame `from_elsewhere` is accepted too, and its sender is worth a probe.
 type Arrival = forged | accepted | from_elsewhere
 
@@ -139,6 +176,27 @@ fn Call.receive(
   datagram: [u8],
   now: Duration,
 ) -> Arrival {
+  claim (result is :forged) == not (old @link).is_authentic(datagram)
+  claim if result is :forged { identical(self, old self) }
+
+  // No frame moves a path by where it came from. Only a signed receipt for a probe does, and only
+  // if the path has no home, or is down, or its home has fallen silent.
+  claim every path: PathId {
+    @home(path) == (old self).home(path)
+      or (old frame).path.id == path
+        and (old frame).body is :report(report)
+        and (old @locators).get(path) is some(before)
+        and before.is_in_doubt(
+          (old @link).route(path) is some(route) and paths.is_working(route, now),
+          now,
+        )
+        and any probe in before.probes {
+          probe.serial == report.receipt.newest and @home(path) == probe.to
+        }
+  }
+
+  claim Locator.add_probe never called
+
   (path, serial) = (frame.path.id, frame.serial)
   confirmed: u64? = if frame.body is :report(report) { report.receipt.newest } else { none }
   was_up = @link.route(path) is some(before) and before.meter.is_up(now)
@@ -163,6 +221,14 @@ fn Call.probe(
   is_paired: Bool,
   now: Duration,
 ) -> Datagram<Address> {
+  // The probe is recorded with the serial that it has, and the address that it goes to.
+  claim last Link.probe(_, each, _, _) returned some((serial, bytes))
+    and each == path
+    and result.bytes == bytes
+    and result.to == to
+    and @locators.get(path)?.probes.last() == Probe { serial, to }
+  claim every each: PathId { @home(each) == (old self).home(each) }
+
   (serial, bytes) = @link.probe(path, is_paired, now) else panic("a frame adds its path")
   @locators.get_or_insert_by(path, () => Locator()).add_probe(Probe { serial, to })
   Datagram { to, bytes }
@@ -277,7 +343,12 @@ fn Call.send(
       and old @link.sent.count + last.last() - (old items)[0].first() >= 1 << 62
   }
 
+  // They go nowhere but to the homes of this session's paths.
+  claim identical(@locators, old @locators)
+  claim every at in old out.size..out.size { @is_home(out[at].to) }
+
   for at, item in take items {
+    invariant out.size >= old out.size and every i in old out.size..out.size { @is_home(out[i].to) }
     invariant @link.sent.passes_on((old items)[..at], old @link.sent)
 
     var frames = List<Outgoing>()
@@ -291,6 +362,15 @@ fn Call.send(
 // A path can be up and have no home, if a flood pushed out the probe that was answered. What's sent
 // on it is then lost, until another is.
 fn Call.address(self, take frames: List<Outgoing>, edit out: List<Datagram<Address>>) {
+  // Each frame goes to its path's home, and nowhere else.
+  claim every at in old out.size..out.size { @is_home(out[at].to) }
+  claim out
+    == old out + (old frames).filter_map(frame => if @home(frame.path) is some(to) {
+      Datagram { to, bytes: frame.bytes }
+    } else {
+      none
+    })
+
   for frame in take frames {
     to = @locators.get(frame.path)?.home else continue
     out.push(Datagram { to, bytes: take frame.bytes })
