@@ -1,7 +1,7 @@
 // One end of a session. It spreads what it sends over the paths, and merges what they bring. The
 // relay and its callers both use it.
 import ./groups { Grouper, Rebuilder }
-import ./meter { Meter, report_interval }
+import ./meter { report_interval }
 import ./paths { Label, PathId, Route, Start, may_carry_data }
 import ./reorder { Reorder }
 import ./signing { Key }
@@ -122,7 +122,7 @@ pub fn Link.receive(edit self, take frame: Frame, datagram: [u8], now: Duration)
         @reorder.has_had(packet.number) and Rebuilder.add_packet(packet: packet) called
       :item(:gap(gap)) => @reorder.has_had(gap.first)
       :parity(parity) => Rebuilder.add_parity(parity: parity) called
-      :report(report) => Meter.confirm(receipt: report.receipt, now: now) called
+      :report(_) => true
     }
   }
 
@@ -132,6 +132,22 @@ pub fn Link.receive(edit self, take frame: Frame, datagram: [u8], now: Duration)
 
   claim every Rebuilder.add_parity returned rebuilt {
     if rebuilt is some(each) { @reorder.has_had(each.number) }
+  }
+
+  // A path that answers is up, and a frame changes no other path, nor which ones are backups.
+  claim every at, route in old @routes {
+    @routes.get(at) is some(after)
+      and after.label == route.label
+      and if route.label.id != (old frame).path.id { identical(after, route) }
+  }
+
+  claim if result is not :forged
+      and body is :report(report)
+      and (old self).route((old frame).path.id) is some(route)
+      and route.meter.awaits(report.receipt.newest) {
+    any after in @routes {
+      after.label == route.label and paths.is_working(after, now + 980ms)
+    }
   }
 
   // The wait for what this frame shows to be missing is no longer than `max_wait`, and no shorter.

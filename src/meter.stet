@@ -47,11 +47,24 @@ pub type Meter {
   busy_until: Duration = 0s,    // when all that's been sent should have left the path's queue
   saturated_at: Duration = 0s,
 }
+  claim @in_flight.size <= 65_536 and @samples.size <= 30
+  claim every i, sent in @in_flight { sent.serial + @in_flight.size == @last_serial + 1 + i }
 
-pub fn Meter.new() -> Meter { Meter {} }
+pub fn Meter.new() -> Meter {
+  claim result.confirmed_at is none
+
+  Meter {}
+}
+
+// Whether a receipt for this serial would be news.
+pub spec fn Meter.awaits(self, serial: Int) -> Bool {
+  @last_serial - @in_flight.size < serial <= @last_serial
+}
 
 // A path is up while datagrams are known to cross it both ways.
 pub fn Meter.is_up(self, now: Duration) -> Bool {
+  claim result == (@confirmed_at is some(time) and now - time < 1s)
+
   @confirmed_at is some(time) and now - time < down_after
 }
 
@@ -69,6 +82,14 @@ fn time_to_send(size: u16, speed: Speed) -> Duration { 1s * Int(size) / speed }
 
 // Records a datagram that's being sent, and returns its serial.
 pub fn Meter.send(edit self, size: u16, now: Duration) -> Serial {
+  claim result == old @last_serial + 1 and result == @last_serial and @awaits(result)
+  claim @confirmed_at == old @confirmed_at
+
+  // Each datagram has five seconds to be answered, if there's room to remember it.
+  claim every sent in old @in_flight {
+    if now - sent.at <= 5s and result - sent.serial < 65_536 { @in_flight.has(sent) }
+  }
+
   @last_serial += 1
   @in_flight.push_back(Sent { serial: @last_serial, size, at: now })
   if @in_flight.size > max_in_flight { @in_flight.pop_front() }
@@ -83,6 +104,20 @@ pub fn Meter.send(edit self, size: u16, now: Duration) -> Serial {
 // Learns from a receipt that the far end sent at `written_at`, by its own clock. A receipt with
 // nothing new in it is ignored, so a recording can't keep a dead path up.
 pub fn Meter.confirm(edit self, receipt: Receipt, written_at: Duration, now: Duration) {
+  // An answer keeps its path up for the next second, less the 20 ms in which it may be skipped.
+  claim if (old self).awaits(receipt.newest) {
+    @confirmed_at is some(time) and now - time < 20ms
+  } else {
+    identical(self, old self)
+  }
+
+  // It counts only once.
+  claim @last_serial == old @last_serial
+  claim identical(self, old self)
+    or @confirmed_at == now and every serial: u64 {
+      @awaits(serial) == ((old self).awaits(serial) and serial > receipt.newest)
+    }
+
   if @confirmed_at is some(time) and now - time < min_sample_interval { return }
   sent = @take_in_flight(receipt.newest) else return
   sample = Sample { receipt, sent_at: sent.at }
@@ -113,6 +148,15 @@ pub fn Meter.confirm(edit self, receipt: Receipt, written_at: Duration, now: Dur
 
 // Removes the datagram with this serial, and those before it.
 fn Meter.take_in_flight(edit self, serial: u64) -> Sent? {
+  claim (result is none) == not (old self).awaits(serial)
+  claim if result is none {
+    identical(self, old self)
+  } else {
+    @in_flight.size == @last_serial - serial
+  }
+
+  claim identical(self, Meter { ..old self, in_flight: @in_flight })
+
   if serial > @last_serial { return none }
   var found: Sent? = none
   while @in_flight.first() is some(sent) and sent.serial <= serial {
