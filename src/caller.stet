@@ -16,6 +16,12 @@ pub type Event =
 
 pub data Effects { datagrams: List<Outgoing> = [], events: List<Event> = [] }
 
+fn Effects.deliver(edit self, take items: List<Item>) {
+  claim @events == old @events + (old items).map(item => Event.item(item))
+
+  for item in take items { @events.push(:item(item)) }
+}
+
 pub type Caller {
   pair: Name,
   side: Side,
@@ -35,6 +41,12 @@ pub fn Caller.new(pair: Pair, side: Side, take labels: List<Label>, max_wait: Du
 
 // A packet is dropped if there's no session.
 pub fn Caller.send(edit self, take payload: Payload, now: Duration, edit out: Effects) {
+  // It takes the session's next number, unless those have run out.
+  claim if old @link is some(before) and before.sent.count < 1 << 62 {
+    @link is some(after)
+      and after.sent == before.sent.then(:packet(Packet { number: 0, payload: old payload }))
+  }
+
   edit link = @link else return
   link.send(:packet(Packet { number: 0, payload }), now, edit out.datagrams) catch _ {
     @end_session(edit out)
@@ -42,6 +54,12 @@ pub fn Caller.send(edit self, take payload: Payload, now: Duration, edit out: Ef
 }
 
 pub fn Caller.receive(edit self, datagram: [u8], now: Duration, edit out: Effects) {
+  // Whoever lacks the secret changes nothing.
+  claim if not (old @key).has_signed(datagram)
+      and not (old @link is some(link) and link.is_authentic(datagram)) {
+    identical(self, old self) and out == old out
+  }
+
   match take wire.decode(signing.without_tag(datagram) else return) else return {
     :welcome(session) => {
       is_new = session.nonce == @nonce and session.ticket != @link?.session.ticket
@@ -65,7 +83,7 @@ fn Caller.begin_session(edit self, session: SessionId, now: Duration, edit out: 
 
 fn Caller.end_session(edit self, edit out: Effects) {
   link = @link.take() else return
-  for item in link.finish() { out.events.push(:item(item)) }
+  out.deliver(link.finish())
   @reports.clear()
 }
 
@@ -76,21 +94,29 @@ fn Caller.receive_frame(
   now: Duration,
   edit out: Effects,
 ) {
+  claim after Link.release returned items { Effects.deliver(items: items) called }
+  claim after Link.receive returned :newest | :older { Link.release(now: now) called }
+
   if not @labels.has(frame.path) { return }
   edit link = @link else return
   path = frame.path.id
   report: Report? = if frame.body is :report(each) { each } else { none }
-  if link.receive(frame, datagram, now) is :newest and report is some(latest) {
-    @reports[path] = latest
+  match link.receive(frame, datagram, now) {
+    :forged => return
+    :newest => if report is some(latest) { @reports[path] = latest }
+    :older => {}
   }
 
-  for item in link.release(now) { out.events.push(:item(item)) }
+  out.deliver(link.release(now))
 }
 
 pub fn Caller.tick(edit self, now: Duration, edit out: Effects) {
+  claim after Link.release returned items { Effects.deliver(items: items) called }
+  claim if old @link is not none { @link is some(link) and link.reorder.is_waiting(now) }
+
   if edit @link is some(link) {
     link.tick(false, now, edit out.datagrams)
-    for item in link.release(now) { out.events.push(:item(item)) }
+    out.deliver(link.release(now))
   }
 
   is_up = @link is some(link) and link.is_up(now)
