@@ -198,6 +198,25 @@ test "a session outlasts either side's outage, and what was lost is declared" {
   expect world.phones[1].heard() == ["?", "?", "?", "a"] and world.phones[broken].joins() == 1
 }
 
+// Each hop takes 30 ms. The lossy one carries nothing but "c", so only a timer can end its wait.
+test "a gap on either hop is declared at the tick that ends its wait" {
+  var world = World()
+  lossy = each(0, 1)
+  c_sets_out = if lossy == 0 { 10 } else { 30 }  // The relay sends it at the end of that tick.
+  for ms in 0..570 by 10 {
+    expect world.phones[1].heard() == []
+    world.phones[lossy].set_loss(if ms == c_sets_out { 0.0 } else { 1.0 })
+    if ms == 0 {
+      for text in ["a", "b"] { world.say(0, text) }
+    }
+
+    if ms == 10 { world.say(0, "c") }
+    world.run(10ms)
+  }
+
+  expect world.phones[1].heard() == ["?", "?", "c"]
+}
+
 // A call that's about to begin, whose device has this main path and a quick backup.
 fn World.with_backup(main: Quality) -> World {
   device = Phone(0, [main, Quality { delay: 5ms }], has_backup: true)
@@ -206,6 +225,7 @@ fn World.with_backup(main: Quality) -> World {
 
 test "a backup carries nothing as a call begins, though it answers long before the main path" {
   var world = World.with_backup(Quality { delay: each(150ms, 700ms, 1.5s) })
+  world.now = each(0s, 1h)  // The programs may have been running for a while.
   world.talk(6s, "early")
   world.talk(1s, "late")
   world.run(2s)
