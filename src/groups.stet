@@ -238,7 +238,6 @@ pub fn Rebuilder.add_parity(edit self, take parity: Parity) -> Packet? {
       parity.sum.rebuild(others) == sent.payloads.get(lost)
     }
   } by {
-    prove others == sent.between(parity.first, lost) + sent.between(lost + 1, end)
     rebuilds_what_was_sent(parity, sent, lost, others)
   }
 

@@ -213,9 +213,7 @@ pub fn Link.release(edit self, now: Duration) -> List<Item> {
 
   var items = List<Item>()
   while @reorder.pop(now) is some(item) {
-    invariant stream.runs_between(items, old @reorder.next, @reorder.next)
     invariant @reorder.carries_on_from(old @reorder)
-    invariant every each in items { (old @reorder).may_release(each, now) }
 
     items.push(item)
   }

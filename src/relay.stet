@@ -348,7 +348,6 @@ fn Call.send(
   claim every at in old out.size..out.size { @is_home(out[at].to) }
 
   for at, item in take items {
-    invariant out.size >= old out.size and every i in old out.size..out.size { @is_home(out[i].to) }
     invariant @link.sent.passes_on((old items)[..at], old @link.sent)
 
     var frames = List<Outgoing>()

@@ -59,11 +59,6 @@ pub spec fn Body.is_true_to(self, sent: History) -> Bool {
 pub proof fn stays_true(body: Body, earlier: History, later: History) {
   require body.is_true_to(earlier) and later.extends(earlier)
   claim body.is_true_to(later)
-
-  if body is :parity(parity) {
-    end = parity.first + parity.count
-    prove later.between(parity.first, end) == earlier.between(parity.first, end)
-  }
 }
 
 table Kind | code: u8 {
