@@ -301,6 +301,37 @@ test "a stranger gets no data as a call begins, or through an outage or a change
   }
 }
 
+type Tenths = Int where 0 <= it <= 15
+type Mishap = cut_up(Bool) | cut_down(Bool) | mend | new_address | device_restarts | relay_restarts
+type Mishaps = List<(Mishap, Tenths)> where it.size <= 5
+
+test "whatever befalls a call, a stranger gets no data and the call recovers" (mishaps: Mishaps) {
+  set_time_limit(120s)
+  var world = World(stranger_ports: 1)
+  for (mishap, tenths) in mishaps {
+    match mishap {
+      :cut_up(is_second) => world.phones[0].up[if is_second { 1 } else { 0 }].quality.loss = 1.0
+      :cut_down(is_second) => world.phones[0].down[if is_second { 1 } else { 0 }].quality.loss = 1.0
+      :mend => world.phones[0].set_loss(0.0)
+      :new_address => world.phones[0].port += 1
+      :device_restarts => world.phones[0].caller = new_caller(0)
+      :relay_restarts => world.relay = new_relay()
+    }
+
+    for _ in 0..tenths {
+      world.say(1, "meanwhile")
+      world.run(100ms)
+    }
+  }
+
+  world.phones[0].set_loss(0.0)
+  world.run(2s)
+  world.talk(100ms, "last")
+  world.run(1.2s)
+  expect world.stranger.received.count(bytes => is_data(bytes)) == 0
+  for phone in world.phones { expect phone.times_heard("last") == 5 }
+}
+
 test "a stranger gets no data when rough paths lose the originals" {
   var world = World(2, Quality { loss: 0.3, repeats: 0.1, jitter_ms: 60 }, stranger_ports: 1)
   world.run(1s)
