@@ -8,8 +8,8 @@
   Datagrams are signed with it, but not encrypted.
 - **Is someone who carries a path's datagrams both ways a stranger?** One who sees the device's
   frames, and can also forge the relay's address to it, looks just like a modem's network. They can
-  take over a path while it's new, down or silent, which rule 6 doesn't cover. They still can't add
-  to the call. Only encryption would keep its contents from them.
+  take over a path while it's new, down or silent, so rule 6 can't stop them being sent our traffic.
+  They still can't add to the call. Only encryption would keep its contents from them.
 - **How long is the bounded wait?** 500 ms on each hop, unless the operator sets another.
 - **Is parity "data" for a backup path?** Yes. Only greetings and reports cross an idle backup.
 - **Is a path that hasn't answered yet "down"?** Not in a session's first 5 s, which is the longest
@@ -46,7 +46,8 @@
 - When a modem's address changes, what the relay sends on that path is lost for about 300 ms, or
   longer on a slow path, until the new address has answered a probe.
 - Someone who copies a caller's datagrams can be sent a welcome, and a report while that path is new,
-  down or silent. A report has the path's measurements, and none of the call's packets.
+  down or silent. A report has the path's measurements, and none of the call's packets. Over 1,024
+  such copies in a round trip can keep that path from finding a new address while they last.
 - Loss counts against a path's expected arrival, by 500 ms for each frame lost per frame delivered,
   and so does the time by which its reports are overdue.
 - A path's speed is taken to be 1,000 kbit/s until traffic shows otherwise. A lower estimate is

@@ -43,27 +43,50 @@ packets that are lost. Every ten seconds (`--report-every`) it prints a report f
     path 0 up, round trip 158 ms, sending 1690 kbit/s with 3.0% lost, receiving 1000 kbit/s with 2.5% lost
 
 ## What's proved
-- **Order.** The receiving end of a session releases each packet number at most once and in order,
-  and passes over none without declaring a gap.
-- **The wait.** Its buffer releases the packets that it was given, unchanged. It never extends a wait
-  or holds anything for one that's over, and gives up early only when it's full or the sender says to.
-- **Parity.** From a group's parity and all its other packets, the missing one is rebuilt byte for
-  byte, with its size. Forming the groups, and finding one's packets, are only tested.
-- **Paths.** A backup is given packets, gaps or parity only while every path that isn't a backup is
-  down. Of the paths allowed, the one with the earliest expected arrival is chosen, and there's always
-  one if any is up. Deciding what's up, and the estimates, are only tested.
-- **Forgery.** A frame that fails the signature check changes nothing in a session. The check itself
-  is only tested, and uses Stet's SHA-256, which no cryptographer has reviewed.
+The proofs stop at the wire. They're about the frames that one end makes and the other takes in, and
+it's only tested that a frame's bytes read back as that frame.
+
+- **Order.** A sender gives its packets consecutive numbers, and every packet, gap and parity that it
+  sends is true to those. The receiver releases each number at most once and in order, as the packet
+  that was sent with it or as a gap, and no gap hides a packet that it holds.
+- **Both hops.** While both sessions last, the relay shifts every number by the same amount, so each
+  packet and gap keeps its place. It passes them to the pair's other side, and changes no other
+  pair's session in doing so. A caller hands on all that its session releases, in order.
+- **The wait.** A missing packet is awaited for the session's maximum wait, from when a later packet,
+  a parity or a report shows that it was sent. No wait is cut short, and none is longer unless the
+  clock goes backward. Each release hands over all that's due. A gap is declared early only on the
+  sender's word, when over 4,096 packets are held or awaited, or when the session ends. That a session
+  is given `--max-wait`, and that a release comes every 10 ms, are only tested.
+- **Parity.** Every packet joins a group, and a parity is of exactly the packets that it names. A
+  rebuilt packet is the one that was sent with its number, byte for byte. A parity that finds one
+  wanted packet missing rebuilds it. One that finds more is kept if there's room, and is used when a
+  packet leaves it one short. That a group has four packets is only tested.
+- **Paths.** A backup is given packets, gaps or parity only while every other known path is down: it
+  hasn't answered for a second, or never has, five seconds into the session. The relay also leaves a
+  backup alone for the first 2.5 s. A receipt for a frame that's still remembered keeps its path up
+  for at least 980 ms, and any other changes nothing. Of the paths allowed, the one with the earliest
+  expected arrival is chosen, and after those five seconds there's always one if any is up. The
+  estimates, and that the right paths are marked as backups, are only tested.
+- **Forgery.** A datagram that fails the signature check changes nothing at the relay or a caller,
+  and gets no reply. The check itself is only tested, and uses Stet's SHA-256, which no cryptographer
+  has reviewed.
+- **Addresses.** The relay sends the packets that it passes on only to a path's home. A frame moves
+  that only if it's a signed receipt for a probe, and then to where the probe went, and never while
+  the path is up and its home was heard from in the last 150 ms. A probe holds no data. That `call`
+  ignores a probe which a stranger passes on is only tested. NOTES.md says whom this can't keep out.
+- **Memory.** After a release a session holds at most 4,096 packets for order. It keeps at most 4,096
+  parities, and for each path 65,536 unanswered frames and 1,024 probes.
 - **Crashes.** No input makes this program's own code overflow or index out of range, short of
-  counting to 2^64. A few stated assumptions, such as that each path has an address, are checked as
-  it runs, and would stop it if they failed.
+  counting to 2^64. A few stated assumptions, such as that each ticket has a seat, are checked as it
+  runs, and would stop it if they failed.
 
 ## What's only tested
-- The wire format, joining, pairing, passing packets from one session to the other, the 10 ms timer
-  that ends waits, the bounds on memory, and the refusal of recordings and of other pairs' secrets.
-- Whole calls, on simulated paths that are slow, and that lose, repeat, reorder and go down.
-- The built program on real sockets: three weak paths and a backup, 100 pairs at once, a full buffer
-  and a flood of junk. It hasn't been tried on real modems.
+- The wire format, joining, pairing, the loops that work the sockets, the other bounds on memory, and
+  the refusal of recordings and of other pairs' secrets.
+- Whole calls, on simulated paths that are slow, and that lose, repeat, reorder and go down. These
+  include a backup that answers first, and a stranger whose copies of a device's frames come first.
+- The built program on real sockets: three weak paths and a backup, 100 pairs at once, a full buffer,
+  a flood of junk and that stranger. It hasn't been tried on real modems.
 
 Measured by hand on loopback, one call over eight paths carried 40,000 full packets a second with no
 loss. The relay uses one core, and 3,000 idle callers with one path each took a quarter of it.
