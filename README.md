@@ -64,7 +64,7 @@ it's only tested that a frame's bytes read back as that frame.
 - **Paths.** A backup is given packets, gaps or parity only while every other known path is down: it
   hasn't answered for a second, or never has, five seconds into the session. The relay also leaves a
   backup alone for the first 2.5 s. A receipt for a frame that's still remembered keeps its path up
-  for at least 980 ms, and any other changes nothing. Of the paths allowed, the one with the earliest
+  for at least 980 ms, and any other doesn't count. Of the paths allowed, the one with the earliest
   expected arrival is chosen, and after those five seconds there's always one if any is up. The
   estimates, and that the right paths are marked as backups, are only tested.
 - **Forgery.** A datagram that fails the signature check changes nothing at the relay or a caller,

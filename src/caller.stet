@@ -82,6 +82,9 @@ fn Caller.begin_session(edit self, session: SessionId, now: Duration, edit out: 
 }
 
 fn Caller.end_session(edit self, edit out: Effects) {
+  claim if old @link is not none { Link.finish called }
+  claim after Link.finish returned items { Effects.deliver(items: items) called }
+
   link = @link.take() else return
   out.deliver(link.finish())
   @reports.clear()

@@ -39,6 +39,11 @@ pub type Link {
     if @sent.payloads.has(number) { number < @count }
   }
 
+  // No method reuses a number, in either direction, or begins the session again.
+  claim every method {
+    @sent.extends(old @sent) and @reorder.next >= old @reorder.next and @start == old @start
+  }
+
 pub fn Link.new(
   end: End,
   pair_key: Key,
@@ -95,6 +100,11 @@ pub spec fn Link.has_heard_only(self, far: History) -> Bool {
   @rebuilder.is_true_to(far) and @reorder.is_within(far.count) and every number: Int {
     if @reorder.holds(number) is some(:packet(packet)) { far.has(packet) }
   }
+}
+
+// Sending leaves alone all that has been received.
+pub spec fn Link.receives_as(self, earlier: Link) -> Bool {
+  identical(@reorder, earlier.reorder) and identical(@rebuilder, earlier.rebuilder)
 }
 
 // Whether a frame was accepted, and if so, whether it's the newest on its path.
@@ -244,7 +254,7 @@ pub fn Link.send(edit self, take item: Item, now: Duration, edit out: List<Outgo
   spec size = (old item).last() - (old item).first() + 1
   claim fails == (old @sent.count + size > 1 << 62)
   claim if succeeds { @sent == (old @sent).then(old item) } else { identical(self, old self) }
-  claim @sent.extends(old @sent)
+  claim @receives_as(old self)
 
   // It goes out under those numbers, and a packet joins a group, whose parity goes out too.
   claim if succeeds {
@@ -301,6 +311,7 @@ pub fn Link.tick(
   edit out: List<Outgoing>,
   skipped: [PathId] = [],
 ) {
+  claim @receives_as(old self)
   claim Grouper.close_if_old(now: now) called
   claim after Grouper.close_if_old returned some(parity) {
     Link.send_data(body: :parity(parity)) called
@@ -323,6 +334,8 @@ pub fn Link.tick(
 
 // Returns an extra report for the relay to try an address with, and its serial.
 pub fn Link.probe(edit self, path: PathId, is_paired: Bool, now: Duration) -> (Serial, List<u8>)? {
+  claim @receives_as(old self)
+
   // It holds no data, and no earlier frame on its path had its serial.
   claim before Link.transmit(_, _, body, _) { body is :report(_) }
   claim if result is some((serial, bytes)) {

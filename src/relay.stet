@@ -196,6 +196,9 @@ fn Call.receive(
   }
 
   claim Locator.add_probe never called
+  claim if result is not :forged and (old self).home((old frame).path.id) == sender {
+    @locators.get((old frame).path.id)?.heard_at == now
+  }
 
   (path, serial) = (frame.path.id, frame.serial)
   confirmed: u64? = if frame.body is :report(report) { report.receipt.newest } else { none }
