@@ -139,6 +139,30 @@ test "three paths carry what none could alone" {
   expect bench.worst_delay(500) is some(delay) and delay < 250ms
 }
 
+// Two modems of 1,000 kbit/s, and a line that has less delay. Traffic has shown the line's speed.
+fn Bench.in_the_field(line_speed: Int) -> Bench {
+  var bench = Bench([
+    Quality { delay: 50ms, speed: 125_000, jitter_ms: 10 },
+    Quality { delay: 70ms, speed: 125_000, jitter_ms: 10 },
+    Quality { delay: 15ms, speed: line_speed },
+  ])
+  bench.run(2s, 20)
+  _ = bench.settle()
+  bench
+}
+
+// Sends for a while, and returns how many of those packets were lost.
+fn Bench.losses_in(edit self, length: Duration, interval_ms: Int) -> Int {
+  first = @sent_at.size
+  @run(length, interval_ms)
+  @settle().count(number => number >= first)
+}
+
+test "a line of 64 kbit/s loses nothing once it's been measured" {
+  var bench = Bench.in_the_field(8_000)
+  expect bench.losses_in(12s, 20) == 0
+}
+
 test "one loss in a group is rebuilt, and two are declared after the wait" {
   var bench = Bench([Quality {}])
   bench.dropped = [0, 7, 9, 10, 13]
