@@ -163,6 +163,22 @@ test "a line of 64 kbit/s loses nothing once it's been measured" {
   expect bench.losses_in(12s, 20) == 0
 }
 
+// At the shortest interval it takes both modems.
+data Spell { seconds: Int, interval_ms: Int } where 1 <= seconds <= 12 and 7 <= interval_ms <= 100
+type Spells = List<Spell> where 1 <= it.size <= 3
+type LineSpeed = Int where 4_000 <= it <= 16_000
+
+test "a measured line never costs a packet that the modems had room for" (
+  line_speed: LineSpeed,
+  spells: Spells,
+) {
+  set_time_limit(120s)
+  var bench = Bench.in_the_field(line_speed)
+  for spell in spells {
+    expect bench.losses_in(spell.seconds * 1s, spell.interval_ms) == 0
+  }
+}
+
 test "one loss in a group is rebuilt, and two are declared after the wait" {
   var bench = Bench([Quality {}])
   bench.dropped = [0, 7, 9, 10, 13]

@@ -176,6 +176,13 @@ fn loss_between(earlier: Receipt, later: Receipt) -> PerMille {
 
 // What a path delivers is its speed only while it has a queue. Otherwise it's a lower bound.
 fn Meter.update_speed(edit self, earlier: Sample, later: Sample, now: Duration) {
+  spec micros = (later.receipt.arrived_at - earlier.receipt.arrived_at).micros()
+  spec carried = Int(later.receipt.bytes -% earlier.receipt.bytes)
+
+  // A path is trusted with more only on evidence: at most half as much again as it just delivered.
+  claim @estimate.speed <= old @estimate.speed
+    or micros > 0 and @estimate.speed <= carried * 1_000_000 / micros * 3 / 2
+
   elapsed = (later.receipt.arrived_at - earlier.receipt.arrived_at).micros()
   if elapsed < min_sample_interval.micros() { return }
   bytes = Int(later.receipt.bytes -% earlier.receipt.bytes)
