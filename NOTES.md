@@ -50,8 +50,9 @@
   such copies in a round trip can keep that path from finding a new address while they last.
 - Loss counts against a path's expected arrival, by 500 ms for each frame lost per frame delivered,
   and so does the time by which its reports are overdue.
-- A path's speed is taken to be 1,000 kbit/s until traffic shows otherwise. A lower estimate is
-  forgotten after ten seconds in which the path wasn't full.
+- A path's speed is taken to be 1,000 kbit/s until traffic shows otherwise. A slower path that
+  hasn't been full for ten seconds is tried again, a packet at a time. Its estimate rises only as it
+  delivers more, so the speed that's reported for a lightly used path can be well below its real one.
 - Parity adds a quarter to steady traffic. A short group is closed after 50 ms, so a lone packet is
   in effect sent twice.
 - Reports cost each path, even an idle backup, about 1.3 KB a second each way.

@@ -163,6 +163,14 @@ test "a line of 64 kbit/s loses nothing once it's been measured" {
   expect bench.losses_in(12s, 20) == 0
 }
 
+test "a slow line that has become quick wins the traffic back" {
+  var bench = Bench.in_the_field(8_000)
+  bench.up[2].quality.speed = 500_000
+  bench.run(14s, 20)
+  before = bench.carried[0] + bench.carried[1]
+  expect bench.losses_in(1s, 20) == 0 and bench.carried[0] + bench.carried[1] == before
+}
+
 // At the shortest interval it takes both modems.
 data Spell { seconds: Int, interval_ms: Int } where 1 <= seconds <= 12 and 7 <= interval_ms <= 100
 type Spells = List<Spell> where 1 <= it.size <= 3

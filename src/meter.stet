@@ -17,7 +17,7 @@ const cost_of_loss = 500ms
 const assumed_speed = 125_000
 const min_speed = 1_000
 const max_speed = 4_000_000_000
-const speed_lifetime = 10s
+const trial_after = 10s  // without being full
 
 // A longer delay than `long_queue` is put down to a full path, and not to jitter.
 const short_queue = 20ms
@@ -75,7 +75,14 @@ pub fn Meter.expected_arrival(self, size: u16, now: Duration) -> Duration {
   // Late receipts are the first sign of an outage, well before the path is declared down.
   silence = now - (@confirmed_at else now)
   overdue = max(silence - report_interval * 2, 0s)
-  max(@busy_until, now) + time_to_send(size, @estimate.speed) + @base_transit + loss_cost + overdue
+  max(@busy_until, now) + time_to_send(size, @best_speed(now)) + @base_transit + loss_cost + overdue
+}
+
+// A path that was slow for a while gets another chance, but only when it's idle. What it's given
+// still queues at its measured speed, so if it's as slow as ever, that delays only one datagram.
+fn Meter.best_speed(self, now: Duration) -> Speed {
+  is_on_trial = now - @saturated_at > trial_after and @busy_until <= now
+  if is_on_trial { max(@estimate.speed, assumed_speed) } else { @estimate.speed }
 }
 
 fn time_to_send(size: u16, speed: Speed) -> Duration { 1s * Int(size) / speed }
@@ -197,8 +204,6 @@ fn Meter.update_speed(edit self, earlier: Sample, later: Sample, now: Duration) 
     speed = delivered
   } else if delivered >= speed * 3 / 4 and queue < short_queue {
     speed = speed + speed / 16  // It keeps up, so see whether it can take more.
-  } else if now - @saturated_at > speed_lifetime {
-    speed = max(speed, assumed_speed)  // A path that was slow for a while gets another chance.
   }
 
   @estimate.speed = speed.clamp(min_speed, max_speed)

@@ -76,9 +76,13 @@ test "a path that was slow gets another chance" {
   var bench = Bench(Quality { speed: 10_000 })
   bench.run(2s, 50)
   bench.run(8s)
-  expect bench.meter.estimate.speed < 15_000
-  bench.run(4s)
-  expect bench.meter.estimate.speed == assumed_speed
+  expect bench.meter.estimate.speed < 15_000 and bench.expected_delay() > 100ms
+  bench.run(4050ms)
+  expect bench.meter.estimate.speed < 15_000 and bench.expected_delay() < 40ms
+
+  // That's for one datagram, and the next would have to wait for it.
+  bench.send(1000)
+  expect bench.expected_delay() > 150ms
 }
 
 test "a path that breaks either way looks later, goes down, and comes back" {
