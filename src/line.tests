@@ -7,9 +7,8 @@ pub data Quality {
   loss: F64 = 0.0,
   jitter_ms: Int = 0,  // Jitter also reorders datagrams.
   repeats: F64 = 0.0,
+  max_queue: Duration = 1s,
 }
-
-const max_queue = 1s
 
 pub type Line<T> {
   pub quality: Quality,
@@ -23,7 +22,7 @@ pub fn new<T>(quality: Quality, seed: Int = 0) -> Line<T> {
 }
 
 pub fn Line.send<T: Copy + Owned>(edit self, item: T, size: Int, now: Duration) {
-  if @busy_until - now > max_queue { return }
+  if @busy_until - now > @quality.max_queue { return }
   @busy_until = max(@busy_until, now) + 1s * size / @quality.speed
   if @rng.chance(@quality.loss) { return }
   for _ in 0..(if @rng.chance(@quality.repeats) { 2 } else { 1 }) {

@@ -262,6 +262,22 @@ test "a backup takes over a second after the main path fails, even early in a ca
   for phone in world.phones { expect phone.heard() == List.filled(50, "a") }
 }
 
+// A modem of 1,000 kbit/s, whose network holds a burst and drops none of it.
+const deep_modem: Quality = Quality { delay: 40ms, speed: 125_000, max_queue: 5s }
+
+// With their headers and parity, 75 of these keep that modem busy for a second.
+fn World.say_burst(edit self, phone: Int, packets: Int) {
+  for _ in 0..packets { @say(phone, "x".repeat(1280)) }
+}
+
+test "a picture that's sent to the device doesn't put the device's packets on its backup" {
+  var world = World.with_backup(deep_modem)
+  world.run(6s)
+  world.say_burst(1, 150)
+  world.talk(3s, "a")
+  expect world.phones[0].carried[1] == 0
+}
+
 test "a call carries on when a modem's address changes" {
   var world = World()
   world.phones[0].port = 1
