@@ -278,6 +278,36 @@ test "a picture that's sent to the device doesn't put the device's packets on it
   expect world.phones[0].carried[1] == 0
 }
 
+// The two take four seconds at most, so the round trip stays under its limit of five.
+data Bursts { is_device_first: Bool, first: u8, pause_tenths: Tenths, reply: u8 }
+  where Int(first) + reply <= 300
+
+test "a path that loses nothing is never given up on, however it's loaded" (
+  bursts: Bursts,
+  has_backup: Bool,
+) {
+  set_time_limit(120s)
+  var world = World.with_backup(deep_modem)
+  if not has_backup {
+    world.phones[0] = Phone(0, [deep_modem, Quality { loss: 1.0 }])
+  }
+
+  world.run(6s)
+
+  sender = if bursts.is_device_first { 0 } else { 1 }
+  world.say_burst(sender, bursts.first)
+  world.talk(bursts.pause_tenths * 100ms, "a")
+  world.say_burst(1 - sender, bursts.reply)
+  world.talk(4s, "a")
+  world.run(2s)
+
+  expect world.phones[0].carried[1] == 0
+  for phone in world.phones {
+    expect phone.times_heard("?") == 0 and phone.times_heard("a") == bursts.pause_tenths * 5 + 200
+    expect not phone.events.has(:paired(false))
+  }
+}
+
 test "a call carries on when a modem's address changes" {
   var world = World()
   world.phones[0].port = 1
