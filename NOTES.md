@@ -41,6 +41,8 @@
 - Nothing is sent again, and a sender isn't slowed down. What the paths can't carry is lost.
 - A path carries data from its first answer. It's down after a second without another, or if its
   round trip is over 5 s, and stays down until it answers again. Each end judges for itself.
+- Time in which a path brings data, with its reports queued behind that, doesn't count toward that
+  second. So if the other direction fails during a burst, that's noticed a second after the burst.
 - The relay learns of a path from its first frame, so it uses no backup in a session's first 2.5 s.
   What's sent while no path may carry it is lost, and declared as a gap.
 - When a modem's address changes, what the relay sends on that path is lost for about 300 ms, or

@@ -59,6 +59,8 @@ Each end sends a report on every path each 100 ms.
 | flag | from the relay: it has a path that may carry data to the pair's other side |
 
 A path is up for one second after each report that shows a higher serial than those before it.
+That second stands still, for up to 4 s, while the path brings new frames and has brought no report
+for 200 ms, since its reports may be queued behind them.
 A backup carries packets, gaps and parity only while no other path is up. In a session's first 5 s it
 also waits for the other paths' first answers, and in the first 2.5 s the relay doesn't use one.
 

@@ -62,7 +62,8 @@ it's only tested that a frame's bytes read back as that frame.
   wanted packet missing rebuilds it. One that finds more is kept if there's room, and is used when a
   packet leaves it one short. That a group has four packets is only tested.
 - **Paths.** A backup is given packets, gaps or parity only while every other known path is down: it
-  hasn't answered for a second, or never has, five seconds into the session. The relay also leaves a
+  hasn't answered for a second, or never has, five seconds into the session. Up to 4 s more is
+  allowed while data is holding up its answers. The relay also leaves a
   backup alone for the first 2.5 s. A receipt for a frame that's still remembered keeps its path up
   for at least 980 ms, and any other doesn't count. Of the paths allowed, the one with the earliest
   expected arrival is chosen, and after those five seconds there's always one if any is up. The

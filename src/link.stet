@@ -179,6 +179,7 @@ pub fn Link.receive(edit self, take frame: Frame, datagram: [u8], now: Duration)
   if not @is_authentic(datagram) { return :forged }
   at = @add_path(frame.path)
   is_newest = @routes[at].tally.add(frame.serial, wire.datagram_size(frame.body), now)
+  if is_newest { @routes[at].meter.hear(frame.body is :report(_), now) }
   match take frame.body {
     :item(item) => {
       if item is :packet(packet) and @rebuilder.add_packet(packet) is some(rebuilt) {

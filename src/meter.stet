@@ -3,7 +3,8 @@
 import ./tally { Receipt, Serial }
 
 pub const report_interval = 100ms
-pub const down_after = 1s  // without a new receipt
+const overdue_after = report_interval * 2
+pub const down_after = 1s  // of silence
 pub const max_round_trip = 5s
 
 const max_samples = 30            // Delay and loss are judged over about three seconds.
@@ -40,6 +41,8 @@ fn Sample.transit(self) -> Duration { @receipt.arrived_at - @sent_at }
 pub type Meter {
   pub readonly estimate: Estimate = Estimate {},
   pub readonly confirmed_at: Duration? = none,  // when the latest new receipt came
+  pub readonly held_up: Duration = 0s,  // how long since then its reports were stuck behind data
+  report_due_at: Duration = 0s,
   pub readonly last_serial: u64 = 0,
   in_flight: Deque<Sent> = Deque(),
   samples: Deque<Sample> = Deque(),
@@ -48,6 +51,7 @@ pub type Meter {
   saturated_at: Duration = 0s,
 }
   claim @in_flight.size <= 65_536 and @samples.size <= 30
+  claim 0s <= @held_up <= 4s
   claim every i, sent in @in_flight { sent.serial + @in_flight.size == @last_serial + 1 + i }
 
 pub fn Meter.new() -> Meter {
@@ -63,18 +67,20 @@ pub spec fn Meter.awaits(self, serial: Int) -> Bool {
 
 // A path is up while datagrams are known to cross it both ways.
 pub fn Meter.is_up(self, now: Duration) -> Bool {
-  claim result == (@confirmed_at is some(time) and now - time < 1s)
+  claim result == (@confirmed_at is some(time) and now - time - @held_up < 1s)
 
-  @confirmed_at is some(time) and now - time < down_after
+  @silence(now) is some(length) and length < down_after
 }
+
+// How long the path has had to give a new receipt, or none if it has never given one.
+fn Meter.silence(self, now: Duration) -> Duration? { now - (try @confirmed_at) - @held_up }
 
 // When a datagram that's sent now should be delivered, by the far end's clock.
 pub fn Meter.expected_arrival(self, size: u16, now: Duration) -> Duration {
   loss_cost = cost_of_loss * @estimate.loss / max(1000 - @estimate.loss, 1)
 
   // Late receipts are the first sign of an outage, well before the path is declared down.
-  silence = now - (@confirmed_at else now)
-  overdue = max(silence - report_interval * 2, 0s)
+  overdue = max((@silence(now) else 0s) - overdue_after, 0s)
   max(@busy_until, now) + time_to_send(size, @best_speed(now)) + @base_transit + loss_cost + overdue
 }
 
@@ -90,7 +96,7 @@ fn time_to_send(size: u16, speed: Speed) -> Duration { 1s * Int(size) / speed }
 // Records a datagram that's being sent, and returns its serial.
 pub fn Meter.send(edit self, size: u16, now: Duration) -> Serial {
   claim result == old @last_serial + 1 and result == @last_serial and @awaits(result)
-  claim @confirmed_at == old @confirmed_at
+  claim @confirmed_at == old @confirmed_at and @held_up == old @held_up
 
   // Each datagram has five seconds to be answered, if there's room to remember it.
   claim every sent in old @in_flight {
@@ -108,6 +114,26 @@ pub fn Meter.send(edit self, size: u16, now: Duration) -> Serial {
   @last_serial
 }
 
+// Notes that a new frame has come on this path. Reports queue with the data, so a burst can hold
+// them up for seconds. While data keeps coming in their place, that doesn't count as silence.
+pub fn Meter.hear(edit self, is_report: Bool, now: Duration) {
+  claim identical(self, Meter { ..old self, held_up: @held_up, report_due_at: @report_due_at })
+
+  // This never brings a path back, nor keeps one up for more than a second after the frame.
+  claim @held_up == old @held_up
+    or not is_report
+      and (old self).is_up(now)
+      and @confirmed_at is some(time)
+      and old @held_up < @held_up <= now - time
+
+  if is_report {
+    @report_due_at = now + overdue_after
+  } else if now > @report_due_at and @silence(now) is some(length) and 0s < length < down_after {
+    @held_up = min(@held_up + min(now - @report_due_at, length), max_round_trip - down_after)
+    @report_due_at = now
+  }
+}
+
 // Learns from a receipt that the far end sent at `written_at`, by its own clock. A receipt with
 // nothing new in it is ignored, so a recording can't keep a dead path up.
 pub fn Meter.confirm(edit self, receipt: Receipt, written_at: Duration, now: Duration) {
@@ -121,7 +147,7 @@ pub fn Meter.confirm(edit self, receipt: Receipt, written_at: Duration, now: Dur
   // It counts only once.
   claim @last_serial == old @last_serial
   claim identical(self, old self)
-    or @confirmed_at == now and every serial: u64 {
+    or @confirmed_at == now and @held_up == 0s and every serial: u64 {
       @awaits(serial) == ((old self).awaits(serial) and serial > receipt.newest)
     }
 
@@ -137,6 +163,7 @@ pub fn Meter.confirm(edit self, receipt: Receipt, written_at: Duration, now: Dur
   }
 
   @confirmed_at = now
+  @held_up = 0s
 
   @base_transit = sample.transit()
   for each in @samples { @base_transit = min(@base_transit, each.transit()) }

@@ -17,14 +17,15 @@ pub data Start {
   knows_every_path: Bool,  // The relay doesn't, since it learns of a path from its first frame.
 }
 
-// These three are the backup rule. They share no function or constant with the code.
+// These three are the backup rule. They share no function or constant with the code. `held_up` is
+// the time in which the path brought data and no reports, and is four seconds at most.
 pub spec fn is_working(route: Route, now: Duration) -> Bool {
-  route.meter.confirmed_at is some(time) and now - time < 1s
+  route.meter.confirmed_at is some(time) and now - time - route.meter.held_up < 1s
 }
 
 spec fn is_down(route: Route, start: Start, now: Duration) -> Bool {
   match route.meter.confirmed_at {
-    some(time) => now - time >= 1s
+    some(time) => now - time - route.meter.held_up >= 1s
     none => now - start.at >= 5s
   }
 }

@@ -308,6 +308,20 @@ test "a path that loses nothing is never given up on, however it's loaded" (
   }
 }
 
+test "a backup takes over from a path that brings data and takes none" {
+  var world = World.with_backup(deep_modem)
+  world.run(6s)
+  world.phones[0].up[0].quality.loss = 1.0
+
+  // A burst hides the failure until it has arrived, since the last answer is queued with it.
+  seconds = each(0, 2, 5)
+  world.say_burst(1, seconds * 75)
+  world.talk(seconds * 1s + 1.1s, "early")
+  world.talk(1s, "late")
+  world.run(2s)
+  expect world.phones[1].times_heard("late") == 50
+}
+
 test "a call carries on when a modem's address changes" {
   var world = World()
   world.phones[0].port = 1
