@@ -187,6 +187,25 @@ test "a measured line never costs a packet that the modems had room for" (
   }
 }
 
+fn Bench.set_loss(edit self, path: Int, loss: F64) {
+  @up[path].quality.loss = loss
+  @down[path].quality.loss = loss
+}
+
+// Cuts off both modems for a while, and gives them half a second to answer again.
+fn Bench.drive_through_tunnel(edit self, length: Duration) {
+  for path in 0..2 { @set_loss(path, 1.0) }
+  @run(length)
+  for path in 0..2 { @set_loss(path, 0.0) }
+  @run(500ms)
+}
+
+test "modems that are back after a minute take the traffic at once" {
+  var bench = Bench.in_the_field(16_000)
+  bench.drive_through_tunnel(1m)
+  expect bench.losses_in(3s, 20) == 0
+}
+
 test "one loss in a group is rebuilt, and two are declared after the wait" {
   var bench = Bench([Quality {}])
   bench.dropped = [0, 7, 9, 10, 13]
