@@ -206,6 +206,18 @@ test "modems that are back after a minute take the traffic at once" {
   expect bench.losses_in(3s, 20) == 0
 }
 
+data Outage { seconds: Int, interval_ms: Int } where 2 <= seconds <= 90 and 10 <= interval_ms <= 100
+
+test "however long modems were away, nothing is lost once they're back" (
+  line_speed: LineSpeed,
+  outage: Outage,
+) {
+  set_time_limit(120s)
+  var bench = Bench.in_the_field(line_speed)
+  bench.drive_through_tunnel(outage.seconds * 1s)
+  expect bench.losses_in(3s, outage.interval_ms) == 0
+}
+
 test "one loss in a group is rebuilt, and two are declared after the wait" {
   var bench = Bench([Quality {}])
   bench.dropped = [0, 7, 9, 10, 13]
