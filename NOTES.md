@@ -51,7 +51,7 @@
   down or silent. A report has the path's measurements, and none of the call's packets. Over 1,024
   such copies in a round trip can keep that path from finding a new address while they last.
 - Loss counts against a path's expected arrival, by 500 ms for each frame lost per frame delivered,
-  and so does the time by which its reports are overdue.
+  and so does the time by which its reports are overdue. An outage counts as ten lost frames at most.
 - A path's speed is taken to be 1,000 kbit/s until traffic shows otherwise. A slower path that
   hasn't been full for ten seconds is tried again, a packet at a time. Its estimate rises only as it
   delivers more, so the speed that's reported for a lightly used path can be well below its real one.

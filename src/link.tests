@@ -200,10 +200,12 @@ fn Bench.drive_through_tunnel(edit self, length: Duration) {
   @run(500ms)
 }
 
-test "modems that are back after a minute take the traffic at once" {
-  var bench = Bench.in_the_field(16_000)
-  bench.drive_through_tunnel(1m)
-  expect bench.losses_in(3s, 20) == 0
+test "modems that are back from an outage take the traffic at once" {
+  // After the short one, the first answer is for a frame from before it.
+  (line_speed, length, interval_ms) = each((16_000, 1m, 20), (4_000, 4s, 13))
+  var bench = Bench.in_the_field(line_speed)
+  bench.drive_through_tunnel(length)
+  expect bench.losses_in(3s, interval_ms) == 0
 }
 
 data Outage { seconds: Int, interval_ms: Int } where 2 <= seconds <= 90 and 10 <= interval_ms <= 100

@@ -14,6 +14,10 @@ const max_in_flight = 65_536
 // A lost packet comes later by parity, or never. This is the delay that's taken to be as bad.
 const cost_of_loss = 500ms
 
+// An outage counts as a second's reports, however long it was. That's enough to tell against a path
+// that keeps failing, and doesn't leave one that's back unused.
+const max_outage_loss = 10
+
 // A path is taken to have this speed until it's been seen at work.
 const assumed_speed = 125_000
 const min_speed = 1_000
@@ -31,8 +35,11 @@ pub data Estimate { round_trip: Duration = 0s, loss: PerMille = 0, speed: Speed 
 
 data Sent { serial: Serial, size: u16, at: Duration }
 
-// A receipt, and when its newest datagram was sent.
-data Sample { receipt: Receipt, sent_at: Duration }
+// What became of some datagrams. `lost` is negative when earlier ones come late.
+data Fate { received: u32 = 0, lost: i32 = 0 }
+
+// A receipt, when its newest datagram was sent, and the fate of those since the sample before.
+data Sample { receipt: Receipt, sent_at: Duration, fate: Fate = Fate {} }
 
 // The one-way delay, plus the difference between the two ends' clocks. That difference is unknown,
 // but it's the same on every path, so it drops out when they're compared.
@@ -153,7 +160,8 @@ pub fn Meter.confirm(edit self, receipt: Receipt, written_at: Duration, now: Dur
 
   if @confirmed_at is some(time) and now - time < min_sample_interval { return }
   sent = @take_in_flight(receipt.newest) else return
-  sample = Sample { receipt, sent_at: sent.at }
+  var sample = Sample { receipt, sent_at: sent.at }
+  if @samples.last() is some(previous) { sample.fate = fate_between(previous, sample) }
 
   round_trip = max(now - sent.at - (written_at - receipt.arrived_at), 0s)
   @estimate.round_trip = if @confirmed_at is none {
@@ -168,10 +176,10 @@ pub fn Meter.confirm(edit self, receipt: Receipt, written_at: Duration, now: Dur
   @base_transit = sample.transit()
   for each in @samples { @base_transit = min(@base_transit, each.transit()) }
 
-  if @samples.first() is some(oldest) { @estimate.loss = loss_between(oldest.receipt, receipt) }
   if @samples.last() is some(previous) { @update_speed(previous, sample, now) }
   @samples.push_back(sample)
   if @samples.size > max_samples { @samples.pop_front() }
+  @estimate.loss = loss_in(@samples)
 
   // The receipt shows when that datagram really left the queue. The rest are behind it.
   @busy_until = receipt.arrived_at - @base_transit
@@ -200,12 +208,24 @@ fn Meter.take_in_flight(edit self, serial: u64) -> Sent? {
   found
 }
 
-fn loss_between(earlier: Receipt, later: Receipt) -> PerMille {
-  sent = Int(u32.wrap(later.newest -% earlier.newest))
-  received = Int(later.datagrams -% earlier.datagrams)
+fn fate_between(earlier: Sample, later: Sample) -> Fate {
+  sent = u32.wrap(later.receipt.newest -% earlier.receipt.newest)
+  received = later.receipt.datagrams -% earlier.receipt.datagrams
+  lost = i32.wrap(sent -% received)
+  spans_outage = later.sent_at - earlier.sent_at >= down_after
+  Fate { received, lost: if spans_outage { min(lost, max_outage_loss) } else { lost } }
+}
 
-  // More can be received than were sent, when datagrams from before `earlier` come late.
-  if received >= sent { 0 } else { (sent - received) * 1000 / sent }
+fn loss_in(samples: Deque<Sample>) -> PerMille {
+  require samples.size <= max_samples
+
+  var received = 0, lost = 0
+  for sample in samples {
+    received += sample.fate.received
+    lost += sample.fate.lost
+  }
+
+  if lost <= 0 { 0 } else { lost * 1000 / (lost + received) }
 }
 
 // What a path delivers is its speed only while it has a queue. Otherwise it's a lower bound.

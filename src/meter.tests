@@ -100,6 +100,18 @@ test "a path that breaks either way looks later, goes down, and comes back" {
   expect bench.meter.is_up(bench.now)
 }
 
+test "a path that keeps failing is taken to lose most of what it's given" {
+  var bench = Bench(Quality {})
+  for _ in 0..15 {
+    bench.out.quality.loss = 1.0
+    bench.run(1.5s)
+    bench.out.quality.loss = 0.0
+    bench.run(300ms)
+  }
+
+  expect bench.meter.is_up(bench.now) and bench.meter.estimate.loss > 700
+}
+
 test "a receipt for something that wasn't sent is ignored" {
   var meter = Meter()
   _ = meter.send(90, 0s)
