@@ -1,6 +1,7 @@
 // These tests join real callers to the relay, over simulated lines.
 import ./caller { Caller, Effects, Event }
 import ./line { Line, Quality }
+import ./meter
 import ./paths { Label }
 import ./stream { Gap, Packet, max_count }
 
@@ -359,6 +360,20 @@ test "a stranger gets no data as a call begins, or through an outage or a change
   for phone in world.phones {
     expect phone.times_heard("first") == 50 and phone.times_heard("last") == 50
   }
+}
+
+// What the relay has measured of each of the device's paths.
+fn World.estimates(self) -> List<meter.Estimate> {
+  @relay.call(SeatId { pair: "pair-0", side: :device }).link.routes.map(each => each.meter.estimate)
+}
+
+test "a stranger's copies of one late report don't make its path look lossy" {
+  var world = World()
+  world.stranger = Stranger { ports: 50 }
+  world.phones[0].up[0].quality.delay += 100ms
+  world.run(600ms)
+  expect world.stranger.received.size > 0
+  expect world.estimates()[0].loss == 0
 }
 
 type Tenths = Int where 0 <= it <= 15
