@@ -364,7 +364,8 @@ test "a stranger gets no data as a call begins, or through an outage or a change
 
 // What the relay has measured of each of the device's paths.
 fn World.estimates(self) -> List<meter.Estimate> {
-  @relay.call(SeatId { pair: "pair-0", side: :device }).link.routes.map(each => each.meter.estimate)
+  link = @relay.seat(SeatId { pair: "pair-0", side: :device }).call?.link else return []
+  link.routes.map(route => route.meter.estimate)
 }
 
 test "a stranger's copies of one late report don't make its path look lossy" {
@@ -377,27 +378,39 @@ test "a stranger's copies of one late report don't make its path look lossy" {
 }
 
 type Tenths = Int where 0 <= it <= 15
-type Mishap = cut_up(Bool) | cut_down(Bool) | mend | new_address | device_restarts | relay_restarts
+
+type Mishap =
+  | cut_up(Bool)
+  | cut_down(Bool)
+  | lag(Bool)
+  | mend
+  | new_address
+  | device_restarts
+  | relay_restarts
+
 type Mishaps = List<(Mishap, Tenths)> where it.size <= 5
+
+fn World.suffer(edit self, mishap: Mishap, tenths: Tenths) {
+  match mishap {
+    :cut_up(is_second) => @phones[0].up[if is_second { 1 } else { 0 }].quality.loss = 1.0
+    :cut_down(is_second) => @phones[0].down[if is_second { 1 } else { 0 }].quality.loss = 1.0
+    :lag(is_second) => @phones[0].up[if is_second { 1 } else { 0 }].quality.delay = 120ms
+    :mend => @phones[0].set_loss(0.0)
+    :new_address => @phones[0].port += 1
+    :device_restarts => @phones[0].caller = new_caller(0)
+    :relay_restarts => @relay = new_relay()
+  }
+
+  for _ in 0..tenths {
+    @say(1, "meanwhile")
+    @run(100ms)
+  }
+}
 
 test "whatever befalls a call, a stranger gets no data and the call recovers" (mishaps: Mishaps) {
   set_time_limit(120s)
   var world = World(stranger_ports: 1)
-  for (mishap, tenths) in mishaps {
-    match mishap {
-      :cut_up(is_second) => world.phones[0].up[if is_second { 1 } else { 0 }].quality.loss = 1.0
-      :cut_down(is_second) => world.phones[0].down[if is_second { 1 } else { 0 }].quality.loss = 1.0
-      :mend => world.phones[0].set_loss(0.0)
-      :new_address => world.phones[0].port += 1
-      :device_restarts => world.phones[0].caller = new_caller(0)
-      :relay_restarts => world.relay = new_relay()
-    }
-
-    for _ in 0..tenths {
-      world.say(1, "meanwhile")
-      world.run(100ms)
-    }
-  }
+  for (mishap, tenths) in mishaps { world.suffer(mishap, tenths) }
 
   world.phones[0].set_loss(0.0)
   world.run(2s)
@@ -405,6 +418,18 @@ test "whatever befalls a call, a stranger gets no data and the call recovers" (m
   world.run(1.2s)
   expect world.stranger.received.count(bytes => is_data(bytes)) == 0
   for phone in world.phones { expect phone.times_heard("last") == 5 }
+}
+
+test "a call is measured and carried just the same with a stranger as without" (mishaps: Mishaps) {
+  set_time_limit(120s)
+  var alone = World(), watched = World(stranger_ports: 5)
+  for (mishap, tenths) in mishaps {
+    alone.suffer(mishap, tenths)
+    watched.suffer(mishap, tenths)
+    expect watched.estimates() == alone.estimates()
+    expect watched.phones[0].carried == alone.phones[0].carried
+    expect watched.phones[0].events == alone.phones[0].events
+  }
 }
 
 test "a stranger gets no data when rough paths lose the originals" {
