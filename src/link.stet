@@ -290,7 +290,7 @@ fn Link.send_data(edit self, take body: Body, now: Duration, edit out: List<Outg
   spec size = wire.datagram_size(old body)
 
   // It's sent once, by the chosen path, if there is one.
-  claim before Link.transmit(_, at, each, _) {
+  claim before Link.transmit(_, at, each, _, _) {
     paths.choose(old @routes, old @start, size, now) == at and each == old body
   }
 
@@ -338,7 +338,7 @@ pub fn Link.probe(edit self, path: PathId, is_paired: Bool, now: Duration) -> (S
   claim @receives_as(old self)
 
   // It holds no data, and no earlier frame on its path had its serial.
-  claim before Link.transmit(_, _, body, _) { body is :report(_) }
+  claim before Link.transmit(_, _, body, _, _) { body is :report(_) }
   claim if result is some((serial, bytes)) {
     (last Link.transmit returned frame and frame.path == path and frame.bytes == bytes)
       and (old self).route(path) is some(route)
@@ -346,7 +346,7 @@ pub fn Link.probe(edit self, path: PathId, is_paired: Bool, now: Duration) -> (S
   }
 
   at = try @routes.find_where(route => route.label.id == path)
-  frame = @transmit(at, :report(report_on(@routes[at], 0, is_paired, now)), now)
+  frame = @transmit(at, :report(report_on(@routes[at], 0, is_paired, now)), now, is_probe: true)
   (try Serial.of(@routes[at].meter.last_serial), take frame.bytes)
 }
 
@@ -362,13 +362,19 @@ fn report_on(route: Route, count: Count, is_paired: Bool, now: Duration) -> Repo
 }
 
 // Every frame is sent from here.
-fn Link.transmit(edit self, at: Int, take body: Body, now: Duration) -> Outgoing {
+fn Link.transmit(
+  edit self,
+  at: Int,
+  take body: Body,
+  now: Duration,
+  is_probe: Bool = false,
+) -> Outgoing {
   require 0 <= at < @routes.size
   proved require body is :report(_) or may_carry_data(@routes, @routes[at], @start, now)
   proved require body.is_true_to(@sent)
 
   edit route = @routes[at]
-  serial = route.meter.send(wire.datagram_size(body), now)
+  serial = route.meter.send(wire.datagram_size(body), now, is_probe)
   frame = Frame { session: @session, path: route.label, serial, body }
   Outgoing { path: route.label.id, bytes: @own_key.sign(wire.encode(:frame(frame))) }
 }

@@ -33,17 +33,18 @@ pub type PerMille = Int where 0 <= it <= 1000
 
 pub data Estimate { round_trip: Duration = 0s, loss: PerMille = 0, speed: Speed = assumed_speed }
 
-data Sent { serial: Serial, size: u16, at: Duration }
+// `probes` counts those sent so far. It wraps, as a receipt's totals do.
+data Sent { serial: Serial, size: u16, at: Duration, probes: u32 }
 
-// What became of some datagrams. `lost` is negative when earlier ones come late.
+// What became of some datagrams. `lost` is negative when earlier ones come late, or probes come.
 data Fate { received: u32 = 0, lost: i32 = 0 }
 
-// A receipt, when its newest datagram was sent, and the fate of those since the sample before.
-data Sample { receipt: Receipt, sent_at: Duration, fate: Fate = Fate {} }
+// A receipt, its newest datagram, and the fate of those since the sample before.
+data Sample { receipt: Receipt, sent: Sent, fate: Fate = Fate {} }
 
 // The one-way delay, plus the difference between the two ends' clocks. That difference is unknown,
 // but it's the same on every path, so it drops out when they're compared.
-fn Sample.transit(self) -> Duration { @receipt.arrived_at - @sent_at }
+fn Sample.transit(self) -> Duration { @receipt.arrived_at - @sent.at }
 
 pub type Meter {
   pub readonly estimate: Estimate = Estimate {},
@@ -51,6 +52,7 @@ pub type Meter {
   pub readonly held_up: Duration = 0s,  // how long since then its reports were stuck behind data
   report_due_at: Duration = 0s,
   pub readonly last_serial: u64 = 0,
+  probes: u32 = 0,
   in_flight: Deque<Sent> = Deque(),
   samples: Deque<Sample> = Deque(),
   base_transit: Duration = 0s,  // the transit when nothing is queued
@@ -100,8 +102,9 @@ fn Meter.best_speed(self, now: Duration) -> Speed {
 
 fn time_to_send(size: u16, speed: Speed) -> Duration { 1s * Int(size) / speed }
 
-// Records a datagram that's being sent, and returns its serial.
-pub fn Meter.send(edit self, size: u16, now: Duration) -> Serial {
+// Records a datagram that's being sent, and returns its serial. A probe may be going to a stranger,
+// so it's no load on the path, and no loss if it doesn't arrive.
+pub fn Meter.send(edit self, size: u16, now: Duration, is_probe: Bool = false) -> Serial {
   claim result == old @last_serial + 1 and result == @last_serial and @awaits(result)
   claim @confirmed_at == old @confirmed_at and @held_up == old @held_up
 
@@ -111,13 +114,15 @@ pub fn Meter.send(edit self, size: u16, now: Duration) -> Serial {
   }
 
   @last_serial += 1
-  @in_flight.push_back(Sent { serial: @last_serial, size, at: now })
+  if is_probe { @probes +%= 1 }
+  load: u16 = if is_probe { 0 } else { size }
+  @in_flight.push_back(Sent { serial: @last_serial, size: load, at: now, probes: @probes })
   if @in_flight.size > max_in_flight { @in_flight.pop_front() }
   while @in_flight.first() is some(sent) and now - sent.at > max_round_trip {
     @in_flight.pop_front()
   }
 
-  @busy_until = max(@busy_until, now) + time_to_send(size, @estimate.speed)
+  @busy_until = max(@busy_until, now) + time_to_send(load, @estimate.speed)
   @last_serial
 }
 
@@ -160,7 +165,7 @@ pub fn Meter.confirm(edit self, receipt: Receipt, written_at: Duration, now: Dur
 
   if @confirmed_at is some(time) and now - time < min_sample_interval { return }
   sent = @take_in_flight(receipt.newest) else return
-  var sample = Sample { receipt, sent_at: sent.at }
+  var sample = Sample { receipt, sent }
   if @samples.last() is some(previous) { sample.fate = fate_between(previous, sample) }
 
   round_trip = max(now - sent.at - (written_at - receipt.arrived_at), 0s)
@@ -209,10 +214,11 @@ fn Meter.take_in_flight(edit self, serial: u64) -> Sent? {
 }
 
 fn fate_between(earlier: Sample, later: Sample) -> Fate {
-  sent = u32.wrap(later.receipt.newest -% earlier.receipt.newest)
+  probes = later.sent.probes -% earlier.sent.probes
+  sent = u32.wrap(later.receipt.newest -% earlier.receipt.newest) -% probes
   received = later.receipt.datagrams -% earlier.receipt.datagrams
   lost = i32.wrap(sent -% received)
-  spans_outage = later.sent_at - earlier.sent_at >= down_after
+  spans_outage = later.sent.at - earlier.sent.at >= down_after
   Fate { received, lost: if spans_outage { min(lost, max_outage_loss) } else { lost } }
 }
 

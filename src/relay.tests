@@ -435,10 +435,10 @@ test "a call is measured and carried just the same with a stranger as without" (
 test "a stranger gets no data when rough paths lose the originals" {
   var world = World(2, Quality { loss: 0.3, repeats: 0.1, jitter_ms: 60 }, stranger_ports: 1)
   world.run(1s)
-  world.talk(4s, "a")
+  world.talk(20s, "a")
   world.run(2s)
   expect world.stranger.received.count(bytes => is_data(bytes)) == 0
-  expect world.phones[0].heard().size == 200 and world.phones[0].times_heard("a") > 120
+  expect world.phones[0].heard().size == 1000 and world.phones[0].times_heard("a") > 600
 }
 
 test "a device that restarts takes over its seat, and what it had sent isn't held back" {
