@@ -22,6 +22,7 @@ type Phone {
 // a copy to the relay ahead of the original.
 data Stranger {
   ports: Int = 0,
+  flood: Int = 0,                   // how many more copies follow each original on the first path
   passes_reports_on: Bool = false,  // to the device, as if from the relay
   received: List<List<u8>> = [],
 }
@@ -118,6 +119,9 @@ fn World.run(edit self, length: Duration) {
           }
 
           @relay.receive(place, bytes, @now, edit out)
+          for _ in 0..(if at == 0 and path == 0 { @stranger.flood } else { 0 }) {
+            @relay.receive(Place { ..place, port: first_stranger_port }, bytes, @now, edit out)
+          }
         }
 
         while phone.down[path].receive(@now) is some(bytes) {
@@ -375,6 +379,15 @@ test "a stranger's copies of one late report don't make its path look lossy" {
   world.run(600ms)
   expect world.stranger.received.size > 0
   expect world.estimates()[0].loss == 0
+}
+
+test "a flood of copies as a call begins doesn't send its packets nowhere" {
+  var world = World { relay: new_relay(), stranger: Stranger { flood: 1100 } }
+  for at in 0..2 { world.phones.push(Phone(at, [Quality {}, Quality {}])) }
+  world.run(1s)
+  world.talk(1s, "a")
+  world.run(1s)
+  expect world.phones[0].times_heard("a") == 50
 }
 
 type Tenths = Int where 0 <= it <= 15
