@@ -22,7 +22,7 @@ type Phone {
 // a copy to the relay ahead of the original.
 data Stranger {
   ports: Int = 0,
-  flood: Int = 0,                   // how many more copies follow each original on the first path
+  flood: Int = 0,                   // how many more copies follow each report on the first path
   passes_reports_on: Bool = false,  // to the device, as if from the relay
   received: List<List<u8>> = [],
 }
@@ -119,7 +119,11 @@ fn World.run(edit self, length: Duration) {
           }
 
           @relay.receive(place, bytes, @now, edit out)
-          for _ in 0..(if at == 0 and path == 0 { @stranger.flood } else { 0 }) {
+          for _ in 0..(if at == 0 and path == 0 and bytes.size == 100 {
+            @stranger.flood
+          } else {
+            0
+          }) {
             @relay.receive(Place { ..place, port: first_stranger_port }, bytes, @now, edit out)
           }
         }
@@ -381,9 +385,29 @@ test "a stranger's copies of one late report don't make its path look lossy" {
   expect world.estimates()[0].loss == 0
 }
 
-test "a flood of copies as a call begins doesn't send its packets nowhere" {
-  var world = World { relay: new_relay(), stranger: Stranger { flood: 1100 } }
+fn World.flooded(copies: Int) -> World {
+  var world = World { relay: new_relay(), stranger: Stranger { flood: copies } }
   for at in 0..2 { world.phones.push(Phone(at, [Quality {}, Quality {}])) }
+  world
+}
+
+test "however large the flood, a path that's up has a home" {
+  set_time_limit(120s)
+  copies = each(1, 1_000, 30_000, 65_535, 65_536)  // A path remembers 65,536 unanswered frames.
+  var world = World.flooded(copies)
+  for _ in 0..30 {
+    world.run(10ms)
+    call = world.relay.seat(SeatId { pair: "pair-0", side: :device }).call else continue
+    for route in call.link.routes {
+      if route.meter.is_up(world.now) { expect call.locators[route.label.id].home is not none }
+    }
+  }
+
+  expect world.relay.is_paired(SeatId { pair: "pair-0", side: :partner }, world.now)
+}
+
+test "a flood of copies as a call begins doesn't send its packets nowhere" {
+  var world = World.flooded(1100)
   world.run(1s)
   world.talk(1s, "a")
   world.run(1s)
