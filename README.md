@@ -76,7 +76,7 @@ it's only tested that a frame's bytes read back as that frame.
   the path is up and its home was heard from in the last 150 ms. A probe holds no data. That `call`
   ignores a probe which a stranger passes on is only tested. NOTES.md says whom this can't keep out.
 - **Memory.** After a release a session holds at most 4,096 packets for order. It keeps at most 4,096
-  parities, and for each path 65,536 unanswered frames and 1,024 probes.
+  parities, and for each path 65,536 unanswered frames and as many probes.
 - **Crashes.** No input makes this program's own code overflow or index out of range, short of
   counting to 2^64. A few stated assumptions, such as that each ticket has a seat, are checked as it
   runs, and would stop it if they failed.

@@ -3,20 +3,22 @@
 // A signature shows who wrote a frame, but anyone can send a copy from their own address. So the
 // path's home is an address that has been shown to reach the caller: the relay sent a probe there
 // alone, and the caller signed a receipt for it.
-import ./meter { report_interval }
+import sorted { SortedMap }
+import ./meter { max_in_flight, report_interval }
 import ./tally { Serial }
 
 const max_silence = report_interval * 3 / 2  // A report has been missed.
-const max_probes = 1024
 
-pub data Probe<Address> { serial: Serial, to: Address }
+// A probe is kept for as long as an answer to it would bring its path up. So a path that's up has a
+// home.
+const max_probes = max_in_flight
 
 pub type Locator<Address: Plain + Equal> {
   pub readonly home: Address? = none,
   pub readonly heard_at: Duration = 0s,  // when a frame last came from home, even a repeat
-  pub readonly probes: List<Probe<Address>> = [],
+  pub readonly probes: SortedMap<u64, Address> = SortedMap(),  // where each serial went
 }
-  claim @probes.size <= 1024
+  claim @probes.is_valid() and @probes.size <= 65_536
 
 pub fn Locator.new<Address: Plain + Equal>() -> Locator<Address> { Locator {} }
 
@@ -35,12 +37,17 @@ pub fn Locator.hear(edit self, sender: Address, now: Duration) {
   if @home == sender { @heard_at = now }
 }
 
-pub fn Locator.add_probe(edit self, probe: Probe<Address>) {
-  claim @home == old @home and @probes.last() == probe
-  claim every each in @probes { each == probe or (old @probes).has(each) }
+pub fn Locator.add_probe(edit self, serial: Serial, to: Address) {
+  claim @home == old @home and @probes.value_of(serial) == to
+  claim every other: u64 {
+    if other != serial {
+      @probes.value_of(other) == (old @probes).value_of(other)
+        or old @probes.size == 65_536 and @probes.value_of(other) is none
+    }
+  }
 
-  if @probes.size == max_probes { @probes.remove(0) }
-  @probes.push(probe)
+  if @probes.size == max_probes { _ = @probes.pop_first() }
+  _ = @probes.put(serial, to)
 }
 
 // Takes the serial in a signed receipt, and whether the path was up before that came.
@@ -48,8 +55,8 @@ pub fn Locator.confirm(edit self, serial: u64, is_up: Bool, now: Duration) {
   spec was_in_doubt = (old self).is_in_doubt(is_up, now)
 
   // A path that works stays where it is. Any other moves only to where that serial was sent.
-  claim if was_in_doubt and any probe in old @probes { probe.serial == serial } {
-    any probe in old @probes { probe.serial == serial and @home == probe.to }
+  claim if was_in_doubt and (old @probes).value_of(serial) is some(to) {
+    @home == to
   } else {
     @home == old @home
   }
@@ -57,8 +64,7 @@ pub fn Locator.confirm(edit self, serial: u64, is_up: Bool, now: Duration) {
   claim @probes.is_empty() or identical(@probes, old @probes)
 
   if @is_in_doubt(is_up, now) {
-    probe = @probes.first_where(each => each.serial == serial) else return
-    @home = probe.to
+    @home = @probes.get(serial) else return
     @heard_at = now
   }
 

@@ -9,7 +9,7 @@ pub const max_round_trip = 5s
 
 const max_samples = 30            // Delay and loss are judged over about three seconds.
 const min_sample_interval = 20ms  // This bounds the work that a flood of receipts can cause.
-const max_in_flight = 65_536
+pub const max_in_flight = 65_536
 
 // A lost packet comes later by parity, or never. This is the delay that's taken to be as bad.
 const cost_of_loss = 500ms

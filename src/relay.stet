@@ -1,7 +1,7 @@
 // The relay's state and rules. Nothing here waits or touches a socket. An address is a parameter,
 // so that tests can make their own.
 import ./link { Link, Outgoing }
-import ./locator { Locator, Probe }
+import ./locator { Locator }
 import ./pairs { Name, Pair, Side }
 import ./paths { PathId }
 import ./signing { Key }
@@ -190,9 +190,8 @@ fn Call.receive(
           (old @link).route(path) is some(route) and paths.is_working(route, now),
           now,
         )
-        and any probe in before.probes {
-          probe.serial == report.receipt.newest and @home(path) == probe.to
-        }
+        and before.probes.value_of(report.receipt.newest) is some(to)
+        and @home(path) == to
   }
 
   claim Locator.add_probe never called
@@ -229,11 +228,12 @@ fn Call.probe(
     and each == path
     and result.bytes == bytes
     and result.to == to
-    and @locators.get(path)?.probes.last() == Probe { serial, to }
+    and @locators.get(path) is some(locator)
+    and locator.probes.value_of(serial) == to
   claim every each: PathId { @home(each) == (old self).home(each) }
 
   (serial, bytes) = @link.probe(path, is_paired, now) else panic("a frame adds its path")
-  @locators.get_or_insert_by(path, () => Locator()).add_probe(Probe { serial, to })
+  @locators.get_or_insert_by(path, () => Locator()).add_probe(serial, to)
   Datagram { to, bytes }
 }
 
@@ -361,8 +361,7 @@ fn Call.send(
   true
 }
 
-// A path can be up and have no home, if a flood pushed out the probe that was answered. What's sent
-// on it is then lost, until another is.
+// A path with no home is up only if its caller signed a receipt for something that it wasn't sent.
 fn Call.address(self, take frames: List<Outgoing>, edit out: List<Datagram<Address>>) {
   // Each frame goes to its path's home, and nowhere else.
   claim every at in old out.size..out.size { @is_home(out[at].to) }
