@@ -46,14 +46,7 @@ pub fn run(sockets: Sockets, edit caller: Caller, report_every: Duration) {
       () => handle_arrivals(sockets, edit caller, report_every, inbox),
       () => {
         _ = tasks.map_index(sockets.paths.size + 1, at => {
-          socket = sockets.paths.get(at) else sockets.local
-          while receive(socket, if at < sockets.paths.size { relay } else { none }) is some(bytes) {
-            arrival: Arrival = if at < sockets.paths.size {
-              :from_relay(bytes)
-            } else {
-              :from_program(bytes)
-            }
-
+          while receive(sockets, at, relay) is some(arrival) {
             if not queue.put(inbox, arrival) { break }
           }
 
@@ -70,13 +63,20 @@ fn endpoint_of(peer: settings.Peer) -> Endpoint? {
   Endpoint { address: address.unmapped(), port: u16(peer.port) }
 }
 
-// A path listens to the relay alone. Otherwise a stranger could pass on a probe that was sent to
-// them, and so be taken for the path's home.
-fn receive(socket: net.Socket, only_from: Endpoint?) -> List<u8>? {
+// Reads from the path at this position, or after the last of those, from the program.
+fn receive(sockets: Sockets, at: Int, relay: Endpoint?) -> Arrival? {
+  // A path listens to the relay alone. Otherwise a stranger could pass on a probe that was sent to
+  // them, and so be taken for the path's home.
+  claim if result is some(:from_relay(_)) {
+    last Udp.receive returned :ok(_, sender) and sender.endpoint() == relay
+  }
+
+  socket = sockets.paths.get(at) else sockets.local
   var bytes = List<u8>()
   loop {
     match Udp.receive(socket, edit bytes, max_udp_size) {
-      :ok(_, sender) if only_from is none or sender.endpoint() == only_from => return bytes
+      :ok(_, _) if at >= sockets.paths.size => return :from_program(bytes)
+      :ok(_, sender) if relay is none or sender.endpoint() == relay => return :from_relay(bytes)
       :ok(_, _) => bytes.clear()
       :refused | :timed_out => {}
       :closed | :canceled | :malformed => return none
