@@ -30,10 +30,8 @@ comes out at 5001:
   has at least 16 bytes. Datagrams are signed with it, but **they aren't encrypted**.
 - Each `--path` or `--backup` is the address of one modem or line, and there can be eight. The device
   has to route by source address (`ip rule`), and `call` needs a restart if one of them changes.
-  Give `--relay` and `--deliver` as IP addresses too, so that no packet waits for a name lookup.
-- `call` takes the relay's datagrams only from the `--relay` address, so a relay with several should
-  `--listen` on that one. If `--relay` is a name this check is off, and a stranger who can see the
-  device's traffic and send to it could take over a path.
+  Give `--deliver` as an IP address too, so that no packet waits for a name lookup.
+- `--relay` has to be an IP address, since `call` takes the relay's datagrams from there alone.
 - A packet has up to 1,280 bytes. `call` takes them from anyone who can reach its `--listen`.
 - `--max-wait`, on either command, is how long it waits for a missing packet (500ms).
 
@@ -73,8 +71,8 @@ it's only tested that a frame's bytes read back as that frame.
   has reviewed.
 - **Addresses.** The relay sends the packets that it passes on only to a path's home. A frame moves
   that only if it's a signed receipt for a probe, and then to where the probe went, and never while
-  the path is up and its home was heard from in the last 150 ms. A probe holds no data. That `call`
-  ignores a probe which a stranger passes on is only tested. NOTES.md says whom this can't keep out.
+  the path is up and its home was heard from in the last 150 ms. A probe holds no data. `call` reads a
+  path's datagrams only if they come from the relay's address. NOTES.md says whom this can't keep out.
 - **Memory.** After a release a session holds at most 4,096 packets for order. It keeps at most 4,096
   parities, and for each path 65,536 unanswered frames and as many probes.
 - **Crashes.** No input makes this program's own code overflow or index out of range, short of

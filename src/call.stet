@@ -21,6 +21,7 @@ const max_send_wait = 1ms
 pub data Sockets {
   paths: List<net.Socket>,
   relay: settings.Peer,
+  relay_endpoint: Endpoint,  // the same, in the form that a datagram's sender has
   local: net.Socket,
   deliver: settings.Peer,
 }
@@ -40,13 +41,12 @@ type Arrival = from_relay(List<u8>) | from_program(List<u8>)
 // Returns when it's canceled, or if a socket fails. Each socket has a task that reads it, and one
 // task does all the rest, which keeps what's delivered in order.
 pub fn run(sockets: Sockets, edit caller: Caller, report_every: Duration) {
-  relay = endpoint_of(sockets.relay)
   Queue<Arrival>.new(256).with_handle(
     inbox => tasks.cancel_when(
       () => handle_arrivals(sockets, edit caller, report_every, inbox),
       () => {
         _ = tasks.map_index(sockets.paths.size + 1, at => {
-          while receive(sockets, at, relay) is some(arrival) {
+          while receive(sockets, at) is some(arrival) {
             if not queue.put(inbox, arrival) { break }
           }
 
@@ -58,17 +58,17 @@ pub fn run(sockets: Sockets, edit caller: Caller, report_every: Duration) {
 }
 
 // Returns none if the host is a name.
-fn endpoint_of(peer: settings.Peer) -> Endpoint? {
+pub fn endpoint_of(peer: settings.Peer) -> Endpoint? {
   (address, _) = try addr.parse_with_zone(peer.host)
   Endpoint { address: address.unmapped(), port: u16(peer.port) }
 }
 
 // Reads from the path at this position, or after the last of those, from the program.
-fn receive(sockets: Sockets, at: Int, relay: Endpoint?) -> Arrival? {
+fn receive(sockets: Sockets, at: Int) -> Arrival? {
   // A path listens to the relay alone. Otherwise a stranger could pass on a probe that was sent to
   // them, and so be taken for the path's home.
   claim if result is some(:from_relay(_)) {
-    last Udp.receive returned :ok(_, sender) and sender.endpoint() == relay
+    last Udp.receive returned :ok(_, sender) and sender.endpoint() == sockets.relay_endpoint
   }
 
   socket = sockets.paths.get(at) else sockets.local
@@ -76,7 +76,7 @@ fn receive(sockets: Sockets, at: Int, relay: Endpoint?) -> Arrival? {
   loop {
     match Udp.receive(socket, edit bytes, max_udp_size) {
       :ok(_, _) if at >= sockets.paths.size => return :from_program(bytes)
-      :ok(_, sender) if relay is none or sender.endpoint() == relay => return :from_relay(bytes)
+      :ok(_, sender) if sender.endpoint() == sockets.relay_endpoint => return :from_relay(bytes)
       :ok(_, _) => bytes.clear()
       :refused | :timed_out => {}
       :closed | :canceled | :malformed => return none

@@ -32,7 +32,7 @@ data ServeOptions {
 
 data CallOptions {
   side: Side,
-  relay: settings.Peer,          // the relay's address
+  relay: settings.Peer,          // the relay's IP address and port
   path: List<net.Host>,          // a path's own IP address on this machine
   backup: List<net.Host>,        // the same, for a path that's only used while the others are down
   listen: net.Address,           // where your program sends its packets
@@ -63,6 +63,8 @@ fn run_relay(options: ServeOptions) -> u8 {
 }
 
 fn run_caller(options: CallOptions) -> u8 {
+  relay_endpoint = call.endpoint_of(options.relay)
+    else return io.report(2, "--relay has to be an IP address, and not a name")
   given = settings.secret("PAIR") else return io.report(2, "PAIR isn't set")
   pair = pairs.parse(given.expose()) catch e { return io.report(2, "PAIR: {e.message}") }
 
@@ -77,6 +79,7 @@ fn run_caller(options: CallOptions) -> u8 {
   sockets = Sockets {
     paths: path_sockets,
     relay: options.relay,
+    relay_endpoint,
     local: net.listen_udp(options.listen.host, options.listen.port),
     deliver: options.deliver,
   }

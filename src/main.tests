@@ -190,6 +190,7 @@ test "a bad option or setting is refused" {
     (copy call, "from 1 to 8 paths"),
     ("{call}{" --path 127.0.0.1".repeat(9)}", "from 1 to 8 paths"),
     ("{call} --path 127.0.0.1", "PAIR isn't set"),
+    ("{call.replace("127.0.0.1:1", "localhost:1")} --path 127.0.0.1", "has to be an IP address"),
   )
   scenarios.run(main, autostart: false, settings: ["PAIRS=north:short"], () => {
     result = run_command(arguments)

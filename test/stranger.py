@@ -69,12 +69,7 @@ def call(side, relay, listen, deliver):
 try:
     start("relay", "serve --listen %s:%d" % RELAY)
     call("partner", RELAY, PARTNER, office.getsockname())
-
-    # A name for the relay has to be refused, or else be as safe as its address.
-    call("device", ("localhost", front.getsockname()[1]), DEVICE, field.getsockname())
-    run_until(lambda: processes[-1].poll() is not None or open("device").read(), "it didn't start")
-    if processes[-1].poll() == 2:
-        call("device", front.getsockname(), DEVICE, field.getsockname())
+    call("device", front.getsockname(), DEVICE, field.getsockname())
     run_until(lambda: "paired" in open("partner").read().split(), "the two sides weren't paired")
 
     sent = [b"packet %d" % number for number in range(200)]
