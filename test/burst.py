@@ -1,5 +1,5 @@
 #!/usr/bin/env python3
-"""A program hands the built caller a burst, such as a picture, while that is briefly not running.
+"""A program hands the built caller a burst, while one of the three on its way is briefly paused.
 
 Each packet has to arrive, be declared in a gap, or be counted in the sender's log.
 """
@@ -68,7 +68,10 @@ try:
         lambda: "the two sides weren't paired",
     )
 
-    burst(2000, "device")
+    # The last is more than any of their sockets can hold.
+    for count in 100, 2000, 6000:
+        for paused in processes:
+            burst(count, paused)
 finally:
     for process in processes.values():
         process.kill()
