@@ -91,7 +91,7 @@ fn handle_arrivals(
   inbox: concurrent fn(take Request<Arrival>) -> Response<Arrival>,
 ) {
   start = Clock.monotonic()
-  var now = 0s, next_tick = 0s, next_report = report_every
+  var now = 0s, next_tick = 0s, next_report = report_every, dropped: u32 = 0
   while not tasks.is_canceled() {
     arrival = tasks.limit_waits(next_tick - now, () => queue.pop(inbox))
     now = Clock.monotonic() - start
@@ -108,6 +108,7 @@ fn handle_arrivals(
 
     if now >= next_tick {
       caller.tick(now, edit effects)
+      log_overflow(sockets.local, edit dropped)
       next_tick = now + link.tick_interval
     }
 
@@ -128,6 +129,18 @@ fn handle_arrivals(
       next_report = now + report_every
     }
   }
+}
+
+// What overflows the program's socket never gets a number, so no gap can stand for it. `logged` is
+// the system's count when it was last read, which wraps.
+fn log_overflow(socket: net.Socket, edit logged: u32) {
+  :ok(:number(count)) = Datagrams.get_option(socket, :dropped) else return  // Not all systems say.
+  total = u32.wrap(count)
+  if total != logged {
+    Log.line("dropped {total -% logged} packets that came faster than they could be read")
+  }
+
+  logged = total
 }
 
 fn pass_on(sockets: Sockets, event: Event) {

@@ -37,11 +37,15 @@ def run_until(is_done, what):
             heard.append(int.from_bytes(office.recv(2000)[:4], "big"))
 
 
+def our_own_drops():
+    return struct.unpack("9I", office.getsockopt(socket.SOL_SOCKET, SO_MEMINFO, 36))[8]
+
+
 def known_losses():
     gaps = re.findall(r"^gap (\d+)-(\d+)\n", open("partner").read(), re.M)
     logged = re.findall(r"^dropped (\d+) packet", open("device").read(), re.M)
-    our_own = struct.unpack("9I", office.getsockopt(socket.SOL_SOCKET, SO_MEMINFO, 36))[8]
-    return sum(int(last) - int(first) + 1 for first, last in gaps) + sum(map(int, logged)) + our_own
+    declared = sum(int(last) - int(first) + 1 for first, last in gaps)
+    return declared + sum(map(int, logged)) + our_own_drops()
 
 
 def burst(count, paused):
@@ -58,6 +62,13 @@ def burst(count, paused):
     )
     assert heard == sorted(set(heard)), "a packet is repeated or out of order"
 
+
+try:
+    our_own_drops()
+except (OSError, struct.error):
+    with open(os.environ["SKIP_FILE"], "w") as reason:
+        reason.write("this system doesn't count what a socket drops")
+    raise SystemExit
 
 try:
     start("relay", "serve --listen %s:%d" % RELAY)
