@@ -361,7 +361,6 @@ fn Call.send(
   true
 }
 
-// A path with no home is up only if its caller signed a receipt for something that it wasn't sent.
 fn Call.address(self, take frames: List<Outgoing>, edit out: List<Datagram<Address>>) {
   // Each frame goes to its path's home, and nowhere else.
   claim every at in old out.size..out.size { @is_home(out[at].to) }

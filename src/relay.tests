@@ -331,6 +331,23 @@ test "a backup takes over from a path that brings data and takes none" {
   expect world.phones[1].times_heard("late") == 50
 }
 
+test "a recording of a path's data doesn't keep it up" {
+  var world = World()
+  world.talk(1s, "a")
+  recording = world.phones[0].recording.filter(bytes => is_data(bytes))
+  world.phones[0].set_loss(1.0)
+  for _ in 0..11 {
+    var effects = Effects {}
+    for bytes in recording {
+      world.phones[0].caller.receive(bytes, world.now, edit effects)
+    }
+
+    world.run(100ms)
+  }
+
+  expect world.phones[0].events.last() == :paired(false)
+}
+
 test "a call carries on when a modem's address changes" {
   var world = World()
   world.phones[0].port = 1
