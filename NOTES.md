@@ -15,6 +15,18 @@
 - **Is a path that hasn't answered yet "down"?** Not in a session's first 5 s, which is the longest
   round trip that's allowed. That spares the backup as a call begins. The price is that a call whose
   other paths are dead from the start isn't `paired` for 5 s.
+- **May a slow line cost some packets before its speed is known?** It does, in a session's first
+  traffic: up to about 30, beside two modems, on a line of 128 kbit/s or less. The operator could
+  instead give each path's speed, or each call could begin by sending filler to measure them.
+- **Does "any gap" cover losses outside a session?** No. A restart of the relay or of either caller
+  loses what was on its way, and a program or `call` loses what overflows its own socket. None of
+  those is declared. To cover them, the two programs would have to number their own packets.
+- **Should `call` start while one modem has no address?** It refuses, which catches a mistyped
+  address. It could instead start on the other paths, and keep trying that one.
+- **Is a path that works only one way "down"?** Yes, both ways. So one modem that can only send and
+  another that can only receive make no call between them.
+- **May the relay be given by name?** No. To allow it safely, `call` would have to look it up once,
+  and keep to that address.
 
 ## Rules that must always hold
 1. I get my partner's packets in the order they were sent, and none of them twice.
@@ -56,7 +68,7 @@
   hasn't been full for ten seconds is tried again, a packet at a time. Its estimate rises only as it
   delivers more, so the speed that's reported for a lightly used path can be well below its real one.
 - Parity adds a quarter to steady traffic. A short group is closed after 50 ms, so a lone packet is
-  in effect sent twice.
+  in effect sent twice, and a `--max-wait` under 60 ms can give up on one that parity would rebuild.
 - Reports cost each path, even an idle backup, about 1.3 KB a second each way.
 - `call` drops a packet of over 1,280 bytes, and the part of a burst that overflows its `--listen`
   socket. It says so in its log, and gives them no numbers, so the other side sees no gap. That socket

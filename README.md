@@ -29,14 +29,15 @@ comes out at 5001:
 - PAIRS lists the relay's pairs, as `NAME:SECRET,NAME:SECRET`, and PAIR is a caller's own. A secret
   has at least 16 bytes. Datagrams are signed with it, but **they aren't encrypted**.
 - Each `--path` or `--backup` is the address of one modem or line, and there can be eight. The device
-  has to route by source address (`ip rule`), and `call` needs a restart if one of them changes.
-  Give `--deliver` as an IP address too, so that no packet waits for a name lookup.
+  has to route by source address (`ip rule`). `call` won't start without all of them, and needs a
+  restart if one changes. Give `--deliver` as an IP address, so that no packet waits for a lookup.
 - `--relay` has to be an IP address, since `call` takes the relay's datagrams from there alone.
 - A packet has up to 1,280 bytes. `call` takes them from anyone who can reach its `--listen`.
 - `--max-wait`, on either command, is how long it waits for a missing packet (500ms).
 
 `call` prints `joined`, `paired` and `unpaired` as those happen, and a line such as `gap 36-37` for
-packets that are lost. Every ten seconds (`--report-every`) it prints a report for each path:
+packets that are lost. Once it has joined, it prints a report for each path every ten seconds
+(`--report-every`):
 
     path 0 up, round trip 158 ms, sending 1690 kbit/s with 3.0% lost, receiving 1000 kbit/s with 2.5% lost
 
@@ -60,19 +61,21 @@ it's only tested that a frame's bytes read back as that frame.
   wanted packet missing rebuilds it. One that finds more is kept if there's room, and is used when a
   packet leaves it one short. That a group has four packets is only tested.
 - **Paths.** A backup is given packets, gaps or parity only while every other known path is down: it
-  hasn't answered for a second, or never has, five seconds into the session. Up to 4 s more is
-  allowed while data is holding up its answers. The relay also leaves a
-  backup alone for the first 2.5 s. A receipt for a frame that's still remembered keeps its path up
-  for at least 980 ms, and any other doesn't count. Of the paths allowed, the one with the earliest
-  expected arrival is chosen, and after those five seconds there's always one if any is up. The
-  estimates, and that the right paths are marked as backups, are only tested.
+  hasn't answered for a second, or never has, five seconds into the session. That second can stretch
+  to five while data is arriving on the path, but never to more than a second after the data stops.
+  The relay also leaves a backup alone for the first 2.5 s. A receipt for a frame that's still
+  remembered keeps its path up for at least 980 ms, and any other doesn't count. Of the paths allowed,
+  the one with the earliest expected arrival is chosen, and after those five seconds there's always
+  one if any is up. The estimates, that the second is stretched just when a burst holds up the
+  answers, and that the right paths are marked as backups, are only tested.
 - **Forgery.** A datagram that fails the signature check changes nothing at the relay or a caller,
   and gets no reply. The check itself is only tested, and uses Stet's SHA-256, which no cryptographer
   has reviewed.
 - **Addresses.** The relay sends the packets that it passes on only to a path's home. A frame moves
   that only if it's a signed receipt for a probe, and then to where the probe went, and never while
   the path is up and its home was heard from in the last 150 ms. A probe holds no data. `call` reads a
-  path's datagrams only if they come from the relay's address. NOTES.md says whom this can't keep out.
+  path's datagrams only if they come from the relay's address. That a path which is up has a home is
+  only tested. NOTES.md says whom this can't keep out.
 - **Memory.** After a release a session holds at most 4,096 packets for order. It keeps at most 4,096
   parities, and for each path 65,536 unanswered frames and as many probes.
 - **Crashes.** No input makes this program's own code overflow or index out of range, short of
@@ -83,9 +86,10 @@ it's only tested that a frame's bytes read back as that frame.
 - The wire format, joining, pairing, the loops that work the sockets, the other bounds on memory, and
   the refusal of recordings and of other pairs' secrets.
 - Whole calls, on simulated paths that are slow, and that lose, repeat, reorder and go down. These
-  include a backup that answers first, and a stranger whose copies of a device's frames come first.
+  include a backup that answers first, a line that's far slower than the modems, bursts, long outages,
+  and a stranger who copies a device's frames.
 - The built program on real sockets: three weak paths and a backup, 100 pairs at once, a full buffer,
-  a flood of junk and that stranger. It hasn't been tried on real modems.
+  bursts, a flood of junk and that stranger. It hasn't been tried on real modems.
 
 Measured by hand on loopback, one call over eight paths carried 40,000 full packets a second with no
 loss. The relay uses one core, and 3,000 idle callers with one path each took a quarter of it.
