@@ -75,7 +75,7 @@ it's only tested that a frame's bytes read back as that frame.
   that only if it's a signed receipt for a probe, and then to where the probe went, and never while
   the path is up and its home was heard from in the last 150 ms. A probe holds no data. `call` reads a
   path's datagrams only if they come from the relay's address. That a path which is up has a home is
-  only tested. NOTES.md says whom this can't keep out.
+  only tested. Rule 6 in NOTES.md says whom this can't keep out.
 - **Memory.** After a release a session holds at most 4,096 packets for order. It keeps at most 4,096
   parities, and for each path 65,536 unanswered frames and as many probes.
 - **Crashes.** No input makes this program's own code overflow or index out of range, short of
