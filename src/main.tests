@@ -152,7 +152,7 @@ fn hear(side: Str) -> Text { write_bytes(side, [], 200ms).bytes().utf8_lossy() }
 
 test "programs talk through two callers, and again after the relay restarts" {
   scenarios.run(main, autostart: false, settings: ["PAIRS={north}", "PAIR={north}"], () => {
-    relay = start_command("serve --listen 127.0.0.1:8090")
+    relay = start_relay()
     wait(10ms)
     device = start_caller("device", 7000, "--path 127.0.0.1 --backup 127.0.0.1 --report-every 2s")
     partner = start_caller("partner", 7100, "--path 127.0.0.1")
@@ -174,11 +174,51 @@ test "programs talk through two callers, and again after the relay restarts" {
 
     relay.signal(:kill)
     expect relay.wait_for_exit(1s) is not none
-    _ = start_command("serve --listen 127.0.0.1:8090")
+    _ = start_relay()
     wait(2s)
     say("partner", "again")
     expect hear("device") == "again"
     expect partner.stdout().lines()[1..] == ["joined", "paired", "unpaired", "joined", "paired"]
+  })
+}
+
+data Programs { relay: HostProcess, device: HostProcess, partner: HostProcess }
+
+fn start_relay() -> HostProcess { start_command("serve --listen 127.0.0.1:8090") }
+
+// Runs a scene with all three programs, a second after they've started.
+fn with_call(device_options: Str = "--path 127.0.0.1", scene: fn(Programs)) {
+  scenarios.run(main, autostart: false, settings: ["PAIRS={north}", "PAIR={north}"], () => {
+    relay = start_relay()
+    wait(10ms)
+    device = start_caller("device", 7000, device_options)
+    partner = start_caller("partner", 7100, "--path 127.0.0.1")
+    wait(1s)
+    scene(Programs { relay, device, partner })
+  })
+}
+
+// The packets that have come for a side's program. No test sends an empty one.
+fn hear_all(side: Str) -> List<Text> {
+  var heard = List<Text>()
+  loop {
+    text = hear(side)
+    if text.is_empty() { return heard }
+    heard.push(text)
+  }
+}
+
+fn gap_lines(caller: HostProcess) -> List<Text> {
+  caller.stdout().lines().filter(line => line.starts_with("gap ")).map(line => copy line)
+}
+
+test "a packet that's too large is declared as a gap" {
+  with_call(programs => {
+    packets = [100, 1280, 1281, 100, 1316, 100].map(size => "x".repeat(size))
+    for packet in packets { say("device", packet) }
+    expect hear_all("partner") == [0, 1, 3, 5].map(at => copy packets[at])
+    expect gap_lines(programs.partner) == ["gap 2-2", "gap 4-4"]
+    expect programs.device.stderr().count("more than 1280 bytes") == 2
   })
 }
 
