@@ -98,10 +98,7 @@ fn handle_arrivals(
     var effects = Effects {}
     match take arrival {
       :ok(:from_relay(bytes)) => caller.receive(bytes, now, edit effects)
-      :ok(:from_program(bytes)) => match Payload.of(bytes) {
-        some(payload) => caller.send(payload, now, edit effects)
-        none => Log.line("dropped a packet of more than {max_payload_size} bytes")
-      }
+      :ok(:from_program(bytes)) => carry(bytes, edit caller, now, edit effects)
       :not_yet => {}
       :done => return
     }
@@ -128,6 +125,16 @@ fn handle_arrivals(
 
       next_report = now + report_every
     }
+  }
+}
+
+fn carry(take packet: List<u8>, edit caller: Caller, now: Duration, edit effects: Effects) {
+  // Whatever the program sends takes a number, so the other side gets either it or a gap.
+  claim caller.has_numbered(1, old caller)
+
+  match Payload.of(packet) {
+    some(payload) => caller.send(payload, now, edit effects)
+    none => Log.line("dropped a packet of more than {max_payload_size} bytes")
   }
 }
 

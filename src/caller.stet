@@ -39,6 +39,13 @@ pub fn Caller.new(pair: Pair, side: Side, take labels: List<Label>, max_wait: Du
   Caller { pair: pair.name, side, key: Key(pair.secret), labels, max_wait, nonce: wire.random_id() }
 }
 
+// Whether this has given out `count` more numbers than `earlier`, if that had a session with room.
+pub spec fn Caller.has_numbered(self, count: Int, earlier: Caller) -> Bool {
+  if earlier.link is some(before) and before.sent.count + count <= 1 << 62 {
+    @link is some(after) and after.sent.count == before.sent.count + count
+  }
+}
+
 // A packet is dropped if there's no session.
 pub fn Caller.send(edit self, take payload: Payload, now: Duration, edit out: Effects) {
   // It takes the session's next number, unless those have run out.

@@ -222,6 +222,22 @@ test "a packet that's too large is declared as a gap" {
   })
 }
 
+type PacketSize = Int where 1 <= it <= 2560
+type PacketSizes = List<PacketSize> where it.size <= 12
+
+test "each packet, whatever its size, is handed on or declared in its place" (sizes: PacketSizes) {
+  with_call(programs => {
+    var packets = List<Text>(), gaps = List<Text>()
+    for number, size in sizes {
+      packet = "x".repeat(size)
+      say("device", packet)
+      if size <= 1280 { packets.push(packet) } else { gaps.push("gap {number}-{number}") }
+    }
+
+    expect hear_all("partner") == packets and gap_lines(programs.partner) == gaps
+  })
+}
+
 test "a bad option or setting is refused" {
   call = "call device --relay 127.0.0.1:1 --listen 127.0.0.1:2 --deliver 127.0.0.1:3"
   (arguments, message) = each(
