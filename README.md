@@ -32,7 +32,8 @@ comes out at 5001:
   has to route by source address (`ip rule`). `call` won't start without all of them, and needs a
   restart if one changes. Give `--deliver` as an IP address, so that no packet waits for a lookup.
 - `--relay` has to be an IP address, since `call` takes the relay's datagrams from there alone.
-- A packet has up to 1,280 bytes. `call` takes them from anyone who can reach its `--listen`.
+- A packet has up to 1,280 bytes, and a larger one is logged and declared as a gap. `call` takes them
+  from anyone who can reach its `--listen`.
 - `--max-wait`, on either command, is how long it waits for a missing packet (500ms).
 
 `call` prints `joined`, `paired` and `unpaired` as those happen, and a line such as `gap 36-37` for

@@ -134,7 +134,10 @@ fn carry(take packet: List<u8>, edit caller: Caller, now: Duration, edit effects
 
   match Payload.of(packet) {
     some(payload) => caller.send(payload, now, edit effects)
-    none => Log.line("dropped a packet of more than {max_payload_size} bytes")
+    none => {
+      Log.line("dropped a packet of more than {max_payload_size} bytes")
+      caller.skip(1, now, edit effects)
+    }
   }
 }
 

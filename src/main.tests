@@ -178,7 +178,8 @@ test "programs talk through two callers, and again after the relay restarts" {
     wait(2s)
     say("partner", "again")
     expect hear("device") == "again"
-    expect partner.stdout().lines()[1..] == ["joined", "paired", "unpaired", "joined", "paired"]
+    expect partner.stdout().lines()[1..]
+      == ["joined", "paired", "gap 0-0", "unpaired", "joined", "paired"]
   })
 }
 
