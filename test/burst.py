@@ -41,11 +41,17 @@ def our_own_drops():
     return struct.unpack("9I", office.getsockopt(socket.SOL_SOCKET, SO_MEMINFO, 36))[8]
 
 
-def known_losses():
+def declared():
     gaps = re.findall(r"^gap (\d+)-(\d+)\n", open("partner").read(), re.M)
-    logged = re.findall(r"^dropped (\d+) packet", open("device").read(), re.M)
-    declared = sum(int(last) - int(first) + 1 for first, last in gaps)
-    return declared + sum(map(int, logged)) + our_own_drops()
+    return sum(int(last) - int(first) + 1 for first, last in gaps)
+
+
+def logged():
+    return sum(map(int, re.findall(r"^dropped (\d+) packet", open("device").read(), re.M)))
+
+
+def known_losses():
+    return declared() + logged() + our_own_drops()
 
 
 def burst(count, paused):
@@ -78,6 +84,11 @@ try:
         lambda: all("paired" in open(side).read().split() for side in ("device", "partner")),
         lambda: "the two sides weren't paired",
     )
+
+    # Nothing follows this one, so no later packet can show what's missing.
+    burst(6000, "device")
+    assert len(heard) + declared() == 6000, f"only {len(heard) + declared()} were accounted for"
+    assert 0 < logged() <= declared(), "the device's log is wrong"
 
     # The last is more than any of their sockets can hold.
     for count in 100, 2000, 6000:
