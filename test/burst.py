@@ -1,7 +1,7 @@
 #!/usr/bin/env python3
 """A program hands the built caller a burst, while one of the three on its way is briefly paused.
 
-Each packet has to arrive, be declared in a gap, or be counted in the sender's log.
+Each packet has to be handed on or declared in a gap, and nothing follows to show what's missing.
 """
 import os, re, select, signal, socket, struct, subprocess, time
 
@@ -51,7 +51,7 @@ def logged():
 
 
 def known_losses():
-    return declared() + logged() + our_own_drops()
+    return declared() + our_own_drops()
 
 
 def burst(count, paused):
@@ -85,15 +85,11 @@ try:
         lambda: "the two sides weren't paired",
     )
 
-    # Nothing follows this one, so no later packet can show what's missing.
-    burst(6000, "device")
-    assert len(heard) + declared() == 6000, f"only {len(heard) + declared()} were accounted for"
-    assert 0 < logged() <= declared(), "the device's log is wrong"
-
     # The last is more than any of their sockets can hold.
     for count in 100, 2000, 6000:
         for paused in processes:
             burst(count, paused)
+    assert 0 < logged() <= declared(), "the device's log is wrong"
 finally:
     for process in processes.values():
         process.kill()
