@@ -64,8 +64,6 @@
 - Parity adds a quarter to steady traffic. A short group is closed after 50 ms, so a lone packet is
   in effect sent twice, and a `--max-wait` under 60 ms can give up on one that parity would rebuild.
 - Reports cost each path, even an idle backup, about 1.3 KB a second each way.
-- `call` drops a packet of over 1,280 bytes, and says so in its log. In a session it takes its number,
-  and is declared as a gap.
-- `call` drops the part of a burst that overflows its `--listen` socket. It says so in its log, and
-  gives them no numbers, so the other side sees no gap. That socket holds about 900 full packets, or
-  fewer if Linux's `net.core.rmem_max` is under 1 MiB.
+- `call` drops a packet of over 1,280 bytes, and the part of a burst that overflows its `--listen`
+  socket. It says so in its log, and in a session they take numbers and are declared as a gap. That
+  socket holds about 900 full packets, or fewer if Linux's `net.core.rmem_max` is under 1 MiB.

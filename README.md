@@ -34,6 +34,9 @@ comes out at 5001:
 - `--relay` has to be an IP address, since `call` takes the relay's datagrams from there alone.
 - A packet has up to 1,280 bytes, and a larger one is logged and declared as a gap. `call` takes them
   from anyone who can reach its `--listen`.
+- Packets that overflow `call`'s `--listen` socket are logged and declared as a gap too, where the
+  system counts them, as Linux does. The count is exact, but **that gap's place is approximate**. It
+  can be early by as many packets as the socket holds, or 10 ms late.
 - `--max-wait`, on either command, is how long it waits for a missing packet (500ms).
 
 `call` prints `joined`, `paired` and `unpaired` as those happen, and a line such as `gap 36-37` for

@@ -105,7 +105,7 @@ fn handle_arrivals(
 
     if now >= next_tick {
       caller.tick(now, edit effects)
-      log_overflow(sockets.local, edit dropped)
+      declare_overflow(sockets.local, edit dropped, edit caller, now, edit effects)
       next_tick = now + link.tick_interval
     }
 
@@ -141,16 +141,26 @@ fn carry(take packet: List<u8>, edit caller: Caller, now: Duration, edit effects
   }
 }
 
-// What overflows the program's socket never gets a number, so no gap can stand for it. `logged` is
-// the system's count when it was last read, which wraps.
-fn log_overflow(socket: net.Socket, edit logged: u32) {
-  :ok(:number(count)) = Datagrams.get_option(socket, :dropped) else return  // Not all systems say.
-  total = u32.wrap(count)
-  if total != logged {
-    Log.line("dropped {total -% logged} packets that came faster than they could be read")
+// Gives numbers to the packets that overflowed the program's socket. The system says how many, but
+// not where in the stream they were. `declared` is its count when that was last read, which wraps.
+fn declare_overflow(
+  socket: net.Socket,
+  edit declared: u32,
+  edit caller: Caller,
+  now: Duration,
+  edit effects: Effects,
+) {
+  claim caller.has_numbered(declared -% old declared, old caller)
+  claim every Datagrams.get_option returned answer {
+    if answer is :ok(:number(total)) { declared == u32.wrap(total) }
   }
 
-  logged = total
+  :ok(:number(total)) = Datagrams.get_option(socket, :dropped) else return  // Not all systems say.
+  count = u32.wrap(total) -% declared
+  if count == 0 { return }
+  Log.line("dropped {count} packets that came faster than they could be read")
+  caller.skip(count, now, edit effects)
+  declared +%= count
 }
 
 fn pass_on(sockets: Sockets, event: Event) {
