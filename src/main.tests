@@ -138,12 +138,15 @@ test "the partner gets packets in order and once each, and a gap after the wait"
   })
 }
 
+fn caller_options(port: net.Port) -> Text {
+  "--relay 127.0.0.1:8090 --listen 127.0.0.1:{port} --deliver 127.0.0.1:{port + 1}"
+}
+
 // Starts a real caller, and a socket with its side's name for the program that uses it.
 fn start_caller(side: Str, port: net.Port, more: Str) -> HostProcess {
   udp_listen_at(side, port + 1)
   udp_connect_to(side, port)
-  ends = "--listen 127.0.0.1:{port} --deliver 127.0.0.1:{port + 1}"
-  start_command("call {side} --relay 127.0.0.1:8090 {ends} {more}")
+  start_command("call {side} {caller_options(port)} {more}")
 }
 
 fn say(side: Str, text: Str) { _ = write_bytes(side, text, 1ms) }
@@ -172,8 +175,7 @@ test "programs talk through two callers, and again after the relay restarts" {
       and hear("partner") == ""
     expect device.stderr().contains("more than 1280 bytes")
 
-    relay.signal(:kill)
-    expect relay.wait_for_exit(1s) is not none
+    stop(relay)
     _ = start_relay()
     wait(2s)
     say("partner", "again")
@@ -236,6 +238,32 @@ test "each packet, whatever its size, is handed on or declared in its place" (si
     }
 
     expect hear_all("partner") == packets and gap_lines(programs.partner) == gaps
+  })
+}
+
+fn breaks(caller: HostProcess) -> Int { caller.stdout().lines().count(line => line == "break") }
+
+fn stop(program: HostProcess) {
+  program.signal(:kill)
+  expect program.wait_for_exit(1s) is not none
+}
+
+test "a restart of the device or the relay is one break, even on an idle call" {
+  with_call(programs => {
+    partner = programs.partner
+    stop(programs.device)
+    wait(each(0s, 3s))
+    device = start_command("call device --path 127.0.0.1 {caller_options(7000)}")
+    wait(2s)
+    expect breaks(partner) == 1 and device.stdout().lines()[1..] == ["joined", "paired"]
+
+    wait(3s)
+    stop(programs.relay)
+    _ = start_relay()
+    for pause in [2s, 10s] {
+      wait(pause)
+      expect breaks(partner) == 2 and breaks(device) == 1
+    }
   })
 }
 
