@@ -167,6 +167,7 @@ fn pass_on(sockets: Sockets, event: Event) {
   match event {
     :joined => Console.print("joined")
     :paired(is_paired) => Console.print(if is_paired { "paired" } else { "unpaired" })
+    :stream_break => Console.print("break")
     :item(:gap(gap)) => Console.print("gap {gap.first}-{gap.last}")
     :item(:packet(packet)) => {
       if Udp.send(sockets.local, sockets.deliver.host, sockets.deliver.port, packet.payload)

@@ -12,6 +12,7 @@ const hello_interval = 500ms
 pub type Event =
   | joined        // A session has begun, so packets are numbered from 0 again.
   | paired(Bool)  // whether the other side can now be reached
+  | stream_break  // A session was replaced, so an unknown number of packets may be missing.
   | item(Item)
 
 pub data Effects { datagrams: List<Outgoing> = [], events: List<Event> = [] }

@@ -88,11 +88,13 @@ fn Phone.heard(self) -> List<Text> {
   @events.flat_map(event => match event {
     :item(:packet(packet)) => [packet.payload.utf8_lossy()]
     :item(:gap(gap)) => List.filled_by(gap.last - gap.first + 1, _ => "?")
-    :joined | :paired(_) => []
+    :joined | :paired(_) | :stream_break => []
   })
 }
 
 fn Phone.joins(self) -> Int { @events.count(event => event is :joined) }
+
+fn Phone.breaks(self) -> Int { @events.count(event => event is :stream_break) }
 
 fn World.say(edit self, phone: Int, text: Str) {
   var effects = Effects {}
@@ -483,6 +485,54 @@ test "a call is measured and carried just the same with a stranger as without" (
     expect watched.estimates() == alone.estimates()
     expect watched.phones[0].carried == alone.phones[0].carried
     expect watched.phones[0].events == alone.phones[0].events
+  }
+}
+
+// Each side sends ten packets a second, and `given` counts those since its listener's last break.
+fn World.talk_and_count(edit self, tenths: Int, edit given: [Int; 2]) {
+  for _ in 0..tenths {
+    breaks = @phones.map(phone => phone.breaks())
+    for listener in 0..2 {
+      @say(1 - listener, "after break {breaks[listener]}")
+      given[listener] += 1
+    }
+
+    @run(100ms)
+    for listener, phone in @phones {
+      if phone.breaks() > breaks[listener] { given[listener] = 0 }
+    }
+  }
+}
+
+test "whatever befalls a call, each packet is heard, declared or followed by a break" (
+  mishaps: Mishaps,
+  is_rough: Bool,
+) {
+  set_time_limit(120s)
+  var world = World(2, if is_rough { Quality { loss: 0.2, jitter_ms: 60 } } else { Quality {} })
+  world.run(1s)
+  for phone in world.phones { expect phone.events == [:joined, :paired(true)] }
+
+  var given = [0, 0]
+  for (mishap, tenths) in mishaps {
+    world.suffer(mishap, 0)
+    world.talk_and_count(tenths, edit given)
+  }
+
+  world.phones[0].set_loss(0.0)
+  world.talk_and_count(40, edit given)
+  world.run(2s)
+
+  // A device that has been restarted is another listener, so only its partner is owed anything.
+  restarts = mishaps.count(((mishap, _)) => mishap is :device_restarts | :relay_restarts)
+  is_device_new = mishaps.any(((mishap, _)) => mishap is :device_restarts)
+  for listener in (if is_device_new { 1 } else { 0 })..2 {
+    phone = world.phones[listener]
+    last_break = phone.events.find_last_where(event => event is :stream_break) else 0
+    since = Phone { ..phone, events: copy phone.events[last_break..] }
+    accounted = since.times_heard("after break {phone.breaks()}") + since.times_heard("?")
+    expect if restarts == 0 { accounted == given[listener] } else { accounted >= given[listener] }
+    expect min(restarts, 1) <= phone.breaks() <= restarts
   }
 }
 
