@@ -1,15 +1,17 @@
 # Notes
 
 ## Open questions about the spec
-- **Does "any gap" cover losses outside a session?** No. A restart of the relay or of either caller
-  loses what was on its way, and a program or `call` loses what overflows its own socket. None of
-  those is declared. To cover them, the two programs would have to number their own packets.
+- **Is a restart before the first pairing a `break`?** No. A `call` that has never printed `paired`
+  prints none, even if the relay restarts while it waits. So a `call` that is itself restarted says
+  nothing of what the one before it lost.
 - **Should `call` start while one modem has no address?** It refuses, which catches a mistyped
   address. It could instead start on the other paths, and keep trying that one.
 
 ## Rules that must always hold
 1. I get my partner's packets in the order they were sent, and none of them twice.
-2. While our sessions last, I am told of every lost packet, and never wait for one past the bound.
+2. Once we've been paired, each packet given to my partner's `call` is handed to my program or
+   declared in a gap, and I never wait for one past the bound. If a restart loses it, I get a `break`
+   when we're paired again.
 3. A rebuilt packet is the original, byte for byte, and one loss in a group is rebuilt.
 4. My backup path carries data only while all my other paths are down.
 5. Each packet goes by the path that's expected to deliver it soonest.
@@ -25,10 +27,13 @@
   but not encrypted.
 - The relay is given by its IP address, and never by name.
 - A side is owed only what reaches the relay after its session begins. Earlier packets are dropped
-  with no gap, and so are those given to `call` before it has joined. The sender isn't yet `paired`.
+  with no gap, and so are those given to `call` before it has joined. Either the two haven't been
+  paired yet, or a `break` follows.
 - A session lasts through any outage, and what was lost meanwhile is declared when a path is back.
 - A session ends when the relay restarts, or another caller joins for the same side. What it had in
   flight may then be lost with no gap. Two callers on one side keep replacing each other.
+- `call` prints `break` as soon as it's paired with either session replaced, ahead of any `paired`.
+  All the restarts since it was last paired share that line. An outage alone prints none.
 - A gap's numbers are those of the receiver's session. They match the sender's only if both sessions
   were there before the first packet.
 - The bounded wait is 500 ms on each hop, unless the operator sets another.
@@ -63,7 +68,7 @@
   about 30, beside two modems, on a line of 128 kbit/s or less.
 - Parity adds a quarter to steady traffic. A short group is closed after 50 ms, so a lone packet is
   in effect sent twice, and a `--max-wait` under 60 ms can give up on one that parity would rebuild.
-- Reports cost each path, even an idle backup, about 1.3 KB a second each way.
+- Reports cost each path, even an idle backup, about 1.4 KB a second each way.
 - `call` drops a packet of over 1,280 bytes, and the part of a burst that overflows its `--listen`
   socket. It says so in its log, and in a session they take numbers and are declared as a gap. That
   socket holds about 900 full packets, or fewer if Linux's `net.core.rmem_max` is under 1 MiB.

@@ -2,7 +2,7 @@
 A *caller* is either side of a pair, the device or the partner. It has a *session* with the relay,
 over up to eight *paths*. Once the session has begun, both ends do the same things.
 
-Each message is one UDP datagram: the version (1), a byte for its kind, the fields below, and a tag.
+Each message is one UDP datagram: the version (one byte, 2), a byte for its kind, the fields below, and a tag.
 The tag is the first 16 bytes of the HMAC-SHA-256 of all that comes before it. Numbers are
 big-endian, and their sizes are given in bytes. A flag is a byte that's 0 or 1. A time is 8 bytes of
 signed microseconds, by the writer's own steady clock. Anything else is dropped without a reply.
@@ -57,12 +57,18 @@ Each end sends a report on every path each 100 ms.
 | 4 | its speed from the writer, in bytes per second, from 1,000 to 4,000,000,000 |
 | flag | the writer takes the path to be up |
 | flag | from the relay: it has a path that may carry data to the pair's other side |
+| 8 | with that flag, the ticket of the other side's session, and otherwise 0 |
 
 A path is up for one second after each report that shows a higher serial than those before it.
 That second stands still, for up to 4 s, while the path brings new frames and has brought no report
 for 200 ms, since its reports may be queued behind them.
 A backup carries packets, gaps and parity only while no other path is up. In a session's first 5 s it
 also waits for the other paths' first answers, and in the first 2.5 s the relay doesn't use one.
+
+## Breaks
+A caller is *paired* while some path may carry its data, and the report that the relay wrote last has
+the other side's ticket. If that ticket or its own isn't the one that it had when it was last paired,
+a session has been replaced. That's a *break*: packets may be missing, and no gap will count them.
 
 ## Addresses
 Anyone can copy a frame and send it from their own address, so that alone moves nothing. The relay

@@ -40,8 +40,9 @@ comes out at 5001:
 - `--max-wait`, on either command, is how long it waits for a missing packet (500ms).
 
 `call` prints `joined`, `paired` and `unpaired` as those happen, and a line such as `gap 36-37` for
-packets that are lost. Once it has joined, it prints a report for each path every ten seconds
-(`--report-every`):
+packets that are lost. It prints `break` when it's paired again after the relay or the other side's
+`call` has restarted, which means that an unknown number of packets may be missing. Once it has
+joined, it prints a report for each path every ten seconds (`--report-every`):
 
     path 0 up, round trip 158 ms, sending 1690 kbit/s with 3.0% lost, receiving 1000 kbit/s with 2.5% lost
 

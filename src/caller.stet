@@ -17,11 +17,16 @@ pub type Event =
 
 pub data Effects { datagrams: List<Outgoing> = [], events: List<Event> = [] }
 
+spec fn Effects.breaks(self) -> Int { @events.count(event => event is :stream_break) }
+
 fn Effects.deliver(edit self, take items: List<Item>) {
   claim @events == old @events + (old items).map(item => Event.item(item))
 
   for item in take items { @events.push(:item(item)) }
 }
+
+// The tickets of the two sessions that carry a call. While they last, every loss is a gap.
+data Pairing { own: u64, other: u64 }
 
 pub type Caller {
   pair: Name,
@@ -34,6 +39,7 @@ pub type Caller {
   pub readonly link: Link? = none,
   pub readonly reports: Map<PathId, Report> = Map(),  // the relay's latest on each path
   is_paired: Bool = false,
+  last_pairing: Pairing? = none,
 }
 
 pub fn Caller.new(pair: Pair, side: Side, take labels: List<Label>, max_wait: Duration) -> Caller {
@@ -136,9 +142,10 @@ fn Caller.receive_frame(
 pub fn Caller.tick(edit self, now: Duration, edit out: Effects) {
   claim after Link.release returned items { Effects.deliver(items: items) called }
   claim if old @link is not none { @link is some(link) and link.reorder.is_waiting(now) }
+  claim Caller.announce called
 
   if edit @link is some(link) {
-    link.tick(false, now, edit out.datagrams)
+    link.tick(none, now, edit out.datagrams)
     out.deliver(link.release(now))
   }
 
@@ -148,8 +155,31 @@ pub fn Caller.tick(edit self, now: Duration, edit out: Effects) {
     @say_hello(edit out)
   }
 
-  can_send = @link is some(link) and link.can_send(now)
-  is_paired = can_send and @reports.values().max_by(report => report.written_at)?.is_paired == true
+  @announce(@pairing(now), edit out)
+}
+
+// Returns none unless both sides can be reached.
+fn Caller.pairing(self, now: Duration) -> Pairing? {
+  link = try @link
+  if not link.can_send(now) { return none }
+  other = try @reports.values().max_by(report => report.written_at)?.paired_with
+  Pairing { own: link.session.ticket, other }
+}
+
+// A break waits until the two are paired again, so that it comes after all that a restart loses.
+fn Caller.announce(edit self, pairing: Pairing?, edit out: Effects) {
+  // There's one break for each change of sessions, however long the two were apart, and no other.
+  spec has_changed =
+    old @last_pairing is some(before) and pairing is some(after) and after != before
+  claim out.breaks() == (old out).breaks() + if has_changed { 1 } else { 0 }
+  claim @last_pairing == (pairing else old @last_pairing)
+
+  if pairing is some(current) {
+    if @last_pairing is some(last) and last != current { out.events.push(:stream_break) }
+    @last_pairing = current
+  }
+
+  is_paired = pairing is not none
   if is_paired != @is_paired { out.events.push(:paired(is_paired)) }
   @is_paired = is_paired
 }

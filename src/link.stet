@@ -307,7 +307,7 @@ fn Link.send_data(edit self, take body: Body, now: Duration, edit out: List<Outg
 // Sends the parity and the reports that are due. The relay skips the paths that have no address.
 pub fn Link.tick(
   edit self,
-  is_paired: Bool,
+  paired_with: u64?,
   now: Duration,
   edit out: List<Outgoing>,
   skipped: [PathId] = [],
@@ -328,13 +328,18 @@ pub fn Link.tick(
     route = @routes[at]
     if skipped.has(route.label.id) { continue }
     if @end is :relay and now - route.tally.receipt.arrived_at > quiet_after { continue }
-    report = report_on(route, if data_path == at { @count } else { 0 }, is_paired, now)
+    report = report_on(route, if data_path == at { @count } else { 0 }, paired_with, now)
     out.push(@transmit(at, :report(report), now))
   }
 }
 
 // Returns an extra report for the relay to try an address with, and its serial.
-pub fn Link.probe(edit self, path: PathId, is_paired: Bool, now: Duration) -> (Serial, List<u8>)? {
+pub fn Link.probe(
+  edit self,
+  path: PathId,
+  paired_with: u64?,
+  now: Duration,
+) -> (Serial, List<u8>)? {
   claim @receives_as(old self)
 
   // It holds no data, and no earlier frame on its path had its serial.
@@ -346,18 +351,18 @@ pub fn Link.probe(edit self, path: PathId, is_paired: Bool, now: Duration) -> (S
   }
 
   at = try @routes.find_where(route => route.label.id == path)
-  frame = @transmit(at, :report(report_on(@routes[at], 0, is_paired, now)), now, is_probe: true)
+  frame = @transmit(at, :report(report_on(@routes[at], 0, paired_with, now)), now, is_probe: true)
   (try Serial.of(@routes[at].meter.last_serial), take frame.bytes)
 }
 
-fn report_on(route: Route, count: Count, is_paired: Bool, now: Duration) -> Report {
+fn report_on(route: Route, count: Count, paired_with: u64?, now: Duration) -> Report {
   Report {
     written_at: now,
     receipt: route.tally.receipt,
     count,
     estimate: route.meter.estimate,
     is_up: route.meter.is_up(now),
-    is_paired,
+    paired_with,
   }
 }
 

@@ -59,8 +59,8 @@ fn Bench.run(edit self, length: Duration, interval_ms: Int? = none) {
     }
 
     if @now.ms() % tick_interval.ms() == 0 {
-      @caller.tick(false, @now, edit calls)
-      @relay.tick(true, @now + 1h, edit replies)
+      @caller.tick(none, @now, edit calls)
+      @relay.tick(3, @now + 1h, edit replies)
     }
 
     for call in calls { @carry(call) }
@@ -276,7 +276,7 @@ test "paths that lose, repeat and reorder still account for every packet, and lo
 test "a frame is refused if it's reflected, or from another session" {
   var caller = new_link(:caller), out = List<Outgoing>()
   _ = caller.add_path(Label { id: 0 })
-  caller.tick(false, 0s, edit out)
+  caller.tick(none, 0s, edit out)
   bytes = out[0].bytes
   var other =
     Link(:relay, Key(copy "0123456789abcdef".bytes), SessionId { ticket: 1, nonce: 3 }, 1s, 0s)

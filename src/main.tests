@@ -108,7 +108,7 @@ fn keep_alive(edit phones: List<Phone>, length: Duration) {
   while now() < end {
     for edit phone in phones {
       var out = List<Outgoing>()
-      phone.link.tick(false, now(), edit out)
+      phone.link.tick(none, now(), edit out)
       for frame in out {
         if message_in(frame.bytes) is some(:frame(each)) and each.body is :report(_) {
           phone.write(frame.bytes)
@@ -181,7 +181,7 @@ test "programs talk through two callers, and again after the relay restarts" {
     say("partner", "again")
     expect hear("device") == "again"
     expect partner.stdout().lines()[1..]
-      == ["joined", "paired", "gap 0-0", "unpaired", "joined", "paired"]
+      == ["joined", "paired", "gap 0-0", "unpaired", "joined", "break", "paired"]
   })
 }
 

@@ -144,8 +144,8 @@ fn Relay.receive_frame(
     :forged => return
     :accepted => {}
     :from_elsewhere => {
-      is_paired = @is_paired(id, now)
-      out.push(@call(id).probe(path, sender, is_paired, now))
+      paired_with = @paired_with(id, now)
+      out.push(@call(id).probe(path, sender, paired_with, now))
     }
   }
 
@@ -156,8 +156,10 @@ fn Relay.call(self, id: SeatId) -> edit Call<Address> {
   @seat(id).call else panic("a ticket is a seat's offer, or else its session's")
 }
 
-fn Relay.is_paired(self, id: SeatId, now: Duration) -> Bool {
-  @seat(id.opposite()).call is some(other) and other.link.can_send(now)
+// The ticket of the other side's session, if some path may carry data to that side.
+fn Relay.paired_with(self, id: SeatId, now: Duration) -> u64? {
+  other = try @seat(id.opposite()).call
+  if other.link.can_send(now) { other.link.session.ticket } else { none }
 }
 
 spec fn Call.home(self, path: PathId) -> Address? { (try @locators.get(path)).home }
@@ -220,7 +222,7 @@ fn Call.probe(
   edit self,
   path: PathId,
   to: Address,
-  is_paired: Bool,
+  paired_with: u64?,
   now: Duration,
 ) -> Datagram<Address> {
   // The probe is recorded with the serial that it has, and the address that it goes to.
@@ -232,7 +234,7 @@ fn Call.probe(
     and locator.probes.value_of(serial) == to
   claim every each: PathId { @home(each) == (old self).home(each) }
 
-  (serial, bytes) = @link.probe(path, is_paired, now) else panic("a frame adds its path")
+  (serial, bytes) = @link.probe(path, paired_with, now) else panic("a frame adds its path")
   @locators.get_or_insert_by(path, () => Locator()).add_probe(serial, to)
   Datagram { to, bytes }
 }
@@ -383,11 +385,11 @@ pub fn Relay.tick(edit self, now: Duration, edit out: List<Datagram<Address>>) {
   claim never uses Link.send except [Relay.pass_on]
 
   for id in @seats.filter_map((id, seat) => if seat.call is none { none } else { copy id }) {
-    is_paired = @is_paired(id, now)
+    paired_with = @paired_with(id, now)
     edit call = @seat(id).call else continue
     var frames = List<Outgoing>()
     homeless = call.locators.filter_map((path, each) => if each.home is none { path } else { none })
-    call.link.tick(is_paired, now, edit frames, skipped: homeless)
+    call.link.tick(paired_with, now, edit frames, skipped: homeless)
     call.address(frames, edit out)
     @pass_on(id, now, edit out)
   }

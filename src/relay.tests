@@ -28,6 +28,7 @@ data Stranger {
 }
 
 const first_stranger_port = 666
+const report_size = 108
 
 // Each pair's device is at an even position, and its partner is next.
 type World {
@@ -121,7 +122,7 @@ fn World.run(edit self, length: Duration) {
           }
 
           @relay.receive(place, bytes, @now, edit out)
-          for _ in 0..(if at == 0 and path == 0 and bytes.size == 100 {
+          for _ in 0..(if at == 0 and path == 0 and bytes.size == report_size {
             @stranger.flood
           } else {
             0
@@ -207,6 +208,45 @@ test "a session outlasts either side's outage, and what was lost is declared" {
   world.say(0, "a")
   world.run(1s)
   expect world.phones[1].heard() == ["?", "?", "?", "a"] and world.phones[broken].joins() == 1
+}
+
+test "an outage of 13 seconds declares each lost packet, and is no break" {
+  var world = World()
+  world.phones[0].set_loss(1.0)
+  world.talk(13s, "lost")
+  world.phones[0].set_loss(0.0)
+  world.run(2s)
+  for phone in world.phones {
+    expect phone.heard() == List.filled(650, "?")
+    expect phone.breaks() == 0 and phone.events.has(:paired(false))
+  }
+}
+
+test "a first pairing is no break, whatever was restarted before it" {
+  var world = World()
+  world.phones[0].set_loss(1.0)
+  world.run(2s)
+  world.phones[1] = Phone(1, [Quality {}, Quality {}])
+  world.run(1s)
+  if each(true, false) { world.relay = new_relay() }
+  world.run(2s)
+  world.phones[0] = Phone(0, [Quality {}, Quality {}])
+  world.run(1s)
+  for phone in world.phones {
+    expect phone.events.last() == :paired(true) and phone.breaks() == 0
+  }
+}
+
+test "a restart during the listener's outage is a break once it's back" {
+  var world = World()
+  world.phones[1].set_loss(1.0)
+  world.suffer(each(:device_restarts, :relay_restarts), 0)
+  world.run(20s)
+  expect world.phones[1].breaks() == 0
+  world.phones[1].set_loss(0.0)
+  world.run(1s)
+  expect world.phones[1].events.last_items(2) == [:stream_break, :paired(true)]
+  expect world.phones[1].breaks() == 1
 }
 
 // Each hop takes 30 ms. The lossy one carries nothing but "c", so only a timer can end its wait.
@@ -422,7 +462,7 @@ test "however large the flood, a path that's up has a home" {
     }
   }
 
-  expect world.relay.is_paired(SeatId { pair: "pair-0", side: :partner }, world.now)
+  expect world.relay.paired_with(SeatId { pair: "pair-0", side: :partner }, world.now) is not none
 }
 
 test "a flood of copies as a call begins doesn't send its packets nowhere" {
@@ -605,7 +645,7 @@ fn World.device_session(self) -> SessionId {
 
 test "an old recording earns no probe, even while its path is down" {
   var world = World()
-  recording = world.phones[0].recording.filter(bytes => bytes.size == 100)  // the reports
+  recording = world.phones[0].recording.filter(bytes => bytes.size == report_size)
   if each(true, false) {
     world.phones[0].set_loss(1.0)
   } else {

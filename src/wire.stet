@@ -8,7 +8,7 @@ import ./signing
 import ./stream { Count, Gap, History, Item, Number, Packet, Payload, max_count }
 import ./tally { Receipt, Serial }
 
-const version: u8 = 1
+const version: u8 = 2
 pub const max_datagram_size = 1400
 
 // The relay chooses the ticket and the caller chooses the nonce, both at random. So neither can be
@@ -29,7 +29,7 @@ pub data Report {
   count: Count,  // At least this many packets have been numbered.
   estimate: Estimate,
   is_up: Bool,
-  is_paired: Bool,  // whether the relay can reach the pair's other side
+  paired_with: u64?,  // the ticket of the other side's session, if the relay can reach that side
 }
 
 pub type Body = item(Item) | parity(Parity) | report(Report)
@@ -90,7 +90,7 @@ pub fn datagram_size(body: Body) -> u16 {
     :item(:packet(packet)) => 8 + packet.payload.size
     :item(:gap(_)) => 16
     :parity(parity) => 11 + parity.sum.bytes.size
-    :report(_) => 56
+    :report(_) => 64
   }
 
   u16(header_size + body_size + signing.tag_size)
@@ -151,7 +151,8 @@ fn put_report(edit out: List<u8>, report: Report) {
   out.put_be16(u16(report.estimate.loss))
   out.put_be32(u32(report.estimate.speed))
   put_flag(edit out, report.is_up)
-  put_flag(edit out, report.is_paired)
+  put_flag(edit out, report.paired_with is not none)
+  out.put_be64(report.paired_with else 0)
 }
 
 // A time is signed.
@@ -247,8 +248,15 @@ fn read_report(edit input: Cursor) -> Report {
       speed: Speed.of(input.be32()) else fail Malformed {},
     },
     is_up: read_flag(edit input),
-    is_paired: read_flag(edit input),
+    paired_with: read_optional_ticket(edit input),
   }
+}
+
+fn read_optional_ticket(edit input: Cursor) -> u64? {
+  is_given = read_flag(edit input)
+  ticket = input.be64()
+  if not is_given and ticket != 0 { fail Malformed {} }
+  if is_given { ticket } else { none }
 }
 
 fn read_number(edit input: Cursor) -> Number { Number.of(input.be64()) else fail Malformed {} }

@@ -90,6 +90,7 @@ try:
         for paused in processes:
             burst(count, paused)
     assert 0 < logged() <= declared(), "the device's log is wrong"
+    assert "break" not in open("partner").read().split(), "a pause was taken for a restart"
 finally:
     for process in processes.values():
         process.kill()

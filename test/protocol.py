@@ -3,9 +3,9 @@
 import hmac, os, random, socket, struct, subprocess, time
 
 PORT = int(os.environ["PORT"])
-PAIR_COUNT, MAX_PAYLOAD, MAX_HELD = 100, 1280, 4096
+VERSION, PAIR_COUNT, MAX_PAYLOAD, MAX_HELD = 2, 100, 1280, 4096
 HELLO, WELCOME, PACKET, GAP, PARITY, REPORT = range(1, 7)
-REPORT_FIELDS = ">qQqIIQqHI??"
+REPORT_FIELDS = ">qQqIIQqHI??Q"
 rng = random.Random(1)
 
 
@@ -35,11 +35,12 @@ class Caller:
         self.socket.connect(("127.0.0.1", PORT))
         self.socket.settimeout(10)
         key, nonce = secret(pair).encode(), rng.randbytes(8)
-        hello = bytes([1, HELLO]) + name(pair).encode() + bytes([is_partner]) + nonce + bytes(16)
+        hello = bytes([VERSION, HELLO]) + name(pair).encode() + bytes([is_partner]) + nonce
+        hello += bytes(16)
         self.socket.send(sign(key, hello))
         welcome = self.socket.recv(2000)
         self.session = welcome[2:10] + nonce
-        assert welcome == sign(key, bytes([1, WELCOME]) + self.session)
+        assert welcome == sign(key, bytes([VERSION, WELCOME]) + self.session)
         self.own_key = hmac.digest(key, b"caller" + self.session, "sha256")
         self.relay_key = hmac.digest(key, b"relay" + self.session, "sha256")
         self.socket.setblocking(False)
@@ -48,7 +49,7 @@ class Caller:
 
     def send(self, kind, body):
         self.serial += 1
-        header = bytes([1, kind]) + self.session + struct.pack(">B?Q", 0, False, self.serial)
+        header = bytes([VERSION, kind]) + self.session + struct.pack(">B?Q", 0, False, self.serial)
         datagram = sign(self.own_key, header + body)
         if self.stranger:
             self.stranger.send(datagram)
@@ -66,7 +67,8 @@ class Caller:
         if micros() - self.reported_at >= 100_000:
             self.reported_at = micros()
             receipt = self.newest, self.arrived_at, self.frames, self.bytes
-            self.send(REPORT, struct.pack(REPORT_FIELDS, micros(), *receipt, 0, 0, 0, 1000, 1, 0))
+            fields = micros(), *receipt, 0, 0, 0, 1000, True, False, 0
+            self.send(REPORT, struct.pack(REPORT_FIELDS, *fields))
 
     def receive(self, datagram):
         assert datagram == sign(self.relay_key, datagram[:-16]) and datagram[2:18] == self.session
@@ -81,7 +83,7 @@ class Caller:
         elif kind == PARITY:
             self.parities.append(body)
         else:
-            self.is_paired = struct.unpack(REPORT_FIELDS, body)[-1]
+            self.is_paired, self.paired_with = struct.unpack(REPORT_FIELDS, body)[-2:]
 
 
 def parity(first, payloads):
@@ -119,6 +121,7 @@ def everyone_talks_at_once():
             each.poll()
     poll_until(callers, lambda caller: caller.parities, "a group didn't arrive")
     for at, caller in enumerate(callers):
+        assert caller.paired_with.to_bytes(8, "big") == callers[at ^ 1].session[:8]
         assert caller.items == list(enumerate(groups[at ^ 1]))
         assert caller.parities == [parity(0, groups[at ^ 1])]
 
@@ -157,7 +160,7 @@ def junk_gets_no_reply():
     stranger = socket.socket(socket.AF_INET, socket.SOCK_DGRAM)
     stranger.connect(("127.0.0.1", PORT))
     for _ in range(50_000):
-        header = bytes([1, rng.randrange(8)]) + device.session + bytes(2)
+        header = bytes([VERSION, rng.randrange(8)]) + device.session + bytes(2)
         stranger.send(header[: rng.choice((0, 2, 20, 20))] + rng.randbytes(rng.randrange(1500)))
     stranger.send(bytes(65_507))
     time.sleep(0.5)
