@@ -241,6 +241,19 @@ test "each packet, whatever its size, is handed on or declared in its place" (si
   })
 }
 
+test "a packet that the system won't deliver is declared as a gap" {
+  with_call(programs => {
+    stop(programs.partner)
+    options = caller_options(7100).replace("127.0.0.1:7101", "[::1]:7101")  // the wrong family
+    partner = start_command("call partner --path 127.0.0.1 {options}")
+    wait(1s)
+    say("device", "hello")
+    wait(100ms)
+    expect partner.stderr().contains("couldn't deliver packet 0")
+    expect gap_lines(partner) == ["gap 0-0"]
+  })
+}
+
 fn breaks(caller: HostProcess) -> Int { caller.stdout().lines().count(line => line == "break") }
 
 fn stop(program: HostProcess) {
