@@ -9,7 +9,7 @@ import ./caller { Caller, Effects, Event }
 import ./link
 import ./meter { Estimate }
 import ./paths { Route }
-import ./stream { Payload, max_payload_size }
+import ./stream { Gap, Packet, Payload, max_payload_size }
 import ./wire { Report }
 
 const max_udp_size = 65_536
@@ -168,15 +168,23 @@ fn pass_on(sockets: Sockets, event: Event) {
     :joined => Console.print("joined")
     :paired(is_paired) => Console.print(if is_paired { "paired" } else { "unpaired" })
     :stream_break => Console.print("break")
-    :item(:gap(gap)) => Console.print("gap {gap.first}-{gap.last}")
-    :item(:packet(packet)) => {
-      if Udp.send(sockets.local, sockets.deliver.host, sockets.deliver.port, packet.payload)
-          is not :sent {
-        Log.line("couldn't deliver packet {packet.number}")
-      }
-    }
+    :item(:gap(gap)) => print_gap(gap)
+    :item(:packet(packet)) => deliver(sockets, packet)
   }
 }
+
+fn deliver(sockets: Sockets, packet: Packet) {
+  // Either the system takes the packet, or it's declared.
+  claim Udp.send(bytes: packet.payload) returned :sent
+    or print_gap(Gap { first: packet.number, last: packet.number }) called
+
+  if Udp.send(sockets.local, sockets.deliver.host, sockets.deliver.port, packet.payload)
+      is not :sent {
+    Log.line("couldn't deliver packet {packet.number}")
+  }
+}
+
+fn print_gap(gap: Gap) { Console.print("gap {gap.first}-{gap.last}") }
 
 // This end measures what it sends, and the relay's report has the other direction.
 fn describe(route: Route, report: read Report?, now: Duration) -> Text {
