@@ -72,3 +72,4 @@
 - `call` drops a packet of over 1,280 bytes, and the part of a burst that overflows its `--listen`
   socket. It says so in its log, and in a session they take numbers and are declared as a gap. That
   socket holds about 900 full packets, or fewer if Linux's `net.core.rmem_max` is under 1 MiB.
+- A packet that the system refuses to send to `--deliver` is logged, and declared as a gap.

@@ -181,6 +181,7 @@ fn deliver(sockets: Sockets, packet: Packet) {
   if Udp.send(sockets.local, sockets.deliver.host, sockets.deliver.port, packet.payload)
       is not :sent {
     Log.line("couldn't deliver packet {packet.number}")
+    print_gap(Gap { first: packet.number, last: packet.number })
   }
 }
 
