@@ -1,0 +1,111 @@
+#!/usr/bin/env python3
+"""The office's program has Linux's usual receive buffer, and spends 0.2 ms on each packet.
+
+It has to get every packet that isn't declared lost. So that a busy machine can't fail the test, the
+packets go to a large buffer, and that program is worked out from when the system got each one.
+"""
+import os, select, socket, struct, subprocess, time
+
+PROGRAM, PORT = os.environ["PROGRAM"], int(os.environ["PORT"])
+PAIR = "north:0123456789abcdef"
+RELAY, DEVICE, PARTNER = [("127.0.0.1", PORT + i) for i in range(3)]
+PACKET, PARITY, SO_TIMESTAMPNS = 3, 5, 35
+PACKET_SIZE, BUFFERED_PACKETS, TIME_PER_PACKET = 1200, 92, 0.0002
+
+
+def bound_socket():
+    each = socket.socket(socket.AF_INET, socket.SOCK_DGRAM)
+    each.setsockopt(socket.SOL_SOCKET, socket.SO_RCVBUF, 4 << 20)
+    each.bind(("127.0.0.1", 0))
+    return each
+
+
+class Hop:
+    """A caller's line to the relay. It loses the packet `lost`, and the parity that covers it."""
+
+    def __init__(self):
+        self.socket, self.caller, self.lost = bound_socket(), None, -1
+
+    def carry(self):
+        datagram, sender = self.socket.recvfrom(2000)
+        if sender != RELAY:
+            self.caller = sender
+        count = datagram[36] if datagram[1] == PARITY else int(datagram[1] == PACKET)
+        if not 0 <= self.lost - int.from_bytes(datagram[28:36], "big") < count:
+            self.socket.sendto(datagram, self.caller if sender == RELAY else RELAY)
+
+
+field, office, first_hop, second_hop = bound_socket(), bound_socket(), Hop(), Hop()
+processes, arrivals, sent = {}, [], 0
+
+
+def start(name, arguments):
+    env = {**os.environ, "PAIRS": PAIR, "PAIR": PAIR}
+    with open(name, "w") as output:
+        processes[name] = subprocess.Popen([PROGRAM, *arguments.split()], env=env, stdout=output)
+
+
+def call(side, hop, listen, deliver):
+    relay = hop.socket.getsockname()
+    ends = "--relay %s:%d --listen %s:%d --deliver %s:%d" % (*relay, *listen, *deliver)
+    start(side, f"call {side} --path 127.0.0.1 {ends}")
+
+
+def run_until(is_done, what):
+    deadline = time.monotonic() + 20
+    hops = {hop.socket: hop for hop in (first_hop, second_hop)}
+    while not is_done():
+        assert time.monotonic() < deadline, what
+        for ready in select.select([office, *hops], [], [], 0.0005)[0]:
+            if ready is office:
+                packet, [(_, _, stamp)], _, _ = office.recvmsg(2000, 64)
+                seconds, nanos = struct.unpack("qq", stamp)
+                arrivals.append((int.from_bytes(packet[:4], "big"), seconds + nanos / 1e9))
+            else:
+                hops[ready].carry()
+
+
+def read_slowly():
+    numbers, busy_until = [], 0
+    for number, at in arrivals:
+        if busy_until - at < BUFFERED_PACKETS * TIME_PER_PACKET:
+            busy_until = max(busy_until, at) + TIME_PER_PACKET
+            numbers.append(number)
+    return numbers
+
+
+def stream(count, per_second, lossy_hop):
+    global sent
+    first, began = sent, time.monotonic()
+    lost = lossy_hop.lost = first + 100
+    arrivals.clear()
+    for at in range(count):
+        run_until(lambda: time.monotonic() >= began + at / per_second, "the clock stopped")
+        field.sendto(sent.to_bytes(4, "big").ljust(PACKET_SIZE), DEVICE)
+        sent += 1
+    run_until(lambda: arrivals and arrivals[-1][0] == sent - 1, "the last packet didn't come")
+    assert f"gap {lost}-{lost}" in open("partner").read().splitlines(), "the gap wasn't declared"
+    heard = read_slowly()
+    expected = [number for number in range(first, sent) if number != lost]
+    assert heard == expected, f"{len(expected) - len(heard)} of {count} vanished"
+
+
+if os.uname().sysname != "Linux":
+    with open(os.environ["SKIP_FILE"], "w") as reason:
+        reason.write("this reads Linux's times of arrival")
+    raise SystemExit
+
+try:
+    office.setsockopt(socket.SOL_SOCKET, SO_TIMESTAMPNS, 1)
+    start("relay", "serve --listen %s:%d" % RELAY)
+    call("partner", second_hop, PARTNER, office.getsockname())
+    call("device", first_hop, DEVICE, field.getsockname())
+    run_until(
+        lambda: all("paired" in open(side).read().split() for side in ("device", "partner")),
+        "the two sides weren't paired",
+    )
+
+    stream(1500, 500, first_hop)
+finally:
+    for process in processes.values():
+        process.kill()
