@@ -4,7 +4,7 @@
 It has to get every packet that isn't declared lost. So that a busy machine can't fail the test, the
 packets go to a large buffer, and that program is worked out from when the system got each one.
 """
-import os, select, socket, struct, subprocess, time
+import os, re, select, signal, socket, struct, subprocess, time
 
 PROGRAM, PORT = os.environ["PROGRAM"], int(os.environ["PORT"])
 PAIR = "north:0123456789abcdef"
@@ -65,6 +65,11 @@ def run_until(is_done, what):
                 hops[ready].carry()
 
 
+def declared(start):
+    gaps = re.findall(r"^gap (\d+)-(\d+)\n", open("partner").read(), re.M)
+    return [n for first, last in gaps for n in range(int(first), int(last) + 1) if n >= start]
+
+
 def read_slowly():
     numbers, busy_until = [], 0
     for number, at in arrivals:
@@ -74,20 +79,25 @@ def read_slowly():
     return numbers
 
 
-def stream(count, per_second, lossy_hop):
+def stream(count, per_second, lossy_hop=None, paused=None):
+    """At the hundredth packet, a hop loses it or a program is paused for 400 ms."""
     global sent
     first, began = sent, time.monotonic()
-    lost = lossy_hop.lost = first + 100
+    if lossy_hop:
+        lossy_hop.lost = first + 100
     arrivals.clear()
     for at in range(count):
         run_until(lambda: time.monotonic() >= began + at / per_second, "the clock stopped")
+        if paused and at in (100, 100 + per_second * 4 // 10):
+            processes[paused].send_signal(signal.SIGSTOP if at == 100 else signal.SIGCONT)
         field.sendto(sent.to_bytes(4, "big").ljust(PACKET_SIZE), DEVICE)
         sent += 1
-    run_until(lambda: arrivals and arrivals[-1][0] == sent - 1, "the last packet didn't come")
-    assert f"gap {lost}-{lost}" in open("partner").read().splitlines(), "the gap wasn't declared"
-    heard = read_slowly()
-    expected = [number for number in range(first, sent) if number != lost]
+    run_until(lambda: len(arrivals) + len(declared(first)) >= count, "a packet didn't come")
+    if lossy_hop:
+        assert declared(first) == [lossy_hop.lost], "the gap is wrong"
+    heard, expected = read_slowly(), [number for number, _ in arrivals]
     assert heard == expected, f"{len(expected) - len(heard)} of {count} vanished"
+    assert heard == sorted(set(heard)), "a packet is repeated or out of order"
 
 
 if os.uname().sysname != "Linux":
@@ -106,6 +116,10 @@ try:
     )
 
     stream(1500, 500, first_hop)
+    for hop in first_hop, second_hop:
+        stream(1000, 1000, hop)
+    for name in processes:
+        stream(1000, 1000, paused=name)
 finally:
     for process in processes.values():
         process.kill()
