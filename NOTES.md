@@ -40,8 +40,9 @@
 - The wait begins when a later packet, a parity or a report shows that a packet was sent. A gap is
   declared within 10 ms of its end, or early if over 4,096 packets are waiting. A packet that comes
   after its gap is dropped.
-- The packets that waited behind a gap are passed on in one burst, so a program that takes a fast
-  stream from `call` needs a receive buffer for that much.
+- `call` holds a packet for up to 300 ms more to spread out a burst, as README.md says. Its `gap` and
+  `break` lines aren't held, so one can come before earlier packets. When it's told to stop, it first
+  hands on the packets that it's spreading out.
 - Nothing is sent again, and a sender isn't slowed down. What the paths can't carry is lost.
 - A path carries data from its first answer. It's down after a second without another, or if its
   round trip is over 5 s, and stays down until it answers again. Each end judges for itself.

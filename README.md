@@ -46,6 +46,19 @@ joined, it prints a report for each path every ten seconds (`--report-every`):
 
     path 0 up, round trip 158 ms, sending 1690 kbit/s with 3.0% lost, receiving 1000 kbit/s with 2.5% lost
 
+### Bursts
+The packets that waited behind a gap, on either hop, are all ready at once. So **`call` hands packets
+on 0.3 ms apart, or as much closer as it takes to hold none for over 300 ms**. About the first 17 go
+together. A steady stream of up to 3,300 a second is never held, and nor is a `gap` line.
+
+That's enough for a program with Linux's usual receive buffer that spends 0.2 ms on each packet, if a
+burst has up to 1,400. At the default wait, a stream of 1,000 a second makes bursts of about 1,000.
+
+The limit is 2,500 packets in any second. Beyond that, each one that comes lets one go at once, so a
+faster stream keeps its speed, and its bursts aren't spread out. One of over 3,300 a second looks like
+a burst as it begins, and is held a little during its first second. `call` can't see what overflows
+your program's socket, so with such streams or a longer `--max-wait`, give that a larger buffer.
+
 ## What's proved
 The proofs stop at the wire. They're about the frames that one end makes and the other takes in, and
 it's only tested that a frame's bytes read back as that frame.

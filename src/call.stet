@@ -8,6 +8,7 @@ import tasks
 import ./caller { Caller, Effects, Event }
 import ./link
 import ./meter { Estimate }
+import ./pacer { Pacer }
 import ./paths { Route }
 import ./stream { Gap, Packet, Payload, max_payload_size }
 import ./wire { Report }
@@ -91,16 +92,17 @@ fn handle_arrivals(
   inbox: concurrent fn(take Request<Arrival>) -> Response<Arrival>,
 ) {
   start = Clock.monotonic()
-  var now = 0s, next_tick = 0s, next_report = report_every, dropped: u32 = 0
+  var now = 0s, next_tick = 0s, next_report = report_every, dropped: u32 = 0, pacer = Pacer()
   while not tasks.is_canceled() {
-    arrival = tasks.limit_waits(next_tick - now, () => queue.pop(inbox))
+    wake_at = min(next_tick, pacer.due_at() else next_tick)
+    arrival = tasks.limit_waits(wake_at - now, () => queue.pop(inbox))
     now = Clock.monotonic() - start
     var effects = Effects {}
     match take arrival {
       :ok(:from_relay(bytes)) => caller.receive(bytes, now, edit effects)
       :ok(:from_program(bytes)) => carry(bytes, edit caller, now, edit effects)
       :not_yet => {}
-      :done => return
+      :done => break
     }
 
     if now >= next_tick {
@@ -117,7 +119,8 @@ fn handle_arrivals(
       )
     }
 
-    for event in effects.events { pass_on(sockets, event) }
+    for event in take effects.events { pass_on(event, edit pacer, now) }
+    deliver_due(sockets, edit pacer, now)
     if now >= next_report and caller.link is some(session) {
       for route in session.routes {
         Console.print(describe(route, caller.reports.get(route.label.id), now))
@@ -125,6 +128,13 @@ fn handle_arrivals(
 
       next_report = now + report_every
     }
+  }
+
+  // No gap stands for the packets that are still held, so a stop mustn't drop them.
+  while pacer.due_at() is some(due) {
+    _ = as_cleanup(() => tasks.sleep(due - now))
+    now = Clock.monotonic() - start
+    deliver_due(sockets, edit pacer, now)
   }
 }
 
@@ -163,14 +173,22 @@ fn declare_overflow(
   declared +%= count
 }
 
-fn pass_on(sockets: Sockets, event: Event) {
-  match event {
+// Only packets wait their turn, so a gap is declared as soon as it's known.
+fn pass_on(take event: Event, edit pacer: Pacer, now: Duration) {
+  match take event {
     :joined => Console.print("joined")
     :paired(is_paired) => Console.print(if is_paired { "paired" } else { "unpaired" })
     :stream_break => Console.print("break")
     :item(:gap(gap)) => print_gap(gap)
-    :item(:packet(packet)) => deliver(sockets, packet)
+    :item(:packet(packet)) => pacer.push(packet, now)
   }
+}
+
+// This still works once `call` has been told to stop.
+fn deliver_due(sockets: Sockets, edit pacer: Pacer, now: Duration) {
+  claim after Pacer.pop returned some(packet) { deliver(packet: packet) called }
+
+  while pacer.pop(now) is some(packet) { as_cleanup(() => deliver(sockets, packet)) }
 }
 
 fn deliver(sockets: Sockets, packet: Packet) {

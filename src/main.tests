@@ -254,6 +254,23 @@ test "a packet that the system won't deliver is declared as a gap" {
   })
 }
 
+test "a gap doesn't wait behind a burst, and a stop doesn't drop what's left of one" {
+  with_call(programs => {
+    // `say` would wait after each one.
+    socket = net.listen_udp("127.0.0.1", 0)
+    packets = List.filled_by(200, number => "{number}")
+    for packet in packets { _ = Udp.send(socket, "127.0.0.1", 7000, packet) }
+    _ = Udp.send(socket, "127.0.0.1", 7000, "x".repeat(1281))
+    wait(5ms)
+    expect gap_lines(programs.partner) == ["gap 200-200"]
+
+    programs.partner.signal(:term)
+    expect programs.partner.wait_for_exit(20ms) is none
+    expect programs.partner.wait_for_exit(300ms) == 0
+    expect hear_all("partner") == packets and gap_lines(programs.partner).size == 1
+  })
+}
+
 fn breaks(caller: HostProcess) -> Int { caller.stdout().lines().count(line => line == "break") }
 
 fn stop(program: HostProcess) {

@@ -1,0 +1,87 @@
+// Gives the pacer a packet at each of these times, with a timer that fires on whole milliseconds.
+// Returns when each was handed on.
+fn pace(arrivals: [Duration]) -> List<Duration> {
+  var pacer = Pacer(), times = List<Duration>(), now = 0s, next = 0
+  while times.size < arrivals.size {
+    timer = pacer.due_at().map(due => due.micros().ceil_div(1000) * 1ms) else 1h
+    if arrivals.get(next) is some(at) and at <= timer {
+      now = at
+      pacer.push(Packet { number: next, payload: [] }, now)
+      next += 1
+    } else {
+      now = timer
+    }
+
+    while pacer.pop(now) is some(packet) {
+      expect packet.number == times.size and now - arrivals[packet.number] <= 300ms
+      times.push(now)
+    }
+  }
+
+  times
+}
+
+fn steady(count: Int, per_second: Int) -> List<Duration> {
+  List.filled_by(count, at => 1s + 1s * at / per_second)
+}
+
+// The most that wait in the socket of a program that takes 0.2 ms for each.
+fn most_buffered(times: [Duration]) -> Int {
+  var busy_until = 0s, most = 0
+  for time in times {
+    busy_until = max(busy_until, time) + 200us
+    most = max(most, (busy_until - time) / 200us)
+  }
+
+  most
+}
+
+// After running freely for a while, the stream is held up, and what waited then comes at once.
+data Stall { after_ms: Int, ms: Int } where 0 <= after_ms <= 1200 and 0 <= ms <= 1400
+type Stalls = List<Stall> where it.size <= 4
+type Rate = Int where 1 <= it <= 1000
+
+fn stalled(per_second: Rate, stalls: [Stall]) -> List<Duration> {
+  var arrivals = steady(6 * per_second, per_second), end = 1s
+  for stall in stalls {
+    start = end + stall.after_ms * 1ms
+    end = start + stall.ms * 1ms
+    for edit at in arrivals {
+      if start < at < end { at = end }
+    }
+  }
+
+  arrivals
+}
+
+// Linux's usual buffer holds 92 packets of 1,200 bytes, so this leaves the program room to be late.
+test "a slow program keeps up with 1,000 a second, however they're held up" (
+  rate: Rate,
+  stalls: Stalls,
+) {
+  for per_second in [rate, 1000] {
+    expect most_buffered(pace(stalled(per_second, stalls))) <= 32
+  }
+}
+
+test "a slow program keeps up with one full wait after another" {
+  stall = Stall { after_ms: each(0, 1, 100, 490), ms: each(510, 990, 1020, 1400) }
+  expect most_buffered(pace(stalled(1000, List.filled(4, stall)))) <= 32
+}
+
+test "a steady stream isn't delayed" {
+  per_second = each(1, 500, 1000, 2500, 3300)
+  arrivals = steady(3 * per_second, per_second)
+  expect pace(arrivals) == arrivals
+}
+
+test "a faster stream is delayed only as it begins" {
+  per_second = each(3500, 5000, 10_000, 40_000)
+  arrivals = steady(2 * per_second, per_second)
+  times = pace(arrivals)
+  expect times[per_second..] == arrivals[per_second..]
+}
+
+test "no packet is held for over 300 ms, whatever the burst" {
+  expect pace(List.filled(each(1, 2500, 2501, 20_000), 1s)).last() is some(last) and last <= 1.3s
+}
