@@ -3,13 +3,63 @@ import server/scenarios {
   HostProcess, checkpoint, run_command, send_sigterm, start_command, udp_connect_to, udp_listen_at,
   wait, write_bytes,
 }
+import sockets { Datagrams }
 import ./link { Link, Outgoing }
 import ./paths
 import ./stream
 import ./signing { Key }
 import ./wire { Hello }
 
-with scenarios
+// The simulated network has every address, so this takes some away, as Linux would: no socket can
+// be opened on one, and a socket that has it can't send.
+type Addresses { missing: Set<Text> = Set.of(["192.0.2.1"]), sent: List<(Text, List<u8>)> = [] }
+
+shared port Modems = Addresses { is_missing, set_missing, note_sent, take_sent }
+
+fn Addresses.is_missing(self, address: Str) -> Bool { @missing.has(address) }
+
+fn Addresses.set_missing(edit self, address: Str, is_missing: Bool) {
+  if is_missing { _ = @missing.add(address) } else { @missing.swap_remove(address) }
+}
+
+fn Addresses.note_sent(edit self, address: Str, bytes: [u8]) {
+  @sent.push((copy address, copy bytes))
+}
+
+// The datagrams that have gone from this address since the last call.
+fn Addresses.take_sent(edit self, address: Str) -> List<List<u8>> {
+  taken = @sent.filter_map(((source, bytes)) => if source == address { copy bytes } else { none })
+  @sent.retain(((source, _)) => source != address)
+  taken
+}
+
+data ModemUdp {}
+
+ModemUdp is Udp {
+  forward connect,
+    connect_public,
+    write,
+    write_all,
+    send_public,
+    receive,
+    receive_now,
+    reply,
+    reply_all,
+    close
+
+  fn listen(self, host: net.Host, port: net.Port) -> Udp.listen {
+    if Modems.is_missing(host) { :failed(:not_this_machine) } else { Udp.listen(host, port) }
+  }
+
+  fn send(self, socket: net.Socket, to: net.Host, port: net.Port, bytes: [u8]) -> Udp.send {
+    own = Datagrams.local_address(socket)?.endpoint() else panic("the socket is open")
+    if Modems.is_missing("{own.address}") { return :refused }
+    Modems.note_sent("{own.address}", bytes)
+    Udp.send(socket, to, port, bytes)
+  }
+}
+
+with scenarios, Modems = Addresses {}, Udp = ModemUdp {}
 
 const north = "north:0123456789abcdef"
 const south = "south:fedcba9876543210"
@@ -294,6 +344,32 @@ test "a restart of the device or the relay is one break, even on an idle call" {
       wait(pause)
       expect breaks(partner) == 2 and breaks(device) == 1
     }
+  })
+}
+
+// Sends packets both ways, and expects them all to arrive.
+fn expect_call_carries(count: Int) {
+  packets = List.filled_by(count, number => "{number}")
+  for (speaker, listener) in [("device", "partner"), ("partner", "device")] {
+    for packet in packets { say(speaker, packet) }
+    expect hear_all(listener) == packets
+  }
+}
+
+// How each path's latest report begins, as in "path 0 up".
+fn path_states(caller: HostProcess, count: Int) -> List<Text> {
+  reports =
+    caller.stdout().lines().filter(line => line.starts_with("path ") or line.starts_with("backup "))
+  reports.last_items(count).map(line => copy line.cut(',').0)
+}
+
+test "a call goes on without a path whose address is missing" {
+  with_call("--path 127.0.0.2 --path 192.0.2.1 --path 127.0.0.3", programs => {
+    expect programs.device.exit_code() is none
+    expect_call_carries(100)
+    wait(10s)
+    expect path_states(programs.device, 3) == ["path 0 up", "path 1 down", "path 2 up"]
+    expect programs.device.stderr().count("192.0.2.1") == 1
   })
 }
 
