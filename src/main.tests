@@ -373,6 +373,64 @@ test "a call goes on without a path whose address is missing" {
   })
 }
 
+test "a backup carries the call until the only path's address appears" {
+  with_call("--path 192.0.2.1 --backup 127.0.0.2", programs => {
+    wait(3.9s)
+    expect programs.device.stdout().lines()[1..] == ["joined"]
+    wait(300ms)
+    expect programs.device.stdout().lines()[1..] == ["joined", "paired"]
+    expect_call_carries(10)
+
+    Modems.set_missing("192.0.2.1", false)
+    wait(2s)
+    _ = Modems.take_sent("127.0.0.2")
+    expect_call_carries(10)
+    for datagram in Modems.take_sent("127.0.0.2") {
+      expect message_in(datagram) is some(:frame(frame)) and frame.body is :report(_)
+    }
+
+    wait(10s)
+    expect path_states(programs.device, 2) == ["path 0 up", "backup 1 up"]
+    expect programs.device.stdout().count("joined") == 1
+  })
+}
+
+const modem_addresses: List<Text> = ["192.0.2.10", "192.0.2.11", "192.0.2.12"]
+
+type ModemIndex = Int where 0 <= it < 3
+type ModemChanges = List<ModemIndex> where it.size <= 5
+
+test "however modems come and go, those that are there carry the call" (
+  missing_at_first: [Bool; 3],
+  changes: ModemChanges,
+) {
+  set_time_limit(120s)
+  var absences = [0, 0, 0]
+  for at, is_missing in missing_at_first {
+    Modems.set_missing(modem_addresses[at], is_missing)
+    if is_missing { absences[at] += 1 }
+  }
+
+  with_call("--path 192.0.2.10 --path 192.0.2.11 --backup 192.0.2.12", programs => {
+    for at in changes {
+      address = modem_addresses[at]
+      has_appeared = Modems.is_missing(address)
+      Modems.set_missing(address, not has_appeared)
+      if not has_appeared { absences[at] += 1 }
+      _ = Modems.take_sent(address)
+      wait(2s)
+      expect Modems.take_sent(address).is_empty() != has_appeared
+
+      wait(4s)  // A new session's backup waits five seconds for the other paths.
+      if modem_addresses.any(each => not Modems.is_missing(each)) { expect_call_carries(2) }
+    }
+
+    device = programs.device
+    expect device.exit_code() is none and device.stdout().count("joined") <= 1
+    for at, address in modem_addresses { expect device.stderr().count(address) == absences[at] }
+  })
+}
+
 test "a bad option or setting is refused" {
   call = "call device --relay 127.0.0.1:1 --listen 127.0.0.1:2 --deliver 127.0.0.1:3"
   (arguments, message) = each(
@@ -380,6 +438,7 @@ test "a bad option or setting is refused" {
     ("serve --listen 127.0.0.1:1 --max-wait 0s", "from 10ms to 1m"),
     (copy call, "from 1 to 8 paths"),
     ("{call}{" --path 127.0.0.1".repeat(9)}", "from 1 to 8 paths"),
+    ("{call} --path 300.1.1.1", "--path has to be"),
     ("{call} --path 127.0.0.1", "PAIR isn't set"),
     ("{call.replace("127.0.0.1:1", "localhost:1")} --path 127.0.0.1", "has to be an IP address"),
   )
