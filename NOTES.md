@@ -4,8 +4,9 @@
 - **Is a restart before the first pairing a `break`?** No. A `call` that has never printed `paired`
   prints none, even if the relay restarts while it waits. So a `call` that is itself restarted says
   nothing of what the one before it lost.
-- **Should `call` start while one modem has no address?** It refuses, which catches a mistyped
-  address. It could instead start on the other paths, and keep trying that one.
+- **Is the start of a very fast stream "steady"?** No. `call` can't tell it from a burst that waited
+  at the relay, so a stream of over 3,300 a second is held a little in its first second (150 ms at
+  10,000 a second). To avoid that, each packet would have to carry the time when it was sent.
 
 ## Rules that must always hold
 1. I get my partner's packets in the order they were sent, and none of them twice.
@@ -19,6 +20,7 @@
    for one stranger: someone who sees a caller's frames, and can also forge the relay's address to
    it. They look just like a modem's network, and can take over a path that's new, down or silent.
 7. No datagram, whoever sends it, stops the relay or makes it hold memory without limit.
+8. A missing modem never stops the others from carrying my call.
 
 ## Other rules
 - The partner is a caller like the device. Both speak the relay's protocol, and traffic flows both
@@ -46,6 +48,10 @@
 - Nothing is sent again, and a sender isn't slowed down. What the paths can't carry is lost.
 - A path carries data from its first answer. It's down after a second without another, or if its
   round trip is over 5 s, and stays down until it answers again. Each end judges for itself.
+- A path or backup whose address is missing keeps its number and its mark, and counts as one that
+  doesn't answer. `call` looks for each address twice a second, and logs it once each time it's found
+  missing. That includes an address whose zone names no interface, and one that's well formed but
+  mistyped.
 - A path that works only one way is down both ways. So one modem that can only send and another that
   can only receive make no call between them.
 - A path that hasn't answered yet isn't down in a session's first 5 s, which spares the backup. So a

@@ -29,8 +29,10 @@ comes out at 5001:
 - PAIRS lists the relay's pairs, as `NAME:SECRET,NAME:SECRET`, and PAIR is a caller's own. A secret
   has at least 16 bytes. Datagrams are signed with it, but **they aren't encrypted**.
 - Each `--path` or `--backup` is the address of one modem or line, and there can be eight. The device
-  has to route by source address (`ip rule`). `call` won't start without all of them, and needs a
-  restart if one changes. Give `--deliver` as an IP address, so that no packet waits for a lookup.
+  has to route by source address (`ip rule`). If an address is missing, at the start or later, `call`
+  logs it and goes on, and greets the relay on that path within two seconds of its appearing. A modem
+  that comes back with a different address needs a restart.
+- Give `--deliver` as an IP address, so that no packet waits for a lookup.
 - `--relay` has to be an IP address, since `call` takes the relay's datagrams from there alone.
 - A packet has up to 1,280 bytes, and a larger one is logged and declared as a gap. `call` takes them
   from anyone who can reach its `--listen`.

@@ -8,6 +8,7 @@ import tasks
 import ./caller { Caller, Effects, Event }
 import ./link
 import ./meter { Estimate }
+import ./modem { Modem }
 import ./pacer { Pacer }
 import ./paths { Route }
 import ./stream { Gap, Packet, Payload, max_payload_size }
@@ -18,44 +19,57 @@ const max_udp_size = 65_536
 // One stalled modem mustn't hold up the other paths.
 const max_send_wait = 1ms
 
-// A path's number is the position of its socket.
+const modem_check_interval = 500ms
+
 pub data Sockets {
-  paths: List<net.Socket>,
   relay: settings.Peer,
   relay_endpoint: Endpoint,  // the same, in the form that a datagram's sender has
   local: net.Socket,
   deliver: settings.Peer,
 }
 
-// When a gap ends, all that waited behind it comes at once, which would overflow the usual buffer.
-pub fn open_path(host: net.Host) -> net.Socket {
-  socket = net.listen_udp(host, 0)
-  if Datagrams.set_option(socket, :receive_buffer, :number(4 << 20)) is not :done {
-    Log.line("couldn't enlarge the receive buffer for {host}")
-  }
-
-  socket
-}
-
 type Arrival = from_relay(List<u8>) | from_program(List<u8>)
 
-// Returns when it's canceled, or if a socket fails. Each socket has a task that reads it, and one
-// task does all the rest, which keeps what's delivered in order.
-pub fn run(sockets: Sockets, edit caller: Caller, report_every: Duration) {
+// What `handle_arrivals` keeps while the modems' sockets are changed.
+type Progress {
+  start: MonotonicTime,
+  next_report: Duration,
+  dropped: u32 = 0,
+  pacer: Pacer = Pacer(),
+}
+
+fn Progress.now(self) -> Duration { Clock.monotonic() - @start }
+
+// Returns when it's canceled, or if a socket fails. A path's number is the position of its modem.
+// Each socket has a task that reads it, and one task does all the rest, which keeps what's
+// delivered in order. The modems' readers are started again whenever an address comes or goes.
+pub fn run(
+  sockets: Sockets,
+  edit modems: List<Modem>,
+  edit caller: Caller,
+  report_every: Duration,
+) {
+  var progress = Progress { start: Clock.monotonic(), next_report: report_every }
   Queue<Arrival>.new(256).with_handle(
     inbox => tasks.cancel_when(
-      () => handle_arrivals(sockets, edit caller, report_every, inbox),
       () => {
-        _ = tasks.map_index(sockets.paths.size + 1, at => {
-          while receive(sockets, at) is some(arrival) {
-            if not queue.put(inbox, arrival) { break }
-          }
-
-          queue.close(inbox)
-        })
+        while tasks.cancel_when(
+          () => handle_arrivals(sockets, modems, edit caller, edit progress, report_every, inbox),
+          () => read_modems(sockets, modems, inbox),
+        ) is :modem_changed {
+          for edit modem in modems { modem.refresh() }
+        }
       },
+      () => read_into(inbox, () => :from_program((try receive(sockets.local)).0)),
     )
   )
+
+  // No gap stands for the packets that are still held, so a stop mustn't drop them.
+  while progress.pacer.due_at() is some(due) {
+    _ = as_cleanup(() => tasks.sleep(due - progress.now()))
+    now = progress.now()
+    deliver_due(sockets, edit progress.pacer, now)
+  }
 }
 
 // Returns none if the host is a name.
@@ -64,39 +78,67 @@ pub fn endpoint_of(peer: settings.Peer) -> Endpoint? {
   Endpoint { address: address.unmapped(), port: u16(peer.port) }
 }
 
-// Reads from the path at this position, or after the last of those, from the program.
-fn receive(sockets: Sockets, at: Int) -> Arrival? {
-  // A path listens to the relay alone. Otherwise a stranger could pass on a probe that was sent to
-  // them, and so be taken for the path's home.
-  claim if result is some(:from_relay(_)) {
-    last Udp.receive returned :ok(_, sender) and sender.endpoint() == sockets.relay_endpoint
+// Returns when it's canceled, or if a socket fails.
+fn read_modems(
+  sockets: Sockets,
+  modems: [Modem],
+  inbox: concurrent fn(take Request<Arrival>) -> Response<Arrival>,
+) {
+  tasks.each_index(modems.size, at => match modems[at].socket {
+    some(socket) => read_into(inbox, () => receive_from_relay(socket, sockets.relay_endpoint))
+    none => _ = tasks.sleep(forever)
+  })
+}
+
+// A socket that fails closes the inbox, which ends the call.
+fn read_into(inbox: fn(take Request<Arrival>) -> Response<Arrival>, next: fn() -> Arrival?) {
+  while next() is some(arrival) {
+    if not queue.put(inbox, arrival) { break }
   }
 
-  socket = sockets.paths.get(at) else sockets.local
+  if not tasks.is_canceled() { queue.close(inbox) }
+}
+
+fn receive_from_relay(socket: net.Socket, relay: Endpoint) -> Arrival? {
+  // A path listens to the relay alone. Otherwise a stranger could pass on a probe that was sent to
+  // them, and so be taken for the path's home.
+  claim if result is not none {
+    last Udp.receive returned :ok(_, sender) and sender.endpoint() == relay
+  }
+
+  loop {
+    (bytes, sender) = try receive(socket)
+    if sender.endpoint() == relay { return :from_relay(bytes) }
+  }
+}
+
+fn receive(socket: net.Socket) -> (List<u8>, net.Peer)? {
   var bytes = List<u8>()
   loop {
     match Udp.receive(socket, edit bytes, max_udp_size) {
-      :ok(_, _) if at >= sockets.paths.size => return :from_program(bytes)
-      :ok(_, sender) if sender.endpoint() == sockets.relay_endpoint => return :from_relay(bytes)
-      :ok(_, _) => bytes.clear()
+      :ok(_, sender) => return (bytes, sender)
       :refused | :timed_out => {}
       :closed | :canceled | :malformed => return none
     }
   }
 }
 
+type Ending = stopped | modem_changed
+
 fn handle_arrivals(
   sockets: Sockets,
+  modems: [Modem],
   edit caller: Caller,
+  edit progress: Progress,
   report_every: Duration,
   inbox: concurrent fn(take Request<Arrival>) -> Response<Arrival>,
-) {
-  start = Clock.monotonic()
-  var now = 0s, next_tick = 0s, next_report = report_every, dropped: u32 = 0, pacer = Pacer()
+) -> Ending {
+  var now = progress.now()
+  var next_tick = now, next_check = now + modem_check_interval
   while not tasks.is_canceled() {
-    wake_at = min(next_tick, pacer.due_at() else next_tick)
+    wake_at = min(next_tick, progress.pacer.due_at() else next_tick)
     arrival = tasks.limit_waits(wake_at - now, () => queue.pop(inbox))
-    now = Clock.monotonic() - start
+    now = progress.now()
     var effects = Effects {}
     match take arrival {
       :ok(:from_relay(bytes)) => caller.receive(bytes, now, edit effects)
@@ -107,35 +149,36 @@ fn handle_arrivals(
 
     if now >= next_tick {
       caller.tick(now, edit effects)
-      declare_overflow(sockets.local, edit dropped, edit caller, now, edit effects)
+      declare_overflow(sockets.local, edit progress.dropped, edit caller, now, edit effects)
       next_tick = now + link.tick_interval
     }
 
     for datagram in effects.datagrams {
-      socket = sockets.paths.get(datagram.path) else panic("each path has a socket")
+      modem = modems.get(datagram.path) else panic("each path has a modem")
+      socket = modem.socket else continue
       _ = tasks.limit_waits(
         max_send_wait,
         () => Udp.send(socket, sockets.relay.host, sockets.relay.port, datagram.bytes),
       )
     }
 
-    for event in take effects.events { pass_on(event, edit pacer, now) }
-    deliver_due(sockets, edit pacer, now)
-    if now >= next_report and caller.link is some(session) {
+    for event in take effects.events { pass_on(event, edit progress.pacer, now) }
+    deliver_due(sockets, edit progress.pacer, now)
+    if now >= progress.next_report and caller.link is some(session) {
       for route in session.routes {
         Console.print(describe(route, caller.reports.get(route.label.id), now))
       }
 
-      next_report = now + report_every
+      progress.next_report = now + report_every
+    }
+
+    if now >= next_check {
+      if modems.any(modem => modem.has_changed()) { return :modem_changed }
+      next_check = now + modem_check_interval
     }
   }
 
-  // No gap stands for the packets that are still held, so a stop mustn't drop them.
-  while pacer.due_at() is some(due) {
-    _ = as_cleanup(() => tasks.sleep(due - now))
-    now = Clock.monotonic() - start
-    deliver_due(sockets, edit pacer, now)
-  }
+  :stopped
 }
 
 fn carry(take packet: List<u8>, edit caller: Caller, now: Duration, edit effects: Effects) {

@@ -10,6 +10,7 @@ import settings
 import tasks
 import ./call { Sockets }
 import ./caller { Caller }
+import ./modem { Modem }
 import ./pairs { Side }
 import ./paths { Label, PathId }
 import ./relay { Relay }
@@ -68,16 +69,15 @@ fn run_caller(options: CallOptions) -> u8 {
   given = settings.secret("PAIR") else return io.report(2, "PAIR isn't set")
   pair = pairs.parse(given.expose()) catch e { return io.report(2, "PAIR: {e.message}") }
 
-  var path_sockets = List<net.Socket>()
-  for host in options.path { path_sockets.push(call.open_path(host)) }
-  for host in options.backup { path_sockets.push(call.open_path(host)) }
-  labels = List.filled_by(path_sockets.size, at => Label {
+  var modems = List<Modem>()
+  for host in options.path { modems.push(Modem(host)) }
+  for host in options.backup { modems.push(Modem(host)) }
+  labels = List.filled_by(modems.size, at => Label {
     id: PathId.of(at) else panic("the options allow no more paths"),
     is_backup: at >= options.path.size,
   })
 
   sockets = Sockets {
-    paths: path_sockets,
     relay: options.relay,
     relay_endpoint,
     local: net.listen_udp(options.listen.host, options.listen.port),
@@ -86,7 +86,7 @@ fn run_caller(options: CallOptions) -> u8 {
 
   Console.line("listening on {options.listen}")
   var caller = Caller(pair, options.side, labels, options.max_wait)
-  until_stopped(() => call.run(sockets, edit caller, options.report_every))
+  until_stopped(() => call.run(sockets, edit modems, edit caller, options.report_every))
 }
 
 // `work` returns only when it's canceled, or if a socket fails.

@@ -11,7 +11,7 @@ import ./signing { Key }
 import ./wire { Hello }
 
 // The simulated network has every address, so this takes some away, as Linux would: no socket can
-// be opened on one, and a socket that has it can't send.
+// be opened on one, and a socket that has it can't send. It carries only loopback's datagrams.
 type Addresses { missing: Set<Text> = Set.of(["192.0.2.1"]), sent: List<(Text, List<u8>)> = [] }
 
 shared port Modems = Addresses { is_missing, set_missing, note_sent, take_sent }
@@ -374,14 +374,15 @@ test "a call goes on without a path whose address is missing" {
 }
 
 test "a backup carries the call until the only path's address appears" {
-  with_call("--path 192.0.2.1 --backup 127.0.0.2", programs => {
+  Modems.set_missing("127.0.0.9", true)
+  with_call("--path 127.0.0.9 --backup 127.0.0.2", programs => {
     wait(3.9s)
     expect programs.device.stdout().lines()[1..] == ["joined"]
     wait(300ms)
     expect programs.device.stdout().lines()[1..] == ["joined", "paired"]
     expect_call_carries(10)
 
-    Modems.set_missing("192.0.2.1", false)
+    Modems.set_missing("127.0.0.9", false)
     wait(2s)
     _ = Modems.take_sent("127.0.0.2")
     expect_call_carries(10)
@@ -395,7 +396,7 @@ test "a backup carries the call until the only path's address appears" {
   })
 }
 
-const modem_addresses: List<Text> = ["192.0.2.10", "192.0.2.11", "192.0.2.12"]
+const modem_addresses: List<Text> = ["127.0.0.10", "127.0.0.11", "127.0.0.12"]
 
 type ModemIndex = Int where 0 <= it < 3
 type ModemChanges = List<ModemIndex> where it.size <= 5
@@ -411,7 +412,7 @@ test "however modems come and go, those that are there carry the call" (
     if is_missing { absences[at] += 1 }
   }
 
-  with_call("--path 192.0.2.10 --path 192.0.2.11 --backup 192.0.2.12", programs => {
+  with_call("--path 127.0.0.10 --path 127.0.0.11 --backup 127.0.0.12", programs => {
     for at in changes {
       address = modem_addresses[at]
       has_appeared = Modems.is_missing(address)
