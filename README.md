@@ -38,7 +38,7 @@ comes out at 5001:
   from anyone who can reach its `--listen`.
 - Packets that overflow `call`'s `--listen` socket are logged and declared as a gap too, where the
   system counts them, as Linux does. The count is exact, but **that gap's place is approximate**. It
-  can be early by as many packets as the socket holds, or 10 ms late.
+  comes ahead of the packets that `call` has yet to read, so it can be about 1,000 early, or 10 ms late.
 - `--max-wait`, on either command, is how long it waits for a missing packet (500ms).
 
 `call` prints `joined`, `paired` and `unpaired` as those happen, and a line such as `gap 36-37` for
@@ -71,6 +71,14 @@ it's only tested that a frame's bytes read back as that frame.
 - **Both hops.** While both sessions last, the relay shifts every number by the same amount, so each
   packet and gap keeps its place. It passes them to the pair's other side, and changes no other
   pair's session in doing so. A caller hands on all that its session releases, in order.
+- **No silent loss.** In a session, each packet that `call` reads takes a number, whatever its size, and
+  so does each that the system says it dropped. A packet whose turn has come is sent to your program,
+  or else declared. Packets leave the line that spreads them out once each and in order, and the
+  oldest is let go when it has waited 290 ms. The spacing, and that `call` feeds that line and looks
+  at it and at the system's count in time, are only tested.
+- **Breaks.** A caller raises one break each time it's paired with other sessions than when it was last
+  paired, and announcing a pairing raises no other. That it learns of the right sessions from the
+  relay's reports, and so that a break follows every restart, is only tested.
 - **The wait.** A missing packet is awaited for the session's maximum wait, from when a later packet,
   a parity or a report shows that it was sent. No wait is cut short, and none is longer unless the
   clock goes backward. Each release hands over all that's due. A gap is declared early only on the
@@ -107,9 +115,10 @@ it's only tested that a frame's bytes read back as that frame.
   the refusal of recordings and of other pairs' secrets.
 - Whole calls, on simulated paths that are slow, and that lose, repeat, reorder and go down. These
   include a backup that answers first, a line that's far slower than the modems, bursts, long outages,
-  and a stranger who copies a device's frames.
+  restarts, addresses that come and go, and a stranger who copies a device's frames.
 - The built program on real sockets: three weak paths and a backup, 100 pairs at once, a full buffer,
-  bursts, a flood of junk and that stranger. It hasn't been tried on real modems.
+  bursts, the pace that a slow program needs, missing addresses, a flood of junk and that stranger. It
+  hasn't been tried on real modems.
 
 Measured by hand on loopback, one call over eight paths carried 40,000 full packets a second with no
 loss. The relay uses one core, and 3,000 idle callers with one path each took a quarter of it.
