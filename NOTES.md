@@ -64,8 +64,9 @@
 - When a modem's address changes, what the relay sends on that path is lost for about 300 ms, or
   longer on a slow path, until the new address has answered a probe.
 - Someone who copies a caller's datagrams can be sent a welcome, and a report while that path is new,
-  down or silent. A report has the path's measurements, and none of the call's packets. Over 65,535
-  such copies in a round trip can keep that path from finding a new address while they last.
+  down or silent. A report has the path's measurements and the other side's ticket, which is no use
+  without the secret, and none of the call's packets. Over 65,535 such copies in a round trip can keep
+  that path from finding a new address while they last.
 - Loss counts against a path's expected arrival, by 500 ms for each frame lost per frame delivered,
   and so does the time by which its reports are overdue. An outage counts as ten lost frames at most.
 - A path's speed is taken to be 1,000 kbit/s until traffic shows otherwise. A slower path that

@@ -51,7 +51,7 @@ joined, it prints a report for each path every ten seconds (`--report-every`):
 ### Bursts
 The packets that waited behind a gap, on either hop, are all ready at once. So **`call` hands packets
 on 0.3 ms apart, or as much closer as it takes to hold none for over 300 ms**. About the first 17 go
-together. A steady stream of up to 3,300 a second is never held, and nor is a `gap` line.
+together. A steady stream of up to 3,300 a second is held only behind a burst, and a `gap` line never.
 
 That's enough for a program with Linux's usual receive buffer that spends 0.2 ms on each packet, if a
 burst has up to 1,400. At the default wait, a stream of 1,000 a second makes bursts of about 1,000.
