@@ -8,6 +8,17 @@ HELLO, WELCOME, PACKET, GAP, PARITY, REPORT = range(1, 7)
 REPORT_FIELDS = ">qQqIIQqHI??Q"
 rng = random.Random(1)
 
+# These stay open until the relay has stopped. It reports to a silent caller for ten seconds, and
+# the system could give a closed socket's port to a new one, here or in another script.
+sockets = []
+
+
+def connected_socket():
+    each = socket.socket(socket.AF_INET, socket.SOCK_DGRAM)
+    each.connect(("127.0.0.1", PORT))
+    sockets.append(each)
+    return each
+
 
 def name(pair):
     return f"{pair:032}"
@@ -30,9 +41,8 @@ class Caller:
 
     def __init__(self, pair, is_partner, stranger=None):
         self.stranger = stranger  # a socket that gets a copy of each frame to the relay first
-        self.socket = socket.socket(socket.AF_INET, socket.SOCK_DGRAM)
+        self.socket = connected_socket()
         self.socket.setsockopt(socket.SOL_SOCKET, socket.SO_RCVBUF, 1 << 20)
-        self.socket.connect(("127.0.0.1", PORT))
         self.socket.settimeout(10)
         key, nonce = secret(pair).encode(), rng.randbytes(8)
         hello = bytes([VERSION, HELLO]) + name(pair).encode() + bytes([is_partner]) + nonce
@@ -139,8 +149,7 @@ def a_full_buffer_gives_up_early():
 
 
 def a_stranger_who_copies_frames_gets_no_data():
-    stranger = socket.socket(socket.AF_INET, socket.SOCK_DGRAM)
-    stranger.connect(("127.0.0.1", PORT))
+    stranger = connected_socket()
     device, partner = callers = [Caller(2, False, stranger), Caller(2, True)]
     poll_until(callers, lambda caller: caller.is_paired, "a stranger kept a caller out")
     for number in range(200):
@@ -157,8 +166,7 @@ def a_stranger_who_copies_frames_gets_no_data():
 
 def junk_gets_no_reply():
     device, partner = join([1])
-    stranger = socket.socket(socket.AF_INET, socket.SOCK_DGRAM)
-    stranger.connect(("127.0.0.1", PORT))
+    stranger = connected_socket()
     for _ in range(50_000):
         header = bytes([VERSION, rng.randrange(8)]) + device.session + bytes(2)
         stranger.send(header[: rng.choice((0, 2, 20, 20))] + rng.randbytes(rng.randrange(1500)))
