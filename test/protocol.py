@@ -144,7 +144,7 @@ def a_full_buffer_gives_up_early():
         if number % 16 == 0:
             time.sleep(0.002)
             partner.poll()
-    poll_until(callers, lambda _: partner.items, "the gap wasn't declared")
+    poll_until(callers, lambda _: len(partner.items) >= 2, "the gap and a packet didn't come")
     assert partner.items[:2] == [(0, 0), (1, bytes(MAX_PAYLOAD))]
 
 
