@@ -1,26 +1,32 @@
 # Notes
 
 ## Open questions about the spec
-- **Is a restart before the first pairing a `break`?** No. A `call` that has never printed `paired`
-  prints none, even if the relay restarts while it waits. So a `call` that is itself restarted says
-  nothing of what the one before it lost.
-- **Is the start of a very fast stream "steady"?** No. `call` can't tell it from a burst that waited
-  at the relay, so a stream of over 3,300 a second is held a little in its first second (150 ms at
-  10,000 a second). To avoid that, each packet would have to carry the time when it was sent.
+- **Does `--resend-for` limit parity?** No, since parity works as it did. A lone packet's parity has
+  the same bytes, and follows it by 50 ms even with 0s.
+- **Is a datagram that a stranger delivers first a replay?** No. One that has already come causes no
+  copies, however often it's played. But someone who rushes some frames ahead by a quicker route looks
+  just like a path that lost the ones between, and those may be sent again.
 
 ## Rules that must always hold
-1. I get my partner's packets in the order they were sent, and none of them twice.
+1. I get my partner's packets in the order they were sent, byte for byte, and none of them twice,
+   however often it was sent.
 2. Once we've been paired, each packet given to my partner's `call` is handed to my program or
    declared in a gap, and I never wait for one past the bound. If a restart loses it, I get a `break`
    when we're paired again.
 3. A rebuilt packet is the original, byte for byte, and one loss in a group is rebuilt.
-4. My backup path carries data only while all my other paths are down.
-5. Each packet goes by the path that's expected to deliver it soonest.
+4. My backup path carries data, copies included, only while all my other paths are down.
+5. Each packet, and each copy, goes by the path that's expected to deliver it soonest.
 6. Nobody without our secret can join our call or add to it. Nor can they be sent our traffic, except
-   for one stranger: someone who sees a caller's frames, and can also forge the relay's address to
-   it. They look just like a modem's network, and can take over a path that's new, down or silent.
+   for two strangers. One sees a caller's frames, and can also forge the relay's address to it. They
+   look just like a modem's network, and can take over a path that's new, down or silent. The other
+   inherits a vanished caller's address and port, and is briefly sent that path's frames: its data
+   until the path is down, about a second, and its reports for ten seconds.
 7. No datagram, whoever sends it, stops the relay or makes it hold memory without limit.
 8. A missing modem never stops the others from carrying my call.
+9. No end sends a packet that's older than its `--resend-for`, or keeps over 4,096 for a session.
+   None that it keeps enters a later session.
+10. A packet isn't sent again once its sender knows that it arrived, was rebuilt or was declared, and
+    a replayed datagram causes no extra copies.
 
 ## Other rules
 - The partner is a caller like the device. Both speak the relay's protocol, and traffic flows both
@@ -31,11 +37,14 @@
 - A side is owed only what reaches the relay after its session begins. Earlier packets are dropped
   with no gap, and so are those given to `call` before it has joined. Either the two haven't been
   paired yet, or a `break` follows.
-- A session lasts through any outage, and what was lost meanwhile is declared when a path is back.
+- A session lasts through any outage. When a path is back, the packets that are still young enough are
+  sent, oldest first, and the rest are declared.
 - A session ends when the relay restarts, or another caller joins for the same side. What it had in
   flight may then be lost with no gap. Two callers on one side keep replacing each other.
 - `call` prints `break` as soon as it's paired with either session replaced, ahead of any `paired`.
   All the restarts since it was last paired share that line. An outage alone prints none.
+- A `call` that has never printed `paired` prints no `break`, even if the relay restarts while it
+  waits. So a `call` that is itself restarted says nothing of what the one before it lost.
 - A gap's numbers are those of the receiver's session. They match the sender's only if both sessions
   were there before the first packet.
 - The bounded wait is 500 ms on each hop, unless the operator sets another.
@@ -45,7 +54,17 @@
 - `call` holds a packet for up to 300 ms more to spread out a burst, as README.md says. Its `gap` and
   `break` lines aren't held, so one can come before earlier packets. When it's told to stop, it first
   hands on the packets that it's spreading out.
-- Nothing is sent again, and a sender isn't slowed down. What the paths can't carry is lost.
+- The start of a stream of over 3,300 a second counts as a burst, so it's held a little in its first
+  second (150 ms at 10,000 a second).
+- Each hop sends its own lost packets again, for as long as they're wanted and young enough. The relay
+  counts a packet's age from when it passed it on.
+- A packet that's only late is sent again only if another path is then the best, since on its own path
+  a copy would queue behind it.
+- The 4,096 latest packets are those with the latest numbers, so ones that became gaps count too.
+- A gap or a parity is never sent again. If a gap is lost, the receiver declares it after its wait.
+- A sender isn't slowed down, and a new packet never waits for a copy to find room. Copies wait while
+  the paths are overfull, and what the paths can't carry is lost.
+- A packet that was kept through an outage doesn't count as `resent` when it's first sent.
 - A path carries data from its first answer. It's down after a second without another, or if its
   round trip is over 5 s, and stays down until it answers again. Each end judges for itself.
 - A path or backup whose address is missing keeps its number and its mark, and counts as one that
@@ -60,9 +79,9 @@
 - Time in which a path brings data, with its reports queued behind that, doesn't count as silence.
   So if the other direction fails during a burst, that's noticed a second after the burst.
 - The relay learns of a path from its first frame, so it uses no backup in a session's first 2.5 s.
-  What's sent while no path may carry it is lost, and declared as a gap.
+  What's numbered while no path may carry it is kept, as in an outage.
 - When a modem's address changes, what the relay sends on that path is lost for about 300 ms, or
-  longer on a slow path, until the new address has answered a probe.
+  longer on a slow path, until the new address has answered a probe. It's then sent again.
 - Someone who copies a caller's datagrams can be sent a welcome, and a report while that path is new,
   down or silent. A report has the path's measurements and the other side's ticket, which is no use
   without the secret, and none of the call's packets. Over 65,535 such copies in a round trip can keep
