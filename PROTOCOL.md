@@ -2,7 +2,7 @@
 A *caller* is either side of a pair, the device or the partner. It has a *session* with the relay,
 over up to eight *paths*. Once the session has begun, both ends do the same things.
 
-Each message is one UDP datagram: the version (one byte, 2), a byte for its kind, the fields below, and a tag.
+Each message is one UDP datagram: the version (one byte, 3), a byte for its kind, the fields below, and a tag.
 The tag is the first 16 bytes of the HMAC-SHA-256 of all that comes before it. Numbers are
 big-endian, and their sizes are given in bytes. A flag is a byte that's 0 or 1. A time is 8 bytes of
 signed microseconds, by the writer's own steady clock. Anything else is dropped without a reply.
@@ -59,6 +59,18 @@ Each end sends a report on every path each 100 ms.
 | flag | from the relay: it has a path that may carry data to the pair's other side |
 | 8 | with that flag, the ticket of the other side's session, and otherwise 0 |
 
+Unless it's a probe, a report goes on with an *acknowledgment*, which is about the whole session.
+
+| Field | Meaning |
+|-|-|
+| 8 | how many numbers the writer has released, as packets or gaps |
+| 8 | the number that the first mark is for |
+| 2 | how many marks follow, up to 4,096 |
+| a bit for each mark | the writer holds that number, whether it arrived or was rebuilt. Each byte's high bit is first, and the last byte is padded with zeros |
+
+The marks are for numbers in a row, from the lowest that's held to the highest, or the last 4,096 of
+those. Any number that's neither released nor marked is still wanted.
+
 A path is up for one second after each report that shows a higher serial than those before it.
 That second stands still, for up to 4 s, while the path brings new frames and has brought no report
 for 200 ms, since its reports may be queued behind them.
@@ -76,8 +88,8 @@ sends a path's frames to its *home*, an address that has been shown to reach the
 
 A path is in doubt if it has no home yet, if it's down, or if no frame has come from its home for
 150 ms. The relay then answers each recent report from another address with a *probe*, which is a
-report that goes to that address alone. If the path is still in doubt when the caller's report gives
-that probe's serial as the highest received, that address becomes its home.
+report with no acknowledgment that goes to that address alone. If the path is still in doubt when the
+caller's report gives that probe's serial as the highest received, that address becomes its home.
 
 A caller treats a probe like any other report. It drops datagrams that don't come from the relay's
 address, or a stranger could pass on a probe and be taken for the path's home.

@@ -1,5 +1,6 @@
 // One end of a session. It spreads what it sends over the paths, and merges what they bring. The
 // relay and its callers both use it.
+import ./ack { Ack }
 import ./groups { Grouper, Rebuilder }
 import ./meter { report_interval }
 import ./paths { Label, PathId, Route, Start, may_carry_data }
@@ -324,11 +325,12 @@ pub fn Link.tick(
 
   // On any other path the count could overtake the packets, and make them look lost.
   data_path = paths.choose(@routes, @start, wire.max_datagram_size, now)
+  ack = @reorder.ack()
   for at in 0..@routes.size {
     route = @routes[at]
     if skipped.has(route.label.id) { continue }
     if @end is :relay and now - route.tally.receipt.arrived_at > quiet_after { continue }
-    report = report_on(route, if data_path == at { @count } else { 0 }, paired_with, now)
+    report = report_on(route, if data_path == at { @count } else { 0 }, paired_with, ack, now)
     out.push(@transmit(at, :report(report), now))
   }
 }
@@ -351,11 +353,18 @@ pub fn Link.probe(
   }
 
   at = try @routes.find_where(route => route.label.id == path)
-  frame = @transmit(at, :report(report_on(@routes[at], 0, paired_with, now)), now, is_probe: true)
+  report = report_on(@routes[at], 0, paired_with, none, now)
+  frame = @transmit(at, :report(report), now, is_probe: true)
   (try Serial.of(@routes[at].meter.last_serial), take frame.bytes)
 }
 
-fn report_on(route: Route, count: Count, paired_with: u64?, now: Duration) -> Report {
+fn report_on(
+  route: Route,
+  count: Count,
+  paired_with: u64?,
+  take ack: Ack?,
+  now: Duration,
+) -> Report {
   Report {
     written_at: now,
     receipt: route.tally.receipt,
@@ -363,6 +372,7 @@ fn report_on(route: Route, count: Count, paired_with: u64?, now: Duration) -> Re
     estimate: route.meter.estimate,
     is_up: route.meter.is_up(now),
     paired_with,
+    ack,
   }
 }
 

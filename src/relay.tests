@@ -28,7 +28,6 @@ data Stranger {
 }
 
 const first_stranger_port = 666
-const report_size = 108
 
 // Each pair's device is at an even position, and its partner is next.
 type World {
@@ -67,6 +66,11 @@ fn World.new(phones: Int = 2, quality: Quality = Quality {}, stranger_ports: Int
 fn is_data(datagram: [u8]) -> Bool {
   wire.decode(datagram[..datagram.size - signing.tag_size]) is some(:frame(frame))
     and frame.body is not :report(_)
+}
+
+fn is_report(datagram: [u8]) -> Bool {
+  wire.decode(datagram[..datagram.size - signing.tag_size]) is some(:frame(frame))
+    and frame.body is :report(_)
 }
 
 fn Phone.apply(edit self, take effects: Effects, now: Duration) {
@@ -122,7 +126,7 @@ fn World.run(edit self, length: Duration) {
           }
 
           @relay.receive(place, bytes, @now, edit out)
-          for _ in 0..(if at == 0 and path == 0 and bytes.size == report_size {
+          for _ in 0..(if at == 0 and path == 0 and is_report(bytes) {
             @stranger.flood
           } else {
             0
@@ -645,7 +649,7 @@ fn World.device_session(self) -> SessionId {
 
 test "an old recording earns no probe, even while its path is down" {
   var world = World()
-  recording = world.phones[0].recording.filter(bytes => bytes.size == report_size)
+  recording = world.phones[0].recording.filter(bytes => is_report(bytes))
   if each(true, false) {
     world.phones[0].set_loss(1.0)
   } else {

@@ -2,6 +2,7 @@
 //
 // A time is the Duration since the program started.
 import sorted { SortedMap }
+import ./ack { Ack, window }
 import ./stream { Count, Gap, Item }
 
 // With more than this waiting, the oldest gap is declared early.
@@ -176,6 +177,13 @@ pub fn Reorder.expect_count(edit self, count: Count, now: Duration) {
 
   if count <= @next or @waits.last() is some(last) and count <= last.count { return }
   @waits.push_back(Wait { count, deadline: now + @max_wait })
+}
+
+pub fn Reorder.ack(self) -> Ack {
+  (some(oldest), some(newest)) = (@held.first()?.key, @held.last()?.key)
+    else return Ack { next: @next, first: @next, held: [] }
+  first = max(oldest, newest + 1 - window)
+  Ack { next: @next, first, held: List.filled_by(newest + 1 - first, at => @held.has(first + at)) }
 }
 
 // Returns the next item in order, or none if that's still worth waiting for.

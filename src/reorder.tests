@@ -60,6 +60,14 @@ test "a full buffer gives up early, and loses nothing that it holds" {
   expect reorder.pop_all(0s) == [gap(0, 0)] + List.filled_by(max_held + 1, i => packet(i + 1))
 }
 
+test "an acknowledgment reaches the latest packets, however far ahead they are" {
+  var reorder = Reorder(500ms)
+  newest = each(4097, 1_000_000, max_count - 1)
+  for number in [1, newest - 4095, newest] { reorder.offer(packet(number), 0s) }
+  ack = reorder.ack()
+  for behind in 0..4096 { expect ack.covers(newest - behind) == (behind is 0 | 4095) }
+}
+
 type Few = Int where 0 <= it < 12
 type Step = arrive(Few) | announce(Few) | pass(Few)
 
@@ -94,5 +102,9 @@ test "matches a plain model" (steps: List<Step>) {
     }
 
     expect released == expected
+    ack = reorder.ack()
+    for number in 0..12 {
+      expect ack.covers(number) == (number < next or arrived.has(number))
+    }
   }
 }

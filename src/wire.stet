@@ -1,5 +1,6 @@
 // The messages of the protocol, and their bytes. PROTOCOL.md describes them.
 import cursor { Cursor }
+import ./ack { Ack, Marks }
 import ./meter { Estimate, PerMille, Speed }
 import ./pairs { Name, Side, max_name_size }
 import ./parity { GroupSize, Parity, Sum }
@@ -8,7 +9,7 @@ import ./signing
 import ./stream { Count, Gap, History, Item, Number, Packet, Payload, max_count }
 import ./tally { Receipt, Serial }
 
-const version: u8 = 2
+const version: u8 = 3
 pub const max_datagram_size = 1400
 
 // The relay chooses the ticket and the caller chooses the nonce, both at random. So neither can be
@@ -30,6 +31,7 @@ pub data Report {
   estimate: Estimate,
   is_up: Bool,
   paired_with: u64?,  // the ticket of the other side's session, if the relay can reach that side
+  ack: Ack?,          // A probe has none, so it's never larger than the report that earned it.
 }
 
 pub type Body = item(Item) | parity(Parity) | report(Report)
@@ -90,7 +92,7 @@ pub fn datagram_size(body: Body) -> u16 {
     :item(:packet(packet)) => 8 + packet.payload.size
     :item(:gap(_)) => 16
     :parity(parity) => 11 + parity.sum.bytes.size
-    :report(_) => 64
+    :report(report) => 64 + if report.ack is some(ack) { 18 + ack.held.size.ceil_div(8) } else { 0 }
   }
 
   u16(header_size + body_size + signing.tag_size)
@@ -153,6 +155,19 @@ fn put_report(edit out: List<u8>, report: Report) {
   put_flag(edit out, report.is_up)
   put_flag(edit out, report.paired_with is not none)
   out.put_be64(report.paired_with else 0)
+  if report.ack is some(ack) { put_ack(edit out, ack) }
+}
+
+fn put_ack(edit out: List<u8>, ack: Ack) {
+  out.put_be64(u64(ack.next))
+  out.put_be64(u64(ack.first))
+  out.put_be16(u16(ack.held.size))
+  var bits = List.filled(ack.held.size.ceil_div(8), u8(0))
+  for at, is_held in ack.held {
+    if is_held { bits[at / 8] |= u8(128) >> (at % 8) }
+  }
+
+  out.extend(bits)
 }
 
 // A time is signed.
@@ -241,7 +256,7 @@ fn read_report(edit input: Cursor) -> Report {
       datagrams: input.be32(),
       bytes: input.be32(),
     },
-    count: Count.of(input.be64()) else fail Malformed {},
+    count: read_count(edit input),
     estimate: Estimate {
       round_trip: read_time(edit input),
       loss: PerMille.of(input.be16()) else fail Malformed {},
@@ -249,7 +264,25 @@ fn read_report(edit input: Cursor) -> Report {
     },
     is_up: read_flag(edit input),
     paired_with: read_optional_ticket(edit input),
+    ack: if input.is_at_end() { none } else { read_ack(edit input) },
   }
+}
+
+fn read_ack(edit input: Cursor) -> Ack {
+  Ack { next: read_count(edit input), first: read_count(edit input), held: read_marks(edit input) }
+}
+
+fn read_marks(edit input: Cursor) -> Marks {
+  count = Int(input.be16())
+  var marks = List<Bool>()
+  for byte in input.bytes(count.ceil_div(8)) {
+    for bit in 0..8 {
+      is_set = byte & (u8(128) >> bit) != 0
+      if marks.size < count { marks.push(is_set) } else if is_set { fail Malformed {} }
+    }
+  }
+
+  Marks.of(marks) else fail Malformed {}
 }
 
 fn read_optional_ticket(edit input: Cursor) -> u64? {
@@ -260,6 +293,8 @@ fn read_optional_ticket(edit input: Cursor) -> u64? {
 }
 
 fn read_number(edit input: Cursor) -> Number { Number.of(input.be64()) else fail Malformed {} }
+
+fn read_count(edit input: Cursor) -> Count { Count.of(input.be64()) else fail Malformed {} }
 
 fn read_payload(edit input: Cursor) -> Payload {
   Payload.of(copy input.bytes(input.remaining())) else fail Malformed {}

@@ -36,3 +36,12 @@ test "the largest payload fits in a datagram, and one more byte is refused" {
   expect decode(encode(frame_of(body))) == frame_of(body)
   expect decode(encode(frame_of(body)) + [1]) is none
 }
+
+test "the largest report fits in a datagram, and none is smaller than a probe" (report: Report) {
+  held = List.filled_by(4096, at => at % 3 == 0)
+  largest: Body = :report(Report { ..report, ack: Ack { next: 0, first: 1, held } })
+  expect decode(encode(frame_of(largest))) == frame_of(largest)
+  probe: Body = :report(Report { ..report, ack: none })
+  expect datagram_size(probe) <= datagram_size(:report(report)) <= datagram_size(largest)
+  expect datagram_size(largest) <= max_datagram_size
+}

@@ -3,9 +3,10 @@
 import hmac, os, random, socket, struct, subprocess, time
 
 PORT = int(os.environ["PORT"])
-VERSION, PAIR_COUNT, MAX_PAYLOAD, MAX_HELD = 2, 100, 1280, 4096
+VERSION, PAIR_COUNT, MAX_PAYLOAD, MAX_HELD = 3, 100, 1280, 4096
 HELLO, WELCOME, PACKET, GAP, PARITY, REPORT = range(1, 7)
 REPORT_FIELDS = ">qQqIIQqHI??Q"
+ACK_FIELDS = ">QQH"
 rng = random.Random(1)
 
 # These stay open until the relay has stopped. It reports to a silent caller for ten seconds, and
@@ -55,7 +56,7 @@ class Caller:
         self.relay_key = hmac.digest(key, b"relay" + self.session, "sha256")
         self.socket.setblocking(False)
         self.serial = self.newest = self.arrived_at = self.frames = self.bytes = self.reported_at = 0
-        self.is_paired, self.items, self.parities = False, [], []
+        self.is_paired, self.items, self.parities, self.ack = False, [], [], b""
 
     def send(self, kind, body):
         self.serial += 1
@@ -93,7 +94,8 @@ class Caller:
         elif kind == PARITY:
             self.parities.append(body)
         else:
-            self.is_paired, self.paired_with = struct.unpack(REPORT_FIELDS, body)[-2:]
+            self.is_paired, self.paired_with = struct.unpack_from(REPORT_FIELDS, body)[-2:]
+            self.ack = body[struct.calcsize(REPORT_FIELDS) :]
 
 
 def parity(first, payloads):
@@ -134,6 +136,14 @@ def everyone_talks_at_once():
         assert caller.paired_with.to_bytes(8, "big") == callers[at ^ 1].session[:8]
         assert caller.items == list(enumerate(groups[at ^ 1]))
         assert caller.parities == [parity(0, groups[at ^ 1])]
+
+
+def the_relay_says_what_it_has():
+    device, _ = join([3])
+    for number in 0, 2, 3, 10:
+        device.send_packet(number, b"")
+    expected = struct.pack(ACK_FIELDS, 1, 2, 9) + bytes([0b11000000, 0b10000000])
+    poll_until([device], lambda _: device.ack == expected, "the acknowledgment is wrong")
 
 
 def a_full_buffer_gives_up_early():
@@ -193,6 +203,7 @@ relay = subprocess.Popen(
 try:
     assert relay.stdout.readline().startswith(b"listening")
     everyone_talks_at_once()
+    the_relay_says_what_it_has()
     a_full_buffer_gives_up_early()
     a_stranger_who_copies_frames_gets_no_data()
     junk_gets_no_reply()
