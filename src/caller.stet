@@ -34,6 +34,7 @@ pub type Caller {
   key: Key,
   labels: List<Label>,
   max_wait: Duration,
+  resend_for: Duration,
   nonce: u64,  // for the next session
   next_hello_at: Duration = 0s,
   pub readonly link: Link? = none,
@@ -42,8 +43,22 @@ pub type Caller {
   last_pairing: Pairing? = none,
 }
 
-pub fn Caller.new(pair: Pair, side: Side, take labels: List<Label>, max_wait: Duration) -> Caller {
-  Caller { pair: pair.name, side, key: Key(pair.secret), labels, max_wait, nonce: wire.random_id() }
+pub fn Caller.new(
+  pair: Pair,
+  side: Side,
+  take labels: List<Label>,
+  max_wait: Duration,
+  resend_for: Duration,
+) -> Caller {
+  Caller {
+    pair: pair.name,
+    side,
+    key: Key(pair.secret),
+    labels,
+    max_wait,
+    resend_for,
+    nonce: wire.random_id(),
+  }
 }
 
 // Whether this has given out `count` more numbers than `earlier`, if that had a session with room.
@@ -98,7 +113,7 @@ pub fn Caller.receive(edit self, datagram: [u8], now: Duration, edit out: Effect
 
 fn Caller.begin_session(edit self, session: SessionId, now: Duration, edit out: Effects) {
   @end_session(edit out)
-  var link = Link(:caller, @key, session, @max_wait, now)
+  var link = Link(:caller, @key, session, @max_wait, @resend_for, now)
   for label in @labels { _ = link.add_path(label) }
   @link = link
 

@@ -3,6 +3,7 @@
 import ./ack { Ack }
 import ./groups { Grouper, Rebuilder }
 import ./meter { report_interval }
+import ./outbox { Outbox }
 import ./paths { Label, PathId, Route, Start, may_carry_data }
 import ./reorder { Reorder }
 import ./signing { Key }
@@ -29,8 +30,10 @@ pub type Link {
   start: Start,
   pub readonly routes: List<Route> = [],
   next_report_at: Duration = 0s,
-  count: Count = 0,  // how many packets have been numbered
+  paired_with: u64? = none,  // as of the latest tick
+  count: Count = 0,          // how many packets have been numbered
   grouper: Grouper = Grouper(),
+  pub readonly outbox: Outbox,
   rebuilder: Rebuilder = Rebuilder(),
   pub readonly reorder: Reorder,
   pub readonly sent: ProofOnly<History> = proof_only(History { count: 0, payloads: SpecMap() }),
@@ -50,6 +53,7 @@ pub fn Link.new(
   pair_key: Key,
   session: SessionId,
   max_wait: Duration,
+  resend_for: Duration,
   now: Duration,
 ) -> Link {
   claim result.reorder.max_wait == max_wait and result.reorder.next == 0
@@ -65,6 +69,7 @@ pub fn Link.new(
     own_key: session_key(pair_key, session, end),
     far_key: session_key(pair_key, session, far_end),
     start: Start { at: now, knows_every_path: end is :caller },
+    outbox: Outbox(resend_for),
     reorder: Reorder(max_wait),
   }
 }
@@ -194,8 +199,10 @@ pub fn Link.receive(edit self, take frame: Frame, datagram: [u8], now: Duration)
       if @rebuilder.add_parity(parity) is some(rebuilt) { @reorder.offer(:packet(rebuilt), now) }
     }
     :report(report) => {
+      if is_newest and @routes[at].meter.is_overdue(now) { @routes[at].is_just_back = true }
       @routes[at].meter.confirm(report.receipt, report.written_at, now)
       @reorder.expect_count(report.count, now)
+      if report.ack is some(ack) { @outbox.acknowledge(ack, report.written_at) }
     }
   }
 
@@ -249,8 +256,8 @@ pub fn Link.finish(take self) -> List<Item> {
 // The session has used up its packet numbers, so it has to be replaced.
 pub data OutOfNumbers {}
 
-// Gives a packet or a gap this link's next numbers, and sends it. If no path may carry it, it's
-// dropped, and the far end later finds a gap in its place.
+// Gives a packet or a gap this link's next numbers, and sends it. A packet is also kept, in case
+// it's lost or no path may carry it yet.
 pub fn Link.send(edit self, take item: Item, now: Duration, edit out: List<Outgoing>)
     fails OutOfNumbers {
   spec size = (old item).last() - (old item).first() + 1
@@ -274,19 +281,55 @@ pub fn Link.send(edit self, take item: Item, now: Duration, edit out: List<Outgo
   first = @count
   span = item.last() - item.first()
   if span >= max_count - first { fail OutOfNumbers {} }
+
+  // A backlog goes as soon as it can. If this overtook it, the far end's wait for it would begin.
+  @outbox.expire(@count, now)
+  if not @outbox.kept.is_empty() and @send_kept(0, now, edit out) { @catch_up(now, edit out) }
+
   @count = first + span + 1
   @sent = proof_only(@sent.then(item))
   match take item {
-    :gap(_) => @send_data(:item(:gap(Gap { first, last: first + span })), now, edit out)
+    :gap(_) => _ = @send_data(:item(:gap(Gap { first, last: first + span })), now, edit out)
     :packet(original) => {
       packet = Packet { number: first, payload: take original.payload }
-      @send_data(:item(:packet(packet)), now, edit out)
-      if @grouper.add(packet, now) is some(parity) { @send_data(:parity(parity), now, edit out) }
+      is_sent = @send_data(:item(:packet(packet)), now, edit out)
+      @outbox.keep(packet, is_sent, now)
+      if @grouper.add(packet, now) is some(parity) {
+        _ = @send_data(:parity(parity), now, edit out)
+      }
     }
   }
 }
 
-fn Link.send_data(edit self, take body: Body, now: Duration, edit out: List<Outgoing>) {
+// Sends the kept packets that are due, oldest first.
+fn Link.catch_up(edit self, now: Duration, edit out: List<Outgoing>) {
+  @outbox.expire(@count, now)
+  for at in 0..@outbox.kept.size { _ = @send_kept(at, now, edit out) }
+}
+
+// Sends the packet at this position in the outbox if it's due, and returns whether it did.
+fn Link.send_kept(edit self, at: Int, now: Duration, edit out: List<Outgoing>) -> Bool {
+  require 0 <= at < @outbox.kept.size
+
+  if @outbox.kept[at].is_sent { return false }
+  @answer_returns(now, edit out)
+  if not @send_data(:item(:packet(@outbox.kept[at].packet)), now, edit out) { return false }
+  @outbox.note_sent(at)
+  true
+}
+
+// After an outage the far end may have a backlog too, which it can't send until it gets a report.
+// So that report mustn't queue behind this end's backlog.
+fn Link.answer_returns(edit self, now: Duration, edit out: List<Outgoing>) {
+  for at in 0..@routes.size {
+    if @routes[at].is_just_back and @routes[at].meter.is_up(now) {
+      @send_report(at, 0, @reorder.ack(), now, edit out)
+    }
+  }
+}
+
+// Returns false if no path may carry it.
+fn Link.send_data(edit self, take body: Body, now: Duration, edit out: List<Outgoing>) -> Bool {
   proved require body.is_true_to(@sent)
   spec size = wire.datagram_size(old body)
 
@@ -301,11 +344,13 @@ fn Link.send_data(edit self, take body: Body, now: Duration, edit out: List<Outg
     last Link.transmit returned frame and out == old out + [frame]
   }
 
-  at = paths.choose(@routes, @start, wire.datagram_size(body), now) else return
+  at = paths.choose(@routes, @start, wire.datagram_size(body), now) else return false
   out.push(@transmit(at, body, now))
+  true
 }
 
-// Sends the parity and the reports that are due. The relay skips the paths that have no address.
+// Sends the packets, parity and reports that are due. The relay skips the paths that have no
+// address.
 pub fn Link.tick(
   edit self,
   paired_with: u64?,
@@ -319,7 +364,9 @@ pub fn Link.tick(
     Link.send_data(body: :parity(parity)) called
   }
 
-  if @grouper.close_if_old(now) is some(parity) { @send_data(:parity(parity), now, edit out) }
+  @paired_with = paired_with
+  @catch_up(now, edit out)
+  if @grouper.close_if_old(now) is some(parity) { _ = @send_data(:parity(parity), now, edit out) }
   if now < @next_report_at { return }
   @next_report_at = now + report_interval
 
@@ -330,9 +377,24 @@ pub fn Link.tick(
     route = @routes[at]
     if skipped.has(route.label.id) { continue }
     if @end is :relay and now - route.tally.receipt.arrived_at > quiet_after { continue }
-    report = report_on(route, if data_path == at { @count } else { 0 }, paired_with, ack, now)
-    out.push(@transmit(at, :report(report), now))
+    @send_report(at, if data_path == at { @count } else { 0 }, ack, now, edit out)
   }
+}
+
+fn Link.send_report(
+  edit self,
+  at: Int,
+  count: Count,
+  ack: Ack,
+  now: Duration,
+  edit out: List<Outgoing>,
+) {
+  require 0 <= at < @routes.size
+  proved require count <= @count
+
+  @routes[at].is_just_back = false
+  report = report_on(@routes[at], count, @paired_with, ack, now)
+  out.push(@transmit(at, :report(report), now))
 }
 
 // Returns an extra report for the relay to try an address with, and its serial.

@@ -4,7 +4,7 @@ import ./stream { Payload }
 const session: SessionId = SessionId { ticket: 1, nonce: 2 }
 
 fn new_link(end: End, now: Duration = 0s) -> Link {
-  Link(end, Key(copy "0123456789abcdef".bytes), session, 500ms, now)
+  Link(end, Key(copy "0123456789abcdef".bytes), session, 500ms, 2s, now)
 }
 
 fn frame_in(datagram: [u8]) -> Frame {
@@ -255,7 +255,7 @@ test "a quick backup's reports don't make a slow path's packets look lost" {
   expect bench.settle() == []
 }
 
-test "what's sent during an outage of every path is declared lost afterward" {
+test "what's sent during an outage of every path is declared lost afterward, unless it's young" {
   var bench = Bench([Quality {}, Quality {}])
   bench.run(100ms, 10)
   bench.run(100ms)
@@ -263,7 +263,9 @@ test "what's sent during an outage of every path is declared lost afterward" {
   bench.run(15s, 100)
   bench.run(100ms)
   for edit each in bench.up { each.quality.loss = 0.0 }
-  expect bench.settle() == List.filled_by(150, i => 10 + i)
+
+  // The paths are up 120 ms later, when the last 18 are under two seconds old.
+  expect bench.settle() == List.filled_by(132, i => 10 + i)
 }
 
 test "paths that lose, repeat and reorder still account for every packet, and lose few" {
@@ -279,7 +281,7 @@ test "a frame is refused if it's reflected, or from another session" {
   caller.tick(none, 0s, edit out)
   bytes = out[0].bytes
   var other =
-    Link(:relay, Key(copy "0123456789abcdef".bytes), SessionId { ticket: 1, nonce: 3 }, 1s, 0s)
+    Link(:relay, Key(copy "0123456789abcdef".bytes), SessionId { ticket: 1, nonce: 3 }, 1s, 2s, 0s)
   var relay = new_link(:relay)
   expect caller.receive(frame_in(bytes), bytes, 0s) == :forged
   expect other.receive(frame_in(bytes), bytes, 0s) == :forged

@@ -17,6 +17,7 @@ import ./relay { Relay }
 import ./serve
 
 type MaxWait = Duration where 10ms <= it <= 1m, "has to be from 10ms to 1m"
+type ResendFor = Duration where 0s <= it <= 1m, "has to be from 0s to 1m"
 type Interval = Duration where it >= 100ms, "has to be at least 100ms"
 
 // Carries UDP packets between a device and its partner, over several unreliable paths.
@@ -27,8 +28,9 @@ type Command =
 Command is cli.Cli
 
 data ServeOptions {
-  listen: net.Address,        // where callers reach the relay
-  max_wait: MaxWait = 500ms,  // how long to wait for a missing packet
+  listen: net.Address,         // where callers reach the relay
+  max_wait: MaxWait = 500ms,   // how long to wait for a missing packet
+  resend_for: ResendFor = 2s,  // how long a lost packet may still be sent
 }
 
 data CallOptions {
@@ -39,6 +41,7 @@ data CallOptions {
   listen: net.Address,           // where your program sends its packets
   deliver: settings.Peer,        // where your program gets the other side's
   max_wait: MaxWait = 500ms,     // how long to wait for a missing packet
+  resend_for: ResendFor = 2s,    // how long a lost packet may still be sent
   report_every: Interval = 10s,  // how often to print each path's report
 } where 1 <= path.size + backup.size <= paths.max_paths, "give from 1 to 8 paths"
 
@@ -57,7 +60,7 @@ fn main() -> u8 {
 fn run_relay(options: ServeOptions) -> u8 {
   listed = settings.secret("PAIRS") else return io.report(2, "PAIRS isn't set")
   allowed = pairs.parse_list(listed.expose()) catch e { return io.report(2, "PAIRS: {e.message}") }
-  var relay = Relay<net.Peer>(allowed, options.max_wait)
+  var relay = Relay<net.Peer>(allowed, options.max_wait, options.resend_for)
   socket = net.listen_udp(options.listen.host, options.listen.port)
   Console.line("listening on {options.listen}")
   until_stopped(() => serve.run(socket, edit relay))
@@ -85,7 +88,7 @@ fn run_caller(options: CallOptions) -> u8 {
   }
 
   Console.line("listening on {options.listen}")
-  var caller = Caller(pair, options.side, labels, options.max_wait)
+  var caller = Caller(pair, options.side, labels, options.max_wait, options.resend_for)
   until_stopped(() => call.run(sockets, edit modems, edit caller, options.report_every))
 }
 

@@ -121,7 +121,7 @@ fn Phone.new(name: Str, pair: Str, side: pairs.Side) -> Phone {
   hello = Hello { pair: pairs.parse(pair).name, side, nonce: wire.random_id() }
   reply = exchange(name, key_of(pair).sign(wire.encode(:hello(hello))))
   some(:welcome(session)) = message_in(reply) else panic("{name} wasn't welcomed")
-  var link = Link(:caller, key_of(pair), session, 1m, now())
+  var link = Link(:caller, key_of(pair), session, 1m, 0s, now())
   _ = link.add_path(paths.Label { id: 0 })
   Phone { name, link }
 }
@@ -437,6 +437,8 @@ test "a bad option or setting is refused" {
   (arguments, message) = each(
     ("serve --listen 127.0.0.1:1", "at least 16 bytes"),
     ("serve --listen 127.0.0.1:1 --max-wait 0s", "from 10ms to 1m"),
+    ("serve --listen 127.0.0.1:1 --resend-for 61s", "from 0s to 1m"),
+    ("{call} --path 127.0.0.1 --resend-for 61s", "from 0s to 1m"),
     (copy call, "from 1 to 8 paths"),
     ("{call}{" --path 127.0.0.1".repeat(9)}", "from 1 to 8 paths"),
     ("{call} --path 300.1.1.1", "--path has to be"),

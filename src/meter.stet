@@ -84,6 +84,10 @@ pub fn Meter.is_up(self, now: Duration) -> Bool {
 // How long the path has had to give a new receipt, or none if it has never given one.
 fn Meter.silence(self, now: Duration) -> Duration? { now - (try @confirmed_at) - @held_up }
 
+pub fn Meter.is_overdue(self, now: Duration) -> Bool {
+  (@silence(now) else return true) > overdue_after
+}
+
 // When a datagram that's sent now should be delivered, by the far end's clock.
 pub fn Meter.expected_arrival(self, size: u16, now: Duration) -> Duration {
   loss_cost = cost_of_loss * @estimate.loss / max(1000 - @estimate.loss, 1)

@@ -9,7 +9,12 @@ pub type PathId = u8 where it < max_paths
 // The caller numbers its paths, and marks the backups.
 pub data Label { id: PathId, is_backup: Bool = false }
 
-pub data Route { label: Label, meter: Meter = Meter(), tally: Tally = Tally() }
+pub data Route {
+  label: Label,
+  meter: Meter = Meter(),
+  tally: Tally = Tally(),
+  is_just_back: Bool = false,  // A report has ended its silence, and hasn't been answered yet.
+}
 
 // How a session began. For a while after that, a path that hasn't answered may only be slow.
 pub data Start {

@@ -30,12 +30,17 @@ fn SeatId.opposite(self) -> SeatId {
 
 pub type Relay<Address: Plain + Equal> {
   max_wait: Duration,
+  resend_for: Duration,
   seats: Map<SeatId, Seat<Address>> = Map(),
   tickets: Map<u64, SeatId> = Map(),  // each seat's offer, and its session's ticket
 }
 
-pub fn Relay.new<Address: Plain + Equal>(pairs: [Pair], max_wait: Duration) -> Relay<Address> {
-  var relay = Relay<Address> { max_wait }
+pub fn Relay.new<Address: Plain + Equal>(
+  pairs: [Pair],
+  max_wait: Duration,
+  resend_for: Duration,
+) -> Relay<Address> {
+  var relay = Relay<Address> { max_wait, resend_for }
   for pair in pairs {
     for side in Side.all {
       id = SeatId { pair: pair.name, side }
@@ -134,7 +139,7 @@ fn Relay.receive_frame(
 
   id = copy (@tickets.get(frame.session.ticket) else return)
   if frame.session.ticket == @seat(id).offer {
-    link = Link(:relay, @seat(id).key, frame.session, @max_wait, now)
+    link = Link(:relay, @seat(id).key, frame.session, @max_wait, @resend_for, now)
     if not link.is_authentic(datagram) { return }
     @begin_call(id, link, now, edit out)
   }
@@ -379,7 +384,7 @@ fn Call.address(self, take frames: List<Outgoing>, edit out: List<Datagram<Addre
   }
 }
 
-// Declares the gaps that are overdue, and sends the parity and the reports that are due.
+// Declares the gaps that are overdue, and sends the packets, parity and reports that are due.
 pub fn Relay.tick(edit self, now: Duration, edit out: List<Datagram<Address>>) {
   claim never uses Link.release except [Relay.pass_on]
   claim never uses Link.send except [Relay.pass_on]

@@ -41,11 +41,11 @@ fn pair(number: Int) -> Pair {
   pairs.parse("pair-{number}:0123456789abcdef-{number}") catch _ { panic("that's a valid pair") }
 }
 
-fn new_relay() -> Relay<Place> { Relay<Place>([pair(0), pair(1), pair(2)], 500ms) }
+fn new_relay() -> Relay<Place> { Relay<Place>([pair(0), pair(1), pair(2)], 500ms, 2s) }
 
 fn new_caller(phone: Int, has_backup: Bool = false) -> Caller {
   labels: List<Label> = [Label { id: 0 }, Label { id: 1, is_backup: has_backup }]
-  Caller(pair(phone / 2), if phone % 2 == 0 { :device } else { :partner }, labels, 500ms)
+  Caller(pair(phone / 2), if phone % 2 == 0 { :device } else { :partner }, labels, 500ms, 2s)
 }
 
 fn Phone.new(at: Int, qualities: [Quality; 2], has_backup: Bool = false) -> Phone {
@@ -217,11 +217,13 @@ test "a session outlasts either side's outage, and what was lost is declared" {
 test "an outage of 13 seconds declares each lost packet, and is no break" {
   var world = World()
   world.phones[0].set_loss(1.0)
-  world.talk(13s, "lost")
+  world.talk(13s, "a")
   world.phones[0].set_loss(0.0)
   world.run(2s)
+
+  // The paths take 140 ms to come up, when the last 93 are under two seconds old.
   for phone in world.phones {
-    expect phone.heard() == List.filled(650, "?")
+    expect phone.heard() == List<Text>.filled(557, "?") + List<Text>.filled(93, "a")
     expect phone.breaks() == 0 and phone.events.has(:paired(false))
   }
 }

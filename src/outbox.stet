@@ -1,0 +1,42 @@
+// The packets that an end has numbered, and may yet have to send.
+import ./ack { Ack, window }
+import ./stream { Count, Packet }
+
+pub data Kept { packet: Packet, numbered_at: Duration, is_sent: Bool }
+
+pub type Outbox {
+  pub readonly resend_for: Duration,
+  pub readonly kept: Deque<Kept> = Deque(),  // the oldest first
+  pub readonly acked_at: Duration? = none,   // when the latest ack was written, by the far clock
+}
+
+pub fn Outbox.new(resend_for: Duration) -> Outbox { Outbox { resend_for } }
+
+// Takes the packet that has just been numbered.
+pub fn Outbox.keep(edit self, take packet: Packet, is_sent: Bool, now: Duration) {
+  count = packet.number + 1
+  @kept.push_back(Kept { packet, numbered_at: now, is_sent })
+  @expire(count, now)
+}
+
+// Drops the packets that are too old to send, or too far behind the `count` numbers given out.
+pub fn Outbox.expire(edit self, count: Count, now: Duration) {
+  while @kept.first() is some(oldest)
+      and (now - oldest.numbered_at >= @resend_for or oldest.packet.number < count - window) {
+    @kept.pop_front()
+  }
+}
+
+// Drops the packets that the far end no longer wants. An ack says all that earlier ones did, so
+// only the latest is read.
+pub fn Outbox.acknowledge(edit self, ack: Ack, written_at: Duration) {
+  if @acked_at is some(latest) and written_at <= latest { return }
+  @acked_at = written_at
+  @kept.retain(each => not ack.covers(each.packet.number))
+}
+
+pub fn Outbox.note_sent(edit self, at: Int) {
+  require 0 <= at < @kept.size
+
+  @kept[at].is_sent = true
+}
