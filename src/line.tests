@@ -5,15 +5,22 @@ pub data Quality {
   delay: Duration = 20ms,
   speed: Int = 1_000_000,
   loss: F64 = 0.0,
+  burst: F64? = none,  // how many are lost in a row, on average
   jitter_ms: Int = 0,  // Jitter also reorders datagrams.
   repeats: F64 = 0.0,
   max_queue: Duration = 1s,
+}
+
+fn Quality.chance_of_loss(self, was_last_lost: Bool) -> F64 {
+  burst = @burst else return @loss
+  if was_last_lost { 1.0 - 1.0 / burst } else { @loss / burst / (1.0 - @loss) }
 }
 
 pub type Line<T> {
   pub quality: Quality,
   rng: random.Rng,
   busy_until: Duration = 0s,
+  is_losing: Bool = false,
   on_the_way: List<(Duration, T)> = [],
 }
 
@@ -24,7 +31,8 @@ pub fn new<T>(quality: Quality, seed: Int = 0) -> Line<T> {
 pub fn Line.send<T: Copy + Owned>(edit self, item: T, size: Int, now: Duration) {
   if @busy_until - now > @quality.max_queue { return }
   @busy_until = max(@busy_until, now) + 1s * size / @quality.speed
-  if @rng.chance(@quality.loss) { return }
+  @is_losing = @rng.chance(@quality.chance_of_loss(@is_losing))
+  if @is_losing { return }
   for _ in 0..(if @rng.chance(@quality.repeats) { 2 } else { 1 }) {
     arrival = @busy_until + @quality.delay + @rng.below(@quality.jitter_ms + 1) * 1ms
     @on_the_way.insert(@on_the_way.partition_point(each => each.0 <= arrival), (arrival, item))

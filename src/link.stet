@@ -3,7 +3,7 @@
 import ./ack { Ack }
 import ./groups { Grouper, Rebuilder }
 import ./meter { report_interval }
-import ./outbox { Outbox }
+import ./outbox { Outbox, Sending }
 import ./paths { Label, PathId, Route, Start, may_carry_data }
 import ./reorder { Reorder }
 import ./signing { Key }
@@ -292,8 +292,8 @@ pub fn Link.send(edit self, take item: Item, now: Duration, edit out: List<Outgo
     :gap(_) => _ = @send_data(:item(:gap(Gap { first, last: first + span })), now, edit out)
     :packet(original) => {
       packet = Packet { number: first, payload: take original.payload }
-      is_sent = @send_data(:item(:packet(packet)), now, edit out)
-      @outbox.keep(packet, is_sent, now)
+      sending = @send_data(:item(:packet(packet)), now, edit out)
+      @outbox.keep(packet, sending, now)
       if @grouper.add(packet, now) is some(parity) {
         _ = @send_data(:parity(parity), now, edit out)
       }
@@ -311,11 +311,16 @@ fn Link.catch_up(edit self, now: Duration, edit out: List<Outgoing>) {
 fn Link.send_kept(edit self, at: Int, now: Duration, edit out: List<Outgoing>) -> Bool {
   require 0 <= at < @outbox.kept.size
 
-  if @outbox.kept[at].is_sent { return false }
+  if @outbox.kept[at].last_sending is some(last) and not @is_lost(last) { return false }
   @answer_returns(now, edit out)
-  if not @send_data(:item(:packet(@outbox.kept[at].packet)), now, edit out) { return false }
-  @outbox.note_sent(at)
+  sending = @send_data(:item(:packet(@outbox.kept[at].packet)), now, edit out) else return false
+  @outbox.note_sent(at, sending)
   true
+}
+
+fn Link.is_lost(self, sending: Sending) -> Bool {
+  route = @route(sending.path) else panic("no path is ever removed")
+  @outbox.acked_at is some(time) and route.meter.has_lost(sending.trip, time)
 }
 
 // After an outage the far end may have a backlog too, which it can't send until it gets a report.
@@ -328,8 +333,8 @@ fn Link.answer_returns(edit self, now: Duration, edit out: List<Outgoing>) {
   }
 }
 
-// Returns false if no path may carry it.
-fn Link.send_data(edit self, take body: Body, now: Duration, edit out: List<Outgoing>) -> Bool {
+// Returns none if no path may carry it.
+fn Link.send_data(edit self, take body: Body, now: Duration, edit out: List<Outgoing>) -> Sending? {
   proved require body.is_true_to(@sent)
   spec size = wire.datagram_size(old body)
 
@@ -344,9 +349,9 @@ fn Link.send_data(edit self, take body: Body, now: Duration, edit out: List<Outg
     last Link.transmit returned frame and out == old out + [frame]
   }
 
-  at = paths.choose(@routes, @start, wire.datagram_size(body), now) else return false
+  at = try paths.choose(@routes, @start, wire.datagram_size(body), now)
   out.push(@transmit(at, body, now))
-  true
+  Sending { path: @routes[at].label.id, trip: @routes[at].meter.latest_trip(now) }
 }
 
 // Sends the packets, parity and reports that are due. The relay skips the paths that have no

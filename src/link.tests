@@ -25,7 +25,7 @@ type Bench {
   sent_at: List<Duration> = [],
   delays: List<Duration?> = [],  // for each number that's been released, or none for a gap
   carried: List<Int> = [],       // how many frames other than reports were sent on each path
-  dropped: List<Int> = [],       // the packets to lose on purpose
+  dropped: List<Int> = [],       // the packets to lose on purpose, each time they're sent
 }
 
 fn Bench.new(qualities: [Quality], backups: [Int] = [], seed: Int = 0) -> Bench {

@@ -28,6 +28,9 @@ const trial_after = 10s  // without being full
 const short_queue = 20ms
 const long_queue = 60ms
 
+// A datagram that a later one has overtaken is lost if it's this late. Less may be only jitter.
+const reorder_allowance = 40ms
+
 pub type Speed = Int where min_speed <= it <= max_speed  // in bytes per second
 pub type PerMille = Int where 0 <= it <= 1000
 
@@ -45,6 +48,9 @@ data Sample { receipt: Receipt, sent: Sent, fate: Fate = Fate {} }
 // The one-way delay, plus the difference between the two ends' clocks. That difference is unknown,
 // but it's the same on every path, so it drops out when they're compared.
 fn Sample.transit(self) -> Duration { @receipt.arrived_at - @sent.at }
+
+// A datagram that has been sent, and when it should arrive by the far end's clock.
+pub data Trip { serial: u64, sent_at: Duration, due_at: Duration }
 
 pub type Meter {
   pub readonly estimate: Estimate = Estimate {},
@@ -128,6 +134,18 @@ pub fn Meter.send(edit self, size: u16, now: Duration, is_probe: Bool = false) -
 
   @busy_until = max(@busy_until, now) + time_to_send(load, @estimate.speed)
   @last_serial
+}
+
+// The trip of the datagram that has just been sent.
+pub fn Meter.latest_trip(self, now: Duration) -> Trip {
+  Trip { serial: @last_serial, sent_at: now, due_at: @busy_until + @base_transit }
+}
+
+// Whether a datagram is lost, given that it hadn't arrived at `missing_at` by the far end's clock.
+pub fn Meter.has_lost(self, trip: Trip, missing_at: Duration) -> Bool {
+  latest = @samples.last() else return false
+  latest.sent.serial > trip.serial
+    and missing_at > min(trip.due_at, trip.sent_at + latest.transit()) + reorder_allowance
 }
 
 // Notes that a new frame has come on this path. Reports queue with the data, so a burst can hold

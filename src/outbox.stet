@@ -1,21 +1,25 @@
 // The packets that an end has numbered, and may yet have to send.
 import ./ack { Ack, window }
+import ./meter { Trip }
+import ./paths { PathId }
 import ./stream { Count, Packet }
 
-pub data Kept { packet: Packet, numbered_at: Duration, is_sent: Bool }
+pub data Sending { path: PathId, trip: Trip }
+pub data Kept { packet: Packet, numbered_at: Duration, last_sending: Sending? }
 
 pub type Outbox {
   pub readonly resend_for: Duration,
   pub readonly kept: Deque<Kept> = Deque(),  // the oldest first
   pub readonly acked_at: Duration? = none,   // when the latest ack was written, by the far clock
+  pub readonly resent: u64 = 0,              // how many sendings weren't a packet's first
 }
 
 pub fn Outbox.new(resend_for: Duration) -> Outbox { Outbox { resend_for } }
 
 // Takes the packet that has just been numbered.
-pub fn Outbox.keep(edit self, take packet: Packet, is_sent: Bool, now: Duration) {
+pub fn Outbox.keep(edit self, take packet: Packet, last_sending: Sending?, now: Duration) {
   count = packet.number + 1
-  @kept.push_back(Kept { packet, numbered_at: now, is_sent })
+  @kept.push_back(Kept { packet, numbered_at: now, last_sending })
   @expire(count, now)
 }
 
@@ -35,8 +39,9 @@ pub fn Outbox.acknowledge(edit self, ack: Ack, written_at: Duration) {
   @kept.retain(each => not ack.covers(each.packet.number))
 }
 
-pub fn Outbox.note_sent(edit self, at: Int) {
+pub fn Outbox.note_sent(edit self, at: Int, sending: Sending) {
   require 0 <= at < @kept.size
 
-  @kept[at].is_sent = true
+  if @kept[at].last_sending is not none { @resent += 1 }
+  @kept[at].last_sending = sending
 }

@@ -1,7 +1,7 @@
 fn with_packets(count: Int, resend_for: Duration = 2s) -> Outbox {
   var outbox = Outbox(resend_for)
   for number in 0..count {
-    outbox.keep(Packet { number, payload: [] }, false, number * 1us)
+    outbox.keep(Packet { number, payload: [] }, none, number * 1us)
   }
 
   outbox

@@ -4,6 +4,15 @@ import ./rig { Rig, Settings, device, partner }
 
 const both: List<Int> = [device, partner]
 
+// Two modems, which lose as `modem` does, and a line.
+fn team_paths(modem: Quality = Quality {}) -> List<Quality> {
+  [
+    Quality { ..modem, delay: 40ms, speed: 1_500_000 / 8 },
+    Quality { ..modem, delay: 70ms, speed: 1_000_000 / 8 },
+    Quality { delay: 15ms, speed: 300_000 / 8, max_queue: modem.max_queue },
+  ]
+}
+
 test "what's numbered while no path is up is sent when one is, if it's young enough" {
   var rig = Rig([Quality {}])
   rig.set_cut(0, true)
@@ -13,6 +22,7 @@ test "what's numbered while no path is up is sent when one is, if it's young eno
   rig.stream(both, 10, 1s)
   rig.set_cut(0, false)
   for side in both { expect rig.lost_from(side) == [0, 1, 2] }
+  expect rig.sides[device].resent() == 0
 }
 
 test "a backlog goes ahead of new packets, so it may take longer than the wait" {
@@ -23,4 +33,84 @@ test "a backlog goes ahead of new packets, so it may take longer than the wait" 
   rig.set_cut(0, false)
   rig.stream(both, 400, 1s)
   for side in both { expect rig.lost_from(side) == [] }
+}
+
+// Each way, the device's path loses all parity, and the first sendings of packets 40 to 43.
+fn losing_four(take settings: Settings) -> Rig {
+  var rig = Rig([Quality { delay: 40ms }], settings)
+  for is_up in [true, false] {
+    edit lane = if is_up { rig.sides[device].up[0] } else { rig.sides[device].down[0] }
+    lane.loses_parity = true
+    lane.doomed = [40, 41, 42, 43]
+  }
+
+  rig.stream(both, 100, 1s)
+  rig
+}
+
+test "four losses in a row are sent again, once each and within 400 ms" {
+  var rig = losing_four(Settings { seed: each(0..10) })
+  for side in both {
+    expect rig.lost_from(side) == []
+    expect rig.sides[side].heard.all(delay => delay is some(time) and time <= 400ms)
+  }
+
+  expect rig.sides[device].resent() == 4 and rig.sides[partner].resent() == 0
+}
+
+test "an end with 0s sends nothing again, but still recovers what's sent to it" {
+  var rig = losing_four(Settings { device_resend_for: 0s })
+  expect rig.lost_from(device) == [40, 41, 42, 43] and rig.lost_from(partner) == []
+  expect rig.sides[device].resent() == 0
+}
+
+test "a last packet gets through, though its copies and the reports about them are lost" {
+  var rig = Rig([Quality { delay: 40ms }], Settings { max_wait: 3s, resend_for: 4s })
+  rig.sides[device].up[0].loses_parity = true
+  rig.sides[device].up[0].doomed = [0, 0, 0]
+  rig.sides[device].down[0].line.quality.loss = 1.0
+  rig.say(device)
+  rig.run(300ms)
+  rig.sides[device].down[0].line.quality.loss = 0.0
+  expect rig.lost_from(device) == [] and rig.sides[device].resent() == 3
+}
+
+test "the attempts end when a packet is too old, or has been declared" {
+  (settings, limit) =
+    each((Settings { max_wait: 3s, resend_for: 1s }, 1s), (Settings { resend_for: 1m }, 800ms))
+  var rig = Rig([Quality { delay: 40ms }], settings)
+  rig.sides[device].up[0].loses_parity = true
+  rig.sides[device].up[0].doomed = List.filled(100, 0)
+  end = rig.now + limit
+  rig.say(device)
+  expect rig.lost_from(device) == [0]
+  expect rig.sides[device].up[0].data_sent_at.last() is some(last) and end - 400ms < last <= end
+}
+
+test "a packet that parity has rebuilt isn't sent again" {
+  var rig = Rig([Quality { delay: 40ms }])
+  rig.sides[device].up[0].doomed = List.filled_by(40, at => at * 5)
+  rig.stream([device], 100, 2s)
+  expect rig.lost_from(device) == [] and rig.sides[device].resent() == 0
+}
+
+test "video over modems that lose 3% in bursts loses at most 18 of 6,000" {
+  set_time_limit(120s)
+  var rig = Rig(team_paths(Quality { loss: 0.03, burst: 4.0 }), Settings {
+    packet_size: 1200,
+    seed: each(0..4),
+  })
+
+  rig.stream([device], 150, 40s)
+  expect rig.lost_from(device).size <= 18
+}
+
+test "packets that are on their way by a slower path are seldom sent again" {
+  paths = [
+    Quality { delay: 40ms, speed: 600_000 / 8 },
+    Quality { delay: 300ms, speed: 2_000_000 / 8 },
+  ]
+  var rig = Rig(paths, Settings { packet_size: 1200, seed: each(0..4) })
+  rig.stream([device], 130, 20s)
+  expect rig.lost_from(device) == [] and rig.sides[device].resent() <= 52
 }

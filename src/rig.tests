@@ -27,6 +27,8 @@ pub data Settings {
 pub data Lane {
   line: Line<List<u8>>,
   data_sent_at: List<Duration> = [],  // when it was given each packet, gap or parity
+  loses_parity: Bool = false,
+  doomed: List<Int> = [],  // One sending of a packet is lost for each time that it's listed.
 }
 
 fn body_in(datagram: [u8]) -> Body? {
@@ -35,7 +37,14 @@ fn body_in(datagram: [u8]) -> Body? {
 }
 
 fn Lane.send(edit self, datagram: List<u8>, now: Duration) {
-  if body_in(datagram) is some(:item(_) | :parity(_)) { @data_sent_at.push(now) }
+  body = body_in(datagram)
+  if body is some(:item(_) | :parity(_)) { @data_sent_at.push(now) }
+  if body is some(:parity(_)) and @loses_parity { return }
+  if body is some(:item(:packet(packet))) and @doomed.find(packet.number) is some(at) {
+    _ = @doomed.remove(at)
+    return
+  }
+
   @line.send(datagram, datagram.size, now)
 }
 
@@ -48,6 +57,8 @@ pub data Party {
 }
 
 pub fn Party.link(self) -> read Link { @caller.link else panic("it has joined") }
+
+pub fn Party.resent(self) -> u64 { @link().outbox.resent }
 
 pub data Rig {
   settings: Settings,
