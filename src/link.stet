@@ -3,7 +3,7 @@
 import ./ack { Ack }
 import ./groups { Grouper, Rebuilder }
 import ./meter { report_interval }
-import ./outbox { Outbox, Sending }
+import ./outbox { Kept, Outbox, Sending }
 import ./paths { Label, PathId, Route, Start, may_carry_data }
 import ./reorder { Reorder }
 import ./signing { Key }
@@ -311,16 +311,23 @@ fn Link.catch_up(edit self, now: Duration, edit out: List<Outgoing>) {
 fn Link.send_kept(edit self, at: Int, now: Duration, edit out: List<Outgoing>) -> Bool {
   require 0 <= at < @outbox.kept.size
 
-  if @outbox.kept[at].last_sending is some(last) and not @is_lost(last) { return false }
+  if not @is_due(@outbox.kept[at], now) { return false }
   @answer_returns(now, edit out)
   sending = @send_data(:item(:packet(@outbox.kept[at].packet)), now, edit out) else return false
   @outbox.note_sent(at, sending)
   true
 }
 
-fn Link.is_lost(self, sending: Sending) -> Bool {
-  route = @route(sending.path) else panic("no path is ever removed")
-  @outbox.acked_at is some(time) and route.meter.has_lost(sending.trip, time)
+fn Link.is_due(self, kept: Kept, now: Duration) -> Bool {
+  last = kept.last_sending else return true
+  route = @route(last.path) else panic("no path is ever removed")
+  match route.meter.outlook(last.trip, @outbox.acked_at else return false, now) {
+    :on_its_way => false
+    :lost => true
+    // On the same path, a copy would only queue behind it or be lost with it.
+    :late => paths.choose(@routes, @start, wire.packet_size(kept.packet), now) is some(best)
+      and @routes[best].label.id != last.path
+  }
 }
 
 // After an outage the far end may have a backlog too, which it can't send until it gets a report.

@@ -7,7 +7,8 @@ const overdue_after = report_interval * 2
 pub const down_after = 1s  // of silence
 pub const max_round_trip = 5s
 
-const max_samples = 30            // Delay and loss are judged over about three seconds.
+const max_samples = 30  // Delay and loss are judged over about three seconds.
+const recent_samples = 5
 const min_sample_interval = 20ms  // This bounds the work that a flood of receipts can cause.
 pub const max_in_flight = 65_536
 
@@ -31,6 +32,10 @@ const long_queue = 60ms
 // A datagram that a later one has overtaken is lost if it's this late. Less may be only jitter.
 const reorder_allowance = 40ms
 
+// One that's this late, with none after it, may be on a path that has died. The path won't be down
+// until long after the far end has stopped waiting.
+const late_allowance = 140ms
+
 pub type Speed = Int where min_speed <= it <= max_speed  // in bytes per second
 pub type PerMille = Int where 0 <= it <= 1000
 
@@ -52,17 +57,21 @@ fn Sample.transit(self) -> Duration { @receipt.arrived_at - @sent.at }
 // A datagram that has been sent, and when it should arrive by the far end's clock.
 pub data Trip { serial: u64, sent_at: Duration, due_at: Duration }
 
+pub type Outlook = on_its_way | late | lost
+
 pub type Meter {
   pub readonly estimate: Estimate = Estimate {},
   pub readonly confirmed_at: Duration? = none,  // when the latest new receipt came
   pub readonly held_up: Duration = 0s,  // how long since then its reports were stuck behind data
   report_due_at: Duration = 0s,
+  up_since: Duration = 0s,
   pub readonly last_serial: u64 = 0,
   probes: u32 = 0,
   in_flight: Deque<Sent> = Deque(),
   samples: Deque<Sample> = Deque(),
-  base_transit: Duration = 0s,  // the transit when nothing is queued
-  busy_until: Duration = 0s,    // when all that's been sent should have left the path's queue
+  base_transit: Duration = 0s,    // the transit when nothing is queued
+  recent_transit: Duration = 0s,  // the same, over only the latest few samples
+  busy_until: Duration = 0s,      // when all that's been sent should have left the path's queue
   saturated_at: Duration = 0s,
 }
   claim @in_flight.size <= 65_536 and @samples.size <= 30
@@ -141,11 +150,17 @@ pub fn Meter.latest_trip(self, now: Duration) -> Trip {
   Trip { serial: @last_serial, sent_at: now, due_at: @busy_until + @base_transit }
 }
 
-// Whether a datagram is lost, given that it hadn't arrived at `missing_at` by the far end's clock.
-pub fn Meter.has_lost(self, trip: Trip, missing_at: Duration) -> Bool {
-  latest = @samples.last() else return false
-  latest.sent.serial > trip.serial
-    and missing_at > min(trip.due_at, trip.sent_at + latest.transit()) + reorder_allowance
+// What has become of a datagram that hadn't arrived at `missing_at`, by the far end's clock.
+pub fn Meter.outlook(self, trip: Trip, missing_at: Duration, now: Duration) -> Outlook {
+  if not @is_up(now) or trip.sent_at < @up_since { return :lost }
+  latest = @samples.last() else panic("a path that's up has been measured")
+  if latest.sent.serial > trip.serial {
+    due_at = min(trip.due_at, trip.sent_at + latest.transit())
+    if missing_at > due_at + reorder_allowance { :lost } else { :on_its_way }
+  } else {
+    due_at = max(trip.due_at, trip.sent_at + @recent_transit)  // The path may have become slower.
+    if missing_at > due_at + late_allowance { :late } else { :on_its_way }
+  }
 }
 
 // Notes that a new frame has come on this path. Reports queue with the data, so a burst can hold
@@ -197,11 +212,18 @@ pub fn Meter.confirm(edit self, receipt: Receipt, written_at: Duration, now: Dur
     (@estimate.round_trip * 3 + round_trip) / 4
   }
 
+  if not @is_up(now) { @up_since = now }
   @confirmed_at = now
   @held_up = 0s
 
   @base_transit = sample.transit()
-  for each in @samples { @base_transit = min(@base_transit, each.transit()) }
+  @recent_transit = sample.transit()
+  for at, each in @samples {
+    @base_transit = min(@base_transit, each.transit())
+    if @samples.size - at < recent_samples {
+      @recent_transit = min(@recent_transit, each.transit())
+    }
+  }
 
   if @samples.last() is some(previous) { @update_speed(previous, sample, now) }
   @samples.push_back(sample)

@@ -114,3 +114,60 @@ test "packets that are on their way by a slower path are seldom sent again" {
   rig.stream([device], 130, 20s)
   expect rig.lost_from(device) == [] and rig.sides[device].resent() <= 52
 }
+
+test "a modem that dies costs no packets" {
+  var rig = Rig(team_paths(), Settings { packet_size: 1200, seed: each(0..10) })
+  rig.stream(both, 50, 5s)
+  rig.set_cut(0, true)
+  rig.stream(both, 50, 5s)
+  for side in both { expect rig.lost_from(side) == [] }
+}
+
+test "a change to the backup loses nothing, and it gets no data before the path is down" {
+  var rig = Rig([Quality { delay: 40ms }, Quality { delay: 20ms }], Settings {
+    backups: [1],
+    seed: each(0..10),
+  })
+
+  rig.stream(both, 50, 2s)
+  rig.set_cut(0, true)
+
+  // The path's last report set out under 100 ms before the cut, and took 40 ms.
+  earliest = rig.now + 940ms
+  rig.stream(both, 50, 4s)
+  for side in both { expect rig.lost_from(side) == [] }
+  expect rig.sides[device].up[1].data_sent_at[0] >= earliest
+  expect rig.sides[device].down[1].data_sent_at[0] >= earliest
+}
+
+test "a short outage loses nothing, and a long one only what has grown too old" {
+  var rig = Rig([Quality {}], Settings { seed: each(0..10) })
+  for outage in [1.2s, 5s] {
+    rig.stream([device], 50, 3s)
+    rig.set_cut(0, true)
+    rig.stream([device], 50, outage)
+    rig.set_cut(0, false)
+  }
+
+  rig.stream([device], 50, 3s)
+  lost = rig.lost_from(device)
+  first = 360  // of the second outage
+  expect lost[..125] == List.filled_by(125, at => first + at)
+  expect lost.all(number => number < first + 200)
+}
+
+data Outage { ms: Int, per_second: Int } where 1 <= ms <= 1600 and 1 <= per_second <= 500
+
+test "no outage of up to 1.6 s costs either side a packet, on a path with room" (
+  outage: Outage,
+  seed: u8,
+) {
+  set_time_limit(120s)
+  var rig = Rig([Quality { delay: 40ms }], Settings { seed })
+  rig.stream(both, outage.per_second, 500ms)
+  rig.set_cut(0, true)
+  rig.stream(both, outage.per_second, outage.ms * 1ms)
+  rig.set_cut(0, false)
+  rig.stream(both, outage.per_second, 500ms)
+  for side in both { expect rig.lost_from(side) == [] }
+}

@@ -85,18 +85,21 @@ fn kind_of(message: Message) -> Kind {
   }
 }
 
+const frame_overhead = 28 + signing.tag_size
+
 // The size of the signed datagram that would carry this.
 pub fn datagram_size(body: Body) -> u16 {
-  header_size = 28
   body_size = match body {
-    :item(:packet(packet)) => 8 + packet.payload.size
+    :item(:packet(packet)) => return packet_size(packet)
     :item(:gap(_)) => 16
     :parity(parity) => 11 + parity.sum.bytes.size
     :report(report) => 64 + if report.ack is some(ack) { 18 + ack.held.size.ceil_div(8) } else { 0 }
   }
 
-  u16(header_size + body_size + signing.tag_size)
+  u16(frame_overhead + body_size)
 }
+
+pub fn packet_size(packet: Packet) -> u16 { u16(frame_overhead + 8 + packet.payload.size) }
 
 pub fn encode(message: Message) -> List<u8> {
   var out: List<u8> = [version, kind_of(message).code]
