@@ -39,8 +39,8 @@ session, and settles whether it's a backup.
 | 6, report | see below |
 
 Packets are numbered from 0 in each direction of each session, across all its paths, and stay below
-2^62. Nothing is sent again. A receiver releases packets in order and drops repeats. It declares a
-gap when it's told of one, or when it has known of a missing packet for as long as it will wait.
+2^62. A receiver releases packets in order and drops repeats. It declares a gap when it's told of
+one, or when it has known of a missing packet for as long as it will wait.
 
 ## Reports
 Each end sends a report on every path each 100 ms.
@@ -67,6 +67,7 @@ Unless it's a probe, a report goes on with an *acknowledgment*, which is about t
 | 8 | the number that the first mark is for |
 | 2 | how many marks follow, up to 4,096 |
 | a bit for each mark | the writer holds that number, whether it arrived or was rebuilt. Each byte's high bit is first, and the last byte is padded with zeros |
+| 8, time | only while the writer awaits a packet: how many it knows to have been numbered, and when it will have stopped waiting for them all |
 
 The marks are for numbers in a row, from the lowest that's held to the highest, or the last 4,096 of
 those. Any number that's neither released nor marked is still wanted.
@@ -76,6 +77,19 @@ That second stands still, for up to 4 s, while the path brings new frames and ha
 for 200 ms, since its reports may be queued behind them.
 A backup carries packets, gaps and parity only while no other path is up. In a session's first 5 s it
 also waits for the other paths' first answers, and in the first 2.5 s the relay doesn't use one.
+
+## Sending again
+A copy is an ordinary packet frame, with the packet's number and a new serial. Nobody asks for one.
+A sender keeps each packet until it's acknowledged, is too old, or isn't among the latest 4,096
+numbers. It reads only the acknowledgment that was written last, and sends a packet again if its path
+is down, or if that acknowledgment was written:
+
+- over 40 ms after the packet was due, and its path has since delivered a higher serial or been down
+- over 140 ms after it was due, and another path is now the best.
+
+It holds back a packet that would arrive after the receiver has stopped waiting, and all of them
+while queues add over 2.5 s to the best path's round trip. When a path is back from a silence, an extra
+report goes ahead of the kept packets, since the far end needs one before it can send its own.
 
 ## Breaks
 A caller is *paired* while some path may carry its data, and the report that the relay wrote last has

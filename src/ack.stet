@@ -7,10 +7,14 @@ pub const window = 4096
 
 pub type Marks = List<Bool> where it.size <= window
 
+// The packets below `count` are known to have been sent, and aren't awaited past the deadline.
+pub data Wait { count: Count, deadline: Duration }
+
 pub data Ack {
-  next: Count,   // Each number below this has been released, as a packet or a gap.
-  first: Count,  // the number that the first mark is for
-  held: Marks,   // whether each number is waiting for its turn
+  next: Count,         // Each number below this has been released, as a packet or a gap.
+  first: Count,        // the number that the first mark is for
+  held: Marks,         // whether each number is waiting for its turn
+  wait: Wait? = none,  // the one that ends last, if anything is awaited
 }
 
 // Whether this packet has arrived, been rebuilt or been declared.

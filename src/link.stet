@@ -2,7 +2,7 @@
 // relay and its callers both use it.
 import ./ack { Ack }
 import ./groups { Grouper, Rebuilder }
-import ./meter { report_interval }
+import ./meter { Outlook, report_interval }
 import ./outbox { Kept, Outbox, Sending }
 import ./paths { Label, PathId, Route, Start, may_carry_data }
 import ./reorder { Reorder }
@@ -319,15 +319,20 @@ fn Link.send_kept(edit self, at: Int, now: Duration, edit out: List<Outgoing>) -
 }
 
 fn Link.is_due(self, kept: Kept, now: Duration) -> Bool {
-  last = kept.last_sending else return true
-  route = @route(last.path) else panic("no path is ever removed")
-  match route.meter.outlook(last.trip, @outbox.acked_at else return false, now) {
-    :on_its_way => false
-    :lost => true
-    // On the same path, a copy would only queue behind it or be lost with it.
-    :late => paths.choose(@routes, @start, wire.packet_size(kept.packet), now) is some(best)
-      and @routes[best].label.id != last.path
-  }
+  outlook: Outlook = if kept.last_sending is some(last) { @outlook(last, now) } else { :lost }
+  if outlook is :on_its_way { return false }
+  best =
+    @routes[paths.choose(@routes, @start, wire.packet_size(kept.packet), now) else return false]
+
+  // On the same path, a copy of a late packet would only queue behind it or be lost with it.
+  if outlook is :late and kept.last_sending?.path == best.label.id { return false }
+  if kept.deadline is some(deadline) and best.meter.would_miss(deadline, now) { return false }
+  not best.meter.is_swamped()
+}
+
+fn Link.outlook(self, sending: Sending, now: Duration) -> Outlook {
+  route = @route(sending.path) else panic("no path is ever removed")
+  route.meter.outlook(sending.trip, @outbox.acked_at else return :on_its_way, now)
 }
 
 // After an outage the far end may have a backlog too, which it can't send until it gets a report.

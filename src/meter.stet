@@ -28,8 +28,13 @@ const trial_after = 10s  // without being full
 // A longer delay than `long_queue` is put down to a full path, and not to jitter.
 const short_queue = 20ms
 const long_queue = 60ms
+const full_for = 1s  // after such a delay
 
-// A datagram that a later one has overtaken is lost if it's this late. Less may be only jitter.
+// A queue that never drains is soon taken for the path's own delay, and then only its loss shows.
+const heavy_loss: PerMille = 50
+
+// A datagram is lost if it's this late, and a later one has overtaken it or its path has been down.
+// Less may be only jitter.
 const reorder_allowance = 40ms
 
 // One that's this late, with none after it, may be on a path that has died. The path won't be down
@@ -65,6 +70,7 @@ pub type Meter {
   pub readonly held_up: Duration = 0s,  // how long since then its reports were stuck behind data
   report_due_at: Duration = 0s,
   up_since: Duration = 0s,
+  least_round_trip: Duration = max_round_trip,
   pub readonly last_serial: u64 = 0,
   probes: u32 = 0,
   in_flight: Deque<Sent> = Deque(),
@@ -72,7 +78,7 @@ pub type Meter {
   base_transit: Duration = 0s,    // the transit when nothing is queued
   recent_transit: Duration = 0s,  // the same, over only the latest few samples
   busy_until: Duration = 0s,      // when all that's been sent should have left the path's queue
-  saturated_at: Duration = 0s,
+  saturated_at: Duration? = none,
 }
   claim @in_flight.size <= 65_536 and @samples.size <= 30
   claim 0s <= @held_up <= 4s
@@ -115,7 +121,7 @@ pub fn Meter.expected_arrival(self, size: u16, now: Duration) -> Duration {
 // A path that was slow for a while gets another chance, but only when it's idle. What it's given
 // still queues at its measured speed, so if it's as slow as ever, that delays only one datagram.
 fn Meter.best_speed(self, now: Duration) -> Speed {
-  is_on_trial = now - @saturated_at > trial_after and @busy_until <= now
+  is_on_trial = not @was_full_within(trial_after, now) and @busy_until <= now
   if is_on_trial { max(@estimate.speed, assumed_speed) } else { @estimate.speed }
 }
 
@@ -145,6 +151,30 @@ pub fn Meter.send(edit self, size: u16, now: Duration, is_probe: Bool = false) -
   @last_serial
 }
 
+// Whether a datagram that's sent now would come after the far end has stopped waiting. That's known
+// only roughly: it's at `deadline` by that end's clock, or up to a report's interval before.
+pub fn Meter.would_miss(self, deadline: Duration, now: Duration) -> Bool {
+  var arrival = now + (@samples.last() else return false).transit()
+
+  // Unless the path is full, it may be much quicker than its estimate, and have no queue at all.
+  is_full = @was_full_within(full_for, now)
+  if is_full { arrival = max(arrival, @busy_until + @base_transit) }
+
+  // Where it may push out another datagram, it needs a better than even chance.
+  is_crowded = is_full or @estimate.loss >= heavy_loss
+  arrival > if is_crowded { deadline - report_interval / 2 } else { deadline }
+}
+
+// Whether queues have taken this path halfway to the longest round trip. It then keeps going down,
+// and a backlog that was sent each time it came back would never let them drain.
+pub fn Meter.is_swamped(self) -> Bool {
+  @estimate.round_trip - @least_round_trip > max_round_trip / 2
+}
+
+fn Meter.was_full_within(self, length: Duration, now: Duration) -> Bool {
+  @saturated_at is some(time) and now - time <= length
+}
+
 // The trip of the datagram that has just been sent.
 pub fn Meter.latest_trip(self, now: Duration) -> Trip {
   Trip { serial: @last_serial, sent_at: now, due_at: @busy_until + @base_transit }
@@ -152,9 +182,9 @@ pub fn Meter.latest_trip(self, now: Duration) -> Trip {
 
 // What has become of a datagram that hadn't arrived at `missing_at`, by the far end's clock.
 pub fn Meter.outlook(self, trip: Trip, missing_at: Duration, now: Duration) -> Outlook {
-  if not @is_up(now) or trip.sent_at < @up_since { return :lost }
+  if not @is_up(now) { return :lost }
   latest = @samples.last() else panic("a path that's up has been measured")
-  if latest.sent.serial > trip.serial {
+  if latest.sent.serial > trip.serial or trip.sent_at < @up_since {
     due_at = min(trip.due_at, trip.sent_at + latest.transit())
     if missing_at > due_at + reorder_allowance { :lost } else { :on_its_way }
   } else {
@@ -212,6 +242,7 @@ pub fn Meter.confirm(edit self, receipt: Receipt, written_at: Duration, now: Dur
     (@estimate.round_trip * 3 + round_trip) / 4
   }
 
+  @least_round_trip = min(@least_round_trip, round_trip)
   if not @is_up(now) { @up_since = now }
   @confirmed_at = now
   @held_up = 0s

@@ -5,7 +5,13 @@ import ./paths { PathId }
 import ./stream { Count, Packet }
 
 pub data Sending { path: PathId, trip: Trip }
-pub data Kept { packet: Packet, numbered_at: Duration, last_sending: Sending? }
+
+pub data Kept {
+  packet: Packet,
+  numbered_at: Duration,
+  last_sending: Sending?,
+  deadline: Duration? = none,  // The far end will have given up on it by then, on its own clock.
+}
 
 pub type Outbox {
   pub readonly resend_for: Duration,
@@ -37,6 +43,11 @@ pub fn Outbox.acknowledge(edit self, ack: Ack, written_at: Duration) {
   if @acked_at is some(latest) and written_at <= latest { return }
   @acked_at = written_at
   @kept.retain(each => not ack.covers(each.packet.number))
+  wait = ack.wait else return
+  for at in 0..@kept.size {
+    edit each = @kept[at]
+    if each.deadline is none and each.packet.number < wait.count { each.deadline = wait.deadline }
+  }
 }
 
 pub fn Outbox.note_sent(edit self, at: Int, sending: Sending) {

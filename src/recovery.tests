@@ -77,14 +77,14 @@ test "a last packet gets through, though its copies and the reports about them a
 
 test "the attempts end when a packet is too old, or has been declared" {
   (settings, limit) =
-    each((Settings { max_wait: 3s, resend_for: 1s }, 1s), (Settings { resend_for: 1m }, 800ms))
+    each((Settings { max_wait: 3s, resend_for: 1s }, 1s), (Settings { resend_for: 1m }, 600ms))
   var rig = Rig([Quality { delay: 40ms }], settings)
   rig.sides[device].up[0].loses_parity = true
   rig.sides[device].up[0].doomed = List.filled(100, 0)
   end = rig.now + limit
   rig.say(device)
   expect rig.lost_from(device) == [0]
-  expect rig.sides[device].up[0].data_sent_at.last() is some(last) and end - 400ms < last <= end
+  expect rig.sides[device].up[0].data_sent_at.last() is some(last) and end - 300ms < last <= end
 }
 
 test "a packet that parity has rebuilt isn't sent again" {
@@ -140,6 +140,15 @@ test "a change to the backup loses nothing, and it gets no data before the path 
   expect rig.sides[device].down[1].data_sent_at[0] >= earliest
 }
 
+test "a backup that's far away, or has little room to spare, still gets all that the path lost" {
+  backup = each(Quality { delay: 600ms }, Quality { speed: 125_000 })
+  var rig = Rig([Quality { delay: 40ms }, backup], Settings { backups: [1], packet_size: 1200 })
+  rig.stream(both, 70, 2s)
+  rig.set_cut(0, true)
+  rig.stream(both, 70, 4s)
+  for side in both { expect rig.lost_from(side) == [] }
+}
+
 test "a short outage loses nothing, and a long one only what has grown too old" {
   var rig = Rig([Quality {}], Settings { seed: each(0..10) })
   for outage in [1.2s, 5s] {
@@ -170,4 +179,31 @@ test "no outage of up to 1.6 s costs either side a packet, on a path with room" 
   rig.set_cut(0, false)
   rig.stream(both, outage.per_second, 500ms)
   for side in both { expect rig.lost_from(side) == [] }
+}
+
+fn lost_when_overfull(max_queue: Duration, resend_for: Duration, seed: Int = 0) -> Int {
+  var rig = Rig(team_paths(Quality { loss: 0.02, max_queue }), Settings {
+    packet_size: 1200,
+    resend_for,
+    seed,
+  })
+
+  rig.stream([device], 280, 20s)
+  rig.lost_from(device).size
+}
+
+test "overfull paths lose no more than 15%" {
+  expect lost_when_overfull(1s, 2s, each(0..4)) <= 5600 * 15 / 100
+}
+
+test "copies cost overfull paths no more than chance does, however long their queues" {
+  set_time_limit(120s)
+  max_queue = each(50ms, 200ms, 300ms, 400ms, 1s)
+  expect lost_when_overfull(max_queue, 2s) <= lost_when_overfull(max_queue, 0s) + 5600 / 100
+}
+
+test "few copies are sent on paths so full both ways that they keep going down" {
+  var rig = Rig(team_paths(Quality { loss: 0.02, max_queue: 3s }), Settings { packet_size: 1200 })
+  rig.stream(both, 350, 20s)
+  expect rig.sides[device].resent() <= 7000 / 100
 }

@@ -2,14 +2,11 @@
 //
 // A time is the Duration since the program started.
 import sorted { SortedMap }
-import ./ack { Ack, window }
+import ./ack { Ack, Wait, window }
 import ./stream { Count, Gap, Item }
 
 // With more than this waiting, the oldest gap is declared early.
 pub const max_held = 4096
-
-// The packets below `count` are known to have been sent, and aren't awaited past the deadline.
-data Wait { count: Count, deadline: Duration }
 
 pub type Reorder {
   pub readonly max_wait: Duration,
@@ -180,10 +177,16 @@ pub fn Reorder.expect_count(edit self, count: Count, now: Duration) {
 }
 
 pub fn Reorder.ack(self) -> Ack {
+  wait = copy @waits.last()
   (some(oldest), some(newest)) = (@held.first()?.key, @held.last()?.key)
-    else return Ack { next: @next, first: @next, held: [] }
+    else return Ack { next: @next, first: @next, held: [], wait }
   first = max(oldest, newest + 1 - window)
-  Ack { next: @next, first, held: List.filled_by(newest + 1 - first, at => @held.has(first + at)) }
+  Ack {
+    next: @next,
+    first,
+    held: List.filled_by(newest + 1 - first, at => @held.has(first + at)),
+    wait,
+  }
 }
 
 // Returns the next item in order, or none if that's still worth waiting for.

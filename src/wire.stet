@@ -1,6 +1,6 @@
 // The messages of the protocol, and their bytes. PROTOCOL.md describes them.
 import cursor { Cursor }
-import ./ack { Ack, Marks }
+import ./ack { Ack, Marks, Wait }
 import ./meter { Estimate, PerMille, Speed }
 import ./pairs { Name, Side, max_name_size }
 import ./parity { GroupSize, Parity, Sum }
@@ -93,13 +93,17 @@ pub fn datagram_size(body: Body) -> u16 {
     :item(:packet(packet)) => return packet_size(packet)
     :item(:gap(_)) => 16
     :parity(parity) => 11 + parity.sum.bytes.size
-    :report(report) => 64 + if report.ack is some(ack) { 18 + ack.held.size.ceil_div(8) } else { 0 }
+    :report(report) => 64 + if report.ack is some(ack) { ack_size(ack) } else { 0 }
   }
 
   u16(frame_overhead + body_size)
 }
 
 pub fn packet_size(packet: Packet) -> u16 { u16(frame_overhead + 8 + packet.payload.size) }
+
+fn ack_size(ack: Ack) -> Int {
+  18 + ack.held.size.ceil_div(8) + if ack.wait is none { 0 } else { 16 }
+}
 
 pub fn encode(message: Message) -> List<u8> {
   var out: List<u8> = [version, kind_of(message).code]
@@ -171,6 +175,9 @@ fn put_ack(edit out: List<u8>, ack: Ack) {
   }
 
   out.extend(bits)
+  wait = ack.wait else return
+  out.put_be64(u64(wait.count))
+  put_time(edit out, wait.deadline)
 }
 
 // A time is signed.
@@ -272,7 +279,16 @@ fn read_report(edit input: Cursor) -> Report {
 }
 
 fn read_ack(edit input: Cursor) -> Ack {
-  Ack { next: read_count(edit input), first: read_count(edit input), held: read_marks(edit input) }
+  Ack {
+    next: read_count(edit input),
+    first: read_count(edit input),
+    held: read_marks(edit input),
+    wait: if input.is_at_end() { none } else { read_wait(edit input) },
+  }
+}
+
+fn read_wait(edit input: Cursor) -> Wait {
+  Wait { count: read_count(edit input), deadline: read_time(edit input) }
 }
 
 fn read_marks(edit input: Cursor) -> Marks {

@@ -39,7 +39,11 @@ test "the largest payload fits in a datagram, and one more byte is refused" {
 
 test "the largest report fits in a datagram, and none is smaller than a probe" (report: Report) {
   held = List.filled_by(4096, at => at % 3 == 0)
-  largest: Body = :report(Report { ..report, ack: Ack { next: 0, first: 1, held } })
+  largest: Body = :report(Report {
+    ..report,
+    ack: Ack { next: 0, first: 1, held, wait: Wait { count: 5000, deadline: 1s } },
+  })
+
   expect decode(encode(frame_of(largest))) == frame_of(largest)
   probe: Body = :report(Report { ..report, ack: none })
   expect datagram_size(probe) <= datagram_size(:report(report)) <= datagram_size(largest)

@@ -142,8 +142,8 @@ def the_relay_says_what_it_has():
     device, _ = join([3])
     for number in 0, 2, 3, 10:
         device.send_packet(number, b"")
-    expected = struct.pack(ACK_FIELDS, 1, 2, 9) + bytes([0b11000000, 0b10000000])
-    poll_until([device], lambda _: device.ack == expected, "the acknowledgment is wrong")
+    expected = struct.pack(ACK_FIELDS, 1, 2, 9) + struct.pack(">HQ", 0b11000000_10000000, 11)
+    poll_until([device], lambda _: device.ack[:-8] == expected, "the acknowledgment is wrong")
 
 
 def a_full_buffer_gives_up_early():
