@@ -169,6 +169,7 @@ fn handle_arrivals(
         Console.print(describe(route, caller.reports.get(route.label.id), now))
       }
 
+      Console.print("packets {session.count}, resent {session.outbox.resent}")
       progress.next_report = now + report_every
     }
 

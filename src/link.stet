@@ -30,8 +30,8 @@ pub type Link {
   start: Start,
   pub readonly routes: List<Route> = [],
   next_report_at: Duration = 0s,
-  paired_with: u64? = none,  // as of the latest tick
-  count: Count = 0,          // how many packets have been numbered
+  paired_with: u64? = none,       // as of the latest tick
+  pub readonly count: Count = 0,  // how many packets have been numbered
   grouper: Grouper = Grouper(),
   pub readonly outbox: Outbox,
   rebuilder: Rebuilder = Rebuilder(),

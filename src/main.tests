@@ -215,6 +215,7 @@ test "programs talk through two callers, and again after the relay restarts" {
       "paired",
       "path 0 up, round trip 0 ms, sending 1000 kbit/s with 0.0% lost, receiving 1000 kbit/s with 0.0% lost",
       "backup 1 up, round trip 0 ms, sending 1000 kbit/s with 0.0% lost, receiving 1000 kbit/s with 0.0% lost",
+      "packets 0, resent 0",
     ]
 
     say("device", "x".repeat(1281))
@@ -393,6 +394,32 @@ test "a backup carries the call until the only path's address appears" {
     wait(10s)
     expect path_states(programs.device, 2) == ["path 0 up", "backup 1 up"]
     expect programs.device.stdout().count("joined") == 1
+  })
+}
+
+fn packets_line(caller: HostProcess) -> Text? {
+  copy caller.stdout().lines().last_where(line => line.starts_with("packets "))
+}
+
+test "the report counts a session's numbers, and the sendings that weren't a packet's first" {
+  (option, is_resending) = each(("", true), ("--resend-for 1m", true), ("--resend-for 0s", false))
+  with_call("--path 127.0.0.2 --report-every 100ms {option}", programs => {
+    say("device", "x".repeat(1281))
+    Modems.set_missing("127.0.0.2", true)
+    for text in ["a", "b"] { say("device", text) }
+    wait(1.1s)
+    say("device", "c")  // The path is down by now, so this isn't sent yet.
+    Modems.set_missing("127.0.0.2", false)
+    wait(2s)
+    expect hear_all("partner").join("") == if is_resending { "abc" } else { "" }
+    expect packets_line(programs.device) == "packets 4, resent {if is_resending { 2 } else { 0 }}"
+
+    // What's still kept ends with its session.
+    stop(programs.relay)
+    say("device", "d")
+    _ = start_relay()
+    wait(3s)
+    expect packets_line(programs.device) == "packets 0, resent 0" and hear_all("partner") == []
   })
 }
 
