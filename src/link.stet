@@ -319,20 +319,23 @@ fn Link.send_kept(edit self, at: Int, now: Duration, edit out: List<Outgoing>) -
 }
 
 fn Link.is_due(self, kept: Kept, now: Duration) -> Bool {
-  outlook: Outlook = if kept.last_sending is some(last) { @outlook(last, now) } else { :lost }
+  outlook = @outlook(kept, now)
   if outlook is :on_its_way { return false }
-  best =
-    @routes[paths.choose(@routes, @start, wire.packet_size(kept.packet), now) else return false]
+  at = paths.choose(@routes, @start, wire.packet_size(kept.packet), now) else return false
+  best = @routes[at]
 
-  // On the same path, a copy of a late packet would only queue behind it or be lost with it.
-  if outlook is :late and kept.last_sending?.path == best.label.id { return false }
+  // On the same path, a copy of one that may yet come would queue behind it or be lost with it.
+  if outlook is not :lost and kept.last_sending?.path == best.label.id { return false }
+  if outlook is :too_slow and best.meter.is_crowded(now) { return false }
   if kept.deadline is some(deadline) and best.meter.would_miss(deadline, now) { return false }
   not best.meter.is_swamped()
 }
 
-fn Link.outlook(self, sending: Sending, now: Duration) -> Outlook {
-  route = @route(sending.path) else panic("no path is ever removed")
-  route.meter.outlook(sending.trip, @outbox.acked_at else return :on_its_way, now)
+// A packet that hasn't been sent yet counts as lost.
+fn Link.outlook(self, kept: Kept, now: Duration) -> Outlook {
+  last = kept.last_sending else return :lost
+  route = @route(last.path) else panic("no path is ever removed")
+  route.meter.outlook(last.trip, @outbox.acked_at else return :on_its_way, kept.deadline, now)
 }
 
 // After an outage the far end may have a backlog too, which it can't send until it gets a report.

@@ -62,7 +62,11 @@ fn Sample.transit(self) -> Duration { @receipt.arrived_at - @sent.at }
 // A datagram that has been sent, and when it should arrive by the far end's clock.
 pub data Trip { serial: u64, sent_at: Duration, due_at: Duration }
 
-pub type Outlook = on_its_way | late | lost
+pub type Outlook =
+  | on_its_way
+  | too_slow  // It isn't due until the far end has stopped waiting.
+  | late      // It should have come, but nothing shows that it's lost.
+  | lost
 
 pub type Meter {
   pub readonly estimate: Estimate = Estimate {},
@@ -151,18 +155,22 @@ pub fn Meter.send(edit self, size: u16, now: Duration, is_probe: Bool = false) -
   @last_serial
 }
 
-// Whether a datagram that's sent now would come after the far end has stopped waiting. That's known
-// only roughly: it's at `deadline` by that end's clock, or up to a report's interval before.
+// A report gives one deadline for all the waits that began since the last, so most end before it.
+fn likely_end(deadline: Duration) -> Duration { deadline - report_interval / 2 }
+
+// Whether a datagram that's sent now would miss a deadline that the far end has reported.
 pub fn Meter.would_miss(self, deadline: Duration, now: Duration) -> Bool {
   var arrival = now + (@samples.last() else return false).transit()
 
   // Unless the path is full, it may be much quicker than its estimate, and have no queue at all.
-  is_full = @was_full_within(full_for, now)
-  if is_full { arrival = max(arrival, @busy_until + @base_transit) }
+  if @was_full_within(full_for, now) { arrival = max(arrival, @busy_until + @base_transit) }
 
   // Where it may push out another datagram, it needs a better than even chance.
-  is_crowded = is_full or @estimate.loss >= heavy_loss
-  arrival > if is_crowded { deadline - report_interval / 2 } else { deadline }
+  arrival > if @is_crowded(now) { likely_end(deadline) } else { deadline }
+}
+
+pub fn Meter.is_crowded(self, now: Duration) -> Bool {
+  @was_full_within(full_for, now) or @estimate.loss >= heavy_loss
 }
 
 // Whether queues have taken this path halfway to the longest round trip. It then keeps going down,
@@ -181,16 +189,25 @@ pub fn Meter.latest_trip(self, now: Duration) -> Trip {
 }
 
 // What has become of a datagram that hadn't arrived at `missing_at`, by the far end's clock.
-pub fn Meter.outlook(self, trip: Trip, missing_at: Duration, now: Duration) -> Outlook {
+pub fn Meter.outlook(
+  self,
+  trip: Trip,
+  missing_at: Duration,
+  deadline: Duration?,
+  now: Duration,
+) -> Outlook {
   if not @is_up(now) { return :lost }
   latest = @samples.last() else panic("a path that's up has been measured")
   if latest.sent.serial > trip.serial or trip.sent_at < @up_since {
     due_at = min(trip.due_at, trip.sent_at + latest.transit())
-    if missing_at > due_at + reorder_allowance { :lost } else { :on_its_way }
+    if missing_at > due_at + reorder_allowance { return :lost }
   } else {
     due_at = max(trip.due_at, trip.sent_at + @recent_transit)  // The path may have become slower.
-    if missing_at > due_at + late_allowance { :late } else { :on_its_way }
+    if missing_at > due_at + late_allowance { return :late }
+    if deadline is some(time) and due_at > likely_end(time) { return :too_slow }
   }
+
+  :on_its_way
 }
 
 // Notes that a new frame has come on this path. Reports queue with the data, so a burst can hold

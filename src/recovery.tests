@@ -207,3 +207,13 @@ test "few copies are sent on paths so full both ways that they keep going down" 
   rig.stream(both, 350, 20s)
   expect rig.sides[device].resent() <= 7000 / 100
 }
+
+test "packets in a long queue are sent again when a modem that's back overtakes them" {
+  var rig = Rig(team_paths(), Settings { packet_size: 1200, seed: each(0..4) })
+  rig.stream([device], 150, 3s)
+  rig.sides[device].down[0].line.quality.loss = 1.0
+  rig.stream([device], 150, 1.6s)
+  rig.sides[device].down[0].line.quality.loss = 0.0
+  rig.stream([device], 150, 2s)
+  expect rig.lost_from(device) == []
+}
