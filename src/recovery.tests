@@ -217,3 +217,52 @@ test "packets in a long queue are sent again when a modem that's back overtakes 
   rig.stream([device], 150, 2s)
   expect rig.lost_from(device) == []
 }
+
+fn lossy_call(is_replayed: Bool) -> Rig {
+  var rig = Rig([Quality { loss: 0.2, burst: 2.0 }, Quality { delay: 40ms, loss: 0.2, burst: 2.0 }])
+  for _ in 0..100 {
+    if is_replayed { rig.replay() }
+    rig.stream(both, 100, 30ms)
+  }
+
+  rig
+}
+
+test "someone who replays every datagram causes no extra copies" {
+  (alone, replayed) = (lossy_call(false).sides[device], lossy_call(true).sides[device])
+  expect 0 < alone.resent() == replayed.resent()
+  for path in 0..2 {
+    expect alone.up[path].data_sent_at == replayed.up[path].data_sent_at
+    expect alone.down[path].data_sent_at == replayed.down[path].data_sent_at
+  }
+}
+
+test "a path's reported loss counts the frames whose packets were recovered" {
+  var rig = Rig([Quality {}], Settings { max_wait: 2s })
+  rig.sides[device].up[0].line.quality.loss = 0.2
+  rig.stream([device], 500, 4s)
+  expect 170 <= rig.sides[device].link().routes[0].meter.estimate.loss <= 230
+  expect rig.lost_from(device) == []
+}
+
+data Rough { delay_ms: Int, percent_lost: Int, jitter_ms: Int }
+  where 1 <= delay_ms <= 400 and 0 <= percent_lost <= 30 and 0 <= jitter_ms <= 100
+
+type RoughPaths = List<Rough> where 1 <= it.size <= 8
+
+test "with time enough, paths that lose, repeat and reorder cost no packets" (
+  paths: RoughPaths,
+  seed: u8,
+) {
+  set_time_limit(120s)
+  qualities = paths.map(path => Quality {
+    delay: path.delay_ms * 1ms,
+    loss: F64(path.percent_lost) / 100.0,
+    jitter_ms: path.jitter_ms,
+    repeats: 0.1,
+  })
+
+  var rig = Rig(qualities, Settings { max_wait: 20s, resend_for: 20s, seed })
+  rig.stream(both, 50, 1s)
+  for side in both { expect rig.lost_from(side) == [] }
+}

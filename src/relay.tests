@@ -405,6 +405,15 @@ test "a call carries on when a modem's address changes" {
   expect world.phones[0].heard() == ["a"]
 }
 
+test "what was sent to a modem's old address is sent again to its new one" {
+  var world = World(stranger_ports: each(0, 1))
+  world.phones[0].port = 1
+  world.talk(1s, "a")
+  world.run(1s)
+  expect world.phones[0].heard() == List.filled(50, "a")
+  expect world.stranger.received.count(bytes => is_data(bytes)) == 0
+}
+
 test "a stranger whose copies come first is sent nothing, and can't divert a path that works" {
   var world = World()
   world.stranger = Stranger { ports: each(1, 5), passes_reports_on: each(true, false) }

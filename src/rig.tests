@@ -29,6 +29,7 @@ pub data Lane {
   data_sent_at: List<Duration> = [],  // when it was given each packet, gap or parity
   loses_parity: Bool = false,
   doomed: List<Int> = [],  // One sending of a packet is lost for each time that it's listed.
+  recording: List<List<u8>>? = none,  // all that it has delivered, if someone is listening
 }
 
 fn body_in(datagram: [u8]) -> Body? {
@@ -46,6 +47,12 @@ fn Lane.send(edit self, datagram: List<u8>, now: Duration) {
   }
 
   @line.send(datagram, datagram.size, now)
+}
+
+fn Lane.receive(edit self, now: Duration) -> List<u8>? {
+  datagram = try @line.receive(now)
+  if edit @recording is some(recording) { recording.push(datagram) }
+  datagram
 }
 
 pub data Party {
@@ -106,7 +113,7 @@ fn lanes(qualities: [Quality], seed: Int) -> List<Lane> {
   List.filled_by(qualities.size, at => Lane { line: line.new(qualities[at], seed + at) })
 }
 
-pub fn Rig.relay_clock(self) -> Duration { @now + 1h }
+fn Rig.relay_clock(self) -> Duration { @now + 1h }
 
 pub fn Rig.set_cut(edit self, path: Int, is_cut: Bool) {
   loss = if is_cut { 1.0 } else { 0.0 }
@@ -150,11 +157,11 @@ pub fn Rig.run(edit self, length: Duration) {
       var effects = Effects {}
       edit party = @sides[side]
       for path in 0..party.up.size {
-        while party.up[path].line.receive(@now) is some(bytes) {
+        while party.up[path].receive(@now) is some(bytes) {
           @relay.receive((side, path), bytes, clock, edit out)
         }
 
-        while party.down[path].line.receive(@now) is some(bytes) {
+        while party.down[path].receive(@now) is some(bytes) {
           party.caller.receive(bytes, @now, edit effects)
         }
       }
@@ -166,6 +173,26 @@ pub fn Rig.run(edit self, length: Duration) {
     if is_tick { @relay.tick(clock, edit out) }
     for each in out { @sides[each.to.0].down[each.to.1].send(each.bytes, @now) }
   }
+}
+
+// Plays what has been recorded on the device's paths to both their ends, and goes on recording.
+pub fn Rig.replay(edit self) {
+  clock = @relay_clock()
+  var out = List<Datagram<(Int, Int)>>(), effects = Effects {}
+  edit party = @sides[device]
+  for path in 0..party.up.size {
+    if party.up[path].recording is none { party.up[path].recording = [] }
+    if party.down[path].recording is none { party.down[path].recording = [] }
+    for bytes in party.up[path].recording else [] {
+      @relay.receive((device, path), bytes, clock, edit out)
+    }
+
+    for bytes in party.down[path].recording else [] {
+      party.caller.receive(bytes, @now, edit effects)
+    }
+  }
+
+  expect out.is_empty() and effects == Effects {}
 }
 
 fn Rig.apply(edit self, side: Int, effects: Effects) {
