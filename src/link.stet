@@ -37,10 +37,15 @@ pub type Link {
   rebuilder: Rebuilder = Rebuilder(),
   pub readonly reorder: Reorder,
   pub readonly sent: ProofOnly<History> = proof_only(History { count: 0, payloads: SpecMap() }),
+  numbered_at: ProofOnly<SpecMap<Int, Duration>> = proof_only(SpecMap()),
 }
   claim @sent.count == @count and @grouper.is_true_to(@sent)
   claim every number: Int {
     if @sent.payloads.has(number) { number < @count }
+  }
+
+  claim every each in @outbox.kept {
+    @sent.has(each.packet) and @numbered_at.get(each.packet.number) == each.numbered_at
   }
 
   // No method reuses a number, in either direction, or begins the session again.
@@ -57,6 +62,7 @@ pub fn Link.new(
   now: Duration,
 ) -> Link {
   claim result.reorder.max_wait == max_wait and result.reorder.next == 0
+  claim result.outbox.resend_for == resend_for and result.outbox.kept.is_empty()
   claim result.start.at == now and result.start.knows_every_path == (end is :caller)
   claim result.sent.count == 0 and every far: History {
     if far.count >= 0 { result.has_heard_only(far) }
@@ -138,7 +144,9 @@ pub fn Link.receive(edit self, take frame: Frame, datagram: [u8], now: Duration)
         @reorder.has_had(packet.number) and Rebuilder.add_packet(packet: packet) called
       :item(:gap(gap)) => @reorder.has_had(gap.first)
       :parity(parity) => Rebuilder.add_parity(parity: parity) called
-      :report(_) => true
+      :report(report) => if report.ack is some(ack) {
+        Outbox.acknowledge(ack: ack, written_at: report.written_at) called
+      }
     }
   }
 
@@ -276,6 +284,12 @@ pub fn Link.send(edit self, take item: Item, now: Duration, edit out: List<Outgo
     any Grouper.add(_, packet, _) returned _ { packet.number == old @sent.count }
   }
 
+  claim if succeeds and (old item) is :packet(_) and @outbox.resend_for > 0s {
+    any each in @outbox.kept {
+      each.packet.number == old @sent.count and each.numbered_at == now
+    }
+  }
+
   claim after Grouper.add returned some(parity) { Link.send_data(body: :parity(parity)) called }
 
   first = @count
@@ -292,6 +306,7 @@ pub fn Link.send(edit self, take item: Item, now: Duration, edit out: List<Outgo
     :gap(_) => _ = @send_data(:item(:gap(Gap { first, last: first + span })), now, edit out)
     :packet(original) => {
       packet = Packet { number: first, payload: take original.payload }
+      @numbered_at = proof_only(@numbered_at.with_entry(first, now))
       sending = @send_data(:item(:packet(packet)), now, edit out)
       @outbox.keep(packet, sending, now)
       if @grouper.add(packet, now) is some(parity) {
@@ -319,8 +334,10 @@ fn Link.send_kept(edit self, at: Int, now: Duration, edit out: List<Outgoing>) -
 }
 
 fn Link.is_due(self, kept: Kept, now: Duration) -> Bool {
+  claim if result { now - kept.numbered_at < @outbox.resend_for }
+
   outlook = @outlook(kept, now)
-  if outlook is :on_its_way { return false }
+  if outlook is :on_its_way or @outbox.is_too_old(kept, now) { return false }
   at = paths.choose(@routes, @start, wire.packet_size(kept.packet), now) else return false
   best = @routes[at]
 
@@ -348,9 +365,17 @@ fn Link.answer_returns(edit self, now: Duration, edit out: List<Outgoing>) {
   }
 }
 
+// A packet may go at the moment when it's numbered, or else while it's kept and is young enough.
+spec fn Link.may_send(self, body: Body, now: Duration) -> Bool {
+  :item(:packet(packet)) = body else return true
+  time = @numbered_at.get(packet.number) else return false
+  time == now and packet.number == @count - 1
+    or now - time < @outbox.resend_for and @outbox.holds(packet, time)
+}
+
 // Returns none if no path may carry it.
 fn Link.send_data(edit self, take body: Body, now: Duration, edit out: List<Outgoing>) -> Sending? {
-  proved require body.is_true_to(@sent)
+  proved require body.is_true_to(@sent) and @may_send(body, now)
   spec size = wire.datagram_size(old body)
 
   // It's sent once, by the chosen path, if there is one.
@@ -469,6 +494,7 @@ fn Link.transmit(
   require 0 <= at < @routes.size
   proved require body is :report(_) or may_carry_data(@routes, @routes[at], @start, now)
   proved require body.is_true_to(@sent)
+  proved require @may_send(body, now)
 
   edit route = @routes[at]
   serial = route.meter.send(wire.datagram_size(body), now, is_probe)

@@ -3,7 +3,7 @@
 // A time is the Duration since the program started.
 import sorted { SortedMap }
 import ./ack { Ack, Wait, window }
-import ./stream { Count, Gap, Item }
+import ./stream { Count, Gap, Item, Number }
 
 // With more than this waiting, the oldest gap is declared early.
 pub const max_held = 4096
@@ -177,6 +177,16 @@ pub fn Reorder.expect_count(edit self, count: Count, now: Duration) {
 }
 
 pub fn Reorder.ack(self) -> Ack {
+  // No packet that's still wanted is acknowledged, and of the sender's latest 4,096, all others
+  // are.
+  claim every number: Number {
+    if result.covers(number) { @has_had(number) }
+  }
+
+  claim every number: Number {
+    if @has_had(number) and @is_within(number + 4096) { result.covers(number) }
+  }
+
   wait = copy @waits.last()
   (some(oldest), some(newest)) = (@held.first()?.key, @held.last()?.key)
     else return Ack { next: @next, first: @next, held: [], wait }
