@@ -91,8 +91,6 @@ fn Outbox.note_wait(edit self, wait: Wait) {
   claim @has_packets_of(old self)
 
   for at in 0..@kept.size {
-    invariant @has_packets_of(old self)
-
     edit each = @kept[at]
     if each.deadline is none and each.packet.number < wait.count { each.deadline = wait.deadline }
   }
