@@ -9,7 +9,7 @@
 
 ## Rules that must always hold
 1. I get my partner's packets in the order they were sent, byte for byte, and none of them twice,
-   however often it was sent.
+   however often they were sent.
 2. Once we've been paired, each packet given to my partner's `call` is handed to my program or
    declared in a gap, and I never wait for one past the bound. If a restart loses it, I get a `break`
    when we're paired again.
@@ -59,11 +59,13 @@
 - Each hop sends its own lost packets again, for as long as they're wanted and young enough. The relay
   counts a packet's age from when it passed it on.
 - A packet that's only late is sent again only if another path is then the best, since on its own path
-  a copy would queue behind it.
+  a copy would queue behind it. One that's overtaken on its path and is over 40 ms late counts as lost,
+  so a path that reorders by more than that causes needless copies.
 - The 4,096 latest packets are those with the latest numbers, so ones that became gaps count too.
 - A gap or a parity is never sent again. If a gap is lost, the receiver declares it after its wait.
-- A sender isn't slowed down, and a new packet never waits for a copy to find room. Copies wait while
-  the paths are overfull, and what the paths can't carry is lost.
+- A sender isn't slowed down, and a new packet never waits for a copy to find room. A kept packet is held
+  back if it would come after the receiver's wait, or while queues add over 2.5 s to the best path's
+  round trip. What the paths can't carry is lost.
 - A packet that was kept through an outage doesn't count as `resent` when it's first sent.
 - A path carries data from its first answer. It's down after a second without another, or if its
   round trip is over 5 s, and stays down until it answers again. Each end judges for itself.
@@ -91,11 +93,12 @@
 - A path's speed is taken to be 1,000 kbit/s until traffic shows otherwise. A slower path that
   hasn't been full for ten seconds is tried again, a packet at a time. Its estimate rises only as it
   delivers more, so the speed that's reported for a lightly used path can be well below its real one.
-- A slow line may cost some packets in a session's first traffic, before its speed is known: up to
-  about 30, beside two modems, on a line of 128 kbit/s or less.
+- A slow line is given too much of a session's first traffic, before its speed is known. Those packets
+  are sent again by another path, if one has room in time.
 - Parity adds a quarter to steady traffic. A short group is closed after 50 ms, so a lone packet is
   in effect sent twice, and a `--max-wait` under 60 ms can give up on one that parity would rebuild.
-- Reports cost each path, even an idle backup, about 1.4 KB a second each way.
+- Reports cost each path, even an idle backup, about 1.5 KB a second each way, and up to 7 KB while
+  thousands of packets wait behind a missing one.
 - `call` drops a packet of over 1,280 bytes, and the part of a burst that overflows its `--listen`
   socket. It says so in its log, and in a session they take numbers and are declared as a gap. That
   socket holds about 900 full packets, or fewer if Linux's `net.core.rmem_max` is under 1 MiB.

@@ -87,7 +87,7 @@ is down, or if that acknowledgment was written:
 - over 40 ms after the packet was due, and its path has since delivered a higher serial or been down
 - over 140 ms after it was due, and another path is now the best.
 
-So is a packet that isn't due until the wait is over, if another path is the best and has room.
+It also does if the packet isn't due until the wait is over, and another path is the best and has room.
 The sender holds back a packet that would arrive after the receiver has stopped waiting, and all of them
 while queues add over 2.5 s to the best path's round trip. When a path is back from a silence, an extra
 report goes ahead of the kept packets, since the far end needs one before it can send its own.

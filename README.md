@@ -3,8 +3,9 @@
 A UDP relay for a field device whose links are each too weak to use alone. The device calls the
 relay over all of them, and is paired with a partner at the office. Each path's delay, loss and
 speed are measured, each packet goes by the path that should deliver it soonest, and a parity packet
-after every four can rebuild one loss. The other side gets the packets in order and at most once,
-and is told of any gap after a bounded wait. It works the same way in both directions.
+after every four can rebuild one loss. Other lost packets are sent again. The other side gets the
+packets in order and at most once, and is told of any gap after a bounded wait. It works the same way
+in both directions.
 
 The program has two commands. `serve` is the relay. `call` runs on the device and at the office, and
 carries the packets of any program that speaks plain UDP. To write a caller of your own, see
@@ -40,6 +41,8 @@ comes out at 5001:
   system counts them, as Linux does. The count is exact, but **that gap's place is approximate**. It
   comes ahead of the packets that `call` has yet to read, so it can be about 1,000 early, or 10 ms late.
 - `--max-wait`, on either command, is how long it waits for a missing packet (500ms).
+- `--resend-for`, on either command, is how long it may still send a packet, from when it numbered it
+  (2s, from 0s to 1m). With 0s it sends each at once or never, but still recovers what's sent to it.
 
 `call` prints `joined`, `paired` and `unpaired` as those happen, and a line such as `gap 36-37` for
 packets that are lost. It prints `break` when it's paired again after the relay or the other side's
@@ -47,6 +50,36 @@ packets that are lost. It prints `break` when it's paired again after the relay 
 joined, it prints a report for each path every ten seconds (`--report-every`):
 
     path 0 up, round trip 158 ms, sending 1690 kbit/s with 3.0% lost, receiving 1000 kbit/s with 2.5% lost
+    packets 1500, resent 12
+
+The last line has how many numbers it has given out in this session, and how many times it has sent a
+packet beyond that packet's first sending. A path's loss includes frames whose packets were recovered.
+
+### Choosing `--max-wait` and `--resend-for`
+Each hop recovers its own losses, within the receiver's `--max-wait` and the sender's `--resend-for`.
+So for what the device sends over its modems, those are the relay's wait and the device's age limit.
+
+- **Each try takes up to a round trip and 200 ms.** Go by the slowest path in use, and set `--max-wait`
+  to that times the tries that you want. A longer wait delays nothing unless a packet is missing.
+- **Set `--resend-for` to the longest outage that you want to ride out, plus a round trip and 250 ms,**
+  and to no less than the far end's wait. A change to the backup counts as an outage of one second.
+
+| Round trip | `--max-wait` for one try | for two | `--resend-for` for an outage of 1.5 s |
+|-|-|-|-|
+| 50 ms | 250ms | 500ms | 1.8s |
+| 150 ms | 350ms | 700ms | 1.9s |
+| 600 ms | 800ms | 1.6s | 2.4s |
+
+### What can still be lost
+Each of these is declared as a gap, except that a restart prints `break`:
+- A packet that hasn't got through when the wait ends or it grows too old. That includes one that's
+  found missing just before an outage, since its wait runs on.
+- What the paths have no room for. A copy that would come too late is held back, so an overfull call
+  loses about as much as it would with no copies. A backlog may overflow a path's queue.
+- A packet that isn't among its sender's latest 4,096. That's two seconds of 2,000 a second, but only
+  100 ms of 40,000, so little is recovered at the top speed.
+- A packet that was too large, overflowed `--listen`, or was declared on the first hop.
+- What a session had in flight or kept when it ended.
 
 ### Bursts
 The packets that waited behind a gap, on either hop, are all ready at once. So **`call` hands packets
@@ -66,8 +99,14 @@ The proofs stop at the wire. They're about the frames that one end makes and the
 it's only tested that a frame's bytes read back as that frame.
 
 - **Order.** A sender gives its packets consecutive numbers, and every packet, gap and parity that it
-  sends is true to those. The receiver releases each number at most once and in order, as the packet
-  that was sent with it or as a gap, and no gap hides a packet that it holds.
+  sends is true to those, as is every copy. The receiver releases each number at most once and in order,
+  as the packet that was sent with it or as a gap, and no gap hides a packet that it holds.
+- **Copies.** A packet is sent only at the moment when it's numbered, or while it's kept and is younger
+  than the session's limit. A session begins with none kept. Each new acknowledgment drops just the
+  packets that it covers, and a repeated or older one changes nothing that's kept. A receiver
+  acknowledges no packet that it still wants, and all the others among the sender's latest 4,096. That a
+  lost packet is in fact sent again, that few others are, that replays and overfull paths cause no
+  waste, that a session is given `--resend-for`, and the `packets` line are only tested.
 - **Both hops.** While both sessions last, the relay shifts every number by the same amount, so each
   packet and gap keeps its place. It passes them to the pair's other side, and changes no other
   pair's session in doing so. A caller hands on all that its session releases, in order.
@@ -88,8 +127,8 @@ it's only tested that a frame's bytes read back as that frame.
   rebuilt packet is the one that was sent with its number, byte for byte. A parity that finds one
   wanted packet missing rebuilds it. One that finds more is kept if there's room, and is used when a
   packet leaves it one short. That a group has four packets is only tested.
-- **Paths.** A backup is given packets, gaps or parity only while every other known path is down: it
-  hasn't answered for a second, or never has, five seconds into the session. That second can stretch
+- **Paths.** A backup is given packets, copies, gaps or parity only while every other known path is down:
+  it hasn't answered for a second, or never has, five seconds into the session. That second can stretch
   to five while data is arriving on the path, but never to more than a second after the data stops.
   The relay also leaves a backup alone for the first 2.5 s. A receipt for a frame that's still
   remembered keeps its path up for at least 980 ms, and any other doesn't count. Of the paths allowed,
@@ -105,7 +144,7 @@ it's only tested that a frame's bytes read back as that frame.
   path's datagrams only if they come from the relay's address. That a path which is up has a home is
   only tested. Rule 6 in NOTES.md says whom this can't keep out.
 - **Memory.** After a release a session holds at most 4,096 packets for order. It keeps at most 4,096
-  parities, and for each path 65,536 unanswered frames and as many probes.
+  to send again and 4,096 parities, and for each path 65,536 unanswered frames and as many probes.
 - **Crashes.** No input makes this program's own code overflow or index out of range, short of
   counting to 2^64. A few stated assumptions, such as that each ticket has a seat, are checked as it
   runs, and would stop it if they failed.
@@ -115,10 +154,12 @@ it's only tested that a frame's bytes read back as that frame.
   the refusal of recordings and of other pairs' secrets.
 - Whole calls, on simulated paths that are slow, and that lose, repeat, reorder and go down. These
   include a backup that answers first, a line that's far slower than the modems, bursts, long outages,
-  restarts, addresses that come and go, and a stranger who copies a device's frames.
+  restarts, addresses that come and go, and a stranger who copies a device's frames. Recovery is tried
+  with losses in bursts, a dying modem, a change to the backup, short outages and overfull paths.
 - The built program on real sockets: three weak paths and a backup, 100 pairs at once, a full buffer,
-  bursts, the pace that a slow program needs, missing addresses, a flood of junk and that stranger. It
-  hasn't been tried on real modems.
+  bursts, the largest backlog, the pace that a slow program needs, missing addresses, a flood of junk
+  and that stranger. It hasn't been tried on real modems.
 
 Measured by hand on loopback, one call over eight paths carried 40,000 full packets a second with no
-loss. The relay uses one core, and 3,000 idle callers with one path each took a quarter of it.
+loss. A session that keeps all 4,096 takes about 6 MB more. The relay uses one core, and 3,000 idle
+callers with one path each took a quarter of it.
