@@ -1,11 +1,7 @@
 # Notes
 
 ## Open questions about the spec
-- **Does `--resend-for` limit parity?** No, since parity works as it did. A lone packet's parity has
-  the same bytes, and follows it by 50 ms even with 0s.
-- **Is a datagram that a stranger delivers first a replay?** No. One that has already come causes no
-  copies, however often it's played. But someone who rushes some frames ahead by a quicker route looks
-  just like a path that lost the ones between, and those may be sent again.
+None.
 
 ## Rules that must always hold
 1. I get my partner's packets in the order they were sent, byte for byte, and none of them twice,
@@ -61,6 +57,11 @@
 - A packet that's only late is sent again only if another path is then the best, since on its own path
   a copy would queue behind it. One that's overtaken on its path and is over 40 ms late counts as lost,
   so a path that reorders by more than that causes needless copies.
+- `--resend-for` doesn't limit parity. A lone packet's parity has the same bytes, and follows it by
+  50 ms even with 0s.
+- A replay is a datagram that has already come, and not one that a stranger delivers first. Someone who
+  rushes some frames ahead by a quicker route looks just like a path that lost the ones between, and
+  those may be sent again.
 - The 4,096 latest packets are those with the latest numbers, so ones that became gaps count too.
 - A gap or a parity is never sent again. If a gap is lost, the receiver declares it after its wait.
 - A sender isn't slowed down, and a new packet never waits for a copy to find room. A kept packet is held
