@@ -1,7 +1,12 @@
 # Notes
 
 ## Open questions about the spec
-None.
+- **With `--twice`, what if the sending that survives comes after the receiver's wait?** Rule 2's bound
+  wins, so the packet is declared unless parity or a copy brings it in time. That takes two paths whose
+  delays, with their queues, differ by more than `--max-wait`. README.md says to set it higher.
+- **Does a copy wait until both sendings are known to be lost?** No, since a slow second path would use
+  up the receiver's wait. Copies go by the fate of the sending on the best path. So if only that one is
+  lost, and the other path is over 40 ms slower, there may be a needless copy, which counts in `resent`.
 
 ## Rules that must always hold
 1. I get my partner's packets in the order they were sent, byte for byte, and none of them twice,
@@ -11,7 +16,9 @@ None.
    when we're paired again.
 3. A rebuilt packet is the original, byte for byte, and one loss in a group is rebuilt.
 4. My backup path carries data, copies included, only while all my other paths are down.
-5. Each packet, and each copy, goes by the path that's expected to deliver it soonest.
+5. Each packet, and each copy, goes by the path that's expected to deliver it soonest. If my `call` has
+   `--twice`, each new packet between it and the relay also goes at once by the next soonest that may
+   carry data, if there is one. Nothing else goes by two paths.
 6. Nobody without our secret can join our call or add to it. Nor can they be sent our traffic, except
    for two strangers. One sees a caller's frames, and can also forge the relay's address to it. They
    look just like a modem's network, and can take over a path that's new, down or silent. The other
@@ -23,6 +30,7 @@ None.
    None that it keeps enters a later session.
 10. A packet isn't sent again once its sender knows that it arrived, was rebuilt or was declared, and
     a replayed datagram causes no extra copies.
+11. Losing just one of a packet's two sendings causes no gap, if the other comes within rule 2's bound.
 
 ## Other rules
 - The partner is a caller like the device. Both speak the relay's protocol, and traffic flows both
@@ -68,6 +76,9 @@ None.
   back if it would come after the receiver's wait, or while queues add over 2.5 s to the best path's
   round trip. What the paths can't carry is lost.
 - A packet that was kept through an outage doesn't count as `resent` when it's first sent.
+- With `--twice`, a backup is never the second path beside one that isn't a backup. While all the
+  others are down, two backups each carry every new packet.
+- The second path is used however slow, lossy or full it is, so long as it's up.
 - A path carries data from its first answer. It's down after a second without another, or if its
   round trip is over 5 s, and stays down until it answers again. Each end judges for itself.
 - A path or backup whose address is missing keeps its number and its mark, and counts as one that
