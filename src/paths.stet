@@ -43,40 +43,57 @@ pub spec fn may_carry_data(routes: [Route], route: Route, start: Start, now: Dur
     }
 }
 
-// Returns the position of the path for a datagram of this size.
-pub fn choose(routes: [Route], start: Start, size: u16, now: Duration) -> Int? {
+// Returns the position of the path for a datagram of this size. `taken` is a path that already has
+// it, which isn't chosen again but still keeps the backups idle.
+pub fn choose(
+  routes: [Route],
+  start: Start,
+  size: u16,
+  now: Duration,
+  taken: PathId? = none,
+) -> Int? {
   claim if result is none {
-    every route in routes { not may_carry_data(routes, route, start, now) }
+    every route in routes {
+      route.label.id == taken or not may_carry_data(routes, route, start, now)
+    }
   }
 
   claim if result is some(at) {
-    0 <= at < routes.size and may_carry_data(routes, routes[at], start, now)
+    0 <= at < routes.size
+      and routes[at].label.id != taken
+      and may_carry_data(routes, routes[at], start, now)
   }
 
   claim if result is some(at) {
     every other in routes {
-      if may_carry_data(routes, other, start, now) {
+      if other.label.id != taken and may_carry_data(routes, other, start, now) {
         routes[at].meter.expected_arrival(size, now) <= other.meter.expected_arrival(size, now)
       }
     }
   }
 
   // Waiting for a path that never answers holds up a call for five seconds at most.
-  claim if now - start.at >= 5s and result is none {
+  claim if now - start.at >= 5s and taken is none and result is none {
     every route in routes { not is_working(route, now) }
   }
 
-  best = try routes.find_min_by(route => rank(route, size, now))
-  if not routes[best].meter.is_up(now) { return none }
-  if routes[best].label.is_backup and awaits_main_path(routes, start, now) { none } else { best }
+  best = try routes.find_min_by(route => rank(route, size, now, taken))
+  if not is_available(routes[best], now, taken) { return none }
+  if routes[best].label.is_backup and has_main_path(routes, start, now) { none } else { best }
 }
 
-fn rank(route: Route, size: u16, now: Duration) -> (Bool, Bool, Duration) {
-  (not route.meter.is_up(now), route.label.is_backup, route.meter.expected_arrival(size, now))
+fn rank(route: Route, size: u16, now: Duration, taken: PathId?) -> (Bool, Bool, Duration) {
+  arrival = route.meter.expected_arrival(size, now)
+  (not is_available(route, now, taken), route.label.is_backup, arrival)
 }
 
-// Whether a path that isn't a backup may be about to give its first answer.
-fn awaits_main_path(routes: [Route], start: Start, now: Duration) -> Bool {
+fn is_available(route: Route, now: Duration, taken: PathId?) -> Bool {
+  route.label.id != taken and route.meter.is_up(now)
+}
+
+// Whether a path that isn't a backup is up, or may be about to give its first answer.
+fn has_main_path(routes: [Route], start: Start, now: Duration) -> Bool {
+  if routes.any(route => not route.label.is_backup and route.meter.is_up(now)) { return true }
   age = now - start.at
   if not start.knows_every_path and age < max_round_trip / 2 { return true }
   age < max_round_trip

@@ -23,6 +23,20 @@ expect choose([measured(0, 1ms, is_backup: true), measured(1, 900ms)], long_ago,
 expect choose([unanswered(0), measured(1, 9ms, true), measured(2, 5ms, true)], long_ago, 1000, 1s)
   == 2
 
+test "the second path is the next soonest that's up" {
+  routes = [measured(4, 200ms), measured(2, 20ms), unanswered(1), measured(0, 40ms)]
+  expect choose(routes, long_ago, 1000, 1s, taken: 2) == 3
+  expect choose(routes[..3], long_ago, 1000, 1s, taken: 2) == 0
+  expect choose(routes[1..3], long_ago, 1000, 1s, taken: 2) is none
+  expect choose([measured(0, 20ms), measured(1, 20ms)], long_ago, 1000, 1s, taken: 0) == 1
+}
+
+test "a backup is the second path only beside another backup" {
+  (near, far) = (measured(1, 5ms, is_backup: true), measured(2, 9ms, is_backup: true))
+  expect choose([measured(0, 900ms), near, far], long_ago, 1000, 1s, taken: 0) is none
+  expect choose([unanswered(0), near, far], long_ago, 1000, 1s, taken: 1) == 2
+}
+
 test "a backup waits five seconds for a path that has never answered" {
   routes = [unanswered(0), measured(1, 5ms, is_backup: true)]
   knows_every_path = each(true, false)
