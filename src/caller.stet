@@ -35,6 +35,7 @@ pub type Caller {
   labels: List<Label>,
   max_wait: Duration,
   resend_for: Duration,
+  sends_twice: Bool,
   nonce: u64,  // for the next session
   next_hello_at: Duration = 0s,
   pub readonly link: Link? = none,
@@ -49,6 +50,7 @@ pub fn Caller.new(
   take labels: List<Label>,
   max_wait: Duration,
   resend_for: Duration,
+  sends_twice: Bool = false,
 ) -> Caller {
   Caller {
     pair: pair.name,
@@ -57,6 +59,7 @@ pub fn Caller.new(
     labels,
     max_wait,
     resend_for,
+    sends_twice,
     nonce: wire.random_id(),
   }
 }
@@ -113,7 +116,7 @@ pub fn Caller.receive(edit self, datagram: [u8], now: Duration, edit out: Effect
 
 fn Caller.begin_session(edit self, session: SessionId, now: Duration, edit out: Effects) {
   @end_session(edit out)
-  var link = Link(:caller, @key, session, @max_wait, @resend_for, now)
+  var link = Link(:caller, @key, session, @max_wait, @resend_for, now, @sends_twice)
   for label in @labels { _ = link.add_path(label) }
   @link = link
 

@@ -28,6 +28,7 @@ pub type Link {
   own_key: Key,
   pub readonly far_key: Key,
   start: Start,
+  pub readonly sends_twice: Bool,  // Each new packet goes by two paths.
   pub readonly routes: List<Route> = [],
   next_report_at: Duration = 0s,
   paired_with: u64? = none,       // as of the latest tick
@@ -60,6 +61,7 @@ pub fn Link.new(
   max_wait: Duration,
   resend_for: Duration,
   now: Duration,
+  sends_twice: Bool = false,
 ) -> Link {
   claim result.reorder.max_wait == max_wait and result.reorder.next == 0
   claim result.outbox.resend_for == resend_for and result.outbox.kept.is_empty()
@@ -75,6 +77,7 @@ pub fn Link.new(
     own_key: session_key(pair_key, session, end),
     far_key: session_key(pair_key, session, far_end),
     start: Start { at: now, knows_every_path: end is :caller },
+    sends_twice,
     outbox: Outbox(resend_for),
     reorder: Reorder(max_wait),
   }
@@ -307,13 +310,24 @@ pub fn Link.send(edit self, take item: Item, now: Duration, edit out: List<Outgo
     :packet(original) => {
       packet = Packet { number: first, payload: take original.payload }
       @numbered_at = proof_only(@numbered_at.with_entry(first, now))
-      sending = @send_data(:item(:packet(packet)), now, edit out)
+      sending = @send_new(packet, now, edit out)
       @outbox.keep(packet, sending, now)
       if @grouper.add(packet, now) is some(parity) {
         _ = @send_data(:parity(parity), now, edit out)
       }
     }
   }
+}
+
+// Returns the sending on the best path, whose fate alone decides on copies. To wait for news of a
+// slower second path could use up the far end's wait.
+fn Link.send_new(edit self, packet: Packet, now: Duration, edit out: List<Outgoing>) -> Sending? {
+  best = try @send_data(:item(:packet(packet)), now, edit out)
+  if @sends_twice {
+    _ = @send_data(:item(:packet(packet)), now, edit out, taken: best.path)
+  }
+
+  best
 }
 
 // Sends the kept packets that are due, oldest first.
@@ -373,23 +387,29 @@ spec fn Link.may_send(self, body: Body, now: Duration) -> Bool {
     or now - time < @outbox.resend_for and @outbox.holds(packet, time)
 }
 
-// Returns none if no path may carry it.
-fn Link.send_data(edit self, take body: Body, now: Duration, edit out: List<Outgoing>) -> Sending? {
+// Returns none if no path may carry it, other than the one that it has already `taken`.
+fn Link.send_data(
+  edit self,
+  take body: Body,
+  now: Duration,
+  edit out: List<Outgoing>,
+  taken: PathId? = none,
+) -> Sending? {
   proved require body.is_true_to(@sent) and @may_send(body, now)
   spec size = wire.datagram_size(old body)
 
   // It's sent once, by the chosen path, if there is one.
   claim before Link.transmit(_, at, each, _, _) {
-    paths.choose(old @routes, old @start, size, now) == at and each == old body
+    paths.choose(old @routes, old @start, size, now, taken) == at and each == old body
   }
 
-  claim if paths.choose(old @routes, old @start, size, now) is none {
+  claim if paths.choose(old @routes, old @start, size, now, taken) is none {
     out == old out
   } else {
     last Link.transmit returned frame and out == old out + [frame]
   }
 
-  at = try paths.choose(@routes, @start, wire.datagram_size(body), now)
+  at = try paths.choose(@routes, @start, wire.datagram_size(body), now, taken)
   out.push(@transmit(at, body, now))
   Sending { path: @routes[at].label.id, trip: @routes[at].meter.latest_trip(now) }
 }

@@ -18,6 +18,7 @@ pub data Settings {
   max_wait: Duration = 500ms,
   resend_for: Duration = 2s,
   device_resend_for: Duration? = none,  // if it differs
+  device_sends_twice: Bool = false,
   backups: List<Int> = [],
   packet_size: Int = 200,
   seed: Int = 0,
@@ -27,6 +28,8 @@ pub data Settings {
 pub data Lane {
   line: Line<List<u8>>,
   data_sent_at: List<Duration> = [],  // when it was given each packet, gap or parity
+  packets: List<Int> = [],            // the numbers of those packets
+  parities: List<Int> = [],           // the first number of each parity's group
   loses_parity: Bool = false,
   doomed: List<Int> = [],  // One sending of a packet is lost for each time that it's listed.
   recording: List<List<u8>>? = none,  // all that it has delivered, if someone is listening
@@ -40,6 +43,8 @@ fn body_in(datagram: [u8]) -> Body? {
 fn Lane.send(edit self, datagram: List<u8>, now: Duration) {
   body = body_in(datagram)
   if body is some(:item(_) | :parity(_)) { @data_sent_at.push(now) }
+  if body is some(:item(:packet(packet))) { @packets.push(packet.number) }
+  if body is some(:parity(parity)) { @parities.push(parity.first) }
   if body is some(:parity(_)) and @loses_parity { return }
   if body is some(:item(:packet(packet))) and @doomed.find(packet.number) is some(at) {
     _ = @doomed.remove(at)
@@ -97,8 +102,9 @@ pub fn Rig.new(paths: [Quality], take settings: Settings = Settings {}) -> Rig {
 
     resend_for =
       (if is_device { settings.device_resend_for } else { none }) else settings.resend_for
+    sends_twice = is_device and settings.device_sends_twice
     rig.sides.push(Party {
-      caller: Caller(pair, side, labels, settings.max_wait, resend_for),
+      caller: Caller(pair, side, labels, settings.max_wait, resend_for, sends_twice),
       up: lanes(qualities, settings.seed * 16),
       down: lanes(qualities, settings.seed * 16 + 8),
     })
