@@ -27,9 +27,14 @@ session survives an outage, and is replaced after the relay restarts.
 The caller signs frames with the key HMAC(secret, "caller" + ticket + nonce), and the relay with
 HMAC(secret, "relay" + ticket + nonce).
 
-A frame begins with the ticket (8), the nonce (8), the path's number (1, below 8), flag: is a backup,
+A frame begins with the ticket (8), the nonce (8), the path's number (1, below 8), options (1)
 and a serial (8). Each end counts serials from 1 on each path. A path's first frame adds it to the
-session, and settles whether it's a backup.
+session. The options are the sum of those that apply:
+
+| Option | Meaning | Settled by |
+|-|-|-|
+| 1 | the path is a backup | the path's first frame |
+| 2 | both ends send each new packet by two paths | the session's first frame |
 
 | Kind | Further fields |
 |-|-|
@@ -78,6 +83,11 @@ for 200 ms, since its reports may be queued behind them.
 A backup carries packets, gaps and parity only while no other path is up. In a session's first 5 s it
 also waits for the other paths' first answers, and in the first 2.5 s the relay doesn't use one.
 
+## Sending twice
+With option 2, a new packet goes at once by the best path and by the next best that may carry data, if
+there is one. The two are ordinary packet frames with the same number. A gap, a parity, a copy and a
+packet that was kept through an outage each go by one path.
+
 ## Sending again
 A copy is an ordinary packet frame, with the packet's number and a new serial. Nobody asks for one.
 A sender keeps each packet until it's acknowledged, is too old, or isn't among the latest 4,096
@@ -88,6 +98,8 @@ is down, or if that acknowledgment was written:
 - over 140 ms after it was due, and another path is now the best.
 
 It also does if the packet isn't due until the wait is over, and another path is the best and has room.
+A packet that went by two paths is judged as if it had gone only by the better one.
+
 The sender holds back a packet that would arrive after the receiver has stopped waiting, and all of them
 while queues add over 2.5 s to the best path's round trip. When a path is back from a silence, an extra
 report goes ahead of the kept packets, since the far end needs one before it can send its own.

@@ -518,6 +518,6 @@ fn Link.transmit(
 
   edit route = @routes[at]
   serial = route.meter.send(wire.datagram_size(body), now, is_probe)
-  frame = Frame { session: @session, path: route.label, serial, body }
+  frame = Frame { session: @session, path: route.label, sends_twice: @sends_twice, serial, body }
   Outgoing { path: route.label.id, bytes: @own_key.sign(wire.encode(:frame(frame))) }
 }

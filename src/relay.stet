@@ -139,7 +139,8 @@ fn Relay.receive_frame(
 
   id = copy (@tickets.get(frame.session.ticket) else return)
   if frame.session.ticket == @seat(id).offer {
-    link = Link(:relay, @seat(id).key, frame.session, @max_wait, @resend_for, now)
+    link =
+      Link(:relay, @seat(id).key, frame.session, @max_wait, @resend_for, now, frame.sends_twice)
     if not link.is_authentic(datagram) { return }
     @begin_call(id, link, now, edit out)
   }

@@ -35,7 +35,15 @@ pub data Report {
 }
 
 pub type Body = item(Item) | parity(Parity) | report(Report)
-pub data Frame { session: SessionId, path: Label, serial: Serial, body: Body }
+
+pub data Frame {
+  session: SessionId,
+  path: Label,
+  sends_twice: Bool = false,  // Every frame says, since any may be the first to reach the relay.
+  serial: Serial,
+  body: Body,
+}
+
 pub type Message = hello(Hello) | welcome(SessionId) | frame(Frame)
 
 // How many packets this shows to have been sent.
@@ -87,6 +95,10 @@ fn kind_of(message: Message) -> Kind {
 
 const frame_overhead = 28 + signing.tag_size
 
+// These share a byte of a frame's header.
+const backup_bit: u8 = 1
+const twice_bit: u8 = 2
+
 // The size of the signed datagram that would carry this.
 pub fn datagram_size(body: Body) -> u16 {
   body_size = match body {
@@ -128,7 +140,10 @@ fn put_hello(edit out: List<u8>, hello: Hello) {
 fn put_frame(edit out: List<u8>, frame: Frame) {
   put_session(edit out, frame.session)
   out.push(frame.path.id)
-  put_flag(edit out, frame.path.is_backup)
+  var options: u8 = 0
+  if frame.path.is_backup { options |= backup_bit }
+  if frame.sends_twice { options |= twice_bit }
+  out.push(options)
   out.put_be64(frame.serial)
   match frame.body {
     :item(:packet(packet)) => {
@@ -234,9 +249,12 @@ fn read_frame(
 ) -> Message {
   session = read_session(edit input)
   id = PathId.of(input.u8()) else fail Malformed {}
-  path = Label { id, is_backup: read_flag(edit input) }
+  options = input.u8()
+  if options & ~(backup_bit | twice_bit) != 0 { fail Malformed {} }
+  path = Label { id, is_backup: options & backup_bit != 0 }
+  sends_twice = options & twice_bit != 0
   serial = Serial.of(input.be64()) else fail Malformed {}
-  :frame(Frame { session, path, serial, body: read_body(edit input) })
+  :frame(Frame { session, path, sends_twice, serial, body: read_body(edit input) })
 }
 
 fn read_packet(edit input: Cursor) -> Packet {

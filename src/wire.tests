@@ -26,6 +26,19 @@ fn frame_of(body: Body) -> Message {
   :frame(Frame { session: no_session, path: Label { id: 7 }, serial: 1, body })
 }
 
+test "a frame's options have a bit for a backup, a bit for sending twice, and no others" {
+  options = u8(each(0..256))
+  var bytes = encode(frame_of(:item(:gap(Gap { first: 0, last: 0 }))))
+  bytes[19] = options
+  if options < 4 {
+    expect decode(bytes) is some(:frame(frame))
+      and frame.path.is_backup == (options is 1 | 3)
+      and frame.sends_twice == (options is 2 | 3)
+  } else {
+    expect decode(bytes) is none
+  }
+}
+
 test "the largest payload fits in a datagram, and one more byte is refused" {
   payload = List.filled(stream.max_payload_size, u8(1))
   body: Body = each(
