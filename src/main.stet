@@ -42,6 +42,7 @@ data CallOptions {
   deliver: settings.Peer,        // where your program gets the other side's
   max_wait: MaxWait = 500ms,     // how long to wait for a missing packet
   resend_for: ResendFor = 2s,    // how long a lost packet may still be sent
+  twice: Bool,                   // send each packet by two paths at once, to the relay and back
   report_every: Interval = 10s,  // how often to print each path's report
 } where 1 <= path.size + backup.size <= paths.max_paths, "give from 1 to 8 paths"
 
@@ -88,7 +89,8 @@ fn run_caller(options: CallOptions) -> u8 {
   }
 
   Console.line("listening on {options.listen}")
-  var caller = Caller(pair, options.side, labels, options.max_wait, options.resend_for)
+  var caller =
+    Caller(pair, options.side, labels, options.max_wait, options.resend_for, options.twice)
   until_stopped(() => call.run(sockets, edit modems, edit caller, options.report_every))
 }
 

@@ -423,6 +423,24 @@ test "the report counts a session's numbers, and the sendings that weren't a pac
   })
 }
 
+// How many packets a caller has sent from these addresses since the last look.
+fn packets_sent(addresses: [Str]) -> Int {
+  addresses.sum(
+    address => Modems.take_sent(address).count(
+      datagram => message_in(datagram) is some(:frame(frame)) and frame.body is :item(:packet(_))
+    )
+  )
+}
+
+test "a packet goes by two paths only with --twice, and that isn't counted as resent" {
+  (option, times) = each(("", 1), ("--twice", 2), ("--twice --resend-for 0s", 2))
+  with_call("--path 127.0.0.2 --path 127.0.0.3 --report-every 100ms {option}", programs => {
+    expect_call_carries(100)
+    expect packets_sent(["127.0.0.2", "127.0.0.3"]) == 100 * times
+    expect packets_line(programs.device) == "packets 100, resent 0"
+  })
+}
+
 const modem_addresses: List<Text> = ["127.0.0.10", "127.0.0.11", "127.0.0.12"]
 
 type ModemIndex = Int where 0 <= it < 3

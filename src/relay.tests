@@ -43,9 +43,10 @@ fn pair(number: Int) -> Pair {
 
 fn new_relay() -> Relay<Place> { Relay<Place>([pair(0), pair(1), pair(2)], 500ms, 2s) }
 
-fn new_caller(phone: Int, has_backup: Bool = false) -> Caller {
+fn new_caller(phone: Int, has_backup: Bool = false, sends_twice: Bool = false) -> Caller {
   labels: List<Label> = [Label { id: 0 }, Label { id: 1, is_backup: has_backup }]
-  Caller(pair(phone / 2), if phone % 2 == 0 { :device } else { :partner }, labels, 500ms, 2s)
+  side: Side = if phone % 2 == 0 { :device } else { :partner }
+  Caller(pair(phone / 2), side, labels, 500ms, 2s, sends_twice)
 }
 
 fn Phone.new(at: Int, qualities: [Quality; 2], has_backup: Bool = false) -> Phone {
@@ -196,6 +197,79 @@ test "several pairs talk at once over rough paths, and each hears only its own, 
     expect heard.size == 150 and heard.count(text => text == "?") < 20
     for number, text in heard { expect text == "?" or text == "{at ^ 1}:{number}" }
   }
+}
+
+// Every phone has paths of 20 and 40 ms, and only the first sends twice.
+fn World.with_twice(phones: Int) -> World {
+  var world = World { relay: new_relay() }
+  for at in 0..phones {
+    world.phones.push(Phone(at, [Quality {}, Quality { delay: 40ms }]))
+  }
+
+  world.phones[0].caller = new_caller(0, sends_twice: true)
+  world
+}
+
+// The paths by which a packet with this text has left the phone or reached it.
+fn Phone.paths_taken(self, text: Str) -> List<PathId> {
+  @recording.filter_map(datagram => {
+    :frame(frame) = try wire.decode(try signing.without_tag(datagram)) else return none
+    :item(:packet(packet)) = frame.body else return none
+    if packet.payload == text.bytes { frame.path.id } else { none }
+  })
+}
+
+// Everyone speaks for two seconds. It all has to arrive, by both paths on these phones' hops and by
+// one on the others.
+fn World.expect_twice_for(edit self, doubled: [Int]) {
+  speeches =
+    List.filled_by(@phones.size, at => List.filled_by(100, number => "{at}:{number}".pad_end(172)))
+  for edit phone in @phones {
+    phone.events.clear()
+    phone.recording.clear()
+  }
+
+  for number in 0..100 {
+    for at, speech in speeches { @say(at, speech[number]) }
+    @run(20ms)
+  }
+
+  @run(1s)
+  for at, phone in @phones {
+    expect phone.heard() == speeches[at ^ 1]
+    for text in speeches[at] + speeches[at ^ 1] {
+      taken = phone.paths_taken(text)
+      expect if doubled.has(at) { taken.sorted() == [0, 1] } else { taken.size == 1 }
+    }
+  }
+}
+
+test "of two pairs' four hops, only the one whose caller asks has packets sent twice" {
+  var world = World.with_twice(4)
+  world.run(6.5s)
+  world.expect_twice_for([0])
+}
+
+test "each new session sends twice or once, as its caller asks" {
+  var world = World.with_twice(2)
+  world.run(6.5s)
+  world.relay = new_relay()
+  world.run(8s)
+  world.expect_twice_for([0])
+
+  world.phones[0].caller = new_caller(0)
+  world.run(6.5s)
+  world.expect_twice_for([])
+
+  world.phones[1].caller = new_caller(1, sends_twice: true)
+  world.run(6.5s)
+  world.expect_twice_for([1])
+}
+
+test "packets go twice from the moment when the two are paired" {
+  var world = World.with_twice(2)
+  while not world.phones.all(phone => phone.events.has(:paired(true))) { world.run(10ms) }
+  world.expect_twice_for([0])
 }
 
 test "a session outlasts either side's outage, and what was lost is declared" {
