@@ -218,8 +218,9 @@ test "packets in a long queue are sent again when a modem that's back overtakes 
   expect rig.lost_from(device) == []
 }
 
-fn lossy_call(is_replayed: Bool) -> Rig {
-  var rig = Rig([Quality { loss: 0.2, burst: 2.0 }, Quality { delay: 40ms, loss: 0.2, burst: 2.0 }])
+fn lossy_call(is_replayed: Bool, device_sends_twice: Bool) -> Rig {
+  paths = [Quality { loss: 0.2, burst: 2.0 }, Quality { delay: 40ms, loss: 0.2, burst: 2.0 }]
+  var rig = Rig(paths, Settings { device_sends_twice })
   for _ in 0..100 {
     if is_replayed { rig.replay() }
     rig.stream(both, 100, 30ms)
@@ -229,7 +230,9 @@ fn lossy_call(is_replayed: Bool) -> Rig {
 }
 
 test "someone who replays every datagram causes no extra copies" {
-  (alone, replayed) = (lossy_call(false).sides[device], lossy_call(true).sides[device])
+  sends_twice = each(false, true)
+  alone = lossy_call(false, sends_twice).sides[device]
+  replayed = lossy_call(true, sends_twice).sides[device]
   expect 0 < alone.resent() == replayed.resent()
   for path in 0..2 {
     expect alone.up[path].data_sent_at == replayed.up[path].data_sent_at
@@ -252,6 +255,7 @@ type RoughPaths = List<Rough> where 1 <= it.size <= 8
 
 test "with time enough, paths that lose, repeat and reorder cost no packets" (
   paths: RoughPaths,
+  device_sends_twice: Bool,
   seed: u8,
 ) {
   set_time_limit(120s)
@@ -262,7 +266,7 @@ test "with time enough, paths that lose, repeat and reorder cost no packets" (
     repeats: 0.1,
   })
 
-  var rig = Rig(qualities, Settings { max_wait: 20s, resend_for: 20s, seed })
+  var rig = Rig(qualities, Settings { max_wait: 20s, resend_for: 20s, device_sends_twice, seed })
   rig.stream(both, 50, 1s)
   for side in both { expect rig.lost_from(side) == [] }
 }
