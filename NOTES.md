@@ -3,7 +3,9 @@
 ## Open questions about the spec
 - **With `--twice`, what if the sending that survives comes after the receiver's wait?** Rule 2's bound
   wins, so the packet is declared unless parity or a copy brings it in time. That takes two paths whose
-  delays, with their queues, differ by more than `--max-wait`. README.md says to set it higher.
+  delays, with their queues, differ by more than `--max-wait`. README.md says to set it higher. If the
+  quicker path also loses over half its frames, `--twice` does harm: those that get through begin the
+  wait for the rest. With 20 ms and 60% lost beside 600 ms, half the call is lost, against 1.4% without.
 - **Does a copy wait until both sendings are known to be lost?** No, since a slow second path would use
   up the receiver's wait. Copies go by the fate of the sending on the best path. So if only that one is
   lost, and the other path is over 40 ms slower, there may be a needless copy, which counts in `resent`.

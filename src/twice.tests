@@ -111,6 +111,18 @@ test "a second sending that comes after the wait needs a copy, or a longer wait"
   }
 }
 
+// What does get through by the quick path begins the wait for the rest.
+test "a wait that covers the paths' difference loses nothing to a quick, very lossy second path" {
+  var rig = Rig([Quality { loss: 0.6 }, Quality { delay: 600ms }], Settings {
+    ..speech,
+    max_wait: 700ms,
+    seed: each(0..4),
+  })
+
+  rig.stream(both, 50, 10s)
+  for side in both { expect rig.lost_from(side) == [] }
+}
+
 test "a packet that its second sending has brought isn't sent again" {
   var rig = Rig(paths_of([20ms, 40ms]), Settings { ..speech, seed: each(0..4) })
   lose(edit rig, 0, numbers(100).filter(number => number % 7 == 0))
