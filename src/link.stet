@@ -54,6 +54,8 @@ pub type Link {
     @sent.extends(old @sent) and @reorder.next >= old @reorder.next and @start == old @start
   }
 
+  claim every method { @sends_twice == old @sends_twice }
+
 pub fn Link.new(
   end: End,
   pair_key: Key,
@@ -65,6 +67,7 @@ pub fn Link.new(
 ) -> Link {
   claim result.reorder.max_wait == max_wait and result.reorder.next == 0
   claim result.outbox.resend_for == resend_for and result.outbox.kept.is_empty()
+  claim result.sends_twice == sends_twice
   claim result.start.at == now and result.start.knows_every_path == (end is :caller)
   claim result.sent.count == 0 and every far: History {
     if far.count >= 0 { result.has_heard_only(far) }
@@ -287,6 +290,8 @@ pub fn Link.send(edit self, take item: Item, now: Duration, edit out: List<Outgo
     any Grouper.add(_, packet, _) returned _ { packet.number == old @sent.count }
   }
 
+  claim Link.send_new.calls.size == if succeeds and (old item) is :packet(_) { 1 } else { 0 }
+
   claim if succeeds and (old item) is :packet(_) and @outbox.resend_for > 0s {
     any each in @outbox.kept {
       each.packet.number == old @sent.count and each.numbered_at == now
@@ -322,6 +327,18 @@ pub fn Link.send(edit self, take item: Item, now: Duration, edit out: List<Outgo
 // Returns the sending on the best path, whose fate alone decides on copies. To wait for news of a
 // slower second path could use up the far end's wait.
 fn Link.send_new(edit self, packet: Packet, now: Duration, edit out: List<Outgoing>) -> Sending? {
+  proved require @sent.has(packet) and @is_new(packet, now)
+
+  // It goes by two different paths just when the session asks for that, and two may carry data.
+  spec has_one = any route in old @routes { may_carry_data(old @routes, route, old @start, now) }
+  claim if @sends_twice and paths.two_may_carry_data(old @routes, @start, now) {
+    out.size == old out.size + 2 and out[out.size - 2].path != out[out.size - 1].path
+  } else {
+    out.size == old out.size + if has_one { 1 } else { 0 }
+  }
+
+  claim before Link.send_data(_, body, _, _) { body == :item(:packet(packet)) }
+
   best = try @send_data(:item(:packet(packet)), now, edit out)
   if @sends_twice {
     _ = @send_data(:item(:packet(packet)), now, edit out, taken: best.path)
@@ -379,12 +396,15 @@ fn Link.answer_returns(edit self, now: Duration, edit out: List<Outgoing>) {
   }
 }
 
+spec fn Link.is_new(self, packet: Packet, now: Duration) -> Bool {
+  packet.number == @count - 1 and @numbered_at.get(packet.number) == now
+}
+
 // A packet may go at the moment when it's numbered, or else while it's kept and is young enough.
 spec fn Link.may_send(self, body: Body, now: Duration) -> Bool {
   :item(:packet(packet)) = body else return true
   time = @numbered_at.get(packet.number) else return false
-  time == now and packet.number == @count - 1
-    or now - time < @outbox.resend_for and @outbox.holds(packet, time)
+  @is_new(packet, now) or now - time < @outbox.resend_for and @outbox.holds(packet, time)
 }
 
 // Returns none if no path may carry it, other than the one that it has already `taken`.
@@ -396,6 +416,8 @@ fn Link.send_data(
   taken: PathId? = none,
 ) -> Sending? {
   proved require body.is_true_to(@sent) and @may_send(body, now)
+  proved require taken is none
+    or @sends_twice and body is :item(:packet(packet)) and @is_new(packet, now)
   spec size = wire.datagram_size(old body)
 
   // It's sent once, by the chosen path, if there is one.

@@ -43,6 +43,14 @@ pub spec fn may_carry_data(routes: [Route], route: Route, start: Start, now: Dur
     }
 }
 
+pub spec fn two_may_carry_data(routes: [Route], start: Start, now: Duration) -> Bool {
+  any one in routes {
+    may_carry_data(routes, one, start, now) and any other in routes {
+      other.label.id != one.label.id and may_carry_data(routes, other, start, now)
+    }
+  }
+}
+
 // Returns the position of the path for a datagram of this size. `taken` is a path that already has
 // it, which isn't chosen again but still keeps the backups idle.
 pub fn choose(
