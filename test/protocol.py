@@ -1,10 +1,11 @@
 #!/usr/bin/env python3
 """Callers written from PROTOCOL.md alone, against the built relay, at its largest sizes."""
-import hmac, os, random, socket, struct, subprocess, time
+import copy, hmac, os, random, socket, struct, subprocess, time
 
 PORT = int(os.environ["PORT"])
 VERSION, PAIR_COUNT, MAX_PAYLOAD, MAX_HELD = 3, 100, 1280, 4096
 HELLO, WELCOME, PACKET, GAP, PARITY, REPORT = range(1, 7)
+TWICE, MAX_PATHS = 2, 8
 REPORT_FIELDS = ">qQqIIQqHI??Q"
 ACK_FIELDS = ">QQH"
 rng = random.Random(1)
@@ -40,7 +41,8 @@ def micros():
 class Caller:
     """It has one path, and keeps what it's sent in the order of arrival."""
 
-    def __init__(self, pair, is_partner, stranger=None):
+    def __init__(self, pair, is_partner, stranger=None, options=0):
+        self.path, self.options = 0, options
         self.stranger = stranger  # a socket that gets a copy of each frame to the relay first
         self.socket = connected_socket()
         self.socket.setsockopt(socket.SOL_SOCKET, socket.SO_RCVBUF, 1 << 20)
@@ -58,9 +60,17 @@ class Caller:
         self.serial = self.newest = self.arrived_at = self.frames = self.bytes = self.reported_at = 0
         self.is_paired, self.items, self.parities, self.ack = False, [], [], b""
 
+    def on_path(self, path):
+        """Another path of this session, which mustn't have sent a frame yet."""
+        other = copy.copy(self)
+        other.path, other.socket, other.items, other.parities = path, connected_socket(), [], []
+        other.socket.setblocking(False)
+        return other
+
     def send(self, kind, body):
         self.serial += 1
-        header = bytes([VERSION, kind]) + self.session + struct.pack(">B?Q", 0, False, self.serial)
+        header = bytes([VERSION, kind]) + self.session
+        header += struct.pack(">BBQ", self.path, self.options, self.serial)
         datagram = sign(self.own_key, header + body)
         if self.stranger:
             self.stranger.send(datagram)
@@ -146,6 +156,20 @@ def the_relay_says_what_it_has():
     poll_until([device], lambda _: device.ack[:-8] == expected, "the acknowledgment is wrong")
 
 
+def a_caller_who_asks_is_sent_each_packet_by_two_paths():
+    device, partner = Caller(4, False, options=TWICE), Caller(4, True)
+    paths = [device.on_path(path) for path in range(MAX_PATHS)]
+    callers = [*paths, partner]
+    poll_until(callers, lambda caller: caller.is_paired, "a caller wasn't paired")
+    settled_at = micros() + 500_000
+    poll_until(callers, lambda caller: caller.arrived_at > settled_at, "a path fell silent")
+    packets = [(number, rng.randbytes(MAX_PAYLOAD)) for number in range(200)]
+    for packet in packets:
+        partner.send_packet(*packet)
+        poll_until(callers, lambda _: sum(packet in p.items for p in paths) == 2, "not sent twice")
+    assert sorted(item for path in paths for item in path.items) == sorted(packets * 2)
+
+
 def a_full_buffer_gives_up_early():
     device, partner = callers = join([0])
     for number in range(1, MAX_HELD + 2):
@@ -204,6 +228,7 @@ try:
     assert relay.stdout.readline().startswith(b"listening")
     everyone_talks_at_once()
     the_relay_says_what_it_has()
+    a_caller_who_asks_is_sent_each_packet_by_two_paths()
     a_full_buffer_gives_up_early()
     a_stranger_who_copies_frames_gets_no_data()
     junk_gets_no_reply()
