@@ -43,6 +43,7 @@ comes out at 5001:
 - `--max-wait`, on either command, is how long it waits for a missing packet (500ms).
 - `--resend-for`, on either command, is how long it may still send a packet, from when it numbered it
   (2s, from 0s to 1m). With 0s it sends each at once or never, but still recovers what's sent to it.
+- `--twice`, on `call`, sends each new packet by two paths at once, to the relay and from it.
 
 `call` prints `joined`, `paired` and `unpaired` as those happen, and a line such as `gap 36-37` for
 packets that are lost. It prints `break` when it's paired again after the relay or the other side's
@@ -54,6 +55,27 @@ joined, it prints a report for each path every ten seconds (`--report-every`):
 
 The last line has how many numbers it has given out in this session, and how many times it has sent a
 packet beyond that packet's first sending. A path's loss includes frames whose packets were recovered.
+
+### When to use `--twice`
+**Use it for speech, or any thin stream that can't wait for a lost packet to be recovered.** Each new
+packet then goes by the two paths that should deliver it soonest, or once if only one may carry data. A
+backup still waits until all the other paths are down. The switch covers both directions between that
+`call` and the relay, and the other side's hop follows its own `call`. The two count as the packet's
+first sending, so they go even with `--resend-for 0s`, and aren't in `resent`. Parity, gaps, later
+copies and packets that were kept through an outage go by one path.
+
+On two simulated modems of 40 and 70 ms that each lose 3% in bursts, about 17 of 6,000 packets were
+lost or later than 120 ms, and 57 at worst. Without the switch it was about 400.
+
+- **It costs about 75% more data on that hop, each way.** For 50 packets of 172 bytes a second, that's
+  210 kbit/s in place of 120, before UDP's and IP's headers.
+- **Two paths then carry no more than one can.** The second is used however slow or full it is, so leave
+  the switch off for video, or anything else that needs the paths' speeds added together.
+- It helps only if the second path is quick enough by itself. One that's over 40 ms slower than the
+  first may not spare a copy, either.
+- **Set `--max-wait`, on that `call` and the relay, above the difference between the paths' delays.**
+  Otherwise what comes by the quicker path begins a wait that ends before the slower one delivers.
+- Upgrade the relay first. With one from before this switch, a `call --twice` is never `paired`.
 
 ### Choosing `--max-wait` and `--resend-for`
 Each hop recovers its own losses, within the receiver's `--max-wait` and the sender's `--resend-for`.
@@ -135,6 +157,11 @@ it's only tested that a frame's bytes read back as that frame.
   the one with the earliest expected arrival is chosen, and after those five seconds there's always
   one if any is up. The estimates, that the second is stretched just when a burst holds up the
   answers, and that the right paths are marked as backups, are only tested.
+- **Twice.** A new packet goes at once by two different paths if its session has the switch and two may
+  carry data. Otherwise it goes by one, if any may. The second is the earliest of the other paths allowed,
+  so the rules for order and for backups hold for it too. A session's switch never changes. That
+  `--twice` reaches both ends of each session, that nothing else goes by two paths, and that losing one
+  sending causes no gap, are only tested.
 - **Forgery.** A datagram that fails the signature check changes nothing at the relay or a caller,
   and gets no reply. The check itself is only tested, and uses Stet's SHA-256, which no cryptographer
   has reviewed.
@@ -156,10 +183,11 @@ it's only tested that a frame's bytes read back as that frame.
   include a backup that answers first, a line that's far slower than the modems, bursts, long outages,
   restarts, addresses that come and go, and a stranger who copies a device's frames. Recovery is tried
   with losses in bursts, a dying modem, a change to the backup, short outages and overfull paths.
+  `--twice` is tried with either sending lost or both, a cut path, an outage, backups and restarts.
 - The built program on real sockets: three weak paths and a backup, 100 pairs at once, a full buffer,
   bursts, the largest backlog, the pace that a slow program needs, missing addresses, a flood of junk
   and that stranger. It hasn't been tried on real modems.
 
 Measured by hand on loopback, one call over eight paths carried 40,000 full packets a second with no
-loss. A session that keeps all 4,096 takes about 6 MB more. The relay uses one core, and 3,000 idle
-callers with one path each took a quarter of it.
+loss, with `--twice` or without. A session that keeps all 4,096 takes about 6 MB more. The relay uses
+one core, and 3,000 idle callers with one path each took a quarter of it.
