@@ -117,64 +117,66 @@ a burst as it begins, and is held a little during its first second. `call` can't
 your program's socket, so with such streams or a longer `--max-wait`, give that a larger buffer.
 
 ## What's proved
-The proofs stop at the wire. They're about the frames that one end makes and the other takes in, and
-it's only tested that a frame's bytes read back as that frame.
+A *session* is one `call`'s connection to the relay, so a packet makes two *hops*, one in each side's
+session. A *frame* is one datagram of a session, and a *copy* is a packet that's sent again.
 
-- **Order.** A sender gives its packets consecutive numbers, and every packet, gap and parity that it
-  sends is true to those, as is every copy. The receiver releases each number at most once and in order,
-  as the packet that was sent with it or as a gap, and no gap hides a packet that it holds.
-- **Copies.** A packet is sent only at the moment when it's numbered, or while it's kept and is younger
-  than the session's limit. A session begins with none kept. Each new acknowledgment drops just the
-  packets that it covers, and a repeated or older one changes nothing that's kept. A receiver
-  acknowledges no packet that it still wants, and all the others among the sender's latest 4,096. That a
-  lost packet is in fact sent again, that few others are, that replays and overfull paths cause no
-  waste, that a session is given `--resend-for`, and the `packets` line are only tested.
-- **Both hops.** While both sessions last, the relay shifts every number by the same amount, so each
-  packet and gap keeps its place. It passes them to the pair's other side, and changes no other
-  pair's session in doing so. A caller hands on all that its session releases, in order.
-- **No silent loss.** In a session, each packet that `call` reads takes a number, whatever its size, and
-  so does each that the system says it dropped. A packet whose turn has come is sent to your program,
-  or else declared. Packets leave the line that spreads them out once each and in order, and the
-  oldest is let go when it has waited 290 ms. The spacing, and that `call` feeds that line and looks
-  at it and at the system's count in time, are only tested.
-- **Breaks.** A caller raises one break each time it's paired with other sessions than when it was last
-  paired, and announcing a pairing raises no other. That it learns of the right sessions from the
-  relay's reports, and so that a break follows every restart, is only tested.
-- **The wait.** A missing packet is awaited for the session's maximum wait, from when a later packet,
-  a parity or a report shows that it was sent. No wait is cut short, and none is longer unless the
-  clock goes backward. Each release hands over all that's due. A gap is declared early only on the
-  sender's word, when over 4,096 packets are held or awaited, or when the session ends. That a session
-  is given `--max-wait`, and that a release comes every 10 ms, are only tested.
-- **Parity.** Every packet joins a group, and a parity is of exactly the packets that it names. A
-  rebuilt packet is the one that was sent with its number, byte for byte. A parity that finds one
-  wanted packet missing rebuilds it. One that finds more is kept if there's room, and is used when a
-  packet leaves it one short. That a group has four packets is only tested.
-- **Paths.** A backup is given packets, copies, gaps or parity only while every other known path is down:
-  it hasn't answered for a second, or never has, five seconds into the session. That second can stretch
-  to five while data is arriving on the path, but never to more than a second after the data stops.
-  The relay also leaves a backup alone for the first 2.5 s. A receipt for a frame that's still
-  remembered keeps its path up for at least 980 ms, and any other doesn't count. Of the paths allowed,
-  the one with the earliest expected arrival is chosen, and after those five seconds there's always
-  one if any is up. The estimates, that the second is stretched just when a burst holds up the
-  answers, and that the right paths are marked as backups, are only tested.
-- **Twice.** A new packet goes at once by two different paths if its session has the switch and two may
-  carry data. Otherwise it goes by one, if any may. The second is the earliest of the other paths allowed,
-  so the rules for order and for backups hold for it too. A session's switch never changes. That
-  `--twice` reaches both ends of each session, that nothing else goes by two paths, and that losing one
-  sending causes no gap, are only tested.
+The proofs are about what each end decides to send, and what it does with the frames that it takes in.
+**For every rule below, the steps around those decisions are only tested:** that a frame's bytes read
+back as that frame, that it leaves by the path that was chosen, that your options reach each session,
+and that `call` reads its sockets in time, passes your packets along and prints each `gap` and `break`.
+
+- **Order.** On each hop, packets come out in the order they were sent, byte for byte and at most once.
+  A number that's passed over is declared as a gap, and no gap hides a packet that has arrived.
+- **Both hops.** While both sessions last, the relay passes each packet and gap to the pair's other
+  side, in its place. Doing so changes no other pair's session. It can still slow another pair's call,
+  since nothing is proved about the time that the relay takes.
+- **The wait.** A missing packet is awaited for the maximum wait, from when a later frame shows that it
+  was sent. It's declared sooner only if the sender says that it's lost, if over 4,096 packets are
+  waiting, or if the session ends. Otherwise it's declared at the first check after the wait. That those
+  checks come every 10 ms, and that a stream's lost last packets are noticed at all, are only tested.
+- **Losses inside `call`.** In a session, a packet that's too large, or that the system says overflowed
+  `--listen`, still takes a number, so it becomes a gap. One that the system won't send to `--deliver` is
+  declared too. Spreading out a burst keeps each packet, once and in order, and the oldest is due after
+  290 ms at most. The spacing is only tested.
+- **Breaks.** There's one break each time a `call` is paired again and sees that either session has been
+  replaced. That it sees this after every restart is only tested.
+- **Parity.** Every packet joins a group that has a parity. A rebuilt packet is the original, byte for
+  byte. If a parity arrives and just one packet of its group is missing and still wanted, that's rebuilt.
+  If more are missing, it's kept, while there's room, until the others come. That a group has four
+  packets is only tested.
+- **Copies.** A copy is the original packet, is younger than its sender's age limit, and belongs to the
+  same session. A sender stops keeping the packets that the receiver's latest report says it no longer
+  wants, and a repeated or older report changes nothing that's kept. The receiver's list of those has
+  no packet that it still wants, and all the others among the latest 4,096. That reports carry that list,
+  that a lost packet is in fact sent again, that few others are, and the `packets` line are only tested.
+- **Choice of path.** Of the paths that may carry data, the one with the earliest expected arrival is
+  chosen. After a session's first five seconds there's always one, if any path is up. **Nothing proves
+  that the expected arrival is right.** The delay, loss and speed that it comes from are only tested.
+- **Backups.** A backup is given packets, copies, gaps or parity only while every main path is down. A
+  path is down once it has gone a second without a new answer, or if it has given none five seconds into
+  the session. Data that's still arriving can stretch that second to five, but never to more than a second
+  after the data stops. The relay counts only the paths that it has heard from, and uses no backup in
+  the first 2.5 s. That the right paths are marked as backups, and that the second is stretched just
+  when a burst holds up the answers, are only tested.
+- **Twice.** In a session with the switch, a new packet goes at once by the two paths with the earliest
+  expected arrivals, if two may carry data. Otherwise it goes by one, if any may. The rules for order and
+  backups still hold. That nothing else goes by two paths is only tested. So is that losing one sending
+  causes no gap, which **holds only if the other arrives within the wait**.
 - **Forgery.** A datagram that fails the signature check changes nothing at the relay or a caller,
   and gets no reply. The check itself is only tested, and uses Stet's SHA-256, which no cryptographer
   has reviewed.
-- **Addresses.** The relay sends the packets that it passes on only to a path's home. A frame moves
-  that only if it's a signed receipt for a probe, and then to where the probe went, and never while
-  the path is up and its home was heard from in the last 150 ms. A probe holds no data. `call` reads a
-  path's datagrams only if they come from the relay's address. That a path which is up has a home is
-  only tested. Rule 6 in NOTES.md says whom this can't keep out.
-- **Memory.** After a release a session holds at most 4,096 packets for order. It keeps at most 4,096
-  to send again and 4,096 parities, and for each path 65,536 unanswered frames and as many probes.
+- **Addresses.** The relay takes an address as a path's own only when the caller has signed for a test
+  frame that was sent there alone, and which holds none of your packets. A path keeps its address while
+  it's up and has been heard from there in the last 150 ms. A packet that the relay passes straight on
+  goes only to such an address, and `call` takes frames only from the relay's. That the relay's later
+  sendings, such as copies, go only there too, and that a path which is up has an address, are only
+  tested. Rule 6 in NOTES.md says whom this can't keep out.
+- **Memory.** Once it has handed on what's due, a session holds at most 4,096 packets for order. It keeps
+  at most 4,096 to send again and 4,096 parities. For each path, it remembers at most 65,536 unanswered
+  frames, and as many test frames.
 - **Crashes.** No input makes this program's own code overflow or index out of range, short of
-  counting to 2^64. A few stated assumptions, such as that each ticket has a seat, are checked as it
-  runs, and would stop it if they failed.
+  counting to 2^64. A few stated assumptions, such as that each session belongs to a listed pair, are
+  checked as it runs, and would stop it if they failed.
 
 ## What's only tested
 - The wire format, joining, pairing, the loops that work the sockets, the other bounds on memory, and
