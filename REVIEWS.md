@@ -64,3 +64,62 @@ the proxy, the `gap` lines named exactly the packets that were lost.
 - **When a path and its backup come back together, a quicker backup gets the whole backlog.** With a path
   of 150 ms, a backup of 20 ms and a cut of 1.5 s, it carried about 85 packets of speech each way. The
   rules allow that, since a path is down until it answers, but it could cost money on a metered backup.
+
+## 2027-01-08, second review, at c242777
+I ran the built program on loopback through a proxy, with the same terms and defaults as above, and looked
+where that review didn't. "The line" is one of 300 kbit/s and 15 ms. I didn't retry that review's bugs.
+
+These found nothing: jitter of up to 150 ms; video with key frames of 100 packets; weak paths on both
+hops; one of two modems flapping, stalling, failing one way, changing its port or dropping large
+datagrams; README.md's three settings for an outage of 1.5 s; a relay on a wildcard address that's called
+at its second one; odd names and secrets; `--deliver` aimed at `call`'s own `--listen`; and 2.8 million full
+packets in one session. In 36 random calls over one to eight paths, with cuts, stalls, repeats, swapped
+addresses and packets that were too large, the `gap` lines named exactly the packets that were lost. No packet
+was changed, repeated or out of order.
+
+### Bugs
+**4. After an outage of 3 s, the office's program loses over 1,000 packets that no gap declares.**
+- Input: the device has one path of 10,000 kbit/s and 20 ms, and sends 1,000 packets of 172 bytes a second
+  for 11 s. After 4 s, the path is cut for 3 s. The partner's program has Linux's usual receive buffer
+  (212,992 bytes), and spends 0.2 ms on each packet.
+- Right answer: the program gets every packet that isn't in a `gap` line. The ticket "Lose nothing in
+  silence" (579ce48) says: "At the default wait, that program should get every undeclared packet of a
+  stream of up to 1,000 a second." README.md says that such a stream "makes bursts of about 1,000", and
+  that the program can take 1,400.
+- It did: in two runs, 1,081 and 1,102 were declared, and another 1,168 and 1,183 overflowed the program's
+  socket, with no `gap` or `break` for them. Packets of 1,200 bytes lost 1,278 that way on a path of
+  50,000 kbit/s, and 342 on one of 30,000. At 700 a second, the first of those still lost 326.
+- None vanished with cuts of up to 1.8 s, or at 500 a second. Nor did any with a slower path: 5,000 kbit/s
+  for the small packets, or 20,000 for the large.
+
+**5. If the line's queue is shorter than the modems', a slight overload loses two thirds of the call.**
+- Input: the modems, which queue a second each, and the line, which queues 200 ms. None loses anything
+  else. The device sends 250 packets of 1,200 bytes a second for 30 s. The three can carry 220 with no loss.
+- Right answer: about the excess is lost, and no more than without the line. NOTES.md says "What the paths
+  can't carry is lost". The modems alone lost 627 of the 7,500, and with a line that queues a second, 402.
+- It did: 5,026 and 4,939 were lost, in two runs, though the modems themselves dropped only about 400
+  datagrams. Toward the device, it lost 8,010 of 11,250 in 45 s. The losses were all declared.
+- With queues of 3 s on the modems and 1 s on the line, it lost 4,062 and 4,037, while the modems dropped
+  nothing. Without the line it lost 475. Case 8 of "Send lost packets again" (5a34561), which allows 15%,
+  loses 78% if the line's queue is changed to 200 ms, and 9% as it's written.
+- One burst is enough. With queues of 3 s on the modems and 200 ms on the line, a picture of 500 such
+  packets, sent in half a second, lost 286. The modems alone lost none.
+- `--resend-for 0s` makes little difference. `--max-wait 1.5s` brings the first input's loss down to 180,
+  but README.md's advice, for these paths' round trips when they aren't full, is 350ms to 700ms.
+
+### Known gaps that could hurt, for the owner to decide
+- **`--deliver` has to suit `--listen`, and nothing says so.** With `--listen 127.0.0.1:6000 --deliver
+  [::1]:6001`, or with the families swapped, `call` starts and prints `paired`, but delivers nothing. It
+  logs `couldn't deliver packet 0`, with no reason, and declares a gap, as NOTES.md allows. `--listen [::]:6000`
+  did deliver to an IPv4 address.
+- **A `--path` that can never reach `--relay` gets no warning.** With `--path ::1` and an IPv4 relay, or the
+  reverse, `call` starts, logs nothing about it, and doesn't join.
+- **If nothing reads `call`'s output, the call stalls and `gap` lines are dropped.** This is the server
+  library's way of logging, but those lines are the only record of a loss. Once the pipe is full, it waits
+  for up to 5 s a minute, and then drops lines, and says so on standard error. With 4,000 gaps a second for
+  25 s, that cost 15,000 of 100,000 good packets, against none with output to a file. With 500 a second, it
+  cost 1,000 of 12,500. `call` then exits with 101 when it's told to stop.
+- **A full path's reported speed can be far too high.** The modem of 1,500 kbit/s often read about 2,040
+  while it was overfull. A path of 500 kbit/s that queues only 40 ms still read `1000 kbit/s`, with 20 to 40%
+  lost, after 40 s. Beside a path of 5,000 kbit/s and 300 ms, it cost 23 to 54 of 6,000 packets of 1,200
+  bytes, at 150 a second, all through the call. That path alone lost none.
