@@ -1,14 +1,7 @@
 # Notes
 
 ## Open questions about the spec
-- **With `--twice`, what if the sending that survives comes after the receiver's wait?** Rule 2's bound
-  wins, so the packet is declared unless parity or a copy brings it in time. That takes two paths whose
-  delays, with their queues, differ by more than `--max-wait`. README.md says to set it higher. If the
-  quicker path also loses over half its frames, `--twice` does harm: those that get through begin the
-  wait for the rest. With 20 ms and 60% lost beside 600 ms, half the call is lost, against 1.4% without.
-- **Does a copy wait until both sendings are known to be lost?** No, since a slow second path would use
-  up the receiver's wait. Copies go by the fate of the sending on the best path. So if only that one is
-  lost, and the other path is over 40 ms slower, there may be a needless copy, which counts in `resent`.
+None.
 
 ## Rules that must always hold
 1. I get my partner's packets in the order they were sent, byte for byte, and none of them twice,
@@ -81,6 +74,11 @@
 - With `--twice`, a backup is never the second path beside one that isn't a backup. While all the
   others are down, two backups each carry every new packet.
 - The second path is used however slow, lossy or full it is, so long as it's up.
+- With `--twice`, a sending that comes after the receiver's wait is dropped, and its packet is declared
+  unless parity or a copy brought it in time. If the quicker path is that far ahead and loses over half
+  its frames, the switch does harm, since those that get through begin the wait for the rest.
+- Copies go by the fate of the sending on the best path. So if only that one is lost, and the other path
+  is over 40 ms slower, there may be a needless copy, which counts in `resent`.
 - A path carries data from its first answer. It's down after a second without another, or if its
   round trip is over 5 s, and stays down until it answers again. Each end judges for itself.
 - A path or backup whose address is missing keeps its number and its mark, and counts as one that
