@@ -1,3 +1,6 @@
+import ./line { Quality }
+import ./rig { Rig, Settings, device, partner }
+
 // Gives the pacer a packet at each of these times, with a timer that fires on whole milliseconds.
 // Returns when each was handed on.
 fn pace(arrivals: [Duration]) -> List<Duration> {
@@ -67,6 +70,29 @@ test "a slow program keeps up with 1,000 a second, however they're held up" (
 test "a slow program keeps up with one full wait after another" {
   stall = Stall { after_ms: each(0, 1, 100, 490), ms: each(510, 990, 1020, 1400) }
   expect most_buffered(pace(stalled(1000, List.filled(4, stall)))) <= 32
+}
+
+// When each of the device's packets was ready for the partner's pacer.
+fn arrivals_in(rig: Rig) -> List<Duration> {
+  var times = List<Duration>()
+  for number, delay in rig.sides[partner].heard {
+    times.push(rig.sides[device].sent_at[number] + (delay else continue))
+  }
+
+  times
+}
+
+test "a slow program keeps up with 1,000 a second after an outage of three seconds" {
+  set_time_limit(120s)
+  (packet_size, kbits) = each((172, 10_000), (1200, 50_000))
+  var rig = Rig([Quality { speed: kbits * 1000 / 8 }], Settings { packet_size })
+  rig.stream([device], 1000, 4s)
+  rig.set_cut(0, true)
+  rig.stream([device], 1000, 3s)
+  rig.set_cut(0, false)
+  rig.stream([device], 1000, 4s)
+  expect rig.lost_from(device).size <= 1400
+  expect most_buffered(pace(arrivals_in(rig))) <= 32
 }
 
 test "a steady stream isn't delayed" {

@@ -24,12 +24,14 @@ class Hop:
     """A caller's line to the relay. It loses the packet `lost`, and the parity that covers it."""
 
     def __init__(self):
-        self.socket, self.caller, self.lost = bound_socket(), None, -1
+        self.socket, self.caller, self.lost, self.is_cut = bound_socket(), None, -1, False
 
     def carry(self):
         datagram, sender = self.socket.recvfrom(2000)
         if sender != RELAY:
             self.caller = sender
+        if self.is_cut:
+            return
         count = datagram[36] if datagram[1] == PARITY else int(datagram[1] == PACKET)
         if not 0 <= self.lost - int.from_bytes(datagram[28:36], "big") < count:
             self.socket.sendto(datagram, self.caller if sender == RELAY else RELAY)
@@ -79,8 +81,8 @@ def read_slowly():
     return numbers
 
 
-def stream(count, per_second, lossy_hop=None, paused=None):
-    """At the hundredth packet, a hop loses it or a program is paused for 400 ms."""
+def stream(count, per_second, lossy_hop=None, paused=None, cut_hop=None):
+    """At the hundredth packet, a hop loses it or is cut for 3 s, or a program pauses for 400 ms."""
     global sent
     first, began = sent, time.monotonic()
     if lossy_hop:
@@ -90,6 +92,8 @@ def stream(count, per_second, lossy_hop=None, paused=None):
         run_until(lambda: time.monotonic() >= began + at / per_second, "the clock stopped")
         if paused and at in (100, 100 + per_second * 4 // 10):
             processes[paused].send_signal(signal.SIGSTOP if at == 100 else signal.SIGCONT)
+        if cut_hop:
+            cut_hop.is_cut = 100 <= at < 100 + per_second * 3
         field.sendto(sent.to_bytes(4, "big").ljust(PACKET_SIZE), DEVICE)
         sent += 1
     run_until(lambda: len(arrivals) + len(declared(first)) >= count, "a packet didn't come")
@@ -120,6 +124,7 @@ try:
         stream(1000, 1000, hop)
     for name in processes:
         stream(1000, 1000, paused=name)
+    stream(4500, 1000, cut_hop=first_hop)
 finally:
     for process in processes.values():
         process.kill()
