@@ -3,7 +3,7 @@ import ./rig { Rig, Settings, device, partner }
 
 // Gives the pacer a packet at each of these times, with a timer that fires on whole milliseconds.
 // Returns when each was handed on.
-fn pace(arrivals: [Duration]) -> List<Duration> {
+fn pace(arrivals: [Duration], longest_hold: Duration = 300ms) -> List<Duration> {
   var pacer = Pacer(), times = List<Duration>(), now = 0s, next = 0
   while times.size < arrivals.size {
     timer = pacer.due_at().map(due => due.micros().ceil_div(1000) * 1ms) else 1h
@@ -16,7 +16,7 @@ fn pace(arrivals: [Duration]) -> List<Duration> {
     }
 
     while pacer.pop(now) is some(packet) {
-      expect packet.number == times.size and now - arrivals[packet.number] <= 300ms
+      expect packet.number == times.size and now - arrivals[packet.number] <= longest_hold
       times.push(now)
     }
   }
@@ -92,7 +92,38 @@ test "a slow program keeps up with 1,000 a second after an outage of three secon
   rig.set_cut(0, false)
   rig.stream([device], 1000, 4s)
   expect rig.lost_from(device).size <= 1400
-  expect most_buffered(pace(arrivals_in(rig))) <= 32
+  expect most_buffered(pace(arrivals_in(rig), 1s)) <= 32
+}
+
+data Outage { after_ms: Int, ms: Int } where 0 <= after_ms <= 3000 and 0 <= ms <= 3000
+
+// The device's hop has the first outage, and the partner's has the second.
+fn most_buffered_after(outages: [Outage; 2], speed: Int) -> Int {
+  var rig = Rig([Quality { speed }], Settings { packet_size: 4 })
+  for ms in 0..7000 by 10 {
+    for side, outage in outages { rig.set_cut(0, 0 <= ms - outage.after_ms < outage.ms, side) }
+
+    rig.stream([device], 1000, 10ms)
+  }
+
+  _ = rig.lost_from(device)
+  most_buffered(pace(arrivals_in(rig), 1s))
+}
+
+type PathSpeed = Int where 100_000 <= it <= 10_000_000
+
+test "a slow program keeps up with 1,000 a second, whatever outages the two hops have" (
+  outages: [Outage; 2],
+  speed: PathSpeed,
+) {
+  set_time_limit(120s)
+  expect most_buffered_after(outages, speed) <= 32
+}
+
+test "a slow program keeps up when one hop's whole backlog joins the other's" {
+  set_time_limit(120s)
+  second = Outage { after_ms: 2900, ms: each(2000, 2400, 2600) }
+  expect most_buffered_after([Outage { after_ms: 0, ms: 3000 }, second], 10_000_000) <= 32
 }
 
 test "a steady stream isn't delayed" {

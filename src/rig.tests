@@ -121,10 +121,10 @@ fn lanes(qualities: [Quality], seed: Int) -> List<Lane> {
 
 fn Rig.relay_clock(self) -> Duration { @now + 1h }
 
-pub fn Rig.set_cut(edit self, path: Int, is_cut: Bool) {
+pub fn Rig.set_cut(edit self, path: Int, is_cut: Bool, side: Int = device) {
   loss = if is_cut { 1.0 } else { 0.0 }
-  @sides[device].up[path].line.quality.loss = loss
-  @sides[device].down[path].line.quality.loss = loss
+  @sides[side].up[path].line.quality.loss = loss
+  @sides[side].down[path].line.quality.loss = loss
 }
 
 fn Rig.payload(self, number: Int) -> Payload {
