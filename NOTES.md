@@ -50,11 +50,12 @@ None.
 - The wait begins when a later packet, a parity or a report shows that a packet was sent. A gap is
   declared within 10 ms of its end, or early if over 4,096 packets are waiting. A packet that comes
   after its gap is dropped.
-- `call` holds a packet for up to 300 ms more to spread out a burst, as README.md says. Its `gap` and
+- `call` holds a packet for up to a second more to spread out a burst, as README.md says. Its `gap` and
   `break` lines aren't held, so one can come before earlier packets. When it's told to stop, it first
   hands on the packets that it's spreading out.
-- The start of a stream of over 3,300 a second counts as a burst, so it's held a little in its first
-  second (150 ms at 10,000 a second).
+- The start of a stream of over 3,300 a second counts as a burst, so it's held in its first two
+  seconds. A burst's size is the most that have waited at once since none did, so a small one that joins
+  a large one is held as part of it.
 - Each hop sends its own lost packets again, for as long as they're wanted and young enough. The relay
   counts a packet's age from when it passed it on.
 - A packet that's only late is sent again only if another path is then the best, since on its own path

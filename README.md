@@ -104,17 +104,19 @@ Each of these is declared as a gap, except that a restart prints `break`:
 - What a session had in flight or kept when it ended.
 
 ### Bursts
-The packets that waited behind a gap, on either hop, are all ready at once. So **`call` hands packets
-on 0.3 ms apart, or as much closer as it takes to hold none for over 300 ms**. About the first 17 go
-together. A steady stream of up to 3,300 a second is held only behind a burst, and a `gap` line never.
+The packets that waited behind a gap or through an outage, on either hop, are all ready at once. So
+**`call` hands packets on 0.3 ms apart, or as much closer as it takes to hold none for over 300 ms. Once
+over 1,400 are waiting, it takes up to a second.** About the first 17 go together. A steady stream of up
+to 3,300 a second is held only behind a burst, and a `gap` line never.
 
 That's enough for a program with Linux's usual receive buffer that spends 0.2 ms on each packet, if a
-burst has up to 1,400. At the default wait, a stream of 1,000 a second makes bursts of about 1,000.
+burst has up to 4,800. At the default settings, a stream of 1,000 a second makes bursts of about 2,500
+after an outage, and 4,600 at most if both hops have one.
 
-The limit is 2,500 packets in any second. Beyond that, each one that comes lets one go at once, so a
+The limit is 6,600 packets in any two seconds. Beyond that, each one that comes lets one go at once, so a
 faster stream keeps its speed, and its bursts aren't spread out. One of over 3,300 a second looks like
-a burst as it begins, and is held a little during its first second. `call` can't see what overflows
-your program's socket, so with such streams or a longer `--max-wait`, give that a larger buffer.
+a burst as it begins, and is held during its first two seconds. `call` can't see what overflows your
+program's socket, so with such streams or longer settings, give that a larger buffer.
 
 ## What's proved
 A *session* is one `call`'s connection to the relay, so a packet makes two *hops*, one in each side's
@@ -137,7 +139,7 @@ and that `call` reads its sockets in time, passes your packets along and prints 
 - **Losses inside `call`.** In a session, a packet that's too large, or that the system says overflowed
   `--listen`, still takes a number, so it becomes a gap. One that the system won't send to `--deliver` is
   declared too. Spreading out a burst keeps each packet, once and in order, and the oldest is due after
-  290 ms at most. The spacing is only tested.
+  290 ms at most, or 980 ms once over 1,400 have waited together. The spacing is only tested.
 - **Breaks.** There's one break each time a `call` is paired again and sees that either session has been
   replaced. That it sees this after every restart is only tested.
 - **Parity.** Every packet joins a group that has a parity. A rebuilt packet is the original, byte for

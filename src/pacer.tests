@@ -134,11 +134,17 @@ test "a steady stream isn't delayed" {
 
 test "a faster stream is delayed only as it begins" {
   per_second = each(3500, 5000, 10_000, 40_000)
-  arrivals = steady(2 * per_second, per_second)
-  times = pace(arrivals)
-  expect times[per_second..] == arrivals[per_second..]
+  arrivals = steady(3 * per_second, per_second)
+  times = pace(arrivals, 1s)
+  expect times[2 * per_second..] == arrivals[2 * per_second..]
 }
 
-test "no packet is held for over 300 ms, whatever the burst" {
-  expect pace(List.filled(each(1, 2500, 2501, 20_000), 1s)).last() is some(last) and last <= 1.3s
+test "no packet is held for over 300 ms, or over a second in a burst of over 1,400" {
+  count = each(1, 1400, 1401, 6600, 6601, 20_000)
+  expect pace(List.filled(count, 1s), if count <= 1400 { 300ms } else { 1s }).size == count
+}
+
+test "a small burst has its 300 ms again once a large one has cleared" {
+  times = pace(List.filled(3000, 1s) + List.filled(1400, 2s), 1s)
+  expect times.last() is some(last) and last <= 2.3s
 }
