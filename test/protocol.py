@@ -8,6 +8,7 @@ HELLO, WELCOME, PACKET, GAP, PARITY, REPORT = range(1, 7)
 TWICE, MAX_PATHS = 2, 8
 REPORT_FIELDS = ">qQqIIQqHI??Q"
 ACK_FIELDS = ">QQH"
+SETTINGS = "--max-wait 1m --resend-for 1m".split()
 rng = random.Random(1)
 
 # These stay open until the relay has stopped. It reports to a silent caller for ten seconds, and
@@ -217,9 +218,32 @@ def junk_gets_no_reply():
         pass
 
 
+def relay_time():
+    user, system = open(f"/proc/{relay.pid}/stat").read().rpartition(")")[2].split()[11:13]
+    return (int(user) + int(system)) / os.sysconf("SC_CLK_TCK")
+
+
+def relay_time_while_idle():
+    before = relay_time()
+    time.sleep(2)
+    return relay_time() - before
+
+
+def packets_kept_for_vanished_devices_take_no_time():
+    partners = join(range(PAIR_COUNT))[1::2]
+    with_none_kept = relay_time_while_idle()
+    for partner in partners:
+        for number in range(MAX_HELD):
+            partner.send_packet(number, b"")
+            if number % 128 == 0:
+                time.sleep(0.0005)
+    with_all_kept = relay_time_while_idle()
+    assert with_all_kept <= 2 * with_none_kept + 0.1, f"{with_all_kept} s, against {with_none_kept} s"
+
+
 pairs = ",".join(f"{name(pair)}:{secret(pair)}" for pair in range(PAIR_COUNT))
 relay = subprocess.Popen(
-    [os.environ["PROGRAM"], "serve", "--listen", f"127.0.0.1:{PORT}", "--max-wait", "1m"],
+    [os.environ["PROGRAM"], "serve", "--listen", f"127.0.0.1:{PORT}", *SETTINGS],
     env={**os.environ, "PAIRS": pairs},
     stdout=subprocess.PIPE,
     stderr=subprocess.DEVNULL,
@@ -232,6 +256,8 @@ try:
     a_full_buffer_gives_up_early()
     a_stranger_who_copies_frames_gets_no_data()
     junk_gets_no_reply()
+    if os.path.exists("/proc/self/stat"):
+        packets_kept_for_vanished_devices_take_no_time()
     relay.terminate()
     assert relay.wait(10) == 0
 finally:
