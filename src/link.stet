@@ -451,6 +451,11 @@ pub fn Link.tick(
     Link.send_data(body: :parity(parity)) called
   }
 
+  // However many packets are kept for an end that's out of reach, none of them is gone through.
+  claim if every route in old @routes { not may_carry_data(old @routes, route, old @start, now) } {
+    Link.is_due never called
+  }
+
   @paired_with = paired_with
   @catch_up(now, edit out)
   if @grouper.close_if_old(now) is some(parity) { _ = @send_data(:parity(parity), now, edit out) }
