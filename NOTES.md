@@ -26,6 +26,9 @@ None.
 10. A packet isn't sent again once its sender knows that it arrived, was rebuilt or was declared, and
     a replayed datagram causes no extra copies.
 11. Losing just one of a packet's two sendings causes no gap, if the other comes within rule 2's bound.
+12. At the default settings and up to 1,000 packets a second, my program gets every packet that no gap
+    or `break` covers, even after an outage. It needs the usual buffer, and 0.2 ms at most for each.
+13. Packets that are kept for devices out of reach don't spoil another pair's call.
 
 ## Other rules
 - The partner is a caller like the device. Both speak the relay's protocol, and traffic flows both

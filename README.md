@@ -130,8 +130,9 @@ and that `call` reads its sockets in time, passes your packets along and prints 
 - **Order.** On each hop, packets come out in the order they were sent, byte for byte and at most once.
   A number that's passed over is declared as a gap, and no gap hides a packet that has arrived.
 - **Both hops.** While both sessions last, the relay passes each packet and gap to the pair's other
-  side, in its place. Doing so changes no other pair's session. It can still slow another pair's call,
-  since nothing is proved about the time that the relay takes.
+  side, in its place. Doing so changes no other pair's session. While no path may carry a session's
+  data, the relay's regular checks don't go through its kept packets for ones to send. The time that the
+  relay takes, and so that it doesn't slow another pair's call, is only tested.
 - **The wait.** A missing packet is awaited for the maximum wait, from when a later frame shows that it
   was sent. It's declared sooner only if the sender says that it's lost, if over 4,096 packets are
   waiting, or if the session ends. Otherwise it's declared at the first check after the wait. That those

@@ -350,6 +350,7 @@ fn Link.send_new(edit self, packet: Packet, now: Duration, edit out: List<Outgoi
 // Sends the kept packets that are due, oldest first.
 fn Link.catch_up(edit self, now: Duration, edit out: List<Outgoing>) {
   @outbox.expire(@count, now)
+  if @outbox.kept.is_empty() or not @can_send(now) { return }
   for at in 0..@outbox.kept.size { _ = @send_kept(at, now, edit out) }
 }
 
