@@ -1,0 +1,37 @@
+// Whole calls over two modems and a slower line, which mustn't make them worse.
+import ./line { Quality }
+import ./rig { Rig, Settings, device, partner }
+
+const both: List<Int> = [device, partner]
+const the_line = 2
+
+fn modems(modem: Quality = Quality {}) -> List<Quality> {
+  [
+    Quality { ..modem, delay: 40ms, speed: 1_500_000 / 8 },
+    Quality { ..modem, delay: 70ms, speed: 1_000_000 / 8 },
+  ]
+}
+
+fn line_of(kbits: Int, max_queue: Duration = 1s) -> List<Quality> {
+  [Quality { delay: 15ms, speed: kbits * 1000 / 8, max_queue }]
+}
+
+// The higher of the two speeds that the device would print for the line.
+fn reported_kbits(rig: Rig) -> Int {
+  party = rig.sides[device]
+  sending = party.link().routes[the_line].meter.estimate.speed
+  max(sending, party.caller.reports[the_line].estimate.speed) * 8 / 1000
+}
+
+test "a line of 24 kbit/s costs speech next to nothing, and is reported as slow" {
+  set_time_limit(120s)
+  paths = modems(Quality { loss: 0.03, burst: 4.0 }) + line_of(24)
+  var rig = Rig(paths, Settings { packet_size: 172, seed: each(0..5) })
+  rig.stream(both, 50, 1m)
+  for _ in 0..600 {
+    expect reported_kbits(rig) <= 100
+    rig.stream(both, 50, 100ms)
+  }
+
+  for side in both { expect rig.lost_from(side).size <= 12 }
+}
