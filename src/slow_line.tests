@@ -35,3 +35,25 @@ test "a line of 24 kbit/s costs speech next to nothing, and is reported as slow"
 
   for side in both { expect rig.lost_from(side).size <= 12 }
 }
+
+data Trickle { kbits: Int, packet_size: Int, per_second: Int }
+  where 24 <= kbits <= 40 and 100 <= packet_size <= 1280 and 30 <= per_second <= 100
+
+test "a line that a stream overfills is soon measured, whatever the packets' size" (
+  trickle: Trickle,
+  seed: u8,
+) {
+  set_time_limit(120s)
+  settings = Settings { packet_size: trickle.packet_size, seed }
+
+  // Beside a nearer modem, the line might be given nothing.
+  var rig =
+    Rig(modems().map(modem => Quality { ..modem, delay: 100ms }) + line_of(trickle.kbits), settings)
+  rig.stream(both, trickle.per_second, 5s)
+  expect trickle.kbits / 2 <= reported_kbits(rig) <= trickle.kbits * 3
+
+  // Only the first traffic may be lost, from before its speed was known.
+  for side in both {
+    expect rig.lost_from(side).all(number => number < trickle.per_second * 2)
+  }
+}
