@@ -106,9 +106,11 @@ None.
   that path from finding a new address while they last.
 - Loss counts against a path's expected arrival, by 500 ms for each frame lost per frame delivered,
   and so does the time by which its reports are overdue. An outage counts as ten lost frames at most.
+  On a path that hasn't shown more than 1,000 kbit/s, reports that are queued behind data are overdue too.
 - A path's speed is taken to be 1,000 kbit/s until traffic shows otherwise. A slower path that
   hasn't been full for ten seconds is tried again, a packet at a time. Its estimate rises only as it
   delivers more, so the speed that's reported for a lightly used path can be well below its real one.
+  One that's never given data goes on being reported as 1,000 kbit/s.
 - A slow line is given too much of a session's first traffic, before its speed is known. Those packets
   are sent again by another path, if one has room in time.
 - Parity adds a quarter to steady traffic. A short group is closed after 50 ms, so a lone packet is

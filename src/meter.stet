@@ -30,6 +30,8 @@ const short_queue = 20ms
 const long_queue = 60ms
 const full_for = 1s  // after such a delay
 
+const busy_bytes = 500  // Less in a sample may be only reports, which fill no path.
+
 // A queue that never drains is soon taken for the path's own delay, and then only its loss shows.
 const heavy_loss: PerMille = 50
 
@@ -117,8 +119,11 @@ pub fn Meter.is_overdue(self, now: Duration) -> Bool {
 pub fn Meter.expected_arrival(self, size: u16, now: Duration) -> Duration {
   loss_cost = cost_of_loss * @estimate.loss / max(1000 - @estimate.loss, 1)
 
-  // Late receipts are the first sign of an outage, well before the path is declared down.
-  overdue = max((@silence(now) else 0s) - overdue_after, 0s)
+  // Late receipts are the first sign of an outage, well before the path is declared down. On
+  // one that may be slow they count even when data has held them up, since they would show if it's
+  // full.
+  held_up = if @estimate.speed <= assumed_speed { @held_up } else { 0s }
+  overdue = max((@silence(now) else 0s) + held_up - overdue_after, 0s)
   max(@busy_until, now) + time_to_send(size, @best_speed(now)) + @base_transit + loss_cost + overdue
 }
 
@@ -342,7 +347,10 @@ fn Meter.update_speed(edit self, earlier: Sample, later: Sample, now: Duration) 
   queue = later.transit() - @base_transit
 
   var speed: Int = @estimate.speed
-  if queue > long_queue and bytes >= 500 {  // Reports alone are too few to fill any path.
+  if queue > long_queue and delivered < speed / 2 and @is_falling_behind(earlier, later) {
+    speed = delivered  // An average would go on overfilling it for another second.
+    @saturated_at = now
+  } else if queue > long_queue and bytes >= busy_bytes {
     speed = (speed + delivered) / 2
     @saturated_at = now
   } else if delivered > speed {
@@ -352,4 +360,21 @@ fn Meter.update_speed(edit self, earlier: Sample, later: Sample, now: Duration) 
   }
 
   @estimate.speed = speed.clamp(min_speed, max_speed)
+}
+
+// A very slow path delivers little even when it's full. Jitter can make one such sample look the
+// same, so it takes two in a row.
+fn Meter.is_falling_behind(self, earlier: Sample, later: Sample) -> Bool {
+  if not @queue_grew(earlier, later) { return false }
+  later.receipt.bytes -% earlier.receipt.bytes >= busy_bytes
+    or @samples.get(@samples.size - 2) is some(before) and @queue_grew(before, earlier)
+}
+
+// Whether the later datagram was sent while the earlier was still queued, and then waited longer.
+// Reports alone are too far apart to count.
+fn Meter.queue_grew(self, earlier: Sample, later: Sample) -> Bool {
+  apart = later.sent.at - earlier.sent.at
+  apart < report_interval
+    and apart <= earlier.transit() - @base_transit
+    and later.transit() > earlier.transit()
 }

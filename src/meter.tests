@@ -72,6 +72,12 @@ test "jitter under light traffic isn't taken for a slow path" {
   expect bench.meter.estimate.speed == assumed_speed
 }
 
+test "nor is any jitter on an idle one" {
+  var bench = Bench(Quality { jitter_ms: each(80, 150, 400) })
+  bench.run(1m)
+  expect bench.meter.estimate.speed == assumed_speed
+}
+
 test "a path that was slow gets another chance" {
   var bench = Bench(Quality { speed: 10_000 })
   bench.run(2s, 50)
