@@ -125,6 +125,15 @@ test "a receipt for something that wasn't sent is ignored" {
   expect not meter.is_up(1ms)
 }
 
+test "a receipt that came too soon to be measured isn't measured when it's replayed" {
+  var meter = Meter()
+  for _ in 0..2 { _ = meter.send(90, 0s) }
+  meter.confirm(Receipt { newest: 1 }, 0s, 40ms)
+  meter.confirm(Receipt { newest: 2 }, 0s, 50ms)
+  meter.confirm(Receipt { newest: 2 }, 0s, 900ms)
+  expect meter.estimate.round_trip == 40ms and not meter.is_up(1.1s)
+}
+
 test "a path that never answers holds a bounded record" {
   var meter = Meter()
   for _ in 0..=max_in_flight { _ = meter.send(90, 0s) }
