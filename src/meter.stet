@@ -246,7 +246,7 @@ pub fn Meter.confirm(edit self, receipt: Receipt, written_at: Duration, now: Dur
   }
 
   // It counts only once.
-  claim @last_serial == old @last_serial
+  claim @last_serial == old @last_serial and not @awaits(receipt.newest)
   claim identical(self, old self)
     or @confirmed_at == now and @held_up == 0s and every serial: u64 {
       @awaits(serial) == ((old self).awaits(serial) and serial > receipt.newest)
