@@ -247,13 +247,14 @@ pub fn Meter.confirm(edit self, receipt: Receipt, written_at: Duration, now: Dur
 
   // It counts only once.
   claim @last_serial == old @last_serial and not @awaits(receipt.newest)
-  claim identical(self, old self)
-    or @confirmed_at == now and @held_up == 0s and every serial: u64 {
-      @awaits(serial) == ((old self).awaits(serial) and serial > receipt.newest)
-    }
+  claim @confirmed_at == now and @held_up == 0s
+    or @confirmed_at == old @confirmed_at and @held_up == old @held_up
+  claim identical(self, old self) or every serial: u64 {
+    @awaits(serial) == ((old self).awaits(serial) and serial > receipt.newest)
+  }
 
-  if @confirmed_at is some(time) and now - time < min_sample_interval { return }
   sent = @take_in_flight(receipt.newest) else return
+  if @confirmed_at is some(time) and now - time < min_sample_interval { return }
   var sample = Sample { receipt, sent }
   if @samples.last() is some(previous) { sample.fate = fate_between(previous, sample) }
 
