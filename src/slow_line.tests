@@ -57,3 +57,26 @@ test "a line that a stream overfills is soon measured, whatever the packets' siz
     expect rig.lost_from(side).all(number => number < trickle.per_second * 2)
   }
 }
+
+// Both sides send 50 a second. All three paths are cut, and these come back together.
+fn talk_through_outage(edit rig: Rig, start: Duration, length: Duration, returning: [Int]) {
+  rig.stream(both, 50, start)
+  for path in 0..3 { rig.set_cut(path, true) }
+  rig.stream(both, 50, length)
+  for path in returning { rig.set_cut(path, false) }
+  rig.stream(both, 50, 5s)
+}
+
+test "an outage of 1.5 s loses nothing, though the line is the first to come back" {
+  set_time_limit(120s)
+  (packet_size, kbits) = each((1200, 300), (172, 64))
+  var rig = Rig(modems() + line_of(kbits), Settings { packet_size })
+  talk_through_outage(edit rig, 15s + each(0..=10) * 10ms, 1.5s, [0, 1, the_line])
+  for side in both { expect rig.lost_from(side) == [] }
+}
+
+test "nor does it lose any speech if only the line comes back" {
+  var rig = Rig(modems() + line_of(300), Settings { packet_size: 172, seed: each(0..4) })
+  talk_through_outage(edit rig, 15s, 1.5s, [the_line])
+  for side in both { expect rig.lost_from(side) == [] }
+}
