@@ -80,3 +80,25 @@ test "nor does it lose any speech if only the line comes back" {
   talk_through_outage(edit rig, 15s, 1.5s, [the_line])
   for side in both { expect rig.lost_from(side) == [] }
 }
+
+type LineKbits = Int where 64 <= it <= 400
+type QueueMs = Int where 100 <= it <= 3000
+type PacketSize = Int where 100 <= it <= 1200
+type OutageMs = Int where 1200 <= it <= 1500  // long enough for the paths to go down
+data Outage { kbits: LineKbits, queue_ms: QueueMs, packet_size: PacketSize, ms: OutageMs }
+
+test "whatever the line, a short outage costs few packets once its speed is known" (
+  outage: Outage,
+  seed: u8,
+) {
+  set_time_limit(120s)
+  paths = modems() + line_of(outage.kbits, outage.queue_ms * 1ms)
+  var rig = Rig(paths, Settings { packet_size: outage.packet_size, seed })
+  rig.stream(both, 800_000 / 8 / outage.packet_size, 2s)
+  rig.run(4s)
+  first = rig.sides[device].sent_at.size
+  talk_through_outage(edit rig, 2s, outage.ms * 1ms, [0, 1, the_line])
+  for side in both {
+    expect rig.lost_from(side).count(number => number >= first) <= 10
+  }
+}
