@@ -2,7 +2,7 @@
 A *caller* is either side of a pair, the device or the partner. It has a *session* with the relay,
 over up to eight *paths*. Once the session has begun, both ends do the same things.
 
-Each message is one UDP datagram: the version (one byte, 3), a byte for its kind, the fields below, and a tag.
+Each message is one UDP datagram: the version (one byte, 4), a byte for its kind, the fields below, and a tag.
 The tag is the first 16 bytes of the HMAC-SHA-256 of all that comes before it. Numbers are
 big-endian, and their sizes are given in bytes. A flag is a byte that's 0 or 1. A time is 8 bytes of
 signed microseconds, by the writer's own steady clock. Anything else is dropped without a reply.
@@ -63,6 +63,7 @@ Each end sends a report on every path each 100 ms.
 | flag | the writer takes the path to be up |
 | flag | from the relay: it has a path that may carry data to the pair's other side |
 | 8 | with that flag, the ticket of the other side's session, and otherwise 0 |
+| time | how long the writer waits for a missing packet |
 
 Unless it's a probe, a report goes on with an *acknowledgment*, which is about the whole session.
 

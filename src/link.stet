@@ -486,7 +486,7 @@ fn Link.send_report(
   proved require count <= @count
 
   @routes[at].is_just_back = false
-  report = report_on(@routes[at], count, @paired_with, ack, now)
+  report = @report_on(@routes[at], count, @paired_with, ack, now)
   out.push(@transmit(at, :report(report), now))
 }
 
@@ -508,12 +508,13 @@ pub fn Link.probe(
   }
 
   at = try @routes.find_where(route => route.label.id == path)
-  report = report_on(@routes[at], 0, paired_with, none, now)
+  report = @report_on(@routes[at], 0, paired_with, none, now)
   frame = @transmit(at, :report(report), now, is_probe: true)
   (try Serial.of(@routes[at].meter.last_serial), take frame.bytes)
 }
 
-fn report_on(
+fn Link.report_on(
+  self,
   route: Route,
   count: Count,
   paired_with: u64?,
@@ -527,6 +528,7 @@ fn report_on(
     estimate: route.meter.estimate,
     is_up: route.meter.is_up(now),
     paired_with,
+    max_wait: @reorder.max_wait,
     ack,
   }
 }

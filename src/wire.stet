@@ -9,7 +9,7 @@ import ./signing
 import ./stream { Count, Gap, History, Item, Number, Packet, Payload, max_count }
 import ./tally { Receipt, Serial }
 
-const version: u8 = 3
+const version: u8 = 4
 pub const max_datagram_size = 1400
 
 // The relay chooses the ticket and the caller chooses the nonce, both at random. So neither can be
@@ -30,8 +30,9 @@ pub data Report {
   count: Count,  // At least this many packets have been numbered.
   estimate: Estimate,
   is_up: Bool,
-  paired_with: u64?,  // the ticket of the other side's session, if the relay can reach that side
-  ack: Ack?,          // A probe has none, so it's never larger than the report that earned it.
+  paired_with: u64?,   // the ticket of the other side's session, if the relay can reach that side
+  max_wait: Duration,  // how long the writer waits for a missing packet
+  ack: Ack?,           // A probe has none, so it's never larger than the report that earned it.
 }
 
 pub type Body = item(Item) | parity(Parity) | report(Report)
@@ -105,7 +106,7 @@ pub fn datagram_size(body: Body) -> u16 {
     :item(:packet(packet)) => return packet_size(packet)
     :item(:gap(_)) => 16
     :parity(parity) => 11 + parity.sum.bytes.size
-    :report(report) => 64 + if report.ack is some(ack) { ack_size(ack) } else { 0 }
+    :report(report) => 72 + if report.ack is some(ack) { ack_size(ack) } else { 0 }
   }
 
   u16(frame_overhead + body_size)
@@ -177,6 +178,7 @@ fn put_report(edit out: List<u8>, report: Report) {
   put_flag(edit out, report.is_up)
   put_flag(edit out, report.paired_with is not none)
   out.put_be64(report.paired_with else 0)
+  put_time(edit out, report.max_wait)
   if report.ack is some(ack) { put_ack(edit out, ack) }
 }
 
@@ -292,6 +294,7 @@ fn read_report(edit input: Cursor) -> Report {
     },
     is_up: read_flag(edit input),
     paired_with: read_optional_ticket(edit input),
+    max_wait: read_time(edit input),
     ack: if input.is_at_end() { none } else { read_ack(edit input) },
   }
 }

@@ -3,10 +3,10 @@
 import copy, hmac, os, random, socket, struct, subprocess, time
 
 PORT = int(os.environ["PORT"])
-VERSION, PAIR_COUNT, MAX_PAYLOAD, MAX_HELD = 3, 100, 1280, 4096
+VERSION, PAIR_COUNT, MAX_PAYLOAD, MAX_HELD = 4, 100, 1280, 4096
 HELLO, WELCOME, PACKET, GAP, PARITY, REPORT = range(1, 7)
 TWICE, MAX_PATHS = 2, 8
-REPORT_FIELDS = ">qQqIIQqHI??Q"
+REPORT_FIELDS = ">qQqIIQqHI??Qq"
 ACK_FIELDS = ">QQH"
 SETTINGS = "--max-wait 1m --resend-for 1m".split()
 rng = random.Random(1)
@@ -89,7 +89,7 @@ class Caller:
         if micros() - self.reported_at >= 100_000:
             self.reported_at = micros()
             receipt = self.newest, self.arrived_at, self.frames, self.bytes
-            fields = micros(), *receipt, 0, 0, 0, 1000, True, False, 0
+            fields = micros(), *receipt, 0, 0, 0, 1000, True, False, 0, 500_000
             self.send(REPORT, struct.pack(REPORT_FIELDS, *fields))
 
     def receive(self, datagram):
@@ -105,7 +105,8 @@ class Caller:
         elif kind == PARITY:
             self.parities.append(body)
         else:
-            self.is_paired, self.paired_with = struct.unpack_from(REPORT_FIELDS, body)[-2:]
+            self.is_paired, self.paired_with, wait = struct.unpack_from(REPORT_FIELDS, body)[-3:]
+            assert wait == 60_000_000, "the relay's wait is wrong"
             self.ack = body[struct.calcsize(REPORT_FIELDS) :]
 
 
