@@ -64,6 +64,8 @@ None.
 - A packet that's only late is sent again only if another path is then the best, since on its own path
   a copy would queue behind it. One that's overtaken on its path and is over 40 ms late counts as lost,
   so a path that reorders by more than that causes needless copies.
+- The first path to come back from an outage is given the whole backlog. What's stuck on a slow one is
+  sent again once a faster one is back, and counts in `resent`.
 - `--resend-for` doesn't limit parity. A lone packet's parity has the same bytes, and follows it by
   50 ms even with 0s.
 - A replay is a datagram that has already come, and not one that a stranger delivers first. Someone who

@@ -99,6 +99,8 @@ is down, or if that acknowledgment was written:
 - over 140 ms after it was due, and another path is now the best.
 
 It also does if the packet isn't due until the wait is over, and another path is the best and has room.
+Room or not, it does if the best path would deliver it sooner by over half the receiver's wait, and its own
+is *much slower*: it has under two thirds of the best one's speed, less that one's loss.
 A packet that went by two paths is judged as if it had gone only by the better one.
 
 The sender holds back a packet that would arrive after the receiver has stopped waiting, and all of them

@@ -31,6 +31,7 @@ pub type Link {
   pub readonly sends_twice: Bool,  // Each new packet goes by two paths.
   pub readonly routes: List<Route> = [],
   next_report_at: Duration = 0s,
+  far_wait: Duration = 0s,        // the far end's `max_wait`, which comes before any path is up
   paired_with: u64? = none,       // as of the latest tick
   pub readonly count: Count = 0,  // how many packets have been numbered
   grouper: Grouper = Grouper(),
@@ -215,6 +216,7 @@ pub fn Link.receive(edit self, take frame: Frame, datagram: [u8], now: Duration)
     :report(report) => {
       if is_newest and @routes[at].meter.is_overdue(now) { @routes[at].is_just_back = true }
       @routes[at].meter.confirm(report.receipt, report.written_at, now)
+      @far_wait = report.max_wait
       @reorder.expect_count(report.count, now)
       if report.ack is some(ack) { @outbox.acknowledge(ack, report.written_at) }
     }
@@ -384,8 +386,23 @@ fn Link.is_due(self, kept: Kept, now: Duration) -> Bool {
 fn Link.outlook(self, kept: Kept, now: Duration) -> Outlook {
   last = kept.last_sending else return :lost
   route = @route(last.path) else panic("no path is ever removed")
-  route.meter.outlook(last.trip, @outbox.acked_at else return :on_its_way, kept.deadline, now)
+  missing_at = @outbox.acked_at else return :on_its_way
+  outlook = route.meter.outlook(last.trip, missing_at, kept.deadline, now)
+  if outlook is not :on_its_way | :too_slow { return outlook }
+
+  // Most packets are due too soon for any path to be far ahead, which spares them a choice of path.
+  due_at = route.meter.due_at(last.trip.serial) else return outlook
+  if due_at <= missing_at + @max_lead() { return outlook }
+  size = wire.packet_size(kept.packet)
+  best = @routes[paths.choose(@routes, @start, size, now) else return outlook]
+  is_stuck = route.meter.is_much_slower_than(best.meter)
+    and due_at > best.meter.expected_arrival(size, now) + @max_lead()
+  if is_stuck { :stuck } else { outlook }
 }
+
+// How far a frame may arrive ahead of an earlier packet, for which it begins the wait. The other
+// half of that wait is for estimates that are wrong, and for copies.
+fn Link.max_lead(self) -> Duration { @far_wait / 2 }
 
 // After an outage the far end may have a backlog too, which it can't send until it gets a report.
 // So that report mustn't queue behind this end's backlog.

@@ -48,8 +48,13 @@ pub type PerMille = Int where 0 <= it <= 1000
 
 pub data Estimate { round_trip: Duration = 0s, loss: PerMille = 0, speed: Speed = assumed_speed }
 
-// `probes` counts those sent so far. It wraps, as a receipt's totals do.
-data Sent { serial: Serial, size: u16, at: Duration, probes: u32 }
+data Sent {
+  serial: Serial,
+  size: u16,
+  at: Duration,
+  leaves_at: Duration,  // when it should be out of the path's queue
+  probes: u32,          // how many have been sent so far. It wraps, as a receipt's totals do.
+}
 
 // What became of some datagrams. `lost` is negative when earlier ones come late, or probes come.
 data Fate { received: u32 = 0, lost: i32 = 0 }
@@ -67,6 +72,7 @@ pub data Trip { serial: u64, sent_at: Duration, due_at: Duration }
 pub type Outlook =
   | on_its_way
   | too_slow  // It isn't due until the far end has stopped waiting.
+  | stuck     // It's so far back in a slow path's queue that later ones would get it declared.
   | late      // It should have come, but nothing shows that it's lost.
   | lost
 
@@ -150,13 +156,20 @@ pub fn Meter.send(edit self, size: u16, now: Duration, is_probe: Bool = false) -
   @last_serial += 1
   if is_probe { @probes +%= 1 }
   load: u16 = if is_probe { 0 } else { size }
-  @in_flight.push_back(Sent { serial: @last_serial, size: load, at: now, probes: @probes })
+  @busy_until = max(@busy_until, now) + time_to_send(load, @estimate.speed)
+  @in_flight.push_back(Sent {
+    serial: @last_serial,
+    size: load,
+    at: now,
+    leaves_at: @busy_until,
+    probes: @probes,
+  })
+
   if @in_flight.size > max_in_flight { @in_flight.pop_front() }
   while @in_flight.first() is some(sent) and now - sent.at > max_round_trip {
     @in_flight.pop_front()
   }
 
-  @busy_until = max(@busy_until, now) + time_to_send(load, @estimate.speed)
   @last_serial
 }
 
@@ -186,6 +199,17 @@ pub fn Meter.is_swamped(self) -> Bool {
 
 fn Meter.was_full_within(self, length: Duration, now: Duration) -> Bool {
   @saturated_at is some(time) and now - time <= length
+}
+
+pub fn Meter.is_much_slower_than(self, other: Meter) -> Bool {
+  @estimate.speed < other.estimate.speed * (1000 - other.estimate.loss) / 1000 * 2 / 3
+}
+
+// When a datagram should arrive by the far end's clock, going by the latest receipt. That's none
+// once a receipt has reached it.
+pub fn Meter.due_at(self, serial: u64) -> Duration? {
+  at = try Int.of(try serial.checked_sub((try @in_flight.first()).serial))
+  (try @in_flight.get(at)).leaves_at + @base_transit
 }
 
 // The trip of the datagram that has just been sent.
@@ -286,8 +310,9 @@ pub fn Meter.confirm(edit self, receipt: Receipt, written_at: Duration, now: Dur
 
   // The receipt shows when that datagram really left the queue. The rest are behind it.
   @busy_until = receipt.arrived_at - @base_transit
-  for each in @in_flight {
+  for edit each in @in_flight {
     @busy_until = max(@busy_until, each.at) + time_to_send(each.size, @estimate.speed)
+    each.leaves_at = @busy_until
   }
 }
 
