@@ -107,8 +107,9 @@ None.
   without the secret, and none of the call's packets. Over 65,535 such copies in a round trip can keep
   that path from finding a new address while they last.
 - Loss counts against a path's expected arrival, by 500 ms for each frame lost per frame delivered,
-  and so does the time by which its reports are overdue. An outage counts as ten lost frames at most.
-  On a path that hasn't shown more than 1,000 kbit/s, reports that are queued behind data are overdue too.
+  and so does the time by which its reports are overdue. On a path that hasn't shown more than
+  1,000 kbit/s, that includes reports that are queued behind data. An outage counts as loss only if it
+  soon follows another, and then as ten frames at most.
 - A path's speed is taken to be 1,000 kbit/s until traffic shows otherwise. A slower path that
   hasn't been full for ten seconds is tried again, a packet at a time. Its estimate rises only as it
   delivers more, so the speed that's reported for a lightly used path can be well below its real one.

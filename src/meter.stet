@@ -15,8 +15,8 @@ pub const max_in_flight = 65_536
 // A lost packet comes later by parity, or never. This is the delay that's taken to be as bad.
 const cost_of_loss = 500ms
 
-// An outage counts as a second's reports, however long it was. That's enough to tell against a path
-// that keeps failing, and doesn't leave one that's back unused.
+// An outage counts as a second's reports, however long it was, to tell against a path that keeps
+// failing. The first doesn't count, or an idle modem would look far worse than a busy line.
 const max_outage_loss = 10
 
 // A path is taken to have this speed until it's been seen at work.
@@ -57,7 +57,7 @@ data Sent {
 }
 
 // What became of some datagrams. `lost` is negative when earlier ones come late, or probes come.
-data Fate { received: u32 = 0, lost: i32 = 0 }
+data Fate { received: u32 = 0, lost: i32 = 0, spans_outage: Bool = false }
 
 // A receipt, its newest datagram, and the fate of those since the sample before.
 data Sample { receipt: Receipt, sent: Sent, fate: Fate = Fate {} }
@@ -342,14 +342,20 @@ fn fate_between(earlier: Sample, later: Sample) -> Fate {
   received = later.receipt.datagrams -% earlier.receipt.datagrams
   lost = i32.wrap(sent -% received)
   spans_outage = later.sent.at - earlier.sent.at >= down_after
-  Fate { received, lost: if spans_outage { min(lost, max_outage_loss) } else { lost } }
+  Fate {
+    received,
+    lost: if spans_outage { min(lost, max_outage_loss) } else { lost },
+    spans_outage,
+  }
 }
 
 fn loss_in(samples: Deque<Sample>) -> PerMille {
   require samples.size <= max_samples
 
   var received = 0, lost = 0
-  for sample in samples {
+  first_outage = samples.map(sample => sample.fate.spans_outage).find(true)
+  for at, sample in samples {
+    if first_outage == at { continue }
     received += sample.fate.received
     lost += sample.fate.lost
   }

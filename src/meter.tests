@@ -103,7 +103,7 @@ test "a path that breaks either way looks later, goes down, and comes back" {
   bench.out.quality.loss = 0.0
   bench.back.quality.loss = 0.0
   bench.run(300ms)
-  expect bench.meter.is_up(bench.now)
+  expect bench.meter.is_up(bench.now) and bench.meter.estimate.loss == 0
 }
 
 test "a path that keeps failing is taken to lose most of what it's given" {

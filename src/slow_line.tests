@@ -102,3 +102,9 @@ test "whatever the line, a short outage costs few packets once its speed is know
     expect rig.lost_from(side).count(number => number >= first) <= 10
   }
 }
+
+test "the modems get the copies after an outage, though the line has carried all the traffic" {
+  var rig = Rig(modems() + line_of(247, 236ms), Settings { packet_size: 235 })
+  talk_through_outage(edit rig, 4s, 1.5s, [0, 1, the_line])
+  for side in both { expect rig.lost_from(side) == [] }
+}
