@@ -108,3 +108,28 @@ test "the modems get the copies after an outage, though the line has carried all
   talk_through_outage(edit rig, 4s, 1.5s, [0, 1, the_line])
   for side in both { expect rig.lost_from(side) == [] }
 }
+
+fn lost_on(
+  paths: [Quality],
+  side: Int,
+  per_second: Int,
+  length: Duration,
+  take settings: Settings = Settings {},
+) -> Int {
+  var rig = Rig(paths, Settings { ..settings, packet_size: 1200 })
+  rig.stream([side], per_second, length)
+  rig.run(3s)  // The longest queues take that much longer to drain.
+  rig.lost_from(side).size
+}
+
+test "a slight overload loses at most 15%, though the line's queue is the shortest" {
+  set_time_limit(120s)
+  (max_queue, line_queue) = each((1s, 200ms), (3s, 1s))
+  paths = modems(Quality { max_queue }) + line_of(300, line_queue)
+  expect lost_on(paths, each(both), 250, 30s) <= 7500 * 15 / 100
+}
+
+test "a picture of 500 packets loses at most 25" {
+  paths = modems(Quality { max_queue: 3s }) + line_of(300, 200ms)
+  expect lost_on(paths, each(both), 1000, 500ms, Settings { seed: each(0..10) }) <= 25
+}
