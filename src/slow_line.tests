@@ -133,3 +133,19 @@ test "a picture of 500 packets loses at most 25" {
   paths = modems(Quality { max_queue: 3s }) + line_of(300, 200ms)
   expect lost_on(paths, each(both), 1000, 500ms, Settings { seed: each(0..10) }) <= 25
 }
+
+type Rate = Int where 200 <= it <= 300  // The modems can carry 195 with their parity.
+
+test "whatever the queues, a line adds little to what an overload loses" (
+  kbits: LineKbits,
+  queues: [QueueMs; 3],
+  per_second: Rate,
+  is_from_device: Bool,
+) {
+  set_time_limit(120s)
+  var paths = modems() + line_of(kbits)
+  for at, edit path in paths { path.max_queue = queues[at] * 1ms }
+  side = if is_from_device { device } else { partner }
+  alone = lost_on(paths[..the_line], side, per_second, 10s)
+  expect lost_on(paths, side, per_second, 10s) <= alone + per_second * 10 * 6 / 100
+}
