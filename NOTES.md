@@ -1,7 +1,9 @@
 # Notes
 
 ## Open questions about the spec
-None.
+- **What becomes of a parity that would get earlier packets declared?** The ticket lets a packet be held
+  back, and doesn't mention parity. I drop it, as a full path would, so under rule 3 its group has had its
+  one loss. That leaves an overfull call a fifth more room. A gap is dropped too, and is declared after the wait.
 
 ## Rules that must always hold
 1. I get my partner's packets in the order they were sent, byte for byte, and none of them twice,
@@ -13,7 +15,8 @@ None.
 4. My backup path carries data, copies included, only while all my other paths are down.
 5. Each packet, and each copy, goes by the path that's expected to deliver it soonest. If my `call` has
    `--twice`, each new packet between it and the relay also goes at once by the next soonest that may
-   carry data, if there is one. Nothing else goes by two paths.
+   carry data, if there is one. Nothing else goes by two paths. A packet may be held back first, if it
+   could get earlier ones declared.
 6. Nobody without our secret can join our call or add to it. Nor can they be sent our traffic, except
    for two strangers. One sees a caller's frames, and can also forge the relay's address to it. They
    look just like a modem's network, and can take over a path that's new, down or silent. The other
@@ -29,6 +32,8 @@ None.
 12. At the default settings and up to 1,000 packets a second, my program gets every packet that no gap
     or `break` covers, even after an outage. It needs the usual buffer, and 0.2 ms at most for each.
 13. Packets that are kept for devices out of reach don't spoil another pair's call.
+14. Adding a slow line to my modems doesn't make the call lose much more than the modems alone would,
+    within the limits that README.md gives.
 
 ## Other rules
 - The partner is a caller like the device. Both speak the relay's protocol, and traffic flows both
@@ -76,7 +81,9 @@ None.
 - A sender isn't slowed down, and a new packet never waits for a copy to find room. A kept packet is held
   back if it would come after the receiver's wait, or while queues add over 2.5 s to the best path's
   round trip. What the paths can't carry is lost.
-- A packet that was kept through an outage doesn't count as `resent` when it's first sent.
+- A held packet that's about to grow too old, or is one of over 3,000 kept, goes anyway, unless its path is
+  losing 5% or more. So with `--resend-for 0s`, a packet is dropped by its sender only in that case.
+- A packet that was held back or kept through an outage doesn't count as `resent` when it's first sent.
 - With `--twice`, a backup is never the second path beside one that isn't a backup. While all the
   others are down, two backups each carry every new packet.
 - The second path is used however slow, lossy or full it is, so long as it's up.

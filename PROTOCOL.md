@@ -56,7 +56,7 @@ Each end sends a report on every path each 100 ms.
 | 8 | the highest serial received on this path, or 0 |
 | time | when that frame arrived |
 | 4, 4 | how many frames, and how many bytes of them, have been received on this path. Both wrap |
-| 8 | how many packets the writer has numbered, so that a loss at the end is noticed. It's 0 on a path that wouldn't be chosen for data, where it could overtake them |
+| 8 | how many packets the writer has numbered, so that a loss at the end is noticed. It's 0 where it could overtake them: on a path that wouldn't be chosen for data, or while a packet would be held back |
 | time | the path's round trip |
 | 2 | the share of the writer's frames that it loses, in thousandths |
 | 4 | its speed from the writer, in bytes per second, from 1,000 to 4,000,000,000 |
@@ -88,6 +88,11 @@ also waits for the other paths' first answers, and in the first 2.5 s the relay 
 With option 2, a new packet goes at once by the best path and by the next best that may carry data, if
 there is one. The two are ordinary packet frames with the same number. A gap, a parity, a copy and a
 packet that was kept through an outage each go by one path.
+
+## Holding back
+Any frame that shows a later number begins the wait for the earlier ones. So a packet's first sending is held
+back, with all that follow it, while it could arrive over half the receiver's wait ahead of the latest packet
+on another path. A gap or a parity isn't sent at all then. README.md gives the rule's limits.
 
 ## Sending again
 A copy is an ordinary packet frame, with the packet's number and a new serial. Nobody asks for one.

@@ -31,6 +31,7 @@ pub type Link {
   pub readonly sends_twice: Bool,  // Each new packet goes by two paths.
   pub readonly routes: List<Route> = [],
   next_report_at: Duration = 0s,
+  is_holding: Bool = false,       // A kept packet is held back, so later ones wait behind it.
   far_wait: Duration = 0s,        // the far end's `max_wait`, which comes before any path is up
   paired_with: u64? = none,       // as of the latest tick
   pub readonly count: Count = 0,  // how many packets have been numbered
@@ -273,7 +274,7 @@ pub fn Link.finish(take self) -> List<Item> {
 pub data OutOfNumbers {}
 
 // Gives a packet or a gap this link's next numbers, and sends it. A packet is also kept, in case
-// it's lost or no path may carry it yet.
+// it's lost or can't go yet.
 pub fn Link.send(edit self, take item: Item, now: Duration, edit out: List<Outgoing>)
     fails OutOfNumbers {
   spec size = (old item).last() - (old item).first() + 1
@@ -281,13 +282,14 @@ pub fn Link.send(edit self, take item: Item, now: Duration, edit out: List<Outgo
   claim if succeeds { @sent == (old @sent).then(old item) } else { identical(self, old self) }
   claim @receives_as(old self)
 
-  // It goes out under those numbers, and a packet joins a group, whose parity goes out too.
-  claim if succeeds {
-    any Link.send_data(_, body, _, _) returned _ {
+  // It's sent under those numbers, and a packet joins a group, whose parity is sent too.
+  claim if succeeds and (old item) is :gap(_) {
+    any Link.send_or_drop(_, body, _, _) returned _ {
       body is :item(each) and each.first() == old @sent.count and each.last() + 1 == @sent.count
     }
   }
 
+  claim before Link.send_new(_, packet, _, _) { packet.number == old @sent.count }
   claim if succeeds and (old item) is :packet(_) {
     any Grouper.add(_, packet, _) returned _ { packet.number == old @sent.count }
   }
@@ -300,7 +302,7 @@ pub fn Link.send(edit self, take item: Item, now: Duration, edit out: List<Outgo
     }
   }
 
-  claim after Grouper.add returned some(parity) { Link.send_data(body: :parity(parity)) called }
+  claim after Grouper.add returned some(parity) { Link.send_or_drop(body: :parity(parity)) called }
 
   first = @count
   span = item.last() - item.first()
@@ -313,17 +315,34 @@ pub fn Link.send(edit self, take item: Item, now: Duration, edit out: List<Outgo
   @count = first + span + 1
   @sent = proof_only(@sent.then(item))
   match take item {
-    :gap(_) => _ = @send_data(:item(:gap(Gap { first, last: first + span })), now, edit out)
+    :gap(_) => @send_or_drop(:item(:gap(Gap { first, last: first + span })), now, edit out)
     :packet(original) => {
       packet = Packet { number: first, payload: take original.payload }
       @numbered_at = proof_only(@numbered_at.with_entry(first, now))
       sending = @send_new(packet, now, edit out)
       @outbox.keep(packet, sending, now)
-      if @grouper.add(packet, now) is some(parity) {
-        _ = @send_data(:parity(parity), now, edit out)
-      }
+      if @grouper.add(packet, now) is some(parity) { @send_or_drop(:parity(parity), now, edit out) }
     }
   }
+}
+
+// Whether a first sending has to wait, because it could get earlier packets declared.
+fn Link.must_hold(self, size: u16, numbered_at: Duration, now: Duration) -> Bool {
+  if @is_holding { return true }
+  best = @routes[paths.choose(@routes, @start, size, now) else return false]
+
+  // One that can't wait takes its chance, unless loss shows that the path's queue is overflowing.
+  (@outbox.can_keep(numbered_at, now + tick_interval * 2) or best.meter.is_dropping())
+    and paths.could_overtake(@routes, best, @max_lead(), now)
+}
+
+// A gap or a parity isn't kept, so one that has to wait is never sent.
+fn Link.send_or_drop(edit self, take body: Body, now: Duration, edit out: List<Outgoing>) {
+  proved require body.is_true_to(@sent) and body is not :item(:packet(_))
+  claim (old self).must_hold(wire.datagram_size(old body), now, now)
+    or Link.send_data(body: old body) called
+
+  if not @must_hold(wire.datagram_size(body), now, now) { _ = @send_data(body, now, edit out) }
 }
 
 // Returns the sending on the best path, whose fate alone decides on copies. To wait for news of a
@@ -331,15 +350,23 @@ pub fn Link.send(edit self, take item: Item, now: Duration, edit out: List<Outgo
 fn Link.send_new(edit self, packet: Packet, now: Duration, edit out: List<Outgoing>) -> Sending? {
   proved require @sent.has(packet) and @is_new(packet, now)
 
-  // It goes by two different paths just when the session asks for that, and two may carry data.
+  // Unless it has to wait, it goes by two different paths just when the session asks for that, and
+  // two may carry data.
   spec has_one = any route in old @routes { may_carry_data(old @routes, route, old @start, now) }
-  claim if @sends_twice and paths.two_may_carry_data(old @routes, @start, now) {
+  claim if (old self).must_hold(wire.packet_size(packet), now, now) {
+    result is none and out == old out
+  } else if @sends_twice and paths.two_may_carry_data(old @routes, @start, now) {
     out.size == old out.size + 2 and out[out.size - 2].path != out[out.size - 1].path
   } else {
     out.size == old out.size + if has_one { 1 } else { 0 }
   }
 
   claim before Link.send_data(_, body, _, _) { body == :item(:packet(packet)) }
+
+  if @must_hold(wire.packet_size(packet), now, now) {
+    @is_holding = @outbox.resend_for > 0s
+    return none
+  }
 
   best = try @send_data(:item(:packet(packet)), now, edit out)
   if @sends_twice {
@@ -352,6 +379,7 @@ fn Link.send_new(edit self, packet: Packet, now: Duration, edit out: List<Outgoi
 // Sends the kept packets that are due, oldest first.
 fn Link.catch_up(edit self, now: Duration, edit out: List<Outgoing>) {
   @outbox.expire(@count, now)
+  @is_holding = false
   if @outbox.kept.is_empty() or not @can_send(now) { return }
   for at in 0..@outbox.kept.size { _ = @send_kept(at, now, edit out) }
 }
@@ -360,7 +388,14 @@ fn Link.catch_up(edit self, now: Duration, edit out: List<Outgoing>) {
 fn Link.send_kept(edit self, at: Int, now: Duration, edit out: List<Outgoing>) -> Bool {
   require 0 <= at < @outbox.kept.size
 
-  if not @is_due(@outbox.kept[at], now) { return false }
+  kept = @outbox.kept[at]
+  if not @is_due(kept, now) { return false }
+  if kept.last_sending is none
+      and @must_hold(wire.packet_size(kept.packet), kept.numbered_at, now) {
+    @is_holding = true
+    return false
+  }
+
   @answer_returns(now, edit out)
   sending = @send_data(:item(:packet(@outbox.kept[at].packet)), now, edit out) else return false
   @outbox.note_sent(at, sending)
@@ -450,8 +485,11 @@ fn Link.send_data(
   }
 
   at = try paths.choose(@routes, @start, wire.datagram_size(body), now, taken)
+  is_relied_on = body is :item(:packet(_)) and taken is none
   out.push(@transmit(at, body, now))
-  Sending { path: @routes[at].label.id, trip: @routes[at].meter.latest_trip(now) }
+  edit route = @routes[at]
+  if is_relied_on { route.last_packet = route.meter.last_serial }
+  Sending { path: route.label.id, trip: route.meter.latest_trip(now) }
 }
 
 // Sends the packets, parity and reports that are due. The relay skips the paths that have no
@@ -466,7 +504,7 @@ pub fn Link.tick(
   claim @receives_as(old self)
   claim Grouper.close_if_old(now: now) called
   claim after Grouper.close_if_old returned some(parity) {
-    Link.send_data(body: :parity(parity)) called
+    Link.send_or_drop(body: :parity(parity)) called
   }
 
   // However many packets are kept for an end that's out of reach, none of them is gone through.
@@ -476,18 +514,19 @@ pub fn Link.tick(
 
   @paired_with = paired_with
   @catch_up(now, edit out)
-  if @grouper.close_if_old(now) is some(parity) { _ = @send_data(:parity(parity), now, edit out) }
+  if @grouper.close_if_old(now) is some(parity) { @send_or_drop(:parity(parity), now, edit out) }
   if now < @next_report_at { return }
   @next_report_at = now + report_interval
 
-  // On any other path the count could overtake the packets, and make them look lost.
+  // The count goes only where a packet would. Otherwise it could overtake them, and begin the wait.
   data_path = paths.choose(@routes, @start, wire.max_datagram_size, now)
+  count = if @must_hold(wire.max_datagram_size, now, now) { 0 } else { @count }
   ack = @reorder.ack()
   for at in 0..@routes.size {
     route = @routes[at]
     if skipped.has(route.label.id) { continue }
     if @end is :relay and now - route.tally.receipt.arrived_at > quiet_after { continue }
-    @send_report(at, if data_path == at { @count } else { 0 }, ack, now, edit out)
+    @send_report(at, if data_path == at { count } else { 0 }, ack, now, edit out)
   }
 }
 

@@ -191,6 +191,14 @@ pub fn Meter.is_crowded(self, now: Duration) -> Bool {
   @was_full_within(full_for, now) or @estimate.loss >= heavy_loss
 }
 
+// Whether the path is losing heavily, and that hasn't just stopped.
+pub fn Meter.is_dropping(self) -> Bool {
+  @estimate.loss >= heavy_loss
+    and @samples.map(sample => sample.fate.lost).last_items(recent_samples).sum() > 0
+}
+
+pub fn Meter.has_been_full(self) -> Bool { @saturated_at is not none }
+
 // Whether queues have taken this path halfway to the longest round trip. It then keeps going down,
 // and a backlog that was sent each time it came back would never let them drain.
 pub fn Meter.is_swamped(self) -> Bool {
@@ -205,11 +213,22 @@ pub fn Meter.is_much_slower_than(self, other: Meter) -> Bool {
   @estimate.speed < other.estimate.speed * (1000 - other.estimate.loss) / 1000 * 2 / 3
 }
 
+// How much longer this path takes than another, when neither has a queue.
+pub fn Meter.delay_beyond(self, other: Meter) -> Duration {
+  max(@least_round_trip - other.least_round_trip, 0s) / 2
+}
+
 // When a datagram should arrive by the far end's clock, going by the latest receipt. That's none
 // once a receipt has reached it.
 pub fn Meter.due_at(self, serial: u64) -> Duration? {
   at = try Int.of(try serial.checked_sub((try @in_flight.first()).serial))
   (try @in_flight.get(at)).leaves_at + @base_transit
+}
+
+// However much a path has been given, its queue may hold no more than it did for the latest sample.
+// It then drops the rest, and a datagram that gets in arrives long before it's due.
+pub fn Meter.could_arrive_before(self, time: Duration, now: Duration) -> Bool {
+  @samples.last() is some(latest) and now + latest.transit() < time
 }
 
 // The trip of the datagram that has just been sent.

@@ -46,6 +46,11 @@ pub fn Outbox.is_too_old(self, kept: Kept, now: Duration) -> Bool {
   now - kept.numbered_at >= @resend_for
 }
 
+// Whether a packet would still be kept at that time, with room for many more behind it.
+pub fn Outbox.can_keep(self, numbered_at: Duration, until: Duration) -> Bool {
+  until - numbered_at < @resend_for and @kept.size < window * 3 / 4
+}
+
 // Drops the packets that are too old to send, or too far behind the `count` numbers given out.
 pub fn Outbox.expire(edit self, count: Count, now: Duration) {
   claim every each in @kept { (old @kept).has(each) }

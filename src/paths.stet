@@ -13,6 +13,7 @@ pub data Route {
   label: Label,
   meter: Meter = Meter(),
   tally: Tally = Tally(),
+  last_packet: u64 = 0,        // the serial of the latest packet for which this was the best path
   is_just_back: Bool = false,  // A report has ended its silence, and hasn't been answered yet.
 }
 
@@ -106,4 +107,27 @@ fn has_main_path(routes: [Route], start: Start, now: Duration) -> Bool {
   if not start.knows_every_path and age < max_round_trip / 2 { return true }
   age < max_round_trip
     and routes.any(route => not route.label.is_backup and route.meter.confirmed_at is none)
+}
+
+// Whether queues could bring a frame that's sent now by `best` more than `lead` ahead of a packet
+// that's on another path.
+pub fn could_overtake(routes: [Route], best: Route, lead: Duration, now: Duration) -> Bool {
+  claim if result {
+    any route in routes { route.label.id != best.label.id and is_working(route, now) }
+  }
+
+  // Until some path has been full, the queues are only guesses, and fast paths have none at all.
+  if not routes.any(route => route.meter.has_been_full()) { return false }
+  for route in routes {
+    // What's on a path that's down or much slower isn't waited for, since it's sent again.
+    if route.label.id == best.label.id or not route.meter.is_up(now) { continue }
+    if route.meter.is_much_slower_than(best.meter) { continue }
+    due_at = route.meter.due_at(route.last_packet) else continue
+
+    // To wait out a path's own delay would leave it idle.
+    earliest = due_at - route.meter.delay_beyond(best.meter) - lead
+    if best.meter.could_arrive_before(earliest, now) { return true }
+  }
+
+  false
 }

@@ -17,7 +17,8 @@ pub const partner = 1
 pub data Settings {
   max_wait: Duration = 500ms,
   resend_for: Duration = 2s,
-  device_resend_for: Duration? = none,  // if it differs
+  device_max_wait: Duration? = none,    // if it differs
+  device_resend_for: Duration? = none,  // the same
   device_sends_twice: Bool = false,
   backups: List<Int> = [],
   packet_size: Int = 200,
@@ -102,9 +103,10 @@ pub fn Rig.new(paths: [Quality], take settings: Settings = Settings {}) -> Rig {
 
     resend_for =
       (if is_device { settings.device_resend_for } else { none }) else settings.resend_for
+    max_wait = (if is_device { settings.device_max_wait } else { none }) else settings.max_wait
     sends_twice = is_device and settings.device_sends_twice
     rig.sides.push(Party {
-      caller: Caller(pair, side, labels, settings.max_wait, resend_for, sends_twice),
+      caller: Caller(pair, side, labels, max_wait, resend_for, sends_twice),
       up: lanes(qualities, settings.seed * 16),
       down: lanes(qualities, settings.seed * 16 + 8),
     })

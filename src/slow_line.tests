@@ -149,3 +149,26 @@ test "whatever the queues, a line adds little to what an overload loses" (
   alone = lost_on(paths[..the_line], side, per_second, 10s)
   expect lost_on(paths, side, per_second, 10s) <= alone + per_second * 10 * 6 / 100
 }
+
+test "an overload loses as little with no copies, or with a short wait at just the receiver" {
+  set_time_limit(120s)
+  settings = each(Settings { resend_for: 0s }, Settings { max_wait: 250ms, device_max_wait: 5s })
+  expect lost_on(modems() + line_of(300, 200ms), device, 250, 30s, settings) <= 7500 * 15 / 100
+}
+
+test "a steady stream that fits takes little longer than its farthest path" {
+  set_time_limit(120s)
+  far = Quality { delay: each(70ms, 400ms), speed: 2_000_000 / 8 }
+  var rig = Rig([modems()[0], far, line_of(300)[0]], Settings { packet_size: 1200 })
+  rig.stream([device], 200, 30s)
+  expect rig.lost_from(device) == []
+  total_ms = rig.sides[partner].heard.filter_map(delay => delay?.ms()).sum()
+  expect total_ms / 6000 <= far.delay.ms() + 20
+}
+
+test "the start of a fast stream on fast paths isn't held back" {
+  var rig = Rig(List.filled(3, Quality { speed: 100_000_000 }), Settings { packet_size: 1200 })
+  rig.stream([device], 3000, 1s)
+  expect rig.lost_from(device) == []
+  expect rig.sides[partner].heard.all(delay => delay is some(time) and time <= 25ms)
+}
