@@ -2,13 +2,14 @@
 """A hundred devices vanish while their partners go on sending, beside one pair that stays.
 
 That pair has to lose nothing, and `--resend-for 1m` may take only twice the processor time of 2s.
-This takes over two minutes and needs Linux: PROGRAM=tmp/main PORT=21000 slow/vanished_devices.py
+Nor may it lose any when they all come back, and their backlogs are sent.
+This takes over three minutes and needs Linux: PROGRAM=tmp/main PORT=21000 slow/vanished_devices.py
 """
-import os, select, socket, subprocess, tempfile, time
+import os, select, signal, socket, subprocess, tempfile, time
 
 PROGRAM, PORT = os.environ["PROGRAM"], int(os.environ["PORT"])
 PAIRS = [f"pair-{at}:0123456789abcdef-{at}" for at in range(101)]
-PER_SECOND, COUNT, VANISH_AT = 100, 6000, 500
+PER_SECOND, COUNT, VANISH_AT, RETURN_AT = 100, 6000, 500, 5000
 
 
 def processor_time(process):
@@ -30,7 +31,7 @@ def call(side, at, port, paths, deliver):
     return start(f"call {side} {ends}" + " --path 127.0.0.1" * paths, PAIRS[at])
 
 
-def relay_time_with(resend_for):
+def relay_time_with(resend_for, signals):
     relay = start(f"serve --listen 127.0.0.1:{PORT} --resend-for {resend_for}")
     ports = [PORT + 1 + 2 * at for at in range(len(PAIRS))]
     partners = [call("partner", at, port, 1, others) for at, port in enumerate(ports)]
@@ -45,9 +46,9 @@ def relay_time_with(resend_for):
     for number in range(COUNT + PER_SECOND):  # The last second is for stragglers.
         while select.select([field], [], [], max(began + number / PER_SECOND - time.monotonic(), 0))[0]:
             heard.append(int.from_bytes(field.recv(2000)[:4], "big"))
-        if number == VANISH_AT:
+        if number in signals:
             for device in devices[1:]:
-                device.kill()
+                device.send_signal(signals[number])
         for port in ports if number < COUNT else []:
             others.sendto(number.to_bytes(4, "big").ljust(172), ("127.0.0.1", port))
     seconds = processor_time(relay)
@@ -61,13 +62,14 @@ field, others = [socket.socket(socket.AF_INET, socket.SOCK_DGRAM) for _ in range
 for each in field, others:
     each.bind(("127.0.0.1", 0))
 
-times = {}
-for setting in "2s", "1m":
+killed, paused = {VANISH_AT: signal.SIGKILL}, {VANISH_AT: signal.SIGSTOP, RETURN_AT: signal.SIGCONT}
+times = []
+for setting, signals in ("2s", killed), ("1m", killed), ("1m", paused):
     processes = []
     try:
-        times[setting] = relay_time_with(setting)
+        times.append(relay_time_with(setting, signals))
     finally:
         for process in processes:
             process.kill()
             process.wait()
-assert times["1m"] <= 2 * times["2s"], "the longer setting took too much time"
+assert times[1] <= 2 * times[0], "the longer setting took too much time"
