@@ -793,3 +793,27 @@ test "whatever one device signs, another pair's call goes on" (frames: List<Fram
   world.run(600ms)
   expect world.phones[3].heard() == ["a"]
 }
+
+test "however many devices come back at once, a tick sends no more than one full backlog" {
+  set_time_limit(120s)
+  count = each(1, 2, 8)
+  var world = World { relay: Relay<Place>(List.filled_by(count, at => pair(at)), 500ms, 1m) }
+  quick = Quality { speed: 100_000_000 }
+  for at in 0..count * 2 { world.phones.push(Phone(at, [quick, quick])) }
+  world.run(1s)
+  for at in 0..count { world.phones[at * 2].set_loss(1.0) }
+  world.run(1.5s)
+  for at in 0..count {
+    for _ in 0..4096 { world.say(at * 2 + 1, "a") }
+  }
+
+  world.run(1s)
+  for edit phone in world.phones { phone.set_loss(0.0) }
+  for _ in 0..100 {
+    before = world.phones.sum(phone => phone.carried.sum())
+    world.run(link.tick_interval)
+    expect world.phones.sum(phone => phone.carried.sum()) - before <= 4096
+  }
+
+  for at in 0..count { expect world.phones[at * 2].times_heard("a") == 4096 }
+}
