@@ -71,6 +71,8 @@
   so a path that reorders by more than that causes needless copies.
 - The first path to come back from an outage is given the whole backlog. What's stuck on a slow one is
   sent again once a faster one is back, and counts in `resent`.
+- Sessions that are catching up at once share 4,096 of the relay's sendings in each 10 ms. A session's new
+  packets wait behind those that its share has no room for.
 - `--resend-for` doesn't limit parity. A lone packet's parity has the same bytes, and follows it by
   50 ms even with 0s.
 - A replay is a datagram that has already come, and not one that a stranger delivers first. Someone who

@@ -1,6 +1,6 @@
 // One end of a session. It spreads what it sends over the paths, and merges what they bring. The
 // relay and its callers both use it.
-import ./ack { Ack }
+import ./ack { Ack, window }
 import ./groups { Grouper, Rebuilder }
 import ./meter { Outlook, report_interval }
 import ./outbox { Kept, Outbox, Sending }
@@ -32,6 +32,7 @@ pub type Link {
   pub readonly routes: List<Route> = [],
   next_report_at: Duration = 0s,
   is_holding: Bool = false,       // A kept packet is held back, so later ones wait behind it.
+  allowance: Int = window,        // how many more kept packets may be sent before the next tick
   far_wait: Duration = 0s,        // the far end's `max_wait`, which comes before any path is up
   paired_with: u64? = none,       // as of the latest tick
   pub readonly count: Count = 0,  // how many packets have been numbered
@@ -381,7 +382,10 @@ fn Link.catch_up(edit self, now: Duration, edit out: List<Outgoing>) {
   @outbox.expire(@count, now)
   @is_holding = false
   if @outbox.kept.is_empty() or not @can_send(now) { return }
-  for at in 0..@outbox.kept.size { _ = @send_kept(at, now, edit out) }
+  for at in 0..@outbox.kept.size {
+    _ = @send_kept(at, now, edit out)
+    if @is_holding { return }
+  }
 }
 
 // Sends the packet at this position in the outbox if it's due, and returns whether it did.
@@ -390,8 +394,9 @@ fn Link.send_kept(edit self, at: Int, now: Duration, edit out: List<Outgoing>) -
 
   kept = @outbox.kept[at]
   if not @is_due(kept, now) { return false }
-  if kept.last_sending is none
-      and @must_hold(wire.packet_size(kept.packet), kept.numbered_at, now) {
+  if @allowance <= 0
+      or kept.last_sending is none
+        and @must_hold(wire.packet_size(kept.packet), kept.numbered_at, now) {
     @is_holding = true
     return false
   }
@@ -399,6 +404,7 @@ fn Link.send_kept(edit self, at: Int, now: Duration, edit out: List<Outgoing>) -
   @answer_returns(now, edit out)
   sending = @send_data(:item(:packet(@outbox.kept[at].packet)), now, edit out) else return false
   @outbox.note_sent(at, sending)
+  @allowance -= 1
   true
 }
 
@@ -500,6 +506,7 @@ pub fn Link.tick(
   now: Duration,
   edit out: List<Outgoing>,
   skipped: [PathId] = [],
+  allowance: Int = window,
 ) {
   claim @receives_as(old self)
   claim Grouper.close_if_old(now: now) called
@@ -513,6 +520,7 @@ pub fn Link.tick(
   }
 
   @paired_with = paired_with
+  @allowance = allowance
   @catch_up(now, edit out)
   if @grouper.close_if_old(now) is some(parity) { @send_or_drop(:parity(parity), now, edit out) }
   if now < @next_report_at { return }

@@ -1,5 +1,6 @@
 // The relay's state and rules. Nothing here waits or touches a socket. An address is a parameter,
 // so that tests can make their own.
+import ./ack { window }
 import ./link { Link, Outgoing }
 import ./locator { Locator }
 import ./pairs { Name, Pair, Side }
@@ -7,6 +8,9 @@ import ./paths { PathId }
 import ./signing { Key }
 import ./stream { Item }
 import ./wire { Frame, Hello, SessionId }
+
+// Fewer kept packets than this take the relay under a millisecond to send.
+const large_backlog = 256
 
 pub data Datagram<Address> { to: Address, bytes: List<u8> }
 
@@ -385,17 +389,29 @@ fn Call.address(self, take frames: List<Outgoing>, edit out: List<Datagram<Addre
   }
 }
 
+// How many kept packets a session may be sent in one tick. When many devices come back together,
+// sending all their backlogs at once would stop every other call for seconds.
+fn Relay.allowance(self, now: Duration) -> Int {
+  backlogs = @seats.count(
+    (_, seat) => seat.call is some(call)
+      and call.link.outbox.kept.size >= large_backlog
+      and call.link.can_send(now)
+  )
+  window.ceil_div(max(backlogs, 1))
+}
+
 // Declares the gaps that are overdue, and sends the packets, parity and reports that are due.
 pub fn Relay.tick(edit self, now: Duration, edit out: List<Datagram<Address>>) {
   claim never uses Link.release except [Relay.pass_on]
   claim never uses Link.send except [Relay.pass_on]
 
+  allowance = @allowance(now)
   for id in @seats.filter_map((id, seat) => if seat.call is none { none } else { copy id }) {
     paired_with = @paired_with(id, now)
     edit call = @seat(id).call else continue
     var frames = List<Outgoing>()
     homeless = call.locators.filter_map((path, each) => if each.home is none { path } else { none })
-    call.link.tick(paired_with, now, edit frames, skipped: homeless)
+    call.link.tick(paired_with, now, edit frames, homeless, allowance)
     call.address(frames, edit out)
     @pass_on(id, now, edit out)
   }

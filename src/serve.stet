@@ -10,15 +10,17 @@ pub fn run(socket: net.Socket, edit relay: Relay<net.Peer>) {
   start = Clock.monotonic()
   var bytes = List<u8>(), out = List<Datagram<net.Peer>>(), next_tick = 0s
   while not tasks.is_canceled() {
-    now = Clock.monotonic() - start
+    send_all(socket, edit out)
+    var now = Clock.monotonic() - start
     if now >= next_tick {
       relay.tick(now, edit out)
-      next_tick = now + link.tick_interval
-    }
+      send_all(socket, edit out)
 
-    // A datagram that can't be sent is one more loss on its path.
-    for datagram in out { _ = Udp.reply(socket, datagram.to, datagram.bytes) }
-    out.clear()
+      // However long a tick takes, there has to be time to read before the next.
+      ended = Clock.monotonic() - start
+      next_tick = max(now + link.tick_interval, ended + link.tick_interval / 2)
+      now = ended
+    }
 
     bytes.clear()
     match tasks.limit_waits(
@@ -30,4 +32,10 @@ pub fn run(socket: net.Socket, edit relay: Relay<net.Peer>) {
       :closed | :malformed => return
     }
   }
+}
+
+// A datagram that can't be sent is one more loss on its path.
+fn send_all(socket: net.Socket, edit out: List<Datagram<net.Peer>>) {
+  for datagram in out { _ = Udp.reply(socket, datagram.to, datagram.bytes) }
+  out.clear()
 }
