@@ -329,6 +329,15 @@ pub fn Link.send(edit self, take item: Item, now: Duration, edit out: List<Outgo
 
 // Whether a first sending has to wait, because it could get earlier packets declared.
 fn Link.must_hold(self, size: u16, numbered_at: Duration, now: Duration) -> Bool {
+  // Nothing begins to wait unless two paths are up.
+  claim if result and not @is_holding {
+    any one in @routes {
+      paths.is_working(one, now) and any other in @routes {
+        other.label.id != one.label.id and paths.is_working(other, now)
+      }
+    }
+  }
+
   if @is_holding { return true }
   best = @routes[paths.choose(@routes, @start, size, now) else return false]
 
@@ -394,9 +403,9 @@ fn Link.send_kept(edit self, at: Int, now: Duration, edit out: List<Outgoing>) -
 
   kept = @outbox.kept[at]
   if not @is_due(kept, now) { return false }
-  if @allowance <= 0
-      or kept.last_sending is none
-        and @must_hold(wire.packet_size(kept.packet), kept.numbered_at, now) {
+  is_first = kept.last_sending is none
+  size = wire.packet_size(kept.packet)
+  if @allowance <= 0 or is_first and @must_hold(size, kept.numbered_at, now) {
     @is_holding = true
     return false
   }

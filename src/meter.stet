@@ -125,8 +125,8 @@ pub fn Meter.is_overdue(self, now: Duration) -> Bool {
 pub fn Meter.expected_arrival(self, size: u16, now: Duration) -> Duration {
   loss_cost = cost_of_loss * @estimate.loss / max(1000 - @estimate.loss, 1)
 
-  // Late receipts are the first sign of an outage, well before the path is declared down. On
-  // one that may be slow they count even when data has held them up, since they would show if it's
+  // Late receipts are the first sign of an outage, well before the path is declared down. If it
+  // may be slow, they count even when data has held them up, since only they can show that it's
   // full.
   held_up = if @estimate.speed <= assumed_speed { @held_up } else { 0s }
   overdue = max((@silence(now) else 0s) + held_up - overdue_after, 0s)
