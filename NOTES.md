@@ -2,8 +2,9 @@
 
 ## Open questions about the spec
 - **What becomes of a parity that would get earlier packets declared?** The ticket lets a packet be held
-  back, and doesn't mention parity. I drop it, as a full path would, so under rule 3 its group has had its
-  one loss. That leaves an overfull call a fifth more room. A gap is dropped too, and is declared after the wait.
+  back, and doesn't mention parity. It's dropped, as a full path would drop it, which leaves an overfull
+  call more room. So under rule 3 that group has had its one loss, and only a copy can mend another. A gap
+  is dropped too, and the receiver declares it after the wait.
 
 ## Rules that must always hold
 1. I get my partner's packets in the order they were sent, byte for byte, and none of them twice,
@@ -69,8 +70,6 @@
 - A packet that's only late is sent again only if another path is then the best, since on its own path
   a copy would queue behind it. One that's overtaken on its path and is over 40 ms late counts as lost,
   so a path that reorders by more than that causes needless copies.
-- The first path to come back from an outage is given the whole backlog. What's stuck on a slow one is
-  sent again once a faster one is back, and counts in `resent`.
 - Sessions that are catching up at once share 4,096 of the relay's sendings in each 10 ms. A session's new
   packets wait behind those that its share has no room for.
 - `--resend-for` doesn't limit parity. A lone packet's parity has the same bytes, and follows it by
@@ -80,9 +79,9 @@
   those may be sent again.
 - The 4,096 latest packets are those with the latest numbers, so ones that became gaps count too.
 - A gap or a parity is never sent again. If a gap is lost, the receiver declares it after its wait.
-- A sender isn't slowed down, and a new packet never waits for a copy to find room. A kept packet is held
-  back if it would come after the receiver's wait, or while queues add over 2.5 s to the best path's
-  round trip. What the paths can't carry is lost.
+- A sending program isn't slowed down, and a new packet never waits for a copy to find room on a path. A
+  kept packet is held back if it would come after the receiver's wait, or while queues add over 2.5 s to
+  the best path's round trip. What the paths can't carry is lost.
 - A held packet that's about to grow too old, or is one of over 3,000 kept, goes anyway, unless its path is
   losing 5% or more. So with `--resend-for 0s`, a packet is dropped by its sender only in that case.
 - A packet that was held back or kept through an outage doesn't count as `resent` when it's first sent.
@@ -122,7 +121,6 @@
 - A path's speed is taken to be 1,000 kbit/s until traffic shows otherwise. A slower path that
   hasn't been full for ten seconds is tried again, a packet at a time. Its estimate rises only as it
   delivers more, so the speed that's reported for a lightly used path can be well below its real one.
-  One that's never given data goes on being reported as 1,000 kbit/s.
 - A slow line is given too much of a session's first traffic, before its speed is known. Those packets
   are sent again by another path, if one has room in time.
 - Parity adds a quarter to steady traffic. A short group is closed after 50 ms, so a lone packet is

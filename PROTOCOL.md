@@ -87,7 +87,7 @@ also waits for the other paths' first answers, and in the first 2.5 s the relay 
 ## Sending twice
 With option 2, a new packet goes at once by the best path and by the next best that may carry data, if
 there is one. The two are ordinary packet frames with the same number. A gap, a parity, a copy and a
-packet that was kept through an outage each go by one path.
+packet that was held back or kept through an outage each go by one path.
 
 ## Holding back
 Any frame that shows a later number begins the wait for the earlier ones. So a packet's first sending is held

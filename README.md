@@ -33,6 +33,7 @@ comes out at 5001:
   has to route by source address (`ip rule`). If an address is missing, at the start or later, `call`
   logs it and goes on, and greets the relay on that path within two seconds of its appearing. A modem
   that comes back with a different address needs a restart.
+- Upgrade the relay and its callers together. One with another version of the protocol gets no answer.
 - Give `--deliver` as an IP address, so that no packet waits for a lookup.
 - `--relay` has to be an IP address, since `call` takes the relay's datagrams from there alone.
 - A packet has up to 1,280 bytes, and a larger one is logged and declared as a gap. `call` takes them
@@ -62,7 +63,7 @@ packet then goes by the two paths that should deliver it soonest, or once if onl
 backup still waits until all the other paths are down. The switch covers both directions between that
 `call` and the relay, and the other side's hop follows its own `call`. The two count as the packet's
 first sending, so they go even with `--resend-for 0s`, and aren't in `resent`. Parity, gaps, later
-copies and packets that were kept through an outage go by one path.
+copies and packets that were held back or kept through an outage go by one path.
 
 On two simulated modems of 40 and 70 ms that each lose 3% in bursts, about 17 of 6,000 packets were
 lost or later than 120 ms, and 57 at worst. Without the switch it was about 400.
@@ -75,7 +76,6 @@ lost or later than 120 ms, and 57 at worst. Without the switch it was about 400.
   first may not spare a copy, either.
 - **Set `--max-wait`, on that `call` and the relay, above the difference between the paths' delays.**
   Otherwise what comes by the quicker path begins a wait that ends before the slower one delivers.
-- Upgrade the relay first. With one from before this switch, a `call --twice` is never `paired`.
 
 ### Choosing `--max-wait` and `--resend-for`
 Each hop recovers its own losses, within the receiver's `--max-wait` and the sender's `--resend-for`.
@@ -92,12 +92,51 @@ So for what the device sends over its modems, those are the relay's wait and the
 | 150 ms | 350ms | 700ms | 1.9s |
 | 600 ms | 800ms | 1.6s | 2.4s |
 
+**A long `--resend-for` alone doesn't ride out a long outage.** The backlog is sent at once, so the paths
+have to have room for it, and the excess is declared. One path can catch up about what its queue holds.
+With several, it's about a second of the slower modem at most. Allow 52 bytes for each packet's header.
+
+| Simulated paths | Backlog | Outage, at 50 packets a second of 172 bytes | of 1,200 bytes |
+|-|-|-|-|
+| one of 2,000 kbit/s that queues a second | 240 KB | 20 s | 3 s |
+| modems of 1,500 and 1,000 kbit/s that queue a second or more | 95 KB | 8 s | 1.5 s |
+| the same, queuing 200 ms | 60 KB | 5 s | 1 s |
+
+### A slow line beside the modems
+Any packet that arrives begins the wait for earlier ones, so one path mustn't run far ahead of another.
+Three rules see to that. A sender can only estimate its paths, so each has limits. The figures are from
+simulating those two modems, at 40 and 70 ms, beside a line of 15 ms.
+
+**A packet is held back while queues could bring it over half the receiver's wait ahead of an earlier one.**
+Later ones wait behind it, and no parity is sent meanwhile. An overload then loses about its excess, or
+less, whatever the queues' lengths. A heavy one also makes the call later, by up to `--resend-for`.
+- Nothing is held until some path has been seen to be full, about 200 ms into a session's first heavy
+  traffic. If that's a picture of 500 large packets, sent over half a second, it loses about 10, or up to 100
+  with some lines. One of 400 that's sent all at once loses about half. Later pictures lose about 5.
+- It doesn't make up for the paths' own delays. Set `--max-wait` to at least twice the difference
+  between those, or paths that are nearly full can lose far more than the excess.
+
+**A packet on a much slower path is sent again if the best one would beat it by over half that wait.** Much
+slower is under two thirds of the speed. So when the line is the first back from an outage, and is given the
+backlog, the modems take that over.
+- The line's speed has to be known, which takes traffic that has filled it. If it isn't, an outage of 1.5 s
+  usually loses nothing, but can lose over half its packets.
+- If it is, an outage can still lose up to ten packets at 50 a second. A line of 64 kbit/s or less can lose
+  most of an outage that's under a second, and so too short for the paths to go down.
+
+**A path whose queue keeps growing, while it delivers under half its estimated speed, is taken at what it
+delivers.** A line of 24 kbit/s is found out in a second or two, and costs about one of 6,000 packets of speech.
+- It's measured only once it has been overfilled, and a few packets may be lost then. Until that, it's reported
+  as 1,000 kbit/s. That may be for good, since its reports alone can make it look later than the modems.
+- A path that queues under 60 ms can't be seen to be full. Its speed is overrated, and it can cost several
+  percent of a stream that it can't carry.
+
 ### What can still be lost
 Each of these is declared as a gap, except that a restart prints `break`:
 - A packet that hasn't got through when the wait ends or it grows too old. That includes one that's
   found missing just before an outage, since its wait runs on.
 - What the paths have no room for. A copy that would come too late is held back, so an overfull call
-  loses about as much as it would with no copies. A backlog may overflow a path's queue.
+  loses about as much as it would with no copies. That includes a backlog that's too large.
 - A packet that isn't among its sender's latest 4,096. That's two seconds of 2,000 a second, but only
   100 ms of 40,000, so little is recovered at the top speed.
 - A packet that was too large, overflowed `--listen`, or was declared on the first hop.
@@ -143,15 +182,18 @@ and that `call` reads its sockets in time, passes your packets along and prints 
   290 ms at most, or 980 ms once over 1,400 have waited together. The spacing is only tested.
 - **Breaks.** There's one break each time a `call` is paired again and sees that either session has been
   replaced. That it sees this after every restart is only tested.
-- **Parity.** Every packet joins a group that has a parity. A rebuilt packet is the original, byte for
-  byte. If a parity arrives and just one packet of its group is missing and still wanted, that's rebuilt.
-  If more are missing, it's kept, while there's room, until the others come. That a group has four
-  packets is only tested.
+- **Parity.** Every packet joins a group that has a parity, though that isn't sent while packets are held
+  back. A rebuilt packet is the original, byte for byte. If a parity arrives and just one packet of its
+  group is missing and still wanted, that's rebuilt. If more are missing, it's kept, while there's room,
+  until the others come. That a group has four packets is only tested.
 - **Copies.** A copy is the original packet, is younger than its sender's age limit, and belongs to the
   same session. A sender stops keeping the packets that the receiver's latest report says it no longer
   wants, and a repeated or older report changes nothing that's kept. The receiver's list of those has
   no packet that it still wants, and all the others among the latest 4,096. That reports carry that list,
   that a lost packet is in fact sent again, that few others are, and the `packets` line are only tested.
+- **Holding back.** A new packet, a gap or a parity goes at once if a path may carry it, unless the rule for
+  holding back says to wait. It says so only while two paths are up, or the session is marked as holding one.
+  When it says so, that a held packet is sent later, and all that's said above of a slow line, are only tested.
 - **Choice of path.** Of the paths that may carry data, the one with the earliest expected arrival is
   chosen. After a session's first five seconds there's always one, if any path is up. **Nothing proves
   that the expected arrival is right.** The delay, loss and speed that it comes from are only tested.
@@ -161,10 +203,10 @@ and that `call` reads its sockets in time, passes your packets along and prints 
   after the data stops. The relay counts only the paths that it has heard from, and uses no backup in
   the first 2.5 s. That the right paths are marked as backups, and that the second is stretched just
   when a burst holds up the answers, are only tested.
-- **Twice.** In a session with the switch, a new packet goes at once by the two paths with the earliest
-  expected arrivals, if two may carry data. Otherwise it goes by one, if any may. The rules for order and
-  backups still hold. That nothing else goes by two paths is only tested. So is that losing one sending
-  causes no gap, which **holds only if the other arrives within the wait**.
+- **Twice.** In a session with the switch, a new packet that isn't held back goes at once by the two paths
+  with the earliest expected arrivals, if two may carry data. Otherwise it goes by one, if any may. The rules
+  for order and backups still hold. That nothing else goes by two paths is only tested. So is that losing one
+  sending causes no gap, which **holds only if the other arrives within the wait**.
 - **Forgery.** A datagram that fails the signature check changes nothing at the relay or a caller,
   and gets no reply. The check itself is only tested, and uses Stet's SHA-256, which no cryptographer
   has reviewed.
@@ -189,9 +231,12 @@ and that `call` reads its sockets in time, passes your packets along and prints 
   restarts, addresses that come and go, and a stranger who copies a device's frames. Recovery is tried
   with losses in bursts, a dying modem, a change to the backup, short outages and overfull paths.
   `--twice` is tried with either sending lost or both, a cut path, an outage, backups and restarts.
+  A slow line is tried at many speeds and lengths of queue, and the slow program after outages on both hops.
 - The built program on real sockets: three weak paths and a backup, 100 pairs at once, a full buffer,
   bursts, the largest backlog, the pace that a slow program needs, missing addresses, a flood of junk
   and that stranger. It hasn't been tried on real modems.
+- slow/vanished_devices.py, which is run by hand, has 100 devices vanish or come back beside a pair that
+  stays. That pair loses nothing, and while they're away, `--resend-for 1m` takes little more time than 2s.
 
 Measured by hand on loopback, one call over eight paths carried 40,000 full packets a second with no
 loss, with `--twice` or without. A session that keeps all 4,096 takes about 6 MB more. The relay uses
