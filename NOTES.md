@@ -1,18 +1,14 @@
 # Notes
 
-## Open questions about the spec
-- **What becomes of a parity that would get earlier packets declared?** The ticket lets a packet be held
-  back, and doesn't mention parity. It's dropped, as a full path would drop it, which leaves an overfull
-  call more room. So under rule 3 that group has had its one loss, and only a copy can mend another. A gap
-  is dropped too, and the receiver declares it after the wait.
-
 ## Rules that must always hold
 1. I get my partner's packets in the order they were sent, byte for byte, and none of them twice,
    however often they were sent.
 2. Once we've been paired, each packet given to my partner's `call` is handed to my program or
    declared in a gap, and I never wait for one past the bound. If a restart loses it, I get a `break`
    when we're paired again.
-3. A rebuilt packet is the original, byte for byte, and one loss in a group is rebuilt.
+3. A rebuilt packet is the original, byte for byte, and one loss in a group is rebuilt. A parity or a gap
+   that would get earlier packets declared is dropped. That parity counts as its group's one loss, and
+   the receiver declares that gap after its wait.
 4. My backup path carries data, copies included, only while all my other paths are down.
 5. Each packet, and each copy, goes by the path that's expected to deliver it soonest. If my `call` has
    `--twice`, each new packet between it and the relay also goes at once by the next soonest that may
@@ -82,7 +78,7 @@
 - A sending program isn't slowed down, and a new packet never waits for a copy to find room on a path. A
   kept packet is held back if it would come after the receiver's wait, or while queues add over 2.5 s to
   the best path's round trip. What the paths can't carry is lost.
-- A held packet that's about to grow too old, or is one of over 3,000 kept, goes anyway, unless its path is
+- A held packet that's about to grow too old, or is one of 3,072 or more kept, goes anyway, unless its path is
   losing 5% or more. So with `--resend-for 0s`, a packet is dropped by its sender only in that case.
 - A packet that was held back or kept through an outage doesn't count as `resent` when it's first sent.
 - With `--twice`, a backup is never the second path beside one that isn't a backup. While all the
