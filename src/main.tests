@@ -204,13 +204,13 @@ fn say(side: Str, text: Str) { _ = write_bytes(side, text, 1ms) }
 fn hear(side: Str) -> Text { write_bytes(side, [], 200ms).bytes().utf8_lossy() }
 
 test "programs talk through two callers, and again after the relay restarts" {
-  scenarios.run(main, autostart: false, settings: ["PAIRS={north}", "PAIR={north}"], () => {
+  with_pair(() => {
     relay = start_relay()
     wait(10ms)
     device = start_caller("device", 7000, "--path 127.0.0.1 --backup 127.0.0.1 --report-every 2s")
     partner = start_caller("partner", 7100, "--path 127.0.0.1")
     wait(2.1s)
-    expect device.stdout().lines()[1..] == [
+    expect printed_by(device) == [
       "joined",
       "paired",
       "path 0 up, round trip 0 ms, sending 1000 kbit/s with 0.0% lost, receiving 1000 kbit/s with 0.0% lost",
@@ -231,7 +231,7 @@ test "programs talk through two callers, and again after the relay restarts" {
     wait(2s)
     say("partner", "again")
     expect hear("device") == "again"
-    expect partner.stdout().lines()[1..]
+    expect printed_by(partner)
       == ["joined", "paired", "gap 0-0", "unpaired", "joined", "break", "paired"]
   })
 }
@@ -240,9 +240,14 @@ data Programs { relay: HostProcess, device: HostProcess, partner: HostProcess }
 
 fn start_relay() -> HostProcess { start_command("serve --listen 127.0.0.1:8090") }
 
+// Runs a scene that starts its own programs, which all know of one pair.
+fn with_pair(scene: fn()) {
+  scenarios.run(main, autostart: false, settings: ["PAIRS={north}", "PAIR={north}"], scene)
+}
+
 // Runs a scene with all three programs, a second after they've started.
 fn with_call(device_options: Str = "--path 127.0.0.1", scene: fn(Programs)) {
-  scenarios.run(main, autostart: false, settings: ["PAIRS={north}", "PAIR={north}"], () => {
+  with_pair(() => {
     relay = start_relay()
     wait(10ms)
     device = start_caller("device", 7000, device_options)
@@ -252,7 +257,7 @@ fn with_call(device_options: Str = "--path 127.0.0.1", scene: fn(Programs)) {
   })
 }
 
-// The packets that have come for a side's program. No test sends an empty one.
+// The packets that have come for a side's program, up to the first empty one.
 fn hear_all(side: Str) -> List<Text> {
   var heard = List<Text>()
   loop {
@@ -336,7 +341,7 @@ test "a restart of the device or the relay is one break, even on an idle call" {
     wait(each(0s, 3s))
     device = start_command("call device --path 127.0.0.1 {caller_options(7000)}")
     wait(2s)
-    expect breaks(partner) == 1 and device.stdout().lines()[1..] == ["joined", "paired"]
+    expect breaks(partner) == 1 and printed_by(device) == ["joined", "paired"]
 
     wait(3s)
     stop(programs.relay)
@@ -378,9 +383,9 @@ test "a backup carries the call until the only path's address appears" {
   Modems.set_missing("127.0.0.9", true)
   with_call("--path 127.0.0.9 --backup 127.0.0.2", programs => {
     wait(3.9s)
-    expect programs.device.stdout().lines()[1..] == ["joined"]
+    expect printed_by(programs.device) == ["joined"]
     wait(300ms)
-    expect programs.device.stdout().lines()[1..] == ["joined", "paired"]
+    expect printed_by(programs.device) == ["joined", "paired"]
     expect_call_carries(10)
 
     Modems.set_missing("127.0.0.9", false)
@@ -420,6 +425,81 @@ test "the report counts a session's numbers, and the sendings that weren't a pac
     _ = start_relay()
     wait(3s)
     expect packets_line(programs.device) == "packets 0, resent 0" and hear_all("partner") == []
+  })
+}
+
+// What a caller has printed since it began to listen.
+fn printed_by(caller: HostProcess) -> List<Text> {
+  caller.stdout().lines()[1..].map(line => copy line)
+}
+
+test "an empty packet is carried in its place, and counted" {
+  with_pair(() => {
+    _ = start_relay()
+    device = start_caller("device", 7000, "--path 127.0.0.1")
+    partner = start_command("call partner --path 127.0.0.1 {caller_options(7100)}")
+
+    // `say` and `hear` can't tell an empty packet from none.
+    socket = net.listen_udp("127.0.0.1", 7101)
+    wait(2s)
+    for text in ["a", "", "b"] { _ = Udp.send(socket, "127.0.0.1", 7000, text) }
+
+    var heard = List<Text>(), bytes = List<u8>()
+    while tasks.limit_waits(1s, () => Udp.receive(socket, edit bytes, 2000)) is :ok(_, _) {
+      heard.push(bytes.utf8_lossy())
+      bytes.clear()
+    }
+
+    expect heard == ["a", "", "b"]
+    wait(10s)
+    expect gap_lines(partner) == [] and packets_line(device) == "packets 3, resent 0"
+  })
+}
+
+test "what's sent before there's a relay takes no number, and is no gap or break" {
+  with_pair(() => {
+    device = start_caller("device", 7000, "--path 127.0.0.1")
+    partner = start_caller("partner", 7100, "--path 127.0.0.1")
+    wait(1s)
+    for text in ["a", "b"] { say("device", text) }
+    _ = start_relay()
+    wait(2s)
+    say("device", "c")
+    expect hear_all("partner") == ["c"]
+    expect printed_by(device) == ["joined", "paired"]
+      and printed_by(partner) == ["joined", "paired"]
+    wait(10s)
+    expect packets_line(device) == "packets 1, resent 0"
+  })
+}
+
+test "a partner who joins late is owed nothing earlier, and its gaps count from its own start" {
+  with_pair(() => {
+    _ = start_relay()
+    device = start_caller("device", 7000, "--path 127.0.0.1")
+    wait(2s)
+    for _ in 0..5 { say("device", "early") }
+    wait(1s)
+    partner = start_caller("partner", 7100, "--path 127.0.0.1")
+    wait(1s)
+    say("device", "x".repeat(1281))
+    say("device", "b")
+    expect hear_all("partner") == ["b"] and printed_by(partner) == ["joined", "paired", "gap 0-0"]
+    wait(10s)
+    expect packets_line(device) == "packets 7, resent 0"
+  })
+}
+
+test "a path of another address family than the relay's is down, and the others carry the call" {
+  with_call("--path ::1 --path 127.0.0.2", programs => {
+    for caller in [programs.device, programs.partner] {
+      expect printed_by(caller) == ["joined", "paired"]
+    }
+
+    say("device", "a")
+    expect hear_all("partner") == ["a"]
+    wait(10s)
+    expect path_states(programs.device, 2) == ["path 0 down", "path 1 up"]
   })
 }
 
@@ -484,6 +564,7 @@ test "a bad option or setting is refused" {
     ("serve --listen 127.0.0.1:1 --max-wait 0s", "from 10ms to 1m"),
     ("serve --listen 127.0.0.1:1 --resend-for 61s", "from 0s to 1m"),
     ("{call} --path 127.0.0.1 --resend-for 61s", "from 0s to 1m"),
+    ("{call} --path 127.0.0.1 --report-every 99ms", "at least 100ms"),
     (copy call, "from 1 to 8 paths"),
     ("{call}{" --path 127.0.0.1".repeat(9)}", "from 1 to 8 paths"),
     ("{call} --path 300.1.1.1", "--path has to be"),
@@ -493,5 +574,30 @@ test "a bad option or setting is refused" {
   scenarios.run(main, autostart: false, settings: ["PAIRS=north:short"], () => {
     result = run_command(arguments)
     expect result.exit_code == 2 and result.stderr.contains(message)
+  })
+}
+
+test "either command takes a wait from 10ms to 1m, and no other" {
+  command =
+    each("serve --listen 127.0.0.1:8090", "call device --path 127.0.0.1 {caller_options(7000)}")
+  with_pair(() => {
+    for max_wait in ["10ms", "1m"] {
+      program = start_command("{command} --max-wait {max_wait}")
+      expect program.wait_for_exit(1s) is none
+      program.signal(:term)
+      expect program.wait_for_exit(1s) == 0
+    }
+
+    for max_wait in ["9ms", "61s"] {
+      result = run_command("{command} --max-wait {max_wait}")
+      expect result.exit_code == 2 and result.stderr.contains("from 10ms to 1m")
+    }
+  })
+}
+
+test "the relay won't start without its pairs" {
+  scenarios.run(main, autostart: false, () => {
+    result = run_command("serve --listen 127.0.0.1:8090")
+    expect result.exit_code == 2 and result.stderr.contains("PAIRS isn't set")
   })
 }

@@ -143,6 +143,14 @@ pub fn Rig.say(edit self, side: Int) {
   @apply(side, effects)
 }
 
+// This is what `call` does with a packet that's too large.
+pub fn Rig.skip(edit self, side: Int) {
+  var effects = Effects {}
+  @sides[side].caller.skip(1, @now, edit effects)
+  @sides[side].sent_at.push(@now)
+  @apply(side, effects)
+}
+
 pub fn Rig.stream(edit self, speakers: [Int], per_second: Int, length: Duration) {
   var count = 0
   for ms in 0..length.ms() {

@@ -129,6 +129,18 @@ test "a slight overload loses at most 15%, though the line's queue is the shorte
   expect lost_on(paths, each(both), 250, 30s) <= 7500 * 15 / 100
 }
 
+test "packets that are too large are each declared once, even in an overload" {
+  var rig = Rig(modems() + line_of(300, 200ms), Settings { packet_size: 1200 })
+  for _ in 0..25 {
+    rig.stream([device], 250, 400ms)
+    rig.skip(device)
+  }
+
+  lost = rig.lost_from(device)
+  expect rig.sides[partner].heard.size == 2525
+  expect lost.count(number => number % 101 == 100) == 25 and lost.size <= 25 + 375
+}
+
 test "a picture of 500 packets loses at most 25" {
   paths = modems(Quality { max_queue: 3s }) + line_of(300, 200ms)
   expect lost_on(paths, each(both), 1000, 500ms, Settings { seed: each(0..10) }) <= 25
