@@ -33,7 +33,7 @@ pub type Link {
   pub readonly sends_twice: Bool,  // Each new packet goes by two paths.
   pub readonly routes: List<Route> = [],
   next_report_at: Duration = 0s,
-  is_holding: Bool = false,       // A kept packet is held back, so later ones wait behind it.
+  hold: Hold? = none,             // why a kept packet is waiting, if one is
   allowance: Int = window,        // how many more kept packets may be sent before the next tick
   far_wait: Duration = 0s,        // the far end's `max_wait`, which comes before any path is up
   paired_with: u64? = none,       // as of the latest tick
@@ -292,6 +292,40 @@ spec fn Link.may_send(self, body: Body, now: Duration) -> Bool {
   :item(:packet(packet)) = body else return true
   time = @numbered_at.get(packet.number) else return false
   @is_new(packet, now) or now - time < @outbox.resend_for and @outbox.holds(packet, time)
+}
+
+// Returns the sending on the best path, whose fate alone decides on copies. To wait for news of a
+// slower second path could use up the far end's wait.
+fn Link.send_new(edit self, packet: Packet, now: Duration, edit out: List<Outgoing>) -> Sending? {
+  proved require @sent.has(packet) and @is_new(packet, now)
+
+  // It goes by two different paths just when the session asks for that, and two may carry data.
+  spec has_one = any route in old @routes { may_carry_data(old @routes, route, old @start, now) }
+  claim if @sends_twice and paths.two_may_carry_data(old @routes, @start, now) {
+    out.size == old out.size + 2 and out[out.size - 2].path != out[out.size - 1].path
+  } else {
+    out.size == old out.size + if has_one { 1 } else { 0 }
+  }
+
+  claim before Link.send_data(_, body, _, _) { body == :item(:packet(packet)) }
+
+  best = try @send_data(:item(:packet(packet)), now, edit out)
+  if @sends_twice {
+    _ = @send_data(:item(:packet(packet)), now, edit out, taken: best.path)
+  }
+
+  best
+}
+
+// Sends the packet at this position in the outbox.
+fn Link.send_kept(edit self, at: Int, now: Duration, edit out: List<Outgoing>) {
+  require 0 <= at < @outbox.kept.size
+  proved require now - @outbox.kept[at].numbered_at < @outbox.resend_for
+
+  @answer_returns(now, edit out)
+  sending = @send_data(:item(:packet(@outbox.kept[at].packet)), now, edit out) else return
+  @outbox.note_sent(at, sending)
+  @allowance -= 1
 }
 
 // Returns none if no path may carry it, other than the one that it has already `taken`.

@@ -4,6 +4,10 @@ import ./meter { Trip }
 import ./paths { PathId }
 import ./stream { Count, Packet }
 
+// A full outbox drops its oldest packet, even one that was held back and never sent. So holding
+// ends while there's still room for two ticks' new packets, which is 800 at 40,000 a second.
+const headroom = 1024
+
 pub data Sending { path: PathId, trip: Trip }
 
 pub data Kept {
@@ -46,9 +50,9 @@ pub fn Outbox.is_too_old(self, kept: Kept, now: Duration) -> Bool {
   now - kept.numbered_at >= @resend_for
 }
 
-// Whether a packet would still be kept at that time, with room for many more behind it.
-pub fn Outbox.can_keep(self, numbered_at: Duration, until: Duration) -> Bool {
-  until - numbered_at < @resend_for and @kept.size < window * 3 / 4
+// Whether a packet would still be kept at that age, with room for many more behind it.
+pub fn Outbox.can_keep(self, age: Duration) -> Bool {
+  age < @resend_for and @kept.size < window - headroom
 }
 
 // Drops the packets that are too old to send, or too far behind the `count` numbers given out.

@@ -44,6 +44,13 @@ pub spec fn may_carry_data(routes: [Route], route: Route, start: Start, now: Dur
     }
 }
 
+pub spec fn two_are_working(routes: [Route], now: Duration) -> Bool {
+  any one in routes {
+    is_working(one, now)
+      and any other in routes { other.label.id != one.label.id and is_working(other, now) }
+  }
+}
+
 pub spec fn two_may_carry_data(routes: [Route], start: Start, now: Duration) -> Bool {
   any one in routes {
     may_carry_data(routes, one, start, now) and any other in routes {
