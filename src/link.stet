@@ -1,10 +1,10 @@
 // One end of a session. It spreads what it sends over the paths, and merges what they bring. The
 // relay and its callers both use it. sending.stet decides when each frame goes.
-part sending
+part copies, sending
 
 import ./ack { Ack, window }
 import ./groups { Grouper, Rebuilder }
-import ./meter { Outlook, report_interval }
+import ./meter { likely_end, report_interval }
 import ./outbox { Kept, Outbox, Sending }
 import ./paths { Label, PathId, Route, Start, may_carry_data }
 import ./reorder { Reorder }
@@ -107,6 +107,11 @@ pub fn Link.add_path(edit self, label: Label) -> Int {
 
 pub fn Link.route(self, path: PathId) -> read Route? {
   @routes.first_where(route => route.label.id == path)
+}
+
+// The path that would be chosen for a datagram of this size.
+fn Link.best_route(self, size: u16, now: Duration) -> read Route? {
+  @routes[try paths.choose(@routes, @start, size, now)]
 }
 
 pub fn Link.is_up(self, now: Duration) -> Bool { @routes.any(route => route.meter.is_up(now)) }

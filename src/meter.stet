@@ -35,14 +35,6 @@ const busy_bytes = 500  // Less in a sample may be only reports, which fill no p
 // A queue that never drains is soon taken for the path's own delay, and then only its loss shows.
 const heavy_loss: PerMille = 50
 
-// A datagram is lost if it's this late, and a later one has overtaken it or its path has been down.
-// Less may be only jitter.
-const reorder_allowance = 40ms
-
-// One that's this late, with none after it, may be on a path that has died. The path won't be down
-// until long after the far end has stopped waiting.
-const late_allowance = 140ms
-
 pub type Speed = Int where min_speed <= it <= max_speed  // in bytes per second
 pub type PerMille = Int where 0 <= it <= 1000
 
@@ -66,15 +58,12 @@ data Sample { receipt: Receipt, sent: Sent, fate: Fate = Fate {} }
 // but it's the same on every path, so it drops out when they're compared.
 fn Sample.transit(self) -> Duration { @receipt.arrived_at - @sent.at }
 
-// A datagram that has been sent, and when it should arrive by the far end's clock.
-pub data Trip { serial: u64, sent_at: Duration, due_at: Duration }
-
-pub type Outlook =
-  | on_its_way
-  | too_slow  // It isn't due until the far end has stopped waiting.
-  | stuck     // It's so far back in a slow path's queue that later ones would get it declared.
-  | late      // It should have come, but nothing shows that it's lost.
-  | lost
+// A datagram that has been sent. It has two times to arrive, both by the far end's clock.
+// - Its `forecast` is fixed as it's sent, and says whether it's late or lost. That has to outlast
+//   the meter's own record, which ends with the receipt for any later datagram.
+// - `Meter.revised_arrival` follows the receipts, and says how far back in a queue it is. The
+//   forecast can't, since a queue often comes from a speed that turns out to have been overrated.
+pub data Trip { serial: u64, sent_at: Duration, forecast: Duration }
 
 pub type Meter {
   pub readonly estimate: Estimate = Estimate {},
@@ -174,7 +163,7 @@ pub fn Meter.send(edit self, size: u16, now: Duration, is_probe: Bool = false) -
 }
 
 // A report gives one deadline for all the waits that began since the last, so most end before it.
-fn likely_end(deadline: Duration) -> Duration { deadline - report_interval / 2 }
+pub fn likely_end(deadline: Duration) -> Duration { deadline - report_interval / 2 }
 
 // Whether a datagram that's sent now would miss a deadline that the far end has reported.
 pub fn Meter.would_miss(self, deadline: Duration, now: Duration) -> Bool {
@@ -220,7 +209,7 @@ pub fn Meter.delay_beyond(self, other: Meter) -> Duration {
 
 // When a datagram should arrive by the far end's clock, going by the latest receipt. That's none
 // once a receipt has reached it.
-pub fn Meter.due_at(self, serial: u64) -> Duration? {
+pub fn Meter.revised_arrival(self, serial: u64) -> Duration? {
   at = try Int.of(try serial.checked_sub((try @in_flight.first()).serial))
   (try @in_flight.get(at)).leaves_at + @base_transit
 }
@@ -233,29 +222,20 @@ pub fn Meter.could_arrive_before(self, time: Duration, now: Duration) -> Bool {
 
 // The trip of the datagram that has just been sent.
 pub fn Meter.latest_trip(self, now: Duration) -> Trip {
-  Trip { serial: @last_serial, sent_at: now, due_at: @busy_until + @base_transit }
+  Trip { serial: @last_serial, sent_at: now, forecast: @busy_until + @base_transit }
 }
 
-// What has become of a datagram that hadn't arrived at `missing_at`, by the far end's clock.
-pub fn Meter.outlook(
-  self,
-  trip: Trip,
-  missing_at: Duration,
-  deadline: Duration?,
-  now: Duration,
-) -> Outlook {
-  if not @is_up(now) { return :lost }
-  latest = @samples.last() else panic("a path that's up has been measured")
-  if latest.sent.serial > trip.serial or trip.sent_at < @up_since {
-    due_at = min(trip.due_at, trip.sent_at + latest.transit())
-    if missing_at > due_at + reorder_allowance { return :lost }
-  } else {
-    due_at = max(trip.due_at, trip.sent_at + @recent_transit)  // The path may have become slower.
-    if missing_at > due_at + late_allowance { return :late }
-    if deadline is some(time) and due_at > likely_end(time) { return :too_slow }
-  }
+// When a datagram should have arrived, if it can't still be queued: a later one has overtaken it,
+// or the path has been down since.
+pub fn Meter.passed_at(self, trip: Trip) -> Duration? {
+  latest = try @samples.last()
+  if latest.sent.serial <= trip.serial and trip.sent_at >= @up_since { return none }
+  min(trip.forecast, trip.sent_at + latest.transit())
+}
 
-  :on_its_way
+// A datagram's forecast, or later if the path itself has become slower.
+pub fn Meter.cautious_forecast(self, trip: Trip) -> Duration {
+  max(trip.forecast, trip.sent_at + @recent_transit)
 }
 
 // Notes that a new frame has come on this path. Reports queue with the data, so a burst can hold

@@ -129,10 +129,10 @@ pub fn could_overtake(routes: [Route], best: Route, lead: Duration, now: Duratio
     // What's on a path that's down or much slower isn't waited for, since it's sent again.
     if route.label.id == best.label.id or not route.meter.is_up(now) { continue }
     if route.meter.is_much_slower_than(best.meter) { continue }
-    due_at = route.meter.due_at(route.last_packet) else continue
+    arrival = route.meter.revised_arrival(route.last_packet) else continue
 
     // To wait out a path's own delay would leave it idle.
-    earliest = due_at - route.meter.delay_beyond(best.meter) - lead
+    earliest = arrival - route.meter.delay_beyond(best.meter) - lead
     if best.meter.could_arrive_before(earliest, now) { return true }
   }
 

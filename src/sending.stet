@@ -3,7 +3,7 @@
 // A frame that shows a number begins the far end's wait for all earlier ones. So nothing new may
 // pass a packet that's waiting here, or get far ahead of one that's queued on another path.
 // - A new packet goes at once, unless `hold_on_first_sending` gives a reason for it to wait.
-// - A kept packet goes when it's due, unless `hold_on_kept` does.
+// - A kept packet goes when copies.stet finds it due, unless `hold_on_kept` gives one.
 // - A gap, a parity or a report's count goes at once or never, as `may_announce` says.
 //
 // Those rules change nothing, and link.stet's `send_` functions never hold anything back.
@@ -176,45 +176,12 @@ fn Link.may_announce(self, size: u16, now: Duration) -> Bool {
 
 // Whether something of this age has to stay back, because it could get earlier packets declared.
 fn Link.must_give_way(self, size: u16, now: Duration, age: Duration) -> Bool {
-  best = @routes[paths.choose(@routes, @start, size, now) else return false]
+  best = @best_route(size, now) else return false
 
   // One that can't wait for the next tick, even a late one, takes its chance. But it has no chance
   // if loss shows that the path's queue is overflowing.
   (@outbox.can_keep(age + tick_interval * 2) or best.meter.is_dropping())
     and paths.could_overtake(@routes, best, @max_lead(), now)
-}
-
-fn Link.is_due(self, kept: Kept, now: Duration) -> Bool {
-  claim if result { now - kept.numbered_at < @outbox.resend_for }
-
-  outlook = @outlook(kept, now)
-  if outlook is :on_its_way or @outbox.is_too_old(kept, now) { return false }
-  at = paths.choose(@routes, @start, wire.packet_size(kept.packet), now) else return false
-  best = @routes[at]
-
-  // On the same path, a copy of one that may yet come would queue behind it or be lost with it.
-  if outlook is not :lost and kept.last_sending?.path == best.label.id { return false }
-  if outlook is :too_slow and best.meter.is_crowded(now) { return false }
-  if kept.deadline is some(deadline) and best.meter.would_miss(deadline, now) { return false }
-  not best.meter.is_swamped()
-}
-
-// A packet that hasn't been sent yet counts as lost.
-fn Link.outlook(self, kept: Kept, now: Duration) -> Outlook {
-  last = kept.last_sending else return :lost
-  route = @route(last.path) else panic("no path is ever removed")
-  missing_at = @outbox.acked_at else return :on_its_way
-  outlook = route.meter.outlook(last.trip, missing_at, kept.deadline, now)
-  if outlook is not :on_its_way | :too_slow { return outlook }
-
-  // Most packets are due too soon for any path to be far ahead, which spares them a choice of path.
-  due_at = route.meter.due_at(last.trip.serial) else return outlook
-  if due_at <= missing_at + @max_lead() { return outlook }
-  size = wire.packet_size(kept.packet)
-  best = @routes[paths.choose(@routes, @start, size, now) else return outlook]
-  is_stuck = route.meter.is_much_slower_than(best.meter)
-    and due_at > best.meter.expected_arrival(size, now) + @max_lead()
-  if is_stuck { :stuck } else { outlook }
 }
 
 // How far a frame may arrive ahead of an earlier packet, for which it begins the wait. The other
