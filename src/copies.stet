@@ -26,9 +26,9 @@ fn Link.is_due(self, kept: Kept, now: Duration) -> Bool {
 
   // On the same path, a copy of one that may yet come would queue behind it or be lost with it.
   if outlook is not :lost and kept.last_sending?.path == best.label.id { return false }
-  if outlook is :too_slow and best.meter.is_crowded(now) { return false }
+  if outlook is :too_slow and best.meter.is_full_or_lossy(now) { return false }
   if kept.deadline is some(deadline) and best.meter.would_miss(deadline, now) { return false }
-  not best.meter.is_swamped()
+  not best.meter.has_seconds_of_queue()
 }
 
 fn Link.outlook(self, kept: Kept, now: Duration) -> Outlook {

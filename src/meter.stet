@@ -76,10 +76,10 @@ pub type Meter {
   probes: u32 = 0,
   in_flight: Deque<Sent> = Deque(),
   samples: Deque<Sample> = Deque(),
-  base_transit: Duration = 0s,    // the transit when nothing is queued
-  recent_transit: Duration = 0s,  // the same, over only the latest few samples
-  busy_until: Duration = 0s,      // when all that's been sent should have left the path's queue
-  saturated_at: Duration? = none,
+  base_transit: Duration = 0s,     // the transit when nothing is queued
+  recent_transit: Duration = 0s,   // the same, over only the latest few samples
+  busy_until: Duration = 0s,       // when all that's been sent should have left the path's queue
+  last_full_at: Duration? = none,  // when a sample last showed traffic filling the path
 }
   claim @in_flight.size <= 65_536 and @samples.size <= 30
   claim 0s <= @held_up <= 4s
@@ -173,10 +173,18 @@ pub fn Meter.would_miss(self, deadline: Duration, now: Duration) -> Bool {
   if @was_full_within(full_for, now) { arrival = max(arrival, @busy_until + @base_transit) }
 
   // Where it may push out another datagram, it needs a better than even chance.
-  arrival > if @is_crowded(now) { likely_end(deadline) } else { deadline }
+  arrival > if @is_full_or_lossy(now) { likely_end(deadline) } else { deadline }
 }
 
-pub fn Meter.is_crowded(self, now: Duration) -> Bool {
+// A path is full when its traffic makes a long queue. Only then does it show its real speed.
+pub fn Meter.was_ever_full(self) -> Bool { @last_full_at is not none }
+
+fn Meter.was_full_within(self, length: Duration, now: Duration) -> Bool {
+  @last_full_at is some(time) and now - time <= length
+}
+
+// On such a path, one more datagram may push out another.
+pub fn Meter.is_full_or_lossy(self, now: Duration) -> Bool {
   @was_full_within(full_for, now) or @estimate.loss >= heavy_loss
 }
 
@@ -186,20 +194,17 @@ pub fn Meter.is_dropping(self) -> Bool {
     and @samples.map(sample => sample.fate.lost).last_items(recent_samples).sum() > 0
 }
 
-pub fn Meter.has_been_full(self) -> Bool { @saturated_at is not none }
-
 // Whether queues have taken this path halfway to the longest round trip. It then keeps going down,
 // and a backlog that was sent each time it came back would never let them drain.
-pub fn Meter.is_swamped(self) -> Bool {
+pub fn Meter.has_seconds_of_queue(self) -> Bool {
   @estimate.round_trip - @least_round_trip > max_round_trip / 2
 }
 
-fn Meter.was_full_within(self, length: Duration, now: Duration) -> Bool {
-  @saturated_at is some(time) and now - time <= length
-}
-
+// Whether this has under two thirds of the speed that the other delivers. `update_speed` may raise
+// an estimate almost half beyond what it has seen, so a smaller difference may not be real.
 pub fn Meter.is_much_slower_than(self, other: Meter) -> Bool {
-  @estimate.speed < other.estimate.speed * (1000 - other.estimate.loss) / 1000 * 2 / 3
+  delivered = other.estimate.speed * (1000 - other.estimate.loss) / 1000
+  @estimate.speed < delivered * 2 / 3
 }
 
 // How much longer this path takes than another, when neither has a queue.
@@ -278,21 +283,32 @@ pub fn Meter.confirm(edit self, receipt: Receipt, written_at: Duration, now: Dur
 
   sent = @take_in_flight(receipt.newest) else return
   if @confirmed_at is some(time) and now - time < min_sample_interval { return }
-  var sample = Sample { receipt, sent }
-  if @samples.last() is some(previous) { sample.fate = fate_between(previous, sample) }
-
-  round_trip = max(now - sent.at - (written_at - receipt.arrived_at), 0s)
-  @estimate.round_trip = if @confirmed_at is none {
-    round_trip
-  } else {
-    (@estimate.round_trip * 3 + round_trip) / 4
-  }
-
-  @least_round_trip = min(@least_round_trip, round_trip)
+  @update_round_trip(max(now - sent.at - (written_at - receipt.arrived_at), 0s))
   if not @is_up(now) { @up_since = now }
   @confirmed_at = now
   @held_up = 0s
 
+  var sample = Sample { receipt, sent }
+  @update_transits(sample)
+  if @samples.last() is some(previous) {
+    sample.fate = fate_between(previous, sample)
+    @update_speed(previous, sample, now)
+  }
+
+  @samples.push_back(sample)
+  if @samples.size > max_samples { @samples.pop_front() }
+  @estimate.loss = loss_in(@samples)
+  @update_queue(receipt)
+}
+
+fn Meter.update_round_trip(edit self, measured: Duration) {
+  is_first = @confirmed_at is none
+  @estimate.round_trip = if is_first { measured } else { (@estimate.round_trip * 3 + measured) / 4 }
+  @least_round_trip = min(@least_round_trip, measured)
+}
+
+// Takes a sample that hasn't joined the others yet.
+fn Meter.update_transits(edit self, sample: Sample) {
   @base_transit = sample.transit()
   @recent_transit = sample.transit()
   for at, each in @samples {
@@ -301,13 +317,10 @@ pub fn Meter.confirm(edit self, receipt: Receipt, written_at: Duration, now: Dur
       @recent_transit = min(@recent_transit, each.transit())
     }
   }
+}
 
-  if @samples.last() is some(previous) { @update_speed(previous, sample, now) }
-  @samples.push_back(sample)
-  if @samples.size > max_samples { @samples.pop_front() }
-  @estimate.loss = loss_in(@samples)
-
-  // The receipt shows when that datagram really left the queue. The rest are behind it.
+// A receipt shows when its datagram really left the queue. Those in flight are behind it.
+fn Meter.update_queue(edit self, receipt: Receipt) {
   @busy_until = receipt.arrived_at - @base_transit
   for edit each in @in_flight {
     @busy_until = max(@busy_until, each.at) + time_to_send(each.size, @estimate.speed)
@@ -380,10 +393,10 @@ fn Meter.update_speed(edit self, earlier: Sample, later: Sample, now: Duration) 
   var speed: Int = @estimate.speed
   if queue > long_queue and delivered < speed / 2 and @is_falling_behind(earlier, later) {
     speed = delivered  // An average would go on overfilling it for another second.
-    @saturated_at = now
+    @last_full_at = now
   } else if queue > long_queue and bytes >= busy_bytes {
     speed = (speed + delivered) / 2
-    @saturated_at = now
+    @last_full_at = now
   } else if delivered > speed {
     speed = delivered
   } else if delivered >= speed * 3 / 4 and queue < short_queue {

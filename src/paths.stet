@@ -124,7 +124,7 @@ pub fn could_overtake(routes: [Route], best: Route, lead: Duration, now: Duratio
   }
 
   // Until some path has been full, the queues are only guesses, and fast paths have none at all.
-  if not routes.any(route => route.meter.has_been_full()) { return false }
+  if not routes.any(route => route.meter.was_ever_full()) { return false }
   for route in routes {
     // What's on a path that's down or much slower isn't waited for, since it's sent again.
     if route.label.id == best.label.id or not route.meter.is_up(now) { continue }
