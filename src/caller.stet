@@ -4,7 +4,7 @@ import ./link { Link, Outgoing }
 import ./pairs { Name, Pair, Side }
 import ./paths { Label, PathId }
 import ./signing { Key }
-import ./stream { Gap, Item, Packet, Payload }
+import ./stream { Item, Payload, Unnumbered }
 import ./wire { Frame, Hello, Report, SessionId }
 
 const hello_interval = 500ms
@@ -75,24 +75,23 @@ pub spec fn Caller.has_numbered(self, count: Int, earlier: Caller) -> Bool {
 pub fn Caller.send(edit self, take payload: Payload, now: Duration, edit out: Effects) {
   // It takes the session's next number, unless those have run out.
   claim if old @link is some(before) and before.sent.count < 1 << 62 {
-    @link is some(after)
-      and after.sent == before.sent.then(:packet(Packet { number: 0, payload: old payload }))
+    @link is some(after) and after.sent == before.sent.then(:packet(old payload))
   }
 
-  @send_item(:packet(Packet { number: 0, payload }), now, edit out)
+  @send_item(:packet(payload), now, edit out)
 }
 
 // Gives numbers to packets that can't be sent, so that the other side is told of a gap.
 pub fn Caller.skip(edit self, count: u32, now: Duration, edit out: Effects) {
   require count > 0
   claim if old @link is some(before) and before.sent.count + count <= 1 << 62 {
-    @link is some(after) and after.sent == before.sent.then(:gap(Gap { first: 0, last: count - 1 }))
+    @link is some(after) and after.sent == before.sent.then(:gap(count))
   }
 
-  @send_item(:gap(Gap { first: 0, last: count - 1 }), now, edit out)
+  @send_item(:gap(count), now, edit out)
 }
 
-fn Caller.send_item(edit self, take item: Item, now: Duration, edit out: Effects) {
+fn Caller.send_item(edit self, take item: Unnumbered, now: Duration, edit out: Effects) {
   edit link = @link else return
   link.send(item, now, edit out.datagrams) catch _ { @end_session(edit out) }
 }

@@ -9,7 +9,7 @@ import ./outbox { Kept, Outbox, Sending }
 import ./paths { Label, PathId, Route, Start, may_carry_data }
 import ./reorder { Reorder }
 import ./signing { Key }
-import ./stream { Count, Gap, History, Item, Packet, max_count }
+import ./stream { Count, Gap, History, Item, Packet, Unnumbered, max_count }
 import ./tally { Serial }
 import ./wire { Body, Frame, Report, SessionId }
 

@@ -47,11 +47,7 @@ fn Bench.run(edit self, length: Duration, interval_ms: Int? = none) {
     @now += 1ms
     var calls = List<Outgoing>(), replies = List<Outgoing>()
     if interval_ms is some(ms) and @now.ms() % ms == 0 {
-      @caller.send(
-        :packet(Packet { number: 0, payload: payload(@sent_at.size) }),
-        @now,
-        edit calls,
-      ) catch _ {
+      @caller.send(:packet(payload(@sent_at.size)), @now, edit calls) catch _ {
         panic("there are numbers left")
       }
 

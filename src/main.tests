@@ -6,7 +6,6 @@ import server/scenarios {
 import sockets { Datagrams }
 import ./link { Link, Outgoing }
 import ./paths
-import ./stream
 import ./signing { Key }
 import ./wire { Hello }
 
@@ -138,7 +137,7 @@ fn Phone.write(edit self, datagram: [u8]) {
 // Returns the frame for the next packet, without its parity.
 fn Phone.packet(edit self, text: Str) -> List<u8> {
   var out = List<Outgoing>()
-  @link.send(:packet(stream.Packet { number: 0, payload: copy text.bytes }), now(), edit out)
+  @link.send(:packet(copy text.bytes), now(), edit out)
   out[0].bytes
 }
 

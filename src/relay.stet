@@ -366,7 +366,7 @@ fn Call.send(
     invariant @link.sent.passes_on((old items)[..at], old @link.sent)
 
     var frames = List<Outgoing>()
-    @link.send(item, now, edit frames) catch _ { return false }
+    @link.send(item.unnumbered(), now, edit frames) catch _ { return false }
     @address(frames, edit out)
   }
 

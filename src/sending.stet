@@ -17,18 +17,18 @@ pub data OutOfNumbers {}
 
 // Gives a packet or a gap this link's next numbers, and sends it. A packet is also kept, in case
 // it's lost or can't go yet.
-pub fn Link.send(edit self, take item: Item, now: Duration, edit out: List<Outgoing>)
+pub fn Link.send(edit self, take item: Unnumbered, now: Duration, edit out: List<Outgoing>)
     fails OutOfNumbers {
-  spec size = (old item).last() - (old item).first() + 1
+  spec size = if (old item) is :gap(count) { count } else { 1 }
   claim fails == (old @sent.count + size > 1 << 62)
   claim if succeeds { @sent == (old @sent).then(old item) } else { identical(self, old self) }
   claim @receives_as(old self)
 
   // A packet goes under its number, just if there's no hold on it.
   claim before Link.send_new(_, packet, _, _) { packet.number == old @sent.count }
-  claim if succeeds and (old item) is :packet(original) {
+  claim if succeeds and (old item) is :packet(payload) {
     last Link.hold_on_first_sending(_, packet, time, age) returned hold
-      and packet == Packet { number: old @count, payload: original.payload }
+      and packet == Packet { number: old @count, payload }
       and age == 0s
       and time == now
       and Link.send_new.calls.size == if hold is none { 1 } else { 0 }
@@ -60,8 +60,7 @@ pub fn Link.send(edit self, take item: Item, now: Duration, edit out: List<Outgo
   claim after Grouper.add returned some(parity) { Link.announce(body: :parity(parity)) called }
 
   first = @count
-  span = item.last() - item.first()
-  if span >= max_count - first { fail OutOfNumbers {} }
+  if item.count() > max_count - first { fail OutOfNumbers {} }
 
   // A backlog goes as soon as it can. If this overtook it, the far end's wait for it would begin.
   @outbox.expire(@count, now)
@@ -73,12 +72,12 @@ pub fn Link.send(edit self, take item: Item, now: Duration, edit out: List<Outgo
     }
   }
 
-  @count = first + span + 1
+  @count = first + item.count()
   @sent = proof_only(@sent.then(item))
   match take item {
-    :gap(_) => @announce(:item(:gap(Gap { first, last: first + span })), now, edit out)
-    :packet(original) => {
-      packet = Packet { number: first, payload: take original.payload }
+    :gap(_) => @announce(:item(:gap(Gap { first, last: @count - 1 })), now, edit out)
+    :packet(payload) => {
+      packet = Packet { number: first, payload }
       @numbered_at = proof_only(@numbered_at.with_entry(first, now))
       hold = @hold_on_first_sending(packet, now, age: 0s)
       sending = if hold is none { @send_new(packet, now, edit out) } else { none }

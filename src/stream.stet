@@ -28,6 +28,27 @@ pub fn Item.last(self) -> Number {
   }
 }
 
+pub type Span = Int where 1 <= it <= max_count
+
+// An item that's waiting for a session to give it numbers.
+pub type Unnumbered = packet(Payload) | gap(Span)
+
+// How many numbers it takes.
+pub fn Unnumbered.count(self) -> Span {
+  match self {
+    :packet(_) => 1
+    :gap(size) => size
+  }
+}
+
+// Each session has its own numbers, so an item loses them on its way from one to the next.
+pub fn Item.unnumbered(take self) -> Unnumbered {
+  match take self {
+    :packet(packet) => :packet(take packet.payload)
+    :gap(gap) => :gap(gap.last - gap.first + 1)
+  }
+}
+
 // Whether the items cover each number from `start` up to `end` once, and in order.
 pub spec fn runs_between(items: [Item], start: Int, end: Int) -> Bool {
   last = items.last() else return start == end
@@ -40,14 +61,14 @@ pub spec fn runs_between(items: [Item], start: Int, end: Int) -> Bool {
 // number that it gave to a gap has none.
 pub spec data History { count: Int, payloads: SpecMap<Int, Payload> }
 
-// The item takes the next numbers, whatever its own are.
-pub spec fn History.then(self, item: Item) -> History {
+// The item takes the next numbers.
+pub spec fn History.then(self, item: Unnumbered) -> History {
   match item {
-    :packet(packet) => History {
+    :packet(payload) => History {
       count: @count + 1,
-      payloads: @payloads.with_entry(@count, packet.payload),
+      payloads: @payloads.with_entry(@count, payload),
     }
-    :gap(gap) => History { count: @count + gap.last - gap.first + 1, payloads: @payloads }
+    :gap(size) => History { count: @count + size, payloads: @payloads }
   }
 }
 
