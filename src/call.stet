@@ -6,7 +6,7 @@ import settings
 import sockets as socket_options { Datagrams }
 import tasks
 import ./caller { Caller, Effects, Event }
-import ./link
+import ./link { Outgoing }
 import ./meter { Estimate }
 import ./modem { Modem }
 import ./pacer { Pacer }
@@ -30,13 +30,17 @@ pub data Sockets {
 
 type Arrival = from_relay(List<u8>) | from_program(List<u8>)
 
-// What `handle_arrivals` keeps while the modems' sockets are changed.
-type Progress {
-  start: MonotonicTime,
-  next_report: Duration,
-  dropped: u32 = 0,
-  pacer: Pacer = Pacer(),
+type Timer { interval: Duration, due_at: Duration }
+
+// Returns whether it was due, and if so begins its next interval.
+fn Timer.fire(edit self, now: Duration) -> Bool {
+  if now < @due_at { return false }
+  @due_at = now + @interval
+  true
 }
+
+// What `handle_arrivals` keeps while the modems' sockets are changed.
+type Progress { start: MonotonicTime, reports: Timer, dropped: u32 = 0, pacer: Pacer = Pacer() }
 
 fn Progress.now(self) -> Duration { Clock.monotonic() - @start }
 
@@ -49,12 +53,13 @@ pub fn run(
   edit caller: Caller,
   report_every: Duration,
 ) {
-  var progress = Progress { start: Clock.monotonic(), next_report: report_every }
+  reports = Timer { interval: report_every, due_at: report_every }
+  var progress = Progress { start: Clock.monotonic(), reports }
   Queue<Arrival>.new(256).with_handle(
     inbox => tasks.cancel_when(
       () => {
         while tasks.cancel_when(
-          () => handle_arrivals(sockets, modems, edit caller, edit progress, report_every, inbox),
+          () => handle_arrivals(sockets, modems, edit caller, edit progress, inbox),
           () => read_modems(sockets, modems, inbox),
         ) is :modem_changed {
           for edit modem in modems { modem.refresh() }
@@ -125,18 +130,19 @@ fn receive(socket: net.Socket) -> (List<u8>, net.Peer)? {
 
 type Ending = stopped | modem_changed
 
+// Gives the caller each arrival and each tick, and carries out what it decides.
 fn handle_arrivals(
   sockets: Sockets,
   modems: [Modem],
   edit caller: Caller,
   edit progress: Progress,
-  report_every: Duration,
   inbox: concurrent fn(take Request<Arrival>) -> Response<Arrival>,
 ) -> Ending {
   var now = progress.now()
-  var next_tick = now, next_check = now + modem_check_interval
+  var ticks = Timer { interval: link.tick_interval, due_at: now }
+  var modem_checks = Timer { interval: modem_check_interval, due_at: now + modem_check_interval }
   while not tasks.is_canceled() {
-    wake_at = min(next_tick, progress.pacer.due_at() else next_tick)
+    wake_at = min(ticks.due_at, progress.pacer.due_at() else ticks.due_at)
     arrival = tasks.limit_waits(wake_at - now, () => queue.pop(inbox))
     now = progress.now()
     var effects = Effects {}
@@ -147,36 +153,15 @@ fn handle_arrivals(
       :done => break
     }
 
-    if now >= next_tick {
+    if ticks.fire(now) {
       caller.tick(now, edit effects)
       declare_overflow(sockets.local, edit progress.dropped, edit caller, now, edit effects)
-      next_tick = now + link.tick_interval
     }
 
-    for datagram in effects.datagrams {
-      modem = modems.get(datagram.path) else panic("each path has a modem")
-      socket = modem.socket else continue
-      _ = tasks.limit_waits(
-        max_send_wait,
-        () => Udp.send(socket, sockets.relay.host, sockets.relay.port, datagram.bytes),
-      )
-    }
-
-    for event in take effects.events { pass_on(event, edit progress.pacer, now) }
-    deliver_due(sockets, edit progress.pacer, now)
-    if now >= progress.next_report and caller.link is some(session) {
-      for route in session.routes {
-        Console.print(describe(route, caller.reports.get(route.label.id), now))
-      }
-
-      Console.print("packets {session.count}, resent {session.outbox.resent}")
-      progress.next_report = now + report_every
-    }
-
-    if now >= next_check {
-      if modems.any(modem => modem.has_changed()) { return :modem_changed }
-      next_check = now + modem_check_interval
-    }
+    send_to_relay(effects.datagrams, sockets, modems)
+    hand_to_program(take effects.events, sockets, edit progress.pacer, now)
+    report_if_due(caller, edit progress.reports, now)
+    if modem_checks.fire(now) and modems.any(modem => modem.has_changed()) { return :modem_changed }
   }
 
   :stopped
@@ -217,15 +202,31 @@ fn declare_overflow(
   declared +%= count
 }
 
-// Only packets wait their turn, so a gap is declared as soon as it's known.
-fn pass_on(take event: Event, edit pacer: Pacer, now: Duration) {
-  match take event {
-    :joined => Console.print("joined")
-    :paired(is_paired) => Console.print(if is_paired { "paired" } else { "unpaired" })
-    :stream_break => Console.print("break")
-    :item(:gap(gap)) => print_gap(gap)
-    :item(:packet(packet)) => pacer.push(packet, now)
+// A datagram that can't be sent is one more loss on its path.
+fn send_to_relay(datagrams: [Outgoing], sockets: Sockets, modems: [Modem]) {
+  for datagram in datagrams {
+    modem = modems.get(datagram.path) else panic("each path has a modem")
+    socket = modem.socket else continue
+    _ = tasks.limit_waits(
+      max_send_wait,
+      () => Udp.send(socket, sockets.relay.host, sockets.relay.port, datagram.bytes),
+    )
   }
+}
+
+// Only packets wait their turn, so a gap is declared as soon as it's known.
+fn hand_to_program(take events: List<Event>, sockets: Sockets, edit pacer: Pacer, now: Duration) {
+  for event in take events {
+    match take event {
+      :joined => Console.print("joined")
+      :paired(is_paired) => Console.print(if is_paired { "paired" } else { "unpaired" })
+      :stream_break => Console.print("break")
+      :item(:gap(gap)) => print_gap(gap)
+      :item(:packet(packet)) => pacer.push(packet, now)
+    }
+  }
+
+  deliver_due(sockets, edit pacer, now)
 }
 
 // This still works once `call` has been told to stop.
@@ -248,6 +249,17 @@ fn deliver(sockets: Sockets, packet: Packet) {
 }
 
 fn print_gap(gap: Gap) { Console.print("gap {gap.first}-{gap.last}") }
+
+// A report that falls due before there's a session waits for one.
+fn report_if_due(caller: Caller, edit timer: Timer, now: Duration) {
+  session = caller.link else return
+  if not timer.fire(now) { return }
+  for route in session.routes {
+    Console.print(describe(route, caller.reports.get(route.label.id), now))
+  }
+
+  Console.print("packets {session.count}, resent {session.outbox.resent}")
+}
 
 // This end measures what it sends, and the relay's report has the other direction.
 fn describe(route: Route, report: read Report?, now: Duration) -> Text {
