@@ -79,15 +79,7 @@ pub fn Sum.rebuild(self, others: [Payload]) -> Payload? {
   rest.bytes
 }
 
-// Whichever packet of a group is lost, it's rebuilt byte for byte from the rest.
-pub proof fn rebuilds_the_original(before: [Payload], lost: Payload, after: [Payload]) {
-  require before.size + after.size < max_group_size
-  claim Sum.of(before + [lost] + after).rebuild(before + after) == lost
-
-  any_sum_rebuilds(Sum.of(before + [lost] + after), before, lost, after)
-}
-
-// The same for a parity that names its packets, given those that were sent.
+// Whichever of a parity's packets is lost, it's rebuilt byte for byte from the rest.
 pub proof fn rebuilds_what_was_sent(parity: Parity, sent: History, lost: Int, others: [Payload]) {
   spec end = parity.first + parity.count
 

@@ -66,7 +66,10 @@ pub spec fn Body.is_true_to(self, sent: History) -> Bool {
   }
 }
 
-// A frame is still true when it arrives, whatever has been sent since.
+// A frame is still true when it arrives, whatever has been sent since. NOTES.md's rules 1 and 3
+// rest on this for "byte for byte". `Link.transmit` shows that a frame is true as it's sent, and
+// `Link.receive` needs all of them to be true to one later history. Only the network lies between
+// those two, so no code can call this.
 pub proof fn stays_true(body: Body, earlier: History, later: History) {
   require body.is_true_to(earlier) and later.extends(earlier)
   claim body.is_true_to(later)
