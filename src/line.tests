@@ -46,3 +46,16 @@ pub fn Line.receive<T>(edit self, now: Duration) -> T? {
 }
 
 pub fn Line.queue<T>(self, now: Duration) -> Duration { max(@busy_until - now, 0s) }
+
+// The field team's two modems, which are like `modem` apart from their delays and speeds.
+pub fn modems(modem: Quality = Quality {}) -> List<Quality> {
+  [
+    Quality { ..modem, delay: 40ms, speed: 1_500_000 / 8 },
+    Quality { ..modem, delay: 70ms, speed: 1_000_000 / 8 },
+  ]
+}
+
+// The team's fixed line, as a list that can be added to the modems.
+pub fn line_of(kbits: Int, max_queue: Duration = 1s) -> List<Quality> {
+  [Quality { delay: 15ms, speed: kbits * 1000 / 8, max_queue }]
+}

@@ -1,3 +1,4 @@
+import ./datagrams { frame_in }
 import ./line { Line, Quality }
 import ./stream { Payload }
 
@@ -7,10 +8,8 @@ fn new_link(end: End, now: Duration = 0s) -> Link {
   Link(end, Key(copy "0123456789abcdef".bytes), session, 500ms, 2s, now)
 }
 
-fn frame_in(datagram: [u8]) -> Frame {
-  some(:frame(frame)) = wire.decode(datagram[..datagram.size - signing.tag_size])
-    else panic("a link only writes frames")
-  frame
+fn Link.receive_datagram(edit self, datagram: [u8], now: Duration) -> Verdict {
+  @receive(frame_in(datagram) else panic("a link only writes frames"), datagram, now)
 }
 
 fn payload(number: Int) -> Payload { List.filled_by(900 + number % 200, i => u8.wrap(number + i)) }
@@ -62,13 +61,9 @@ fn Bench.run(edit self, length: Duration, interval_ms: Int? = none) {
     for call in calls { @carry(call) }
     for reply in replies { @down[reply.path].send(reply.bytes, reply.bytes.size, @now) }
     for at in 0..@up.size {
-      while @up[at].receive(@now) is some(bytes) {
-        _ = @relay.receive(frame_in(bytes), bytes, @now + 1h)
-      }
+      while @up[at].receive(@now) is some(bytes) { _ = @relay.receive_datagram(bytes, @now + 1h) }
 
-      while @down[at].receive(@now) is some(bytes) {
-        _ = @caller.receive(frame_in(bytes), bytes, @now)
-      }
+      while @down[at].receive(@now) is some(bytes) { _ = @caller.receive_datagram(bytes, @now) }
     }
 
     for item in @relay.release(@now + 1h) { @check(item) }
@@ -76,7 +71,7 @@ fn Bench.run(edit self, length: Duration, interval_ms: Int? = none) {
 }
 
 fn Bench.carry(edit self, call: Outgoing) {
-  body = frame_in(call.bytes).body
+  body = frame_in(call.bytes)?.body else panic("a link only writes frames")
   if body is not :report(_) { @carried[call.path] += 1 }
   if body is :item(item) and @dropped.has(item.first()) { return }
   @up[call.path].send(call.bytes, call.bytes.size, @now)
@@ -279,8 +274,8 @@ test "a frame is refused if it's reflected, or from another session" {
   var other =
     Link(:relay, Key(copy "0123456789abcdef".bytes), SessionId { ticket: 1, nonce: 3 }, 1s, 2s, 0s)
   var relay = new_link(:relay)
-  expect caller.receive(frame_in(bytes), bytes, 0s) == :forged
-  expect other.receive(frame_in(bytes), bytes, 0s) == :forged
-  expect relay.receive(frame_in(bytes), bytes, 0s) == :newest
-  expect relay.receive(frame_in(bytes), bytes, 0s) == :older
+  expect caller.receive_datagram(bytes, 0s) == :forged
+  expect other.receive_datagram(bytes, 0s) == :forged
+  expect relay.receive_datagram(bytes, 0s) == :newest
+  expect relay.receive_datagram(bytes, 0s) == :older
 }

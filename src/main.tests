@@ -4,6 +4,7 @@ import server/scenarios {
   wait, write_bytes,
 }
 import sockets { Datagrams }
+import ./datagrams { frame_in, is_report, message_in, packet_in }
 import ./link { Link, Outgoing }
 import ./paths
 import ./signing { Key }
@@ -87,8 +88,7 @@ test "a signed hello is welcomed" {
   with_relay(() => {
     reply = exchange("device", key_of(north).sign(hello("north")))
     expect key_of(north).has_signed(reply)
-    expect wire.decode(reply[..reply.size - signing.tag_size]) is some(:welcome(session))
-      and session.nonce == 7
+    expect message_in(reply) is some(:welcome(session)) and session.nonce == 7
   })
 }
 
@@ -114,8 +114,6 @@ type Phone { name: Text, link: Link }
 
 fn now() -> Duration { Clock.now() - Moment.epoch() }
 
-fn message_in(datagram: [u8]) -> wire.Message? { wire.decode(try signing.without_tag(datagram)) }
-
 fn Phone.new(name: Str, pair: Str, side: pairs.Side) -> Phone {
   hello = Hello { pair: pairs.parse(pair).name, side, nonce: wire.random_id() }
   reply = exchange(name, key_of(pair).sign(wire.encode(:hello(hello))))
@@ -128,7 +126,7 @@ fn Phone.new(name: Str, pair: Str, side: pairs.Side) -> Phone {
 // Sends a datagram, unless it's empty, and takes in what has arrived.
 fn Phone.write(edit self, datagram: [u8]) {
   var bytes = write_bytes(@name, datagram, 1ms).bytes()
-  while message_in(bytes) is some(:frame(frame)) {
+  while frame_in(bytes) is some(frame) {
     expect @link.receive(frame, bytes, now()) is not :forged
     bytes = write_bytes(@name, [], 1ms).bytes()
   }
@@ -159,9 +157,7 @@ fn keep_alive(edit phones: List<Phone>, length: Duration) {
       var out = List<Outgoing>()
       phone.link.tick(none, now(), edit out)
       for frame in out {
-        if message_in(frame.bytes) is some(:frame(each)) and each.body is :report(_) {
-          phone.write(frame.bytes)
-        }
+        if is_report(frame.bytes) { phone.write(frame.bytes) }
       }
     }
 
@@ -391,9 +387,7 @@ test "a backup carries the call until the only path's address appears" {
     wait(2s)
     _ = Modems.take_sent("127.0.0.2")
     expect_call_carries(10)
-    for datagram in Modems.take_sent("127.0.0.2") {
-      expect message_in(datagram) is some(:frame(frame)) and frame.body is :report(_)
-    }
+    for datagram in Modems.take_sent("127.0.0.2") { expect is_report(datagram) }
 
     wait(10s)
     expect path_states(programs.device, 2) == ["path 0 up", "backup 1 up"]
@@ -505,9 +499,7 @@ test "a path of another address family than the relay's is down, and the others 
 // How many packets a caller has sent from these addresses since the last look.
 fn packets_sent(addresses: [Str]) -> Int {
   addresses.sum(
-    address => Modems.take_sent(address).count(
-      datagram => message_in(datagram) is some(:frame(frame)) and frame.body is :item(:packet(_))
-    )
+    address => Modems.take_sent(address).count(datagram => packet_in(datagram) is not none)
   )
 }
 

@@ -1,16 +1,10 @@
 // Whole calls in which packets are lost or held up, and have to be sent later.
-import ./line { Quality }
-import ./rig { Rig, Settings, device, partner }
-
-const both: List<Int> = [device, partner]
+import ./line { Quality, line_of, modems }
+import ./rig { Rig, Settings, both, device, partner }
 
 // Two modems, which lose as `modem` does, and a line.
 fn team_paths(modem: Quality = Quality {}) -> List<Quality> {
-  [
-    Quality { ..modem, delay: 40ms, speed: 1_500_000 / 8 },
-    Quality { ..modem, delay: 70ms, speed: 1_000_000 / 8 },
-    Quality { delay: 15ms, speed: 300_000 / 8, max_queue: modem.max_queue },
-  ]
+  modems(modem) + line_of(300, modem.max_queue)
 }
 
 test "what's numbered while no path is up is sent when one is, if it's young enough" {

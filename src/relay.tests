@@ -1,5 +1,6 @@
 // These tests join real callers to the relay, over simulated lines.
 import ./caller { Caller, Effects, Event }
+import ./datagrams { frame_in, is_data, is_report, packet_in }
 import ./line { Line, Quality }
 import ./meter
 import ./paths { Label }
@@ -62,16 +63,6 @@ fn World.new(phones: Int = 2, quality: Quality = Quality {}, stranger_ports: Int
   for at in 0..phones { world.phones.push(Phone(at, [quality, quality])) }
   world.run(1s)
   world
-}
-
-fn is_data(datagram: [u8]) -> Bool {
-  wire.decode(datagram[..datagram.size - signing.tag_size]) is some(:frame(frame))
-    and frame.body is not :report(_)
-}
-
-fn is_report(datagram: [u8]) -> Bool {
-  wire.decode(datagram[..datagram.size - signing.tag_size]) is some(:frame(frame))
-    and frame.body is :report(_)
 }
 
 fn Phone.apply(edit self, take effects: Effects, now: Duration) {
@@ -212,11 +203,9 @@ fn World.with_twice(phones: Int) -> World {
 
 // The paths by which a packet with this text has left the phone or reached it.
 fn Phone.paths_taken(self, text: Str) -> List<PathId> {
-  @recording.filter_map(datagram => {
-    :frame(frame) = try wire.decode(try signing.without_tag(datagram)) else return none
-    :item(:packet(packet)) = frame.body else return none
-    if packet.payload == text.bytes { frame.path.id } else { none }
-  })
+  @recording
+    .filter(datagram => packet_in(datagram) is some(packet) and packet.payload == text.bytes)
+    .filter_map(datagram => frame_in(datagram)?.path.id)
 }
 
 // Everyone speaks for two seconds. It all has to arrive, by both paths on these phones' hops and by

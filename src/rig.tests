@@ -2,17 +2,17 @@
 // path is quick and loses nothing. Whatever either side hands on is checked against what the other
 // sent.
 import ./caller { Caller, Effects }
+import ./datagrams { frame_in }
 import ./line { Line, Quality }
 import ./link { Link }
 import ./pairs
 import ./paths { Label }
 import ./relay { Datagram, Relay }
-import ./signing
 import ./stream { Item, Payload }
-import ./wire { Body }
 
 pub const device = 0
 pub const partner = 1
+pub const both: List<Int> = [device, partner]
 
 pub data Settings {
   max_wait: Duration = 500ms,
@@ -36,13 +36,8 @@ pub data Lane {
   recording: List<List<u8>>? = none,  // all that it has delivered, if someone is listening
 }
 
-fn body_in(datagram: [u8]) -> Body? {
-  :frame(frame) = try wire.decode(try signing.without_tag(datagram)) else return none
-  frame.body
-}
-
 fn Lane.send(edit self, datagram: List<u8>, now: Duration) {
-  body = body_in(datagram)
+  body = frame_in(datagram)?.body
   if body is some(:item(_) | :parity(_)) { @data_sent_at.push(now) }
   if body is some(:item(:packet(packet))) { @packets.push(packet.number) }
   if body is some(:parity(parity)) { @parities.push(parity.first) }

@@ -1,20 +1,8 @@
 // Whole calls over two modems and a slower line, which mustn't make them worse.
-import ./line { Quality }
-import ./rig { Rig, Settings, device, partner }
+import ./line { Quality, line_of, modems }
+import ./rig { Rig, Settings, both, device, partner }
 
-const both: List<Int> = [device, partner]
 const the_line = 2
-
-fn modems(modem: Quality = Quality {}) -> List<Quality> {
-  [
-    Quality { ..modem, delay: 40ms, speed: 1_500_000 / 8 },
-    Quality { ..modem, delay: 70ms, speed: 1_000_000 / 8 },
-  ]
-}
-
-fn line_of(kbits: Int, max_queue: Duration = 1s) -> List<Quality> {
-  [Quality { delay: 15ms, speed: kbits * 1000 / 8, max_queue }]
-}
 
 // The higher of the two speeds that the device would print for the line.
 fn reported_kbits(rig: Rig) -> Int {

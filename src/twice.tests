@@ -1,9 +1,8 @@
 // Whole calls in which the device has `--twice`.
 import ./caller { Effects }
-import ./line { Quality }
-import ./rig { Rig, Settings, device, partner }
+import ./line { Quality, modems }
+import ./rig { Rig, Settings, both, device, partner }
 
-const both: List<Int> = [device, partner]
 const speech: Settings = Settings { device_sends_twice: true, packet_size: 172 }
 
 fn paths_of(delays: [Duration]) -> List<Quality> {
@@ -49,11 +48,7 @@ test "a path that's cut delays no packet past 100 ms, even with no copies" {
 
 test "on modems that lose 3% in bursts, at most 150 of 6,000 miss 120 ms" {
   set_time_limit(120s)
-  modem = Quality { loss: 0.03, burst: 4.0 }
-  paths = [
-    Quality { ..modem, delay: 40ms, speed: 1_500_000 / 8 },
-    Quality { ..modem, delay: 70ms, speed: 1_000_000 / 8 },
-  ]
+  paths = modems(Quality { loss: 0.03, burst: 4.0 })
   var rig = Rig(paths, Settings { ..speech, seed: each(0..4) })
   rig.stream(both, 50, 2m)
   for side in both {
