@@ -1,6 +1,7 @@
 import ./datagrams { frame_in }
-import ./line { Line, Quality }
-import ./stream { Payload }
+import ./lanes { Lanes }
+import ./line { Quality }
+import ./transcript { Transcript }
 
 const session: SessionId = SessionId { ticket: 1, nonce: 2 }
 
@@ -12,45 +13,34 @@ fn Link.receive_datagram(edit self, datagram: [u8], now: Duration) -> Verdict {
   @receive(frame_in(datagram) else panic("a link only writes frames"), datagram, now)
 }
 
-fn payload(number: Int) -> Payload { List.filled_by(900 + number % 200, i => u8.wrap(number + i)) }
-
-// A caller that sends to the relay, with a line each way for each path.
+// The two ends of one hop, with no joining or pairing around them. Only the caller sends packets.
 type Bench {
+  lanes: Lanes,
   caller: Link = new_link(:caller),
   relay: Link = new_link(:relay, 1h),
-  up: List<Line<List<u8>>> = [],
-  down: List<Line<List<u8>>> = [],
+  said: Transcript = Transcript(900, 1099),
   now: Duration = 0s,
-  sent_at: List<Duration> = [],
-  delays: List<Duration?> = [],  // for each number that's been released, or none for a gap
-  carried: List<Int> = [],       // how many frames other than reports were sent on each path
-  dropped: List<Int> = [],       // the packets to lose on purpose, each time they're sent
 }
 
 fn Bench.new(qualities: [Quality], backups: [Int] = [], seed: Int = 0) -> Bench {
-  var bench = Bench {}
-  for at, quality in qualities {
+  var bench = Bench { lanes: Lanes(qualities, seed) }
+  for at in 0..qualities.size {
     _ = bench.caller.add_path(Label { id: u8(at), is_backup: backups.has(at) })
-    bench.up.push(line.new(quality, seed * 16 + at))
-    bench.down.push(line.new(quality, seed * 16 + at + 8))
-    bench.carried.push(0)
   }
 
   bench.run(2s)
   bench
 }
 
-// The caller sends a packet at each interval. Whatever the relay releases is checked.
+// The caller sends a packet at each interval.
 fn Bench.run(edit self, length: Duration, interval_ms: Int? = none) {
   for _ in 0..length.ms() {
     @now += 1ms
     var calls = List<Outgoing>(), replies = List<Outgoing>()
     if interval_ms is some(ms) and @now.ms() % ms == 0 {
-      @caller.send(:packet(payload(@sent_at.size)), @now, edit calls) catch _ {
+      @caller.send(:packet(@said.say(@now)), @now, edit calls) catch _ {
         panic("there are numbers left")
       }
-
-      @sent_at.push(@now)
     }
 
     if @now.ms() % tick_interval.ms() == 0 {
@@ -58,64 +48,51 @@ fn Bench.run(edit self, length: Duration, interval_ms: Int? = none) {
       @relay.tick(3, @now + 1h, edit replies)
     }
 
-    for call in calls { @carry(call) }
-    for reply in replies { @down[reply.path].send(reply.bytes, reply.bytes.size, @now) }
-    for at in 0..@up.size {
-      while @up[at].receive(@now) is some(bytes) { _ = @relay.receive_datagram(bytes, @now + 1h) }
+    for call in calls { @lanes.up[call.path].send(call.bytes, @now) }
+    for reply in replies { @lanes.down[reply.path].send(reply.bytes, @now) }
+    for at in 0..@lanes.up.size {
+      while @lanes.up[at].receive(@now) is some(bytes) {
+        _ = @relay.receive_datagram(bytes, @now + 1h)
+      }
 
-      while @down[at].receive(@now) is some(bytes) { _ = @caller.receive_datagram(bytes, @now) }
+      while @lanes.down[at].receive(@now) is some(bytes) {
+        _ = @caller.receive_datagram(bytes, @now)
+      }
     }
 
-    for item in @relay.release(@now + 1h) { @check(item) }
-  }
-}
-
-fn Bench.carry(edit self, call: Outgoing) {
-  body = frame_in(call.bytes)?.body else panic("a link only writes frames")
-  if body is not :report(_) { @carried[call.path] += 1 }
-  if body is :item(item) and @dropped.has(item.first()) { return }
-  @up[call.path].send(call.bytes, call.bytes.size, @now)
-}
-
-fn Bench.check(edit self, item: Item) {
-  expect item.first() == @delays.size and item.last() < @sent_at.size
-  match item {
-    :packet(packet) => {
-      expect packet.payload == payload(packet.number)
-      @delays.push(@now - @sent_at[packet.number])
-    }
-    :gap(gap) => @delays.grow_to(gap.last + 1, none)
+    for item in @relay.release(@now + 1h) { @said.hear(item, @now) }
   }
 }
 
 // Lets the last packets arrive, and returns the numbers of those that were declared lost.
 fn Bench.settle(edit self) -> List<Int> {
   @run(3s)
-  expect @delays.size == @sent_at.size
-  List.filled_by(@delays.size, i => i).filter(i => @delays[i] is none)
+  @said.lost()
 }
 
+fn Bench.carried(self, path: Int) -> Int { @lanes.up[path].carried() }
+
 fn Bench.worst_delay(self, start: Int = 0) -> Duration? {
-  @delays[start..].filter_map(delay => delay).max()
+  @said.delays[start..].filter_map(delay => delay).max()
 }
 
 test "light traffic takes the quickest path, and moves when that slows down" {
   var bench = Bench([Quality { delay: 90ms }, Quality { delay: 20ms }, Quality { delay: 50ms }])
   bench.run(1s, 20)
-  expect bench.carried[0] == 0 and bench.carried[2] == 0
+  expect bench.carried(0) == 0 and bench.carried(2) == 0
 
-  bench.up[1].quality.delay = 200ms
+  bench.lanes.up[1].line.quality.delay = 200ms
   bench.run(4s, 20)
-  before = bench.carried[1]
+  before = bench.carried(1)
   bench.run(2s, 20)
-  expect bench.carried[1] == before
+  expect bench.carried(1) == before
   expect bench.settle() == [] and bench.worst_delay(250) is some(delay) and delay < 55ms
 }
 
 test "a lossy path is passed over for one that's a little slower" {
   var bench = Bench([Quality { delay: 20ms, loss: 0.4 }, Quality { delay: 60ms }])
   bench.run(3s, 20)
-  expect bench.carried[0] == 0 and bench.settle() == []
+  expect bench.carried(0) == 0 and bench.settle() == []
 }
 
 // With parity that's 325 KB/s, on paths that have 430 KB/s between them.
@@ -144,7 +121,7 @@ fn Bench.in_the_field(line_speed: Int) -> Bench {
 
 // Sends for a while, and returns how many of those packets were lost.
 fn Bench.losses_in(edit self, length: Duration, interval_ms: Int) -> Int {
-  first = @sent_at.size
+  first = @said.sent_at.size
   @run(length, interval_ms)
   @settle().count(number => number >= first)
 }
@@ -156,10 +133,10 @@ test "a line of 64 kbit/s loses nothing once it's been measured" {
 
 test "a slow line that has become quick wins the traffic back" {
   var bench = Bench.in_the_field(8_000)
-  bench.up[2].quality.speed = 500_000
+  bench.lanes.up[2].line.quality.speed = 500_000
   bench.run(14s, 20)
-  before = bench.carried[0] + bench.carried[1]
-  expect bench.losses_in(1s, 20) == 0 and bench.carried[0] + bench.carried[1] == before
+  before = bench.carried(0) + bench.carried(1)
+  expect bench.losses_in(1s, 20) == 0 and bench.carried(0) + bench.carried(1) == before
 }
 
 // At the shortest interval it takes both modems.
@@ -178,16 +155,11 @@ test "a measured line never costs a packet that the modems had room for" (
   }
 }
 
-fn Bench.set_loss(edit self, path: Int, loss: F64) {
-  @up[path].quality.loss = loss
-  @down[path].quality.loss = loss
-}
-
 // Cuts off both modems for a while, and gives them half a second to answer again.
 fn Bench.drive_through_tunnel(edit self, length: Duration) {
-  for path in 0..2 { @set_loss(path, 1.0) }
+  for path in 0..2 { @lanes.set_cut(path, true) }
   @run(length)
-  for path in 0..2 { @set_loss(path, 0.0) }
+  for path in 0..2 { @lanes.set_cut(path, false) }
   @run(500ms)
 }
 
@@ -213,31 +185,31 @@ test "however long modems were away, nothing is lost once they're back" (
 
 test "one loss in a group is rebuilt, and two are declared after the wait" {
   var bench = Bench([Quality {}])
-  bench.dropped = [0, 7, 9, 10, 13]
+  bench.lanes.up[0].doomed = [0, 7, 9, 10, 13].flat_map(number => List.filled(100, number))
   bench.run(140ms, 10)
   expect bench.settle() == [9, 10]
 
   // The trip takes 21 ms, and a report began the wait 10 ms before packet 11 could have.
-  expect bench.delays[11] == 21ms + 500ms - 10ms
+  expect bench.said.delays[11] == 21ms + 500ms - 10ms
 }
 
 test "a backup carries nothing until the others are down, and nothing once one is back" {
   var bench = Bench([Quality { delay: 700ms }, Quality { delay: 5ms }, Quality {}], backups: [1])
   bench.run(1s, 20)
-  bench.up[2].quality.loss = 1.0
+  bench.lanes.up[2].set_cut(true)
   bench.run(2s, 20)
-  bench.up[0].quality.loss = 1.0
+  bench.lanes.up[0].set_cut(true)
   bench.run(2s, 20)
-  expect bench.carried[1] == 0
+  expect bench.carried(1) == 0
 
   bench.run(1s, 20)
-  expect bench.carried[1] > 0
+  expect bench.carried(1) > 0
 
-  bench.up[2].quality.loss = 0.0
+  bench.lanes.up[2].set_cut(false)
   bench.run(300ms, 20)
-  before = bench.carried[1]
+  before = bench.carried(1)
   bench.run(1s, 20)
-  expect bench.carried[1] == before
+  expect bench.carried(1) == before
 }
 
 test "a quick backup's reports don't make a slow path's packets look lost" {
@@ -250,10 +222,10 @@ test "what's sent during an outage of every path is declared lost afterward, unl
   var bench = Bench([Quality {}, Quality {}])
   bench.run(100ms, 10)
   bench.run(100ms)
-  for edit each in bench.up { each.quality.loss = 1.0 }
+  for edit each in bench.lanes.up { each.set_cut(true) }
   bench.run(15s, 100)
   bench.run(100ms)
-  for edit each in bench.up { each.quality.loss = 0.0 }
+  for edit each in bench.lanes.up { each.set_cut(false) }
 
   // The paths are up 120 ms later, when the last 18 are under two seconds old.
   expect bench.settle() == List.filled_by(132, i => 10 + i)

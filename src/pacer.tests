@@ -75,8 +75,8 @@ test "a slow program keeps up with one full wait after another" {
 // When each of the device's packets was ready for the partner's pacer.
 fn arrivals_in(rig: Rig) -> List<Duration> {
   var times = List<Duration>()
-  for number, delay in rig.sides[partner].heard {
-    times.push(rig.sides[device].sent_at[number] + (delay else continue))
+  for number, delay in rig.said[device].delays {
+    times.push(rig.said[device].sent_at[number] + (delay else continue))
   }
 
   times
@@ -87,9 +87,9 @@ test "a slow program keeps up with 1,000 a second after an outage of three secon
   (packet_size, kbits) = each((172, 10_000), (1200, 50_000))
   var rig = Rig([Quality { speed: kbits * 1000 / 8 }], Settings { packet_size })
   rig.stream([device], 1000, 4s)
-  rig.set_cut(0, true)
+  rig.lanes().set_cut(0, true)
   rig.stream([device], 1000, 3s)
-  rig.set_cut(0, false)
+  rig.lanes().set_cut(0, false)
   rig.stream([device], 1000, 4s)
   expect rig.lost_from(device).size <= 1400
   expect most_buffered(pace(arrivals_in(rig), 1s)) <= 32
@@ -101,7 +101,9 @@ data Outage { after_ms: Int, ms: Int } where 0 <= after_ms <= 3000 and 0 <= ms <
 fn most_buffered_after(outages: [Outage; 2], speed: Int) -> Int {
   var rig = Rig([Quality { speed }], Settings { packet_size: 4 })
   for ms in 0..7000 by 10 {
-    for side, outage in outages { rig.set_cut(0, 0 <= ms - outage.after_ms < outage.ms, side) }
+    for side, outage in outages {
+      rig.lanes(side).set_cut(0, 0 <= ms - outage.after_ms < outage.ms)
+    }
 
     rig.stream([device], 1000, 10ms)
   }

@@ -9,22 +9,22 @@ fn team_paths(modem: Quality = Quality {}) -> List<Quality> {
 
 test "what's numbered while no path is up is sent when one is, if it's young enough" {
   var rig = Rig([Quality {}])
-  rig.set_cut(0, true)
+  rig.lanes().set_cut(0, true)
   rig.run(1.2s)
   rig.stream(both, 10, 300ms)
   rig.run(1s)
   rig.stream(both, 10, 1s)
-  rig.set_cut(0, false)
+  rig.lanes().set_cut(0, false)
   for side in both { expect rig.lost_from(side) == [0, 1, 2] }
   expect rig.sides[device].resent() == 0
 }
 
 test "a backlog goes ahead of new packets, so it may take longer than the wait" {
   var rig = Rig([Quality { speed: 125_000 }], Settings { packet_size: 100, seed: each(0..4) })
-  rig.set_cut(0, true)
+  rig.lanes().set_cut(0, true)
   rig.run(1.2s)
   rig.stream(both, 400, 1.5s)
-  rig.set_cut(0, false)
+  rig.lanes().set_cut(0, false)
   rig.stream(both, 400, 1s)
   for side in both { expect rig.lost_from(side) == [] }
 }
@@ -32,12 +32,7 @@ test "a backlog goes ahead of new packets, so it may take longer than the wait" 
 // Each way, the device's path loses all parity, and the first sendings of packets 40 to 43.
 fn losing_four(take settings: Settings) -> Rig {
   var rig = Rig([Quality { delay: 40ms }], settings)
-  for is_up in [true, false] {
-    edit lane = if is_up { rig.sides[device].up[0] } else { rig.sides[device].down[0] }
-    lane.loses_parity = true
-    lane.doomed = [40, 41, 42, 43]
-  }
-
+  rig.lanes().lose(0, [40, 41, 42, 43])
   rig.stream(both, 100, 1s)
   rig
 }
@@ -46,7 +41,7 @@ test "four losses in a row are sent again, once each and within 400 ms" {
   var rig = losing_four(Settings { seed: each(0..10) })
   for side in both {
     expect rig.lost_from(side) == []
-    expect rig.sides[side].heard.all(delay => delay is some(time) and time <= 400ms)
+    expect rig.said[side].delays.all(delay => delay is some(time) and time <= 400ms)
   }
 
   expect rig.sides[device].resent() == 4 and rig.sides[partner].resent() == 0
@@ -60,12 +55,12 @@ test "an end with 0s sends nothing again, but still recovers what's sent to it" 
 
 test "a last packet gets through, though its copies and the reports about them are lost" {
   var rig = Rig([Quality { delay: 40ms }], Settings { max_wait: 3s, resend_for: 4s })
-  rig.sides[device].up[0].loses_parity = true
-  rig.sides[device].up[0].doomed = [0, 0, 0]
-  rig.sides[device].down[0].line.quality.loss = 1.0
+  rig.lanes().up[0].loses_parity = true
+  rig.lanes().up[0].doomed = [0, 0, 0]
+  rig.lanes().down[0].set_cut(true)
   rig.say(device)
   rig.run(300ms)
-  rig.sides[device].down[0].line.quality.loss = 0.0
+  rig.lanes().down[0].set_cut(false)
   expect rig.lost_from(device) == [] and rig.sides[device].resent() == 3
 }
 
@@ -73,17 +68,17 @@ test "the attempts end when a packet is too old, or has been declared" {
   (settings, limit) =
     each((Settings { max_wait: 3s, resend_for: 1s }, 1s), (Settings { resend_for: 1m }, 600ms))
   var rig = Rig([Quality { delay: 40ms }], settings)
-  rig.sides[device].up[0].loses_parity = true
-  rig.sides[device].up[0].doomed = List.filled(100, 0)
+  rig.lanes().up[0].loses_parity = true
+  rig.lanes().up[0].doomed = List.filled(100, 0)
   end = rig.now + limit
   rig.say(device)
   expect rig.lost_from(device) == [0]
-  expect rig.sides[device].up[0].data_sent_at.last() is some(last) and end - 300ms < last <= end
+  expect rig.lanes().up[0].data_sent_at.last() is some(last) and end - 300ms < last <= end
 }
 
 test "a packet that parity has rebuilt isn't sent again" {
   var rig = Rig([Quality { delay: 40ms }])
-  rig.sides[device].up[0].doomed = List.filled_by(40, at => at * 5)
+  rig.lanes().up[0].doomed = List.filled_by(40, at => at * 5)
   rig.stream([device], 100, 2s)
   expect rig.lost_from(device) == [] and rig.sides[device].resent() == 0
 }
@@ -112,7 +107,7 @@ test "packets that are on their way by a slower path are seldom sent again" {
 test "a modem that dies costs no packets" {
   var rig = Rig(team_paths(), Settings { packet_size: 1200, seed: each(0..10) })
   rig.stream(both, 50, 5s)
-  rig.set_cut(0, true)
+  rig.lanes().set_cut(0, true)
   rig.stream(both, 50, 5s)
   for side in both { expect rig.lost_from(side) == [] }
 }
@@ -124,21 +119,21 @@ test "a change to the backup loses nothing, and it gets no data before the path 
   })
 
   rig.stream(both, 50, 2s)
-  rig.set_cut(0, true)
+  rig.lanes().set_cut(0, true)
 
   // The path's last report set out under 100 ms before the cut, and took 40 ms.
   earliest = rig.now + 940ms
   rig.stream(both, 50, 4s)
   for side in both { expect rig.lost_from(side) == [] }
-  expect rig.sides[device].up[1].data_sent_at[0] >= earliest
-  expect rig.sides[device].down[1].data_sent_at[0] >= earliest
+  expect rig.lanes().up[1].data_sent_at[0] >= earliest
+  expect rig.lanes().down[1].data_sent_at[0] >= earliest
 }
 
 test "a backup that's far away, or has little room to spare, still gets all that the path lost" {
   backup = each(Quality { delay: 600ms }, Quality { speed: 125_000 })
   var rig = Rig([Quality { delay: 40ms }, backup], Settings { backups: [1], packet_size: 1200 })
   rig.stream(both, 70, 2s)
-  rig.set_cut(0, true)
+  rig.lanes().set_cut(0, true)
   rig.stream(both, 70, 4s)
   for side in both { expect rig.lost_from(side) == [] }
 }
@@ -147,9 +142,9 @@ test "a short outage loses nothing, and a long one only what has grown too old" 
   var rig = Rig([Quality {}], Settings { seed: each(0..10) })
   for outage in [1.2s, 5s] {
     rig.stream([device], 50, 3s)
-    rig.set_cut(0, true)
+    rig.lanes().set_cut(0, true)
     rig.stream([device], 50, outage)
-    rig.set_cut(0, false)
+    rig.lanes().set_cut(0, false)
   }
 
   rig.stream([device], 50, 3s)
@@ -168,9 +163,9 @@ test "no outage of up to 1.6 s costs either side a packet, on a path with room" 
   set_time_limit(120s)
   var rig = Rig([Quality { delay: 40ms }], Settings { seed })
   rig.stream(both, outage.per_second, 500ms)
-  rig.set_cut(0, true)
+  rig.lanes().set_cut(0, true)
   rig.stream(both, outage.per_second, outage.ms * 1ms)
-  rig.set_cut(0, false)
+  rig.lanes().set_cut(0, false)
   rig.stream(both, outage.per_second, 500ms)
   for side in both { expect rig.lost_from(side) == [] }
 }
@@ -205,9 +200,9 @@ test "few copies are sent on paths so full both ways that they keep going down" 
 test "packets in a long queue are sent again when a modem that's back overtakes them" {
   var rig = Rig(team_paths(), Settings { packet_size: 1200, seed: each(0..4) })
   rig.stream([device], 150, 3s)
-  rig.sides[device].down[0].line.quality.loss = 1.0
+  rig.lanes().down[0].set_cut(true)
   rig.stream([device], 150, 1.6s)
-  rig.sides[device].down[0].line.quality.loss = 0.0
+  rig.lanes().down[0].set_cut(false)
   rig.stream([device], 150, 2s)
   expect rig.lost_from(device) == []
 }
@@ -225,18 +220,18 @@ fn lossy_call(is_replayed: Bool, device_sends_twice: Bool) -> Rig {
 
 test "someone who replays every datagram causes no extra copies" {
   sends_twice = each(false, true)
-  alone = lossy_call(false, sends_twice).sides[device]
-  replayed = lossy_call(true, sends_twice).sides[device]
-  expect 0 < alone.resent() == replayed.resent()
+  alone = lossy_call(false, sends_twice)
+  replayed = lossy_call(true, sends_twice)
+  expect 0 < alone.sides[device].resent() == replayed.sides[device].resent()
   for path in 0..2 {
-    expect alone.up[path].data_sent_at == replayed.up[path].data_sent_at
-    expect alone.down[path].data_sent_at == replayed.down[path].data_sent_at
+    expect alone.lanes().up[path].data_sent_at == replayed.lanes().up[path].data_sent_at
+    expect alone.lanes().down[path].data_sent_at == replayed.lanes().down[path].data_sent_at
   }
 }
 
 test "a path's reported loss counts the frames whose packets were recovered" {
   var rig = Rig([Quality {}], Settings { max_wait: 2s })
-  rig.sides[device].up[0].line.quality.loss = 0.2
+  rig.lanes().up[0].line.quality.loss = 0.2
   rig.stream([device], 500, 4s)
   expect 170 <= rig.sides[device].link().routes[0].meter.estimate.loss <= 230
   expect rig.lost_from(device) == []

@@ -2,13 +2,13 @@
 // path is quick and loses nothing. Whatever either side hands on is checked against what the other
 // sent.
 import ./caller { Caller, Effects }
-import ./datagrams { frame_in }
-import ./line { Line, Quality }
+import ./lanes { Lanes }
+import ./line { Quality }
 import ./link { Link }
 import ./pairs
 import ./paths { Label }
 import ./relay { Datagram, Relay }
-import ./stream { Item, Payload }
+import ./transcript { Transcript }
 
 pub const device = 0
 pub const partner = 1
@@ -25,44 +25,7 @@ pub data Settings {
   seed: Int = 0,
 }
 
-// One direction of a path.
-pub data Lane {
-  line: Line<List<u8>>,
-  data_sent_at: List<Duration> = [],  // when it was given each packet, gap or parity
-  packets: List<Int> = [],            // the numbers of those packets
-  parities: List<Int> = [],           // the first number of each parity's group
-  loses_parity: Bool = false,
-  doomed: List<Int> = [],  // One sending of a packet is lost for each time that it's listed.
-  recording: List<List<u8>>? = none,  // all that it has delivered, if someone is listening
-}
-
-fn Lane.send(edit self, datagram: List<u8>, now: Duration) {
-  body = frame_in(datagram)?.body
-  if body is some(:item(_) | :parity(_)) { @data_sent_at.push(now) }
-  if body is some(:item(:packet(packet))) { @packets.push(packet.number) }
-  if body is some(:parity(parity)) { @parities.push(parity.first) }
-  if body is some(:parity(_)) and @loses_parity { return }
-  if body is some(:item(:packet(packet))) and @doomed.find(packet.number) is some(at) {
-    _ = @doomed.remove(at)
-    return
-  }
-
-  @line.send(datagram, datagram.size, now)
-}
-
-fn Lane.receive(edit self, now: Duration) -> List<u8>? {
-  datagram = try @line.receive(now)
-  if edit @recording is some(recording) { recording.push(datagram) }
-  datagram
-}
-
-pub data Party {
-  caller: Caller,
-  up: List<Lane>,
-  down: List<Lane>,
-  sent_at: List<Duration> = [],
-  heard: List<Duration?> = [],  // how long each of the other side's took, or none for a gap
-}
+pub data Party { caller: Caller, lanes: Lanes }
 
 pub fn Party.link(self) -> read Link { @caller.link else panic("it has joined") }
 
@@ -72,6 +35,7 @@ pub data Rig {
   settings: Settings,
   relay: Relay<(Int, Int)>,  // An address is a side and a path.
   sides: List<Party> = [],
+  said: List<Transcript> = [],  // by each side
   now: Duration = 0s,
 }
 
@@ -102,9 +66,10 @@ pub fn Rig.new(paths: [Quality], take settings: Settings = Settings {}) -> Rig {
     sends_twice = is_device and settings.device_sends_twice
     rig.sides.push(Party {
       caller: Caller(pair, side, labels, max_wait, resend_for, sends_twice),
-      up: lanes(qualities, settings.seed * 16),
-      down: lanes(qualities, settings.seed * 16 + 8),
+      lanes: Lanes(qualities, settings.seed),
     })
+
+    rig.said.push(Transcript(settings.packet_size, settings.packet_size))
   }
 
   // The seed also moves the traffic's start among the reports.
@@ -112,37 +77,22 @@ pub fn Rig.new(paths: [Quality], take settings: Settings = Settings {}) -> Rig {
   rig
 }
 
-fn lanes(qualities: [Quality], seed: Int) -> List<Lane> {
-  List.filled_by(qualities.size, at => Lane { line: line.new(qualities[at], seed + at) })
-}
-
 fn Rig.relay_clock(self) -> Duration { @now + 1h }
 
-pub fn Rig.set_cut(edit self, path: Int, is_cut: Bool, side: Int = device) {
-  loss = if is_cut { 1.0 } else { 0.0 }
-  @sides[side].up[path].line.quality.loss = loss
-  @sides[side].down[path].line.quality.loss = loss
-}
-
-fn Rig.payload(self, number: Int) -> Payload {
-  var bytes = List.filled(@settings.packet_size - 4, u8.wrap(number))
-  bytes.put_be32(u32(number))
-  bytes
-}
+pub fn Rig.lanes(self, side: Int = device) -> edit Lanes { @sides[side].lanes }
 
 pub fn Rig.say(edit self, side: Int) {
   var effects = Effects {}
-  payload = @payload(@sides[side].sent_at.size)
+  payload = @said[side].say(@now)
   @sides[side].caller.send(payload, @now, edit effects)
-  @sides[side].sent_at.push(@now)
   @apply(side, effects)
 }
 
 // This is what `call` does with a packet that's too large.
 pub fn Rig.skip(edit self, side: Int) {
   var effects = Effects {}
+  _ = @said[side].say(@now)
   @sides[side].caller.skip(1, @now, edit effects)
-  @sides[side].sent_at.push(@now)
   @apply(side, effects)
 }
 
@@ -167,12 +117,12 @@ pub fn Rig.run(edit self, length: Duration) {
     for side in [device, partner] {
       var effects = Effects {}
       edit party = @sides[side]
-      for path in 0..party.up.size {
-        while party.up[path].receive(@now) is some(bytes) {
+      for path in 0..party.lanes.up.size {
+        while party.lanes.up[path].receive(@now) is some(bytes) {
           @relay.receive((side, path), bytes, clock, edit out)
         }
 
-        while party.down[path].receive(@now) is some(bytes) {
+        while party.lanes.down[path].receive(@now) is some(bytes) {
           party.caller.receive(bytes, @now, edit effects)
         }
       }
@@ -182,7 +132,9 @@ pub fn Rig.run(edit self, length: Duration) {
     }
 
     if is_tick { @relay.tick(clock, edit out) }
-    for each in out { @sides[each.to.0].down[each.to.1].send(each.bytes, @now) }
+    for each in out {
+      @sides[each.to.0].lanes.down[each.to.1].send(each.bytes, @now)
+    }
   }
 }
 
@@ -191,14 +143,14 @@ pub fn Rig.replay(edit self) {
   clock = @relay_clock()
   var out = List<Datagram<(Int, Int)>>(), effects = Effects {}
   edit party = @sides[device]
-  for path in 0..party.up.size {
-    if party.up[path].recording is none { party.up[path].recording = [] }
-    if party.down[path].recording is none { party.down[path].recording = [] }
-    for bytes in party.up[path].recording else [] {
+  for path in 0..party.lanes.up.size {
+    if party.lanes.up[path].recording is none { party.lanes.up[path].recording = [] }
+    if party.lanes.down[path].recording is none { party.lanes.down[path].recording = [] }
+    for bytes in party.lanes.up[path].recording else [] {
       @relay.receive((device, path), bytes, clock, edit out)
     }
 
-    for bytes in party.down[path].recording else [] {
+    for bytes in party.lanes.down[path].recording else [] {
       party.caller.receive(bytes, @now, edit effects)
     }
   }
@@ -207,29 +159,15 @@ pub fn Rig.replay(edit self) {
 }
 
 fn Rig.apply(edit self, side: Int, effects: Effects) {
-  for each in effects.datagrams { @sides[side].up[each.path].send(each.bytes, @now) }
+  for each in effects.datagrams { @sides[side].lanes.up[each.path].send(each.bytes, @now) }
   for event in effects.events {
     expect event is not :stream_break
-    if event is :item(item) { @hear(side, item) }
-  }
-}
-
-fn Rig.hear(edit self, side: Int, item: Item) {
-  expect item.first() == @sides[side].heard.size
-  match item {
-    :packet(packet) => {
-      expect packet.payload == @payload(packet.number)
-      delay = @now - @sides[1 - side].sent_at[packet.number]
-      @sides[side].heard.push(delay)
-    }
-    :gap(gap) => @sides[side].heard.grow_to(gap.last + 1, none)
+    if event is :item(item) { @said[1 - side].hear(item, @now) }
   }
 }
 
 // Lets the last packets arrive, and returns the numbers of this side's that were declared lost.
 pub fn Rig.lost_from(edit self, side: Int) -> List<Int> {
   @run(3s + @settings.max_wait)
-  heard = @sides[1 - side].heard
-  expect heard.size == @sides[side].sent_at.size
-  List.filled_by(heard.size, number => number).filter(number => heard[number] is none)
+  @said[side].lost()
 }

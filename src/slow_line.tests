@@ -49,9 +49,9 @@ test "a line that a stream overfills is soon measured, whatever the packets' siz
 // Both sides send 50 a second. All three paths are cut, and these come back together.
 fn talk_through_outage(edit rig: Rig, start: Duration, length: Duration, returning: [Int]) {
   rig.stream(both, 50, start)
-  for path in 0..3 { rig.set_cut(path, true) }
+  rig.lanes().set_all_cut(true)
   rig.stream(both, 50, length)
-  for path in returning { rig.set_cut(path, false) }
+  for path in returning { rig.lanes().set_cut(path, false) }
   rig.stream(both, 50, 5s)
 }
 
@@ -84,7 +84,7 @@ test "whatever the line, a short outage costs few packets once its speed is know
   var rig = Rig(paths, Settings { packet_size: outage.packet_size, seed })
   rig.stream(both, 800_000 / 8 / outage.packet_size, 2s)
   rig.run(4s)
-  first = rig.sides[device].sent_at.size
+  first = rig.said[device].sent_at.size
   talk_through_outage(edit rig, 2s, outage.ms * 1ms, [0, 1, the_line])
   for side in both {
     expect rig.lost_from(side).count(number => number >= first) <= 10
@@ -125,7 +125,7 @@ test "packets that are too large are each declared once, even in an overload" {
   }
 
   lost = rig.lost_from(device)
-  expect rig.sides[partner].heard.size == 2525
+  expect rig.said[device].delays.size == 2525
   expect lost.count(number => number % 101 == 100) == 25 and lost.size <= 25 + 375
 }
 
@@ -162,7 +162,7 @@ test "a steady stream that fits takes little longer than its farthest path" {
   var rig = Rig([modems()[0], far, line_of(300)[0]], Settings { packet_size: 1200 })
   rig.stream([device], 200, 30s)
   expect rig.lost_from(device) == []
-  total_ms = rig.sides[partner].heard.filter_map(delay => delay?.ms()).sum()
+  total_ms = rig.said[device].delays.filter_map(delay => delay?.ms()).sum()
   expect total_ms / 6000 <= far.delay.ms() + 20
 }
 
@@ -170,5 +170,5 @@ test "the start of a fast stream on fast paths isn't held back" {
   var rig = Rig(List.filled(3, Quality { speed: 100_000_000 }), Settings { packet_size: 1200 })
   rig.stream([device], 3000, 1s)
   expect rig.lost_from(device) == []
-  expect rig.sides[partner].heard.all(delay => delay is some(time) and time <= 25ms)
+  expect rig.said[device].delays.all(delay => delay is some(time) and time <= 25ms)
 }

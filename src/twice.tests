@@ -15,12 +15,11 @@ test "each packet crosses the two quickest paths once each, and each parity just
   var rig = Rig(paths_of([20ms, 40ms, 200ms]), Settings { ..speech, seed: each(0..4) })
   rig.stream(both, 50, 2s)
   for side in both { expect rig.lost_from(side) == [] }
-  party = rig.sides[device]
-  expect party.link().count == 100 and party.resent() == 0
+  expect rig.sides[device].link().count == 100 and rig.sides[device].resent() == 0
 
   // At this pace a group is closed with three packets.
   groups = List.filled_by(34, at => at * 3)
-  for lanes in [party.up, party.down] {
+  for lanes in [rig.lanes().up, rig.lanes().down] {
     expect lanes.map(lane => lane.packets) == [numbers(100), numbers(100), []]
     expect lanes.flat_map(lane => lane.parities) == groups
   }
@@ -30,19 +29,18 @@ test "with one path, each packet goes once" {
   var rig = Rig(paths_of([40ms]), speech)
   rig.stream(both, 50, 2s)
   for side in both { expect rig.lost_from(side) == [] }
-  party = rig.sides[device]
-  expect party.up[0].packets == numbers(100) and party.down[0].packets == numbers(100)
-  expect party.link().count == 100 and party.resent() == 0
+  expect rig.lanes().up[0].packets == numbers(100) and rig.lanes().down[0].packets == numbers(100)
+  expect rig.sides[device].link().count == 100 and rig.sides[device].resent() == 0
 }
 
 test "a path that's cut delays no packet past 100 ms, even with no copies" {
   var rig = Rig(paths_of([20ms, 40ms]), Settings { ..speech, resend_for: 0s, seed: each(0..4) })
   rig.stream(both, 50, 2s)
-  rig.set_cut(each(0, 1), true)
+  rig.lanes().set_cut(each(0, 1), true)
   rig.stream(both, 50, 4s)
   for side in both {
     expect rig.lost_from(side) == []
-    expect rig.sides[side].heard.count(delay => delay is some(time) and time <= 100ms) == 300
+    expect rig.said[side].delays.count(delay => delay is some(time) and time <= 100ms) == 300
   }
 }
 
@@ -53,29 +51,21 @@ test "on modems that lose 3% in bursts, at most 150 of 6,000 miss 120 ms" {
   rig.stream(both, 50, 2m)
   for side in both {
     lost = rig.lost_from(side).size
-    late = rig.sides[1 - side].heard.count(delay => delay is some(time) and time > 120ms)
+    late = rig.said[side].delays.count(delay => delay is some(time) and time > 120ms)
     expect lost + late <= 150
-  }
-}
-
-// Each way, this path of the device's loses all parity, and one sending of each of these packets.
-fn lose(edit rig: Rig, path: Int, packets: [Int]) {
-  for is_up in [true, false] {
-    edit lane = if is_up { rig.sides[device].up[path] } else { rig.sides[device].down[path] }
-    lane.loses_parity = true
-    lane.doomed = packets
   }
 }
 
 test "packets that lose both sendings are sent again by one path, however slow the second is" {
   paths = paths_of([20ms, each(40ms, 400ms, 1s)])
   var rig = Rig(paths, Settings { ..speech, seed: each(0..4) })
-  for path in 0..2 { lose(edit rig, path, [40, 41, 42, 43]) }
+  for path in 0..2 { rig.lanes().lose(path, [40, 41, 42, 43]) }
   rig.stream(both, 50, 2s)
   for side in both { expect rig.lost_from(side) == [] }
-  party = rig.sides[device]
-  expect party.link().count == 100 and party.resent() == 4
-  for lanes in [party.up, party.down] { expect lanes.sum(lane => lane.packets.size) == 204 }
+  expect rig.sides[device].link().count == 100 and rig.sides[device].resent() == 4
+  for lanes in [rig.lanes().up, rig.lanes().down] {
+    expect lanes.sum(lane => lane.packets.size) == 204
+  }
 }
 
 type Loss = neither | first | second
@@ -89,7 +79,7 @@ test "losing either sending of any packets causes no gap, even with no copies or
   set_time_limit(120s)
   var rig = Rig(paths_of([20ms, 20ms + lag * 1ms]), Settings { ..speech, resend_for: 0s })
   for path, loss in [Loss.first, :second] {
-    lose(edit rig, path, numbers(100).filter(number => losses.get(number) == loss))
+    rig.lanes().lose(path, numbers(100).filter(number => losses.get(number) == loss))
   }
 
   rig.stream(both, 50, 2s)
@@ -99,7 +89,7 @@ test "losing either sending of any packets causes no gap, even with no copies or
 test "a second sending that comes after the wait needs a copy, or a longer wait" {
   (max_wait, resend_for, is_lost) = each((500ms, 2s, false), (1s, 0s, false), (500ms, 0s, true))
   var rig = Rig(paths_of([20ms, 800ms]), Settings { ..speech, max_wait, resend_for })
-  lose(edit rig, 0, [40])
+  rig.lanes().lose(0, [40])
   rig.stream(both, 50, 2s)
   for side in both {
     expect rig.lost_from(side) == if is_lost { [40] } else { [] }
@@ -120,23 +110,22 @@ test "a wait that covers the paths' difference loses nothing to a quick, very lo
 
 test "a packet that its second sending has brought isn't sent again" {
   var rig = Rig(paths_of([20ms, 40ms]), Settings { ..speech, seed: each(0..4) })
-  lose(edit rig, 0, numbers(100).filter(number => number % 7 == 0))
+  rig.lanes().lose(0, numbers(100).filter(number => number % 7 == 0))
   rig.stream(both, 50, 2s)
   for side in both { expect rig.lost_from(side) == [] }
-  party = rig.sides[device]
-  for lane in party.up + party.down { expect lane.packets == numbers(100) }
+  for lane in rig.lanes().up + rig.lanes().down { expect lane.packets == numbers(100) }
 }
 
 test "a packet that was kept through an outage goes by one path" {
   var rig = Rig(paths_of([20ms, 20ms]), speech)
-  for path in 0..2 { rig.set_cut(path, true) }
+  rig.lanes().set_all_cut(true)
   rig.run(1.2s)
   rig.stream(both, 50, 1s)
-  for path in 0..2 { rig.set_cut(path, false) }
+  rig.lanes().set_all_cut(false)
   rig.run(500ms)
   rig.stream(both, 50, 1s)
   for side in both { expect rig.lost_from(side) == [] }
-  for lanes in [rig.sides[device].up, rig.sides[device].down] {
+  for lanes in [rig.lanes().up, rig.lanes().down] {
     sent = lanes.flat_map(lane => lane.packets)
     expect sent.sorted() == (numbers(100) + numbers(100)[50..]).sorted()
   }
@@ -152,12 +141,12 @@ test "backups get nothing beside a path that's up, and two share the call once i
   var rig = Rig(paths_of([40ms, 10ms, 20ms]), Settings { ..speech, backups: [1, 2] })
   rig.stream(both, 50, 1s)
   rig.run(500ms)
-  rig.set_cut(0, true)
+  rig.lanes().set_cut(0, true)
   rig.run(1.2s)
   rig.stream(both, 50, 1s)
   for side in both { expect rig.lost_from(side) == [] }
   later = copy numbers(100)[50..]
-  for lanes in [rig.sides[device].up, rig.sides[device].down] {
+  for lanes in [rig.lanes().up, rig.lanes().down] {
     expect lanes.map(lane => lane.packets) == [numbers(50), later, later]
   }
 }
