@@ -5,16 +5,18 @@ import ./line { Line, Quality }
 // One direction of a path.
 pub data Lane {
   line: Line<List<u8>>,
+  given: List<List<u8>> = [],
+  delivered: List<List<u8>> = [],
   data_sent_at: List<Duration> = [],  // when it was given each packet, gap or parity
   packets: List<Int> = [],            // the numbers of those packets
   parities: List<Int> = [],           // the first number of each parity's group
   loses_parity: Bool = false,
   doomed: List<Int> = [],  // One sending of a packet is lost for each time that it's listed.
-  recording: List<List<u8>>? = none,  // all that it has delivered, if someone is listening
 }
 
 // A datagram for an address that the lane doesn't lead to is only counted.
 pub fn Lane.send(edit self, datagram: List<u8>, now: Duration, is_astray: Bool = false) {
+  @given.push(datagram)
   body = frame_in(datagram)?.body
   if body is some(:item(_) | :parity(_)) { @data_sent_at.push(now) }
   if body is some(:item(:packet(packet))) { @packets.push(packet.number) }
@@ -30,8 +32,13 @@ pub fn Lane.send(edit self, datagram: List<u8>, now: Duration, is_astray: Bool =
 
 pub fn Lane.receive(edit self, now: Duration) -> List<u8>? {
   datagram = try @line.receive(now)
-  if edit @recording is some(recording) { recording.push(datagram) }
+  @delivered.push(datagram)
   datagram
+}
+
+fn Lane.erase_recording(edit self) {
+  @given.clear()
+  @delivered.clear()
 }
 
 // How many packets, gaps and parities it has been given.
@@ -69,4 +76,19 @@ pub fn Lanes.lose(edit self, path: Int, packets: [Int]) {
     lane.loses_parity = true
     lane.doomed = packets
   }
+}
+
+// All that the caller has sent and received.
+pub fn Lanes.recording(self) -> List<List<u8>> {
+  @up.flat_map(lane => lane.given) + @down.flat_map(lane => lane.delivered)
+}
+
+pub fn Lanes.erase_recording(edit self) {
+  for edit lane in @up { lane.erase_recording() }
+  for edit lane in @down { lane.erase_recording() }
+}
+
+// How many packets, gaps and parities each path has been given, either way.
+pub fn Lanes.carried(self) -> List<Int> {
+  List.filled_by(@up.size, path => @up[path].carried() + @down[path].carried())
 }

@@ -210,6 +210,7 @@ test "packets in a long queue are sent again when a modem that's back overtakes 
 fn lossy_call(is_replayed: Bool, device_sends_twice: Bool) -> Rig {
   paths = [Quality { loss: 0.2, burst: 2.0 }, Quality { delay: 40ms, loss: 0.2, burst: 2.0 }]
   var rig = Rig(paths, Settings { device_sends_twice })
+  rig.lanes().erase_recording()  // A replayed hello would be welcomed.
   for _ in 0..100 {
     if is_replayed { rig.replay() }
     rig.stream(both, 100, 30ms)

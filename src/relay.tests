@@ -1,165 +1,11 @@
-// These tests join real callers to the relay, over simulated lines.
-import ./caller { Caller, Effects, Event }
+// Whole calls, as the relay sees them.
+import ./caller { Effects }
 import ./datagrams { frame_in, is_data, is_report, packet_in }
-import ./line { Line, Quality }
+import ./line { Quality }
 import ./meter
 import ./paths { Label }
 import ./stream { Gap, Packet, max_count }
-
-// `port` stands for what a modem's network may change.
-data Place { phone: Int, path: PathId, port: Int = 0 }
-
-type Phone {
-  caller: Caller,
-  up: List<Line<List<u8>>>,
-  down: List<Line<List<u8>>>,
-  port: Int = 0,
-  events: List<Event> = [],
-  recording: List<List<u8>> = [],  // all that it has sent and been sent
-  carried: [Int; 2] = [0, 0],      // the packets, gaps and parities put on each path, either way
-}
-
-// Someone with no secret, who sees what the first device sends. From each of their ports, they get
-// a copy to the relay ahead of the original.
-data Stranger {
-  ports: Int = 0,
-  flood: Int = 0,                   // how many more copies follow each report on the first path
-  passes_reports_on: Bool = false,  // to the device, as if from the relay
-  received: List<List<u8>> = [],
-}
-
-const first_stranger_port = 666
-
-// Each pair's device is at an even position, and its partner is next.
-type World {
-  relay: Relay<Place>,
-  phones: List<Phone> = [],
-  stranger: Stranger = Stranger {},
-  now: Duration = 0s,
-}
-
-fn pair(number: Int) -> Pair {
-  pairs.parse("pair-{number}:0123456789abcdef-{number}") catch _ { panic("that's a valid pair") }
-}
-
-fn new_relay() -> Relay<Place> { Relay<Place>([pair(0), pair(1), pair(2)], 500ms, 2s) }
-
-fn new_caller(phone: Int, has_backup: Bool = false, sends_twice: Bool = false) -> Caller {
-  labels: List<Label> = [Label { id: 0 }, Label { id: 1, is_backup: has_backup }]
-  side: Side = if phone % 2 == 0 { :device } else { :partner }
-  Caller(pair(phone / 2), side, labels, 500ms, 2s, sends_twice)
-}
-
-fn Phone.new(at: Int, qualities: [Quality; 2], has_backup: Bool = false) -> Phone {
-  Phone {
-    caller: new_caller(at, has_backup),
-    up: List.filled_by(2, path => line.new(qualities[path], at * 4 + path)),
-    down: List.filled_by(2, path => line.new(qualities[path], at * 4 + path + 2)),
-  }
-}
-
-fn World.new(phones: Int = 2, quality: Quality = Quality {}, stranger_ports: Int = 0) -> World {
-  var world = World { relay: new_relay(), stranger: Stranger { ports: stranger_ports } }
-  for at in 0..phones { world.phones.push(Phone(at, [quality, quality])) }
-  world.run(1s)
-  world
-}
-
-fn Phone.apply(edit self, take effects: Effects, now: Duration) {
-  for each in effects.datagrams {
-    @up[each.path].send(each.bytes, each.bytes.size, now)
-    @recording.push(each.bytes)
-    if is_data(each.bytes) { @carried[each.path] += 1 }
-  }
-
-  @events.extend(effects.events)
-}
-
-fn Phone.set_loss(edit self, loss: F64) {
-  for edit each in @up { each.quality.loss = loss }
-  for edit each in @down { each.quality.loss = loss }
-}
-
-// Each packet's text, and a question mark for each that was lost.
-fn Phone.heard(self) -> List<Text> {
-  @events.flat_map(event => match event {
-    :item(:packet(packet)) => [packet.payload.utf8_lossy()]
-    :item(:gap(gap)) => List.filled_by(gap.last - gap.first + 1, _ => "?")
-    :joined | :paired(_) | :stream_break => []
-  })
-}
-
-fn Phone.joins(self) -> Int { @events.count(event => event is :joined) }
-
-fn Phone.breaks(self) -> Int { @events.count(event => event is :stream_break) }
-
-fn World.say(edit self, phone: Int, text: Str) {
-  var effects = Effects {}
-  @phones[phone].caller.send(copy text.bytes, @now, edit effects)
-  @phones[phone].apply(effects, @now)
-}
-
-fn World.run(edit self, length: Duration) {
-  for _ in 0..length / link.tick_interval {
-    @now += link.tick_interval
-    var out = List<Datagram<Place>>()
-    for at, edit phone in @phones {
-      var effects = Effects {}
-      for path in 0..2 {
-        place = Place { phone: at, path: u8(path), port: phone.port }
-        while phone.up[path].receive(@now) is some(bytes) {
-          for each in 0..(if at == 0 { @stranger.ports } else { 0 }) {
-            @relay.receive(
-              Place { ..place, port: first_stranger_port + each },
-              bytes,
-              @now,
-              edit out,
-            )
-          }
-
-          @relay.receive(place, bytes, @now, edit out)
-          for _ in 0..(if at == 0 and path == 0 and is_report(bytes) {
-            @stranger.flood
-          } else {
-            0
-          }) {
-            @relay.receive(Place { ..place, port: first_stranger_port }, bytes, @now, edit out)
-          }
-        }
-
-        while phone.down[path].receive(@now) is some(bytes) {
-          phone.caller.receive(bytes, @now, edit effects)
-          phone.recording.push(bytes)
-        }
-      }
-
-      phone.caller.tick(@now, edit effects)
-      phone.apply(effects, @now)
-    }
-
-    @relay.tick(@now, edit out)
-    for each in out {
-      edit phone = @phones[each.to.phone]
-      if is_data(each.bytes) { phone.carried[each.to.path] += 1 }
-      is_to_stranger = each.to.port >= first_stranger_port
-      if is_to_stranger { @stranger.received.push(each.bytes) }
-      if each.to.port == phone.port
-          or is_to_stranger and @stranger.passes_reports_on and not is_data(each.bytes) {
-        phone.down[each.to.path].send(each.bytes, each.bytes.size, @now)
-      }
-    }
-  }
-}
-
-// The first pair's sides each send 50 packets a second.
-fn World.talk(edit self, length: Duration, text: Str) {
-  for _ in 0..length / 20ms {
-    for phone in 0..2 { @say(phone, text) }
-    @run(20ms)
-  }
-}
-
-fn Phone.times_heard(self, text: Str) -> Int { @heard().count(each => each == text) }
+import ./world { Phone, Place, Stranger, World, new_caller, new_relay, pair, stranger_place }
 
 test "a caller is told when the other side comes and goes, and gets a report on each path" {
   var world = World()
@@ -169,7 +15,7 @@ test "a caller is told when the other side comes and goes, and gets a report on 
     expect report.is_up and report.estimate.loss == 0 and report.estimate.round_trip == 60ms
   }
 
-  world.phones[1].set_loss(1.0)
+  world.phones[1].lanes.set_all_cut(true)
   world.run(1.5s)
   expect world.phones[0].events[2..] == [:paired(false)]
 }
@@ -203,7 +49,7 @@ fn World.with_twice(phones: Int) -> World {
 
 // The paths by which a packet with this text has left the phone or reached it.
 fn Phone.paths_taken(self, text: Str) -> List<PathId> {
-  @recording
+  @lanes.recording()
     .filter(datagram => packet_in(datagram) is some(packet) and packet.payload == text.bytes)
     .filter_map(datagram => frame_in(datagram)?.path.id)
 }
@@ -215,7 +61,7 @@ fn World.expect_twice_for(edit self, doubled: [Int]) {
     List.filled_by(@phones.size, at => List.filled_by(100, number => "{at}:{number}".pad_end(172)))
   for edit phone in @phones {
     phone.events.clear()
-    phone.recording.clear()
+    phone.lanes.erase_recording()
   }
 
   for number in 0..100 {
@@ -264,13 +110,13 @@ test "packets go twice from the moment when the two are paired" {
 test "a session outlasts either side's outage, and what was lost is declared" {
   var world = World()
   broken = each(0, 1)
-  world.phones[broken].set_loss(1.0)
+  world.phones[broken].lanes.set_all_cut(true)
   for _ in 0..3 {
     world.say(0, "lost")
     world.run(5s)
   }
 
-  world.phones[broken].set_loss(0.0)
+  world.phones[broken].lanes.set_all_cut(false)
   world.run(1s)
   world.say(0, "a")
   world.run(1s)
@@ -279,9 +125,9 @@ test "a session outlasts either side's outage, and what was lost is declared" {
 
 test "an outage of 13 seconds declares each lost packet, and is no break" {
   var world = World()
-  world.phones[0].set_loss(1.0)
+  world.phones[0].lanes.set_all_cut(true)
   world.talk(13s, "a")
-  world.phones[0].set_loss(0.0)
+  world.phones[0].lanes.set_all_cut(false)
   world.run(2s)
 
   // The paths take 140 ms to come up, when the last 93 are under two seconds old.
@@ -293,7 +139,7 @@ test "an outage of 13 seconds declares each lost packet, and is no break" {
 
 test "a first pairing is no break, whatever was restarted before it" {
   var world = World()
-  world.phones[0].set_loss(1.0)
+  world.phones[0].lanes.set_all_cut(true)
   world.run(2s)
   world.phones[1] = Phone(1, [Quality {}, Quality {}])
   world.run(1s)
@@ -308,11 +154,11 @@ test "a first pairing is no break, whatever was restarted before it" {
 
 test "a restart during the listener's outage is a break once it's back" {
   var world = World()
-  world.phones[1].set_loss(1.0)
+  world.phones[1].lanes.set_all_cut(true)
   world.suffer(each(:device_restarts, :relay_restarts), 0)
   world.run(20s)
   expect world.phones[1].breaks() == 0
-  world.phones[1].set_loss(0.0)
+  world.phones[1].lanes.set_all_cut(false)
   world.run(1s)
   expect world.phones[1].events.last_items(2) == [:stream_break, :paired(true)]
   expect world.phones[1].breaks() == 1
@@ -325,7 +171,7 @@ test "a gap on either hop is declared at the tick that ends its wait" {
   c_sets_out = if lossy == 0 { 10 } else { 30 }  // The relay sends it at the end of that tick.
   for ms in 0..570 by 10 {
     expect world.phones[1].heard() == []
-    world.phones[lossy].set_loss(if ms == c_sets_out { 0.0 } else { 1.0 })
+    world.phones[lossy].lanes.set_all_cut(ms != c_sets_out)
     if ms == 0 {
       for text in ["a", "b"] { world.say(0, text) }
     }
@@ -349,7 +195,7 @@ test "a backup carries nothing as a call begins, though it answers long before t
   world.talk(6s, "early")
   world.talk(1s, "late")
   world.run(2s)
-  expect world.phones[0].carried[1] == 0
+  expect world.phones[0].lanes.carried()[1] == 0
   for phone in world.phones { expect phone.times_heard("late") == 50 }
 }
 
@@ -365,7 +211,7 @@ test "a call with only its backup working is paired after five seconds, and then
   for phone in world.phones { expect phone.events == [:joined, :paired(true)] }
 
   // The main path is then heard from, but one that doesn't answer mustn't displace the backup.
-  world.phones[0].up[0].quality.loss = 0.0
+  world.phones[0].lanes.up[0].set_cut(false)
   world.talk(1s, "a")
   world.run(200ms)
   for phone in world.phones { expect phone.heard() == List.filled(50, "a") }
@@ -374,8 +220,8 @@ test "a call with only its backup working is paired after five seconds, and then
 test "a backup takes over a second after the main path fails, even early in a call" {
   var world = World.with_backup(Quality {})
   world.run(1.5s)
-  world.phones[0].up[0].quality.loss = 1.0
-  world.phones[0].down[0].quality.loss = 1.0
+  world.phones[0].lanes.up[0].set_cut(true)
+  world.phones[0].lanes.down[0].set_cut(true)
   world.run(1.1s)
   world.talk(1s, "a")
   world.run(200ms)
@@ -395,7 +241,7 @@ test "a picture that's sent to the device doesn't put the device's packets on it
   world.run(6s)
   world.say_burst(1, 150)
   world.talk(3s, "a")
-  expect world.phones[0].carried[1] == 0
+  expect world.phones[0].lanes.carried()[1] == 0
 }
 
 // The two take four seconds at most, so the round trip stays under its limit of five.
@@ -421,7 +267,7 @@ test "a path that loses nothing is never given up on, however it's loaded" (
   world.talk(4s, "a")
   world.run(2s)
 
-  expect world.phones[0].carried[1] == 0
+  expect world.phones[0].lanes.carried()[1] == 0
   for phone in world.phones {
     expect phone.times_heard("?") == 0 and phone.times_heard("a") == bursts.pause_tenths * 5 + 200
     expect not phone.events.has(:paired(false))
@@ -431,7 +277,7 @@ test "a path that loses nothing is never given up on, however it's loaded" (
 test "a backup takes over from a path that brings data and takes none" {
   var world = World.with_backup(deep_modem)
   world.run(6s)
-  world.phones[0].up[0].quality.loss = 1.0
+  world.phones[0].lanes.up[0].set_cut(true)
 
   // A burst hides the failure until it has arrived, since the last answer is queued with it.
   seconds = each(0, 2, 5)
@@ -445,8 +291,8 @@ test "a backup takes over from a path that brings data and takes none" {
 test "a recording of a path's data doesn't keep it up" {
   var world = World()
   world.talk(1s, "a")
-  recording = world.phones[0].recording.filter(bytes => is_data(bytes))
-  world.phones[0].set_loss(1.0)
+  recording = world.phones[0].lanes.recording().filter(bytes => is_data(bytes))
+  world.phones[0].lanes.set_all_cut(true)
   for _ in 0..11 {
     var effects = Effects {}
     for bytes in recording {
@@ -474,7 +320,7 @@ test "what was sent to a modem's old address is sent again to its new one" {
   world.talk(1s, "a")
   world.run(1s)
   expect world.phones[0].heard() == List.filled(50, "a")
-  expect world.stranger.received.count(bytes => is_data(bytes)) == 0
+  expect not world.stranger.has_data()
 }
 
 test "a stranger whose copies come first is sent nothing, and can't divert a path that works" {
@@ -491,17 +337,17 @@ test "a stranger gets no data as a call begins, or through an outage or a change
   world.talk(1s, "first")
   world.run(200ms)
   match each("outage", "one way", "new address") {
-    "outage" => world.phones[0].set_loss(1.0)
-    "one way" => for edit each in world.phones[0].down { each.quality.loss = 1.0 }
+    "outage" => world.phones[0].lanes.set_all_cut(true)
+    "one way" => for edit each in world.phones[0].lanes.down { each.set_cut(true) }
     else => world.phones[0].port = 1
   }
 
   world.talk(2s, "meanwhile")
-  world.phones[0].set_loss(0.0)
+  world.phones[0].lanes.set_all_cut(false)
   world.run(500ms)
   world.talk(1s, "last")
   world.run(1s)
-  expect world.stranger.received.count(bytes => is_data(bytes)) == 0
+  expect not world.stranger.has_data()
   for phone in world.phones {
     expect phone.times_heard("first") == 50 and phone.times_heard("last") == 50
   }
@@ -516,7 +362,7 @@ fn World.estimates(self) -> List<meter.Estimate> {
 test "a stranger's copies of one late report don't make its path look lossy" {
   var world = World()
   world.stranger = Stranger { ports: 50 }
-  world.phones[0].up[0].quality.delay += 100ms
+  world.phones[0].lanes.up[0].line.quality.delay += 100ms
   world.run(600ms)
   expect world.stranger.received.size > 0
   expect world.estimates()[0].loss == 0
@@ -566,10 +412,10 @@ type Mishaps = List<(Mishap, Tenths)> where it.size <= 5
 
 fn World.suffer(edit self, mishap: Mishap, tenths: Tenths) {
   match mishap {
-    :cut_up(is_second) => @phones[0].up[if is_second { 1 } else { 0 }].quality.loss = 1.0
-    :cut_down(is_second) => @phones[0].down[if is_second { 1 } else { 0 }].quality.loss = 1.0
-    :lag(is_second) => @phones[0].up[if is_second { 1 } else { 0 }].quality.delay = 120ms
-    :mend => @phones[0].set_loss(0.0)
+    :cut_up(is_second) => @phones[0].lanes.up[if is_second { 1 } else { 0 }].set_cut(true)
+    :cut_down(is_second) => @phones[0].lanes.down[if is_second { 1 } else { 0 }].set_cut(true)
+    :lag(is_second) => @phones[0].lanes.up[if is_second { 1 } else { 0 }].line.quality.delay = 120ms
+    :mend => @phones[0].lanes.set_all_cut(false)
     :new_address => @phones[0].port += 1
     :device_restarts => @phones[0].caller = new_caller(0)
     :relay_restarts => @relay = new_relay()
@@ -586,11 +432,11 @@ test "whatever befalls a call, a stranger gets no data and the call recovers" (m
   var world = World(stranger_ports: 1)
   for (mishap, tenths) in mishaps { world.suffer(mishap, tenths) }
 
-  world.phones[0].set_loss(0.0)
+  world.phones[0].lanes.set_all_cut(false)
   world.run(2s)
   world.talk(100ms, "last")
   world.run(1.2s)
-  expect world.stranger.received.count(bytes => is_data(bytes)) == 0
+  expect not world.stranger.has_data()
   for phone in world.phones { expect phone.times_heard("last") == 5 }
 }
 
@@ -601,7 +447,7 @@ test "a call is measured and carried just the same with a stranger as without" (
     alone.suffer(mishap, tenths)
     watched.suffer(mishap, tenths)
     expect watched.estimates() == alone.estimates()
-    expect watched.phones[0].carried == alone.phones[0].carried
+    expect watched.phones[0].lanes.carried() == alone.phones[0].lanes.carried()
     expect watched.phones[0].events == alone.phones[0].events
   }
 }
@@ -637,7 +483,7 @@ test "whatever befalls a call, each packet is heard, declared or followed by a b
     world.talk_and_count(tenths, edit given)
   }
 
-  world.phones[0].set_loss(0.0)
+  world.phones[0].lanes.set_all_cut(false)
   world.talk_and_count(40, edit given)
   world.run(2s)
 
@@ -659,16 +505,16 @@ test "a stranger gets no data when rough paths lose the originals" {
   world.run(1s)
   world.talk(20s, "a")
   world.run(2s)
-  expect world.stranger.received.count(bytes => is_data(bytes)) == 0
+  expect not world.stranger.has_data()
   expect world.phones[0].heard().size == 1000 and world.phones[0].times_heard("a") > 600
 }
 
 test "a device that restarts takes over its seat, and what it had sent isn't held back" {
   var world = World()
-  world.phones[0].set_loss(1.0)
+  world.phones[0].lanes.set_all_cut(true)
   world.say(0, "a")
   world.say(0, "b")
-  world.phones[0].set_loss(0.0)
+  world.phones[0].lanes.set_all_cut(false)
   world.say(0, "c")
   world.phones[0].caller = new_caller(0)
   world.run(400ms)
@@ -689,10 +535,9 @@ test "callers join again after the relay restarts, and a recording then changes 
   world.run(100ms)
 
   // Every datagram so far is played to everyone, from a stranger's address.
-  stranger = Place { phone: 0, path: 0, port: first_stranger_port }
   var out = List<Datagram<Place>>(), effects = Effects {}
-  for bytes in world.phones[0].recording + world.phones[1].recording {
-    world.relay.receive(stranger, bytes, world.now, edit out)
+  for bytes in world.phones[0].lanes.recording() + world.phones[1].lanes.recording() {
+    world.relay.receive(stranger_place, bytes, world.now, edit out)
     for edit phone in world.phones { phone.caller.receive(bytes, world.now, edit effects) }
   }
 
@@ -713,7 +558,7 @@ fn signed(take frame: Frame, by_pair: Int) -> List<u8> {
 
 fn World.inject(edit self, datagram: [u8]) -> List<Datagram<Place>> {
   var out = List<Datagram<Place>>()
-  @relay.receive(Place { phone: 0, path: 0, port: first_stranger_port }, datagram, @now, edit out)
+  @relay.receive(stranger_place, datagram, @now, edit out)
   out
 }
 
@@ -723,11 +568,11 @@ fn World.device_session(self) -> SessionId {
 
 test "an old recording earns no probe, even while its path is down" {
   var world = World()
-  recording = world.phones[0].recording.filter(bytes => is_report(bytes))
+  recording = world.phones[0].lanes.recording().filter(bytes => is_report(bytes))
   if each(true, false) {
-    world.phones[0].set_loss(1.0)
+    world.phones[0].lanes.set_all_cut(true)
   } else {
-    for edit each in world.phones[0].down { each.quality.loss = 1.0 }
+    for edit each in world.phones[0].lanes.down { each.set_cut(true) }
   }
 
   world.run(7s)
@@ -790,18 +635,18 @@ test "however many devices come back at once, a tick sends no more than one full
   quick = Quality { speed: 100_000_000 }
   for at in 0..count * 2 { world.phones.push(Phone(at, [quick, quick])) }
   world.run(1s)
-  for at in 0..count { world.phones[at * 2].set_loss(1.0) }
+  for at in 0..count { world.phones[at * 2].lanes.set_all_cut(true) }
   world.run(1.5s)
   for at in 0..count {
     for _ in 0..4096 { world.say(at * 2 + 1, "a") }
   }
 
   world.run(1s)
-  for edit phone in world.phones { phone.set_loss(0.0) }
+  for edit phone in world.phones { phone.lanes.set_all_cut(false) }
   for _ in 0..100 {
-    before = world.phones.sum(phone => phone.carried.sum())
+    before = world.phones.sum(phone => phone.lanes.carried().sum())
     world.run(link.tick_interval)
-    expect world.phones.sum(phone => phone.carried.sum()) - before <= 4096
+    expect world.phones.sum(phone => phone.lanes.carried().sum()) - before <= 4096
   }
 
   for at in 0..count { expect world.phones[at * 2].times_heard("a") == 4096 }

@@ -138,19 +138,17 @@ pub fn Rig.run(edit self, length: Duration) {
   }
 }
 
-// Plays what has been recorded on the device's paths to both their ends, and goes on recording.
+// Plays what the device's paths have delivered to both their ends again.
 pub fn Rig.replay(edit self) {
   clock = @relay_clock()
   var out = List<Datagram<(Int, Int)>>(), effects = Effects {}
   edit party = @sides[device]
   for path in 0..party.lanes.up.size {
-    if party.lanes.up[path].recording is none { party.lanes.up[path].recording = [] }
-    if party.lanes.down[path].recording is none { party.lanes.down[path].recording = [] }
-    for bytes in party.lanes.up[path].recording else [] {
+    for bytes in party.lanes.up[path].delivered {
       @relay.receive((device, path), bytes, clock, edit out)
     }
 
-    for bytes in party.lanes.down[path].recording else [] {
+    for bytes in party.lanes.down[path].delivered {
       party.caller.receive(bytes, @now, edit effects)
     }
   }
