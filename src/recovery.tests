@@ -16,7 +16,7 @@ test "what's numbered while no path is up is sent when one is, if it's young eno
   rig.stream(both, 10, 1s)
   rig.lanes().set_cut(0, false)
   for side in both { expect rig.lost_from(side) == [0, 1, 2] }
-  expect rig.sides[device].resent() == 0
+  expect rig.resent() == 0
 }
 
 test "a backlog goes ahead of new packets, so it may take longer than the wait" {
@@ -30,7 +30,7 @@ test "a backlog goes ahead of new packets, so it may take longer than the wait" 
 }
 
 // Each way, the device's path loses all parity, and the first sendings of packets 40 to 43.
-fn losing_four(take settings: Settings) -> Rig {
+fn losing_four(settings: Settings) -> Rig {
   var rig = Rig([Quality { delay: 40ms }], settings)
   rig.lanes().lose(0, [40, 41, 42, 43])
   rig.stream(both, 100, 1s)
@@ -44,13 +44,13 @@ test "four losses in a row are sent again, once each and within 400 ms" {
     expect rig.said[side].delays.all(delay => delay is some(time) and time <= 400ms)
   }
 
-  expect rig.sides[device].resent() == 4 and rig.sides[partner].resent() == 0
+  expect rig.resent() == 4 and rig.resent(partner) == 0
 }
 
 test "an end with 0s sends nothing again, but still recovers what's sent to it" {
   var rig = losing_four(Settings { device_resend_for: 0s })
   expect rig.lost_from(device) == [40, 41, 42, 43] and rig.lost_from(partner) == []
-  expect rig.sides[device].resent() == 0
+  expect rig.resent() == 0
 }
 
 test "a last packet gets through, though its copies and the reports about them are lost" {
@@ -61,7 +61,7 @@ test "a last packet gets through, though its copies and the reports about them a
   rig.say(device)
   rig.run(300ms)
   rig.lanes().down[0].set_cut(false)
-  expect rig.lost_from(device) == [] and rig.sides[device].resent() == 3
+  expect rig.lost_from(device) == [] and rig.resent() == 3
 }
 
 test "the attempts end when a packet is too old, or has been declared" {
@@ -70,7 +70,7 @@ test "the attempts end when a packet is too old, or has been declared" {
   var rig = Rig([Quality { delay: 40ms }], settings)
   rig.lanes().up[0].loses_parity = true
   rig.lanes().up[0].doomed = List.filled(100, 0)
-  end = rig.now + limit
+  end = rig.world.now + limit
   rig.say(device)
   expect rig.lost_from(device) == [0]
   expect rig.lanes().up[0].data_sent_at.last() is some(last) and end - 300ms < last <= end
@@ -80,7 +80,7 @@ test "a packet that parity has rebuilt isn't sent again" {
   var rig = Rig([Quality { delay: 40ms }])
   rig.lanes().up[0].doomed = List.filled_by(40, at => at * 5)
   rig.stream([device], 100, 2s)
-  expect rig.lost_from(device) == [] and rig.sides[device].resent() == 0
+  expect rig.lost_from(device) == [] and rig.resent() == 0
 }
 
 test "video over modems that lose 3% in bursts loses at most 18 of 6,000" {
@@ -101,7 +101,7 @@ test "packets that are on their way by a slower path are seldom sent again" {
   ]
   var rig = Rig(paths, Settings { packet_size: 1200, seed: each(0..4) })
   rig.stream([device], 130, 20s)
-  expect rig.lost_from(device) == [] and rig.sides[device].resent() <= 52
+  expect rig.lost_from(device) == [] and rig.resent() <= 52
 }
 
 test "a modem that dies costs no packets" {
@@ -122,7 +122,7 @@ test "a change to the backup loses nothing, and it gets no data before the path 
   rig.lanes().set_cut(0, true)
 
   // The path's last report set out under 100 ms before the cut, and took 40 ms.
-  earliest = rig.now + 940ms
+  earliest = rig.world.now + 940ms
   rig.stream(both, 50, 4s)
   for side in both { expect rig.lost_from(side) == [] }
   expect rig.lanes().up[1].data_sent_at[0] >= earliest
@@ -194,7 +194,7 @@ test "copies cost overfull paths no more than chance does, however long their qu
 test "few copies are sent on paths so full both ways that they keep going down" {
   var rig = Rig(team_paths(Quality { loss: 0.02, max_queue: 3s }), Settings { packet_size: 1200 })
   rig.stream(both, 350, 20s)
-  expect rig.sides[device].resent() <= 7000 / 100
+  expect rig.resent() <= 7000 / 100
 }
 
 test "packets in a long queue are sent again when a modem that's back overtakes them" {
@@ -223,7 +223,7 @@ test "someone who replays every datagram causes no extra copies" {
   sends_twice = each(false, true)
   alone = lossy_call(false, sends_twice)
   replayed = lossy_call(true, sends_twice)
-  expect 0 < alone.sides[device].resent() == replayed.sides[device].resent()
+  expect 0 < alone.resent() == replayed.resent()
   for path in 0..2 {
     expect alone.lanes().up[path].data_sent_at == replayed.lanes().up[path].data_sent_at
     expect alone.lanes().down[path].data_sent_at == replayed.lanes().down[path].data_sent_at
@@ -234,7 +234,7 @@ test "a path's reported loss counts the frames whose packets were recovered" {
   var rig = Rig([Quality {}], Settings { max_wait: 2s })
   rig.lanes().up[0].line.quality.loss = 0.2
   rig.stream([device], 500, 4s)
-  expect 170 <= rig.sides[device].link().routes[0].meter.estimate.loss <= 230
+  expect 170 <= rig.link().routes[0].meter.estimate.loss <= 230
   expect rig.lost_from(device) == []
 }
 

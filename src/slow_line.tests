@@ -6,9 +6,8 @@ const the_line = 2
 
 // The higher of the two speeds that the device would print for the line.
 fn reported_kbits(rig: Rig) -> Int {
-  party = rig.sides[device]
-  sending = party.link().routes[the_line].meter.estimate.speed
-  max(sending, party.caller.reports[the_line].estimate.speed) * 8 / 1000
+  sending = rig.link().routes[the_line].meter.estimate.speed
+  max(sending, rig.caller().reports[the_line].estimate.speed) * 8 / 1000
 }
 
 test "a line of 24 kbit/s costs speech next to nothing, and is reported as slow" {

@@ -15,7 +15,7 @@ test "each packet crosses the two quickest paths once each, and each parity just
   var rig = Rig(paths_of([20ms, 40ms, 200ms]), Settings { ..speech, seed: each(0..4) })
   rig.stream(both, 50, 2s)
   for side in both { expect rig.lost_from(side) == [] }
-  expect rig.sides[device].link().count == 100 and rig.sides[device].resent() == 0
+  expect rig.link().count == 100 and rig.resent() == 0
 
   // At this pace a group is closed with three packets.
   groups = List.filled_by(34, at => at * 3)
@@ -30,7 +30,7 @@ test "with one path, each packet goes once" {
   rig.stream(both, 50, 2s)
   for side in both { expect rig.lost_from(side) == [] }
   expect rig.lanes().up[0].packets == numbers(100) and rig.lanes().down[0].packets == numbers(100)
-  expect rig.sides[device].link().count == 100 and rig.sides[device].resent() == 0
+  expect rig.link().count == 100 and rig.resent() == 0
 }
 
 test "a path that's cut delays no packet past 100 ms, even with no copies" {
@@ -62,7 +62,7 @@ test "packets that lose both sendings are sent again by one path, however slow t
   for path in 0..2 { rig.lanes().lose(path, [40, 41, 42, 43]) }
   rig.stream(both, 50, 2s)
   for side in both { expect rig.lost_from(side) == [] }
-  expect rig.sides[device].link().count == 100 and rig.sides[device].resent() == 4
+  expect rig.link().count == 100 and rig.resent() == 4
   for lanes in [rig.lanes().up, rig.lanes().down] {
     expect lanes.sum(lane => lane.packets.size) == 204
   }
@@ -133,7 +133,7 @@ test "a packet that was kept through an outage goes by one path" {
 
 test "a gap goes by one path" {
   var rig = Rig(paths_of([20ms, 40ms]), speech), effects = Effects {}
-  rig.sides[device].caller.skip(1, rig.now, edit effects)
+  rig.caller().skip(1, rig.world.now, edit effects)
   expect effects.datagrams.size == 1
 }
 
