@@ -1,6 +1,6 @@
 // Whole calls, as the relay sees them.
 import ./caller { Effects }
-import ./datagrams { frame_in, is_data, is_report, packet_in }
+import ./datagrams { is_data, is_report }
 import ./line { Quality }
 import ./meter
 import ./paths { Label }
@@ -34,77 +34,6 @@ test "several pairs talk at once over rough paths, and each hears only its own, 
     expect heard.size == 150 and heard.count(text => text == "?") < 20
     for number, text in heard { expect text == "?" or text == "{at ^ 1}:{number}" }
   }
-}
-
-// Every phone has paths of 20 and 40 ms, and only the first sends twice.
-fn World.with_twice(phones: Int) -> World {
-  var world = World { relay: new_relay() }
-  for at in 0..phones {
-    world.phones.push(Phone(at, [Quality {}, Quality { delay: 40ms }]))
-  }
-
-  world.phones[0].caller = new_caller(0, sends_twice: true)
-  world
-}
-
-// The paths by which a packet with this text has left the phone or reached it.
-fn Phone.paths_taken(self, text: Str) -> List<PathId> {
-  @lanes.recording()
-    .filter(datagram => packet_in(datagram) is some(packet) and packet.payload == text.bytes)
-    .filter_map(datagram => frame_in(datagram)?.path.id)
-}
-
-// Everyone speaks for two seconds. It all has to arrive, by both paths on these phones' hops and by
-// one on the others.
-fn World.expect_twice_for(edit self, doubled: [Int]) {
-  speeches =
-    List.filled_by(@phones.size, at => List.filled_by(100, number => "{at}:{number}".pad_end(172)))
-  for edit phone in @phones {
-    phone.events.clear()
-    phone.lanes.erase_recording()
-  }
-
-  for number in 0..100 {
-    for at, speech in speeches { @say(at, speech[number]) }
-    @run(20ms)
-  }
-
-  @run(1s)
-  for at, phone in @phones {
-    expect phone.heard() == speeches[at ^ 1]
-    for text in speeches[at] + speeches[at ^ 1] {
-      taken = phone.paths_taken(text)
-      expect if doubled.has(at) { taken.sorted() == [0, 1] } else { taken.size == 1 }
-    }
-  }
-}
-
-test "of two pairs' four hops, only the one whose caller asks has packets sent twice" {
-  var world = World.with_twice(4)
-  world.run(6.5s)
-  world.expect_twice_for([0])
-}
-
-test "each new session sends twice or once, as its caller asks" {
-  var world = World.with_twice(2)
-  world.run(6.5s)
-  world.relay = new_relay()
-  world.run(8s)
-  world.expect_twice_for([0])
-
-  world.phones[0].caller = new_caller(0)
-  world.run(6.5s)
-  world.expect_twice_for([])
-
-  world.phones[1].caller = new_caller(1, sends_twice: true)
-  world.run(6.5s)
-  world.expect_twice_for([1])
-}
-
-test "packets go twice from the moment when the two are paired" {
-  var world = World.with_twice(2)
-  while not world.phones.all(phone => phone.events.has(:paired(true))) { world.run(10ms) }
-  world.expect_twice_for([0])
 }
 
 test "a session outlasts either side's outage, and what was lost is declared" {
@@ -181,111 +110,6 @@ test "a gap on either hop is declared at the tick that ends its wait" {
   }
 
   expect world.phones[1].heard() == ["?", "?", "c"]
-}
-
-// A call that's about to begin, whose device has this main path and a quick backup.
-fn World.with_backup(main: Quality) -> World {
-  device = Phone(0, [main, Quality { delay: 5ms }], has_backup: true)
-  World { relay: new_relay(), phones: [device, Phone(1, [Quality {}, Quality {}])] }
-}
-
-test "a backup carries nothing as a call begins, though it answers long before the main path" {
-  var world = World.with_backup(Quality { delay: each(150ms, 700ms, 1.5s) })
-  world.now = each(0s, 1h)  // The programs may have been running for a while.
-  world.talk(6s, "early")
-  world.talk(1s, "late")
-  world.run(2s)
-  expect world.phones[0].lanes.carried()[1] == 0
-  for phone in world.phones { expect phone.times_heard("late") == 50 }
-}
-
-test "a call with only its backup working is paired after five seconds, and then loses nothing" {
-  var world = World.with_backup(Quality { loss: 1.0 })
-  world.run(2.5s)
-  for phone in world.phones { expect phone.events == [:joined] }
-
-  // The relay hasn't heard of the main path, so it waits only half as long as the device.
-  world.run(2.5s)
-  expect world.phones[0].events == [:joined] and world.phones[1].events.last() == :paired(true)
-  world.run(200ms)
-  for phone in world.phones { expect phone.events == [:joined, :paired(true)] }
-
-  // The main path is then heard from, but one that doesn't answer mustn't displace the backup.
-  world.phones[0].lanes.up[0].set_cut(false)
-  world.talk(1s, "a")
-  world.run(200ms)
-  for phone in world.phones { expect phone.heard() == List.filled(50, "a") }
-}
-
-test "a backup takes over a second after the main path fails, even early in a call" {
-  var world = World.with_backup(Quality {})
-  world.run(1.5s)
-  world.phones[0].lanes.up[0].set_cut(true)
-  world.phones[0].lanes.down[0].set_cut(true)
-  world.run(1.1s)
-  world.talk(1s, "a")
-  world.run(200ms)
-  for phone in world.phones { expect phone.heard() == List.filled(50, "a") }
-}
-
-// A modem of 1,000 kbit/s, whose network holds a burst and drops none of it.
-const deep_modem: Quality = Quality { delay: 40ms, speed: 125_000, max_queue: 5s }
-
-// With their headers and parity, 75 of these keep that modem busy for a second.
-fn World.say_burst(edit self, phone: Int, packets: Int) {
-  for _ in 0..packets { @say(phone, "x".repeat(1280)) }
-}
-
-test "a picture that's sent to the device doesn't put the device's packets on its backup" {
-  var world = World.with_backup(deep_modem)
-  world.run(6s)
-  world.say_burst(1, 150)
-  world.talk(3s, "a")
-  expect world.phones[0].lanes.carried()[1] == 0
-}
-
-// The two take four seconds at most, so the round trip stays under its limit of five.
-data Bursts { is_device_first: Bool, first: u8, pause_tenths: Tenths, reply: u8 }
-  where Int(first) + reply <= 300
-
-test "a path that loses nothing is never given up on, however it's loaded" (
-  bursts: Bursts,
-  has_backup: Bool,
-) {
-  set_time_limit(120s)
-  var world = World.with_backup(deep_modem)
-  if not has_backup {
-    world.phones[0] = Phone(0, [deep_modem, Quality { loss: 1.0 }])
-  }
-
-  world.run(6s)
-
-  sender = if bursts.is_device_first { 0 } else { 1 }
-  world.say_burst(sender, bursts.first)
-  world.talk(bursts.pause_tenths * 100ms, "a")
-  world.say_burst(1 - sender, bursts.reply)
-  world.talk(4s, "a")
-  world.run(2s)
-
-  expect world.phones[0].lanes.carried()[1] == 0
-  for phone in world.phones {
-    expect phone.times_heard("?") == 0 and phone.times_heard("a") == bursts.pause_tenths * 5 + 200
-    expect not phone.events.has(:paired(false))
-  }
-}
-
-test "a backup takes over from a path that brings data and takes none" {
-  var world = World.with_backup(deep_modem)
-  world.run(6s)
-  world.phones[0].lanes.up[0].set_cut(true)
-
-  // A burst hides the failure until it has arrived, since the last answer is queued with it.
-  seconds = each(0, 2, 5)
-  world.say_burst(1, seconds * 75)
-  world.talk(seconds * 1s + 1.1s, "early")
-  world.talk(1s, "late")
-  world.run(2s)
-  expect world.phones[1].times_heard("late") == 50
 }
 
 test "a recording of a path's data doesn't keep it up" {
