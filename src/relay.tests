@@ -3,9 +3,12 @@ import ./caller { Effects }
 import ./datagrams { is_data, is_report }
 import ./line { Quality }
 import ./meter
+import ./mishaps { Mishaps, suffer }
 import ./paths { Label }
 import ./stream { Gap, Packet, max_count }
 import ./world { Phone, Place, Stranger, World, new_caller, new_relay, pair, stranger_place }
+
+pub fn ticket_count(world: World) -> Int { world.relay.tickets.size }
 
 test "a caller is told when the other side comes and goes, and gets a report on each path" {
   var world = World()
@@ -34,63 +37,6 @@ test "several pairs talk at once over rough paths, and each hears only its own, 
     expect heard.size == 150 and heard.count(text => text == "?") < 20
     for number, text in heard { expect text == "?" or text == "{at ^ 1}:{number}" }
   }
-}
-
-test "a session outlasts either side's outage, and what was lost is declared" {
-  var world = World()
-  broken = each(0, 1)
-  world.phones[broken].lanes.set_all_cut(true)
-  for _ in 0..3 {
-    world.say(0, "lost")
-    world.run(5s)
-  }
-
-  world.phones[broken].lanes.set_all_cut(false)
-  world.run(1s)
-  world.say(0, "a")
-  world.run(1s)
-  expect world.phones[1].heard() == ["?", "?", "?", "a"] and world.phones[broken].joins() == 1
-}
-
-test "an outage of 13 seconds declares each lost packet, and is no break" {
-  var world = World()
-  world.phones[0].lanes.set_all_cut(true)
-  world.talk(13s, "a")
-  world.phones[0].lanes.set_all_cut(false)
-  world.run(2s)
-
-  // The paths take 140 ms to come up, when the last 93 are under two seconds old.
-  for phone in world.phones {
-    expect phone.heard() == List<Text>.filled(557, "?") + List<Text>.filled(93, "a")
-    expect phone.breaks() == 0 and phone.events.has(:paired(false))
-  }
-}
-
-test "a first pairing is no break, whatever was restarted before it" {
-  var world = World()
-  world.phones[0].lanes.set_all_cut(true)
-  world.run(2s)
-  world.phones[1] = Phone(1, [Quality {}, Quality {}])
-  world.run(1s)
-  if each(true, false) { world.relay = new_relay() }
-  world.run(2s)
-  world.phones[0] = Phone(0, [Quality {}, Quality {}])
-  world.run(1s)
-  for phone in world.phones {
-    expect phone.events.last() == :paired(true) and phone.breaks() == 0
-  }
-}
-
-test "a restart during the listener's outage is a break once it's back" {
-  var world = World()
-  world.phones[1].lanes.set_all_cut(true)
-  world.suffer(each(:device_restarts, :relay_restarts), 0)
-  world.run(20s)
-  expect world.phones[1].breaks() == 0
-  world.phones[1].lanes.set_all_cut(false)
-  world.run(1s)
-  expect world.phones[1].events.last_items(2) == [:stream_break, :paired(true)]
-  expect world.phones[1].breaks() == 1
 }
 
 // Each hop takes 30 ms. The lossy one carries nothing but "c", so only a timer can end its wait.
@@ -221,40 +167,10 @@ test "a flood of copies as a call begins doesn't send its packets nowhere" {
   expect world.phones[0].times_heard("a") == 50
 }
 
-type Tenths = Int where 0 <= it <= 15
-
-type Mishap =
-  | cut_up(Bool)
-  | cut_down(Bool)
-  | lag(Bool)
-  | mend
-  | new_address
-  | device_restarts
-  | relay_restarts
-
-type Mishaps = List<(Mishap, Tenths)> where it.size <= 5
-
-fn World.suffer(edit self, mishap: Mishap, tenths: Tenths) {
-  match mishap {
-    :cut_up(is_second) => @phones[0].lanes.up[if is_second { 1 } else { 0 }].set_cut(true)
-    :cut_down(is_second) => @phones[0].lanes.down[if is_second { 1 } else { 0 }].set_cut(true)
-    :lag(is_second) => @phones[0].lanes.up[if is_second { 1 } else { 0 }].line.quality.delay = 120ms
-    :mend => @phones[0].lanes.set_all_cut(false)
-    :new_address => @phones[0].port += 1
-    :device_restarts => @phones[0].caller = new_caller(0)
-    :relay_restarts => @relay = new_relay()
-  }
-
-  for _ in 0..tenths {
-    @say(1, "meanwhile")
-    @run(100ms)
-  }
-}
-
 test "whatever befalls a call, a stranger gets no data and the call recovers" (mishaps: Mishaps) {
   set_time_limit(120s)
   var world = World(stranger_ports: 1)
-  for (mishap, tenths) in mishaps { world.suffer(mishap, tenths) }
+  for (mishap, tenths) in mishaps { suffer(edit world, mishap, tenths) }
 
   world.phones[0].lanes.set_all_cut(false)
   world.run(2s)
@@ -268,59 +184,11 @@ test "a call is measured and carried just the same with a stranger as without" (
   set_time_limit(120s)
   var alone = World(), watched = World(stranger_ports: 5)
   for (mishap, tenths) in mishaps {
-    alone.suffer(mishap, tenths)
-    watched.suffer(mishap, tenths)
+    suffer(edit alone, mishap, tenths)
+    suffer(edit watched, mishap, tenths)
     expect watched.estimates() == alone.estimates()
     expect watched.phones[0].lanes.carried() == alone.phones[0].lanes.carried()
     expect watched.phones[0].events == alone.phones[0].events
-  }
-}
-
-// Each side sends ten packets a second, and `given` counts those since its listener's last break.
-fn World.talk_and_count(edit self, tenths: Int, edit given: [Int; 2]) {
-  for _ in 0..tenths {
-    breaks = @phones.map(phone => phone.breaks())
-    for listener in 0..2 {
-      @say(1 - listener, "after break {breaks[listener]}")
-      given[listener] += 1
-    }
-
-    @run(100ms)
-    for listener, phone in @phones {
-      if phone.breaks() > breaks[listener] { given[listener] = 0 }
-    }
-  }
-}
-
-test "whatever befalls a call, each packet is heard, declared or followed by a break" (
-  mishaps: Mishaps,
-  is_rough: Bool,
-) {
-  set_time_limit(120s)
-  var world = World(2, if is_rough { Quality { loss: 0.2, jitter_ms: 60 } } else { Quality {} })
-  world.run(1s)
-  for phone in world.phones { expect phone.events == [:joined, :paired(true)] }
-
-  var given = [0, 0]
-  for (mishap, tenths) in mishaps {
-    world.suffer(mishap, 0)
-    world.talk_and_count(tenths, edit given)
-  }
-
-  world.phones[0].lanes.set_all_cut(false)
-  world.talk_and_count(40, edit given)
-  world.run(2s)
-
-  // A device that has been restarted is another listener, so only its partner is owed anything.
-  restarts = mishaps.count(((mishap, _)) => mishap is :device_restarts | :relay_restarts)
-  is_device_new = mishaps.any(((mishap, _)) => mishap is :device_restarts)
-  for listener in (if is_device_new { 1 } else { 0 })..2 {
-    phone = world.phones[listener]
-    last_break = phone.events.find_last_where(event => event is :stream_break) else 0
-    since = Phone { ..phone, events: copy phone.events[last_break..] }
-    accounted = since.times_heard("after break {phone.breaks()}") + since.times_heard("?")
-    expect if restarts == 0 { accounted == given[listener] } else { accounted >= given[listener] }
-    expect min(restarts, 1) <= phone.breaks() <= restarts
   }
 }
 
@@ -331,47 +199,6 @@ test "a stranger gets no data when rough paths lose the originals" {
   world.run(2s)
   expect not world.stranger.has_data()
   expect world.phones[0].heard().size == 1000 and world.phones[0].times_heard("a") > 600
-}
-
-test "a device that restarts takes over its seat, and what it had sent isn't held back" {
-  var world = World()
-  world.phones[0].lanes.set_all_cut(true)
-  world.say(0, "a")
-  world.say(0, "b")
-  world.phones[0].lanes.set_all_cut(false)
-  world.say(0, "c")
-  world.phones[0].caller = new_caller(0)
-  world.run(400ms)
-  expect world.phones[1].heard() == ["?", "?", "c"]
-  world.say(0, "d")
-  world.run(100ms)
-  expect world.phones[1].heard() == ["?", "?", "c", "d"]
-  expect world.relay.tickets.size == 6 + 2
-}
-
-test "callers join again after the relay restarts, and a recording then changes nothing" {
-  var world = World()
-  world.say(0, "a")
-  world.run(100ms)
-  if each(true, false) { world.relay = new_relay() } else { world.phones[0].caller = new_caller(0) }
-  world.run(2s)
-  world.say(0, "b")
-  world.run(100ms)
-
-  // Every datagram so far is played to everyone, from a stranger's address.
-  var out = List<Datagram<Place>>(), effects = Effects {}
-  for bytes in world.phones[0].lanes.recording() + world.phones[1].lanes.recording() {
-    world.relay.receive(stranger_place, bytes, world.now, edit out)
-    for edit phone in world.phones { phone.caller.receive(bytes, world.now, edit effects) }
-  }
-
-  expect effects == Effects {}
-  for each in out { expect each.bytes.size == 34 }  // a welcome, which is no use without the secret
-
-  world.say(0, "c")
-  world.say(1, "z")
-  world.run(1s)
-  expect world.phones[1].heard() == ["a", "b", "c"] and world.phones[0].heard() == ["z"]
 }
 
 // The device's frame, signed with the secret of any pair.
