@@ -1,14 +1,42 @@
-// Whole calls, as the relay sees them.
-import ./caller { Effects }
-import ./datagrams { is_data, is_report }
+// Whole calls that show how the relay pairs its callers, and keeps the pairs apart. The `pub`
+// functions let other files' tests look inside it.
 import ./line { Quality }
-import ./meter
-import ./mishaps { Mishaps, suffer }
+import ./meter { Estimate }
 import ./paths { Label }
 import ./stream { Gap, Packet, max_count }
-import ./world { Phone, Place, Stranger, World, new_caller, new_relay, pair, stranger_place }
+import ./world { Phone, Place, World, new_caller, pair }
+
+fn device_seat() -> SeatId { SeatId { pair: "pair-0", side: :device } }
 
 pub fn ticket_count(world: World) -> Int { world.relay.tickets.size }
+
+pub fn can_reach_device(world: World) -> Bool {
+  world.relay.paired_with(device_seat().opposite(), world.relay_clock()) is not none
+}
+
+// What the relay has measured of each of the device's paths.
+pub fn device_estimates(world: World) -> List<Estimate> {
+  link = world.relay.seat(device_seat()).call?.link else return []
+  link.routes.map(route => route.meter.estimate)
+}
+
+// Whether one of the device's paths is up, though the relay has no address for it.
+pub fn has_homeless_path(world: World) -> Bool {
+  call = world.relay.seat(device_seat()).call else return false
+  call.link.routes.any(
+    route => route.meter.is_up(world.relay_clock()) and call.locators[route.label.id].home is none
+  )
+}
+
+// The device's frame, signed with the secret of any pair.
+fn signed(take frame: Frame, by_pair: Int) -> List<u8> {
+  purpose = concat(["caller", frame.session.ticket.be_bytes(), frame.session.nonce.be_bytes()])
+  Key(pair(by_pair).secret).derive(purpose).sign(wire.encode(:frame(frame)))
+}
+
+fn World.device_session(self) -> SessionId {
+  @phones[0].caller.link?.session else panic("the device has joined")
+}
 
 test "a caller is told when the other side comes and goes, and gets a report on each path" {
   var world = World()
@@ -58,185 +86,9 @@ test "a gap on either hop is declared at the tick that ends its wait" {
   expect world.phones[1].heard() == ["?", "?", "c"]
 }
 
-test "a recording of a path's data doesn't keep it up" {
-  var world = World()
-  world.talk(1s, "a")
-  recording = world.phones[0].lanes.recording().filter(bytes => is_data(bytes))
-  world.phones[0].lanes.set_all_cut(true)
-  for _ in 0..11 {
-    var effects = Effects {}
-    for bytes in recording {
-      world.phones[0].caller.receive(bytes, world.now, edit effects)
-    }
-
-    world.run(100ms)
-  }
-
-  expect world.phones[0].events.last() == :paired(false)
-}
-
-test "a call carries on when a modem's address changes" {
-  var world = World()
-  world.phones[0].port = 1
-  world.run(300ms)  // Two reports come from the new address, and the third answers a probe.
-  world.say(1, "a")
-  world.run(100ms)
-  expect world.phones[0].heard() == ["a"]
-}
-
-test "what was sent to a modem's old address is sent again to its new one" {
-  var world = World(stranger_ports: each(0, 1))
-  world.phones[0].port = 1
-  world.talk(1s, "a")
-  world.run(1s)
-  expect world.phones[0].heard() == List.filled(50, "a")
-  expect not world.stranger.has_data()
-}
-
-test "a stranger whose copies come first is sent nothing, and can't divert a path that works" {
-  var world = World()
-  world.stranger = Stranger { ports: each(1, 5), passes_reports_on: each(true, false) }
-  world.talk(4s, "a")
-  world.run(200ms)
-  expect world.stranger.received.size == 0
-  for phone in world.phones { expect phone.heard() == List.filled(200, "a") }
-}
-
-test "a stranger gets no data as a call begins, or through an outage or a change of address" {
-  var world = World(stranger_ports: each(1, 5))
-  world.talk(1s, "first")
-  world.run(200ms)
-  match each("outage", "one way", "new address") {
-    "outage" => world.phones[0].lanes.set_all_cut(true)
-    "one way" => for edit each in world.phones[0].lanes.down { each.set_cut(true) }
-    else => world.phones[0].port = 1
-  }
-
-  world.talk(2s, "meanwhile")
-  world.phones[0].lanes.set_all_cut(false)
-  world.run(500ms)
-  world.talk(1s, "last")
-  world.run(1s)
-  expect not world.stranger.has_data()
-  for phone in world.phones {
-    expect phone.times_heard("first") == 50 and phone.times_heard("last") == 50
-  }
-}
-
-// What the relay has measured of each of the device's paths.
-fn World.estimates(self) -> List<meter.Estimate> {
-  link = @relay.seat(SeatId { pair: "pair-0", side: :device }).call?.link else return []
-  link.routes.map(route => route.meter.estimate)
-}
-
-test "a stranger's copies of one late report don't make its path look lossy" {
-  var world = World()
-  world.stranger = Stranger { ports: 50 }
-  world.phones[0].lanes.up[0].line.quality.delay += 100ms
-  world.run(600ms)
-  expect world.stranger.received.size > 0
-  expect world.estimates()[0].loss == 0
-}
-
-fn World.flooded(copies: Int) -> World {
-  var world = World { relay: new_relay(), stranger: Stranger { flood: copies } }
-  for at in 0..2 { world.phones.push(Phone(at, [Quality {}, Quality {}])) }
-  world
-}
-
-test "however large the flood, a path that's up has a home" {
-  set_time_limit(120s)
-  copies = each(1, 1_000, 30_000, 65_535, 65_536)  // A path remembers 65,536 unanswered frames.
-  var world = World.flooded(copies)
-  for _ in 0..30 {
-    world.run(10ms)
-    call = world.relay.seat(SeatId { pair: "pair-0", side: :device }).call else continue
-    for route in call.link.routes {
-      if route.meter.is_up(world.now) { expect call.locators[route.label.id].home is not none }
-    }
-  }
-
-  expect world.relay.paired_with(SeatId { pair: "pair-0", side: :partner }, world.now) is not none
-}
-
-test "a flood of copies as a call begins doesn't send its packets nowhere" {
-  var world = World.flooded(1100)
-  world.run(1s)
-  world.talk(1s, "a")
-  world.run(1s)
-  expect world.phones[0].times_heard("a") == 50
-}
-
-test "whatever befalls a call, a stranger gets no data and the call recovers" (mishaps: Mishaps) {
-  set_time_limit(120s)
-  var world = World(stranger_ports: 1)
-  for (mishap, tenths) in mishaps { suffer(edit world, mishap, tenths) }
-
-  world.phones[0].lanes.set_all_cut(false)
-  world.run(2s)
-  world.talk(100ms, "last")
-  world.run(1.2s)
-  expect not world.stranger.has_data()
-  for phone in world.phones { expect phone.times_heard("last") == 5 }
-}
-
-test "a call is measured and carried just the same with a stranger as without" (mishaps: Mishaps) {
-  set_time_limit(120s)
-  var alone = World(), watched = World(stranger_ports: 5)
-  for (mishap, tenths) in mishaps {
-    suffer(edit alone, mishap, tenths)
-    suffer(edit watched, mishap, tenths)
-    expect watched.estimates() == alone.estimates()
-    expect watched.phones[0].lanes.carried() == alone.phones[0].lanes.carried()
-    expect watched.phones[0].events == alone.phones[0].events
-  }
-}
-
-test "a stranger gets no data when rough paths lose the originals" {
-  var world = World(2, Quality { loss: 0.3, repeats: 0.1, jitter_ms: 60 }, stranger_ports: 1)
-  world.run(1s)
-  world.talk(20s, "a")
-  world.run(2s)
-  expect not world.stranger.has_data()
-  expect world.phones[0].heard().size == 1000 and world.phones[0].times_heard("a") > 600
-}
-
-// The device's frame, signed with the secret of any pair.
-fn signed(take frame: Frame, by_pair: Int) -> List<u8> {
-  purpose = concat(["caller", frame.session.ticket.be_bytes(), frame.session.nonce.be_bytes()])
-  Key(pair(by_pair).secret).derive(purpose).sign(wire.encode(:frame(frame)))
-}
-
-fn World.inject(edit self, datagram: [u8]) -> List<Datagram<Place>> {
-  var out = List<Datagram<Place>>()
-  @relay.receive(stranger_place, datagram, @now, edit out)
-  out
-}
-
-fn World.device_session(self) -> SessionId {
-  @phones[0].caller.link?.session else panic("the device has joined")
-}
-
-test "an old recording earns no probe, even while its path is down" {
-  var world = World()
-  recording = world.phones[0].lanes.recording().filter(bytes => is_report(bytes))
-  if each(true, false) {
-    world.phones[0].lanes.set_all_cut(true)
-  } else {
-    for edit each in world.phones[0].lanes.down { each.set_cut(true) }
-  }
-
-  world.run(7s)
-  expect recording.size > 0
-  for bytes in recording { expect world.inject(bytes) == [] }
-}
-
 test "another pair's secret can't add to a call, or take its seat" {
   var world = World()
-  offer = SessionId {
-    ticket: world.relay.seat(SeatId { pair: "pair-0", side: :device }).offer,
-    nonce: 1,
-  }
+  offer = SessionId { ticket: world.relay.seat(device_seat()).offer, nonce: 1 }
 
   session = each(world.device_session(), offer)
   body: wire.Body = :item(:packet(Packet { number: 0, payload: ['x'] }))

@@ -100,6 +100,13 @@ pub fn World.talk(edit self, length: Duration, text: Str) {
   }
 }
 
+// Gives the relay a datagram from the stranger, and returns its replies.
+pub fn World.inject(edit self, datagram: [u8]) -> List<Datagram<Place>> {
+  var out = List<Datagram<Place>>()
+  @relay.receive(stranger_place, datagram, @relay_clock(), edit out)
+  out
+}
+
 pub fn World.run(edit self, length: Duration) {
   for _ in 0..length / @step {
     @now += @step
