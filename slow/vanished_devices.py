@@ -5,41 +5,28 @@ That pair has to lose nothing, and `--resend-for 1m` may take only twice the pro
 Nor may it lose any when they all come back, and their backlogs are sent.
 This takes over three minutes and needs Linux: PROGRAM=tmp/main PORT=21000 slow/vanished_devices.py
 """
-import os, select, signal, socket, subprocess, tempfile, time
+import pathlib, select, signal, sys, time
 
-PROGRAM, PORT = os.environ["PROGRAM"], int(os.environ["PORT"])
+sys.path.insert(0, str(pathlib.Path(__file__).resolve().parent.parent / "test"))
+from harness import PORT, bound_socket, call, kill_all, run_until_paired, serve
+
 PAIRS = [f"pair-{at}:0123456789abcdef-{at}" for at in range(101)]
 PER_SECOND, COUNT, VANISH_AT, RETURN_AT = 100, 6000, 500, 5000
 
 
-def processor_time(process):
-    user, system = open(f"/proc/{process.pid}/stat").read().rpartition(")")[2].split()[11:13]
-    return (int(user) + int(system)) / os.sysconf("SC_CLK_TCK")
-
-
-def start(arguments, pair=""):
-    output = tempfile.NamedTemporaryFile()
-    env = {**os.environ, "PAIRS": ",".join(PAIRS), "PAIR": pair}
-    process = subprocess.Popen([PROGRAM, *arguments.split()], env=env, stdout=output, stderr=output)
-    process.words = lambda: open(output.name).read().split()
-    processes.append(process)
-    return process
-
-
-def call(side, at, port, paths, deliver):
-    ends = f"--relay 127.0.0.1:{PORT} --listen 127.0.0.1:{port} --deliver %s:%d" % deliver.getsockname()
-    return start(f"call {side} {ends}" + " --path 127.0.0.1" * paths, PAIRS[at])
+def call_in_pair(at, side, port, path_count, deliver):
+    paths = ["127.0.0.1"] * path_count
+    return call(side, deliver, paths=paths, listen=("127.0.0.1", port), pair=PAIRS[at])
 
 
 def relay_time_with(resend_for, signals):
-    relay = start(f"serve --listen 127.0.0.1:{PORT} --resend-for {resend_for}")
+    relay = serve(f"--resend-for {resend_for}", ",".join(PAIRS))
     ports = [PORT + 1 + 2 * at for at in range(len(PAIRS))]
-    partners = [call("partner", at, port, 1, others) for at, port in enumerate(ports)]
-    devices = [call("device", at, port + 1, 3, others if at else field) for at, port in enumerate(ports)]
-    deadline = time.monotonic() + 30
-    while not all("paired" in each.words() for each in partners + devices):
-        assert time.monotonic() < deadline, "a caller wasn't paired"
-        time.sleep(0.1)
+    partners = [call_in_pair(at, "partner", port, 1, others) for at, port in enumerate(ports)]
+    devices = [
+        call_in_pair(at, "device", port + 1, 3, others if at else field) for at, port in enumerate(ports)
+    ]
+    run_until_paired(partners + devices, seconds=30)
     time.sleep(6)
 
     heard, began = [], time.monotonic()
@@ -51,25 +38,16 @@ def relay_time_with(resend_for, signals):
                 device.send_signal(signals[number])
         for port in ports if number < COUNT else []:
             others.sendto(number.to_bytes(4, "big").ljust(172), ("127.0.0.1", port))
-    seconds = processor_time(relay)
+    seconds = relay.processor_time()
     print(f"with {resend_for}, the relay took {seconds} s, and {len(heard)} of {COUNT} arrived")
     assert heard == list(range(COUNT)), "the pair that stayed lost packets"
-    assert "unpaired" not in devices[0].words(), "the pair that stayed was unpaired"
+    assert not devices[0].has_printed("unpaired"), "the pair that stayed was unpaired"
+    kill_all()
     return seconds
 
 
-field, others = [socket.socket(socket.AF_INET, socket.SOCK_DGRAM) for _ in range(2)]
-for each in field, others:
-    each.bind(("127.0.0.1", 0))
-
+field, others = bound_socket(), bound_socket()
 killed, paused = {VANISH_AT: signal.SIGKILL}, {VANISH_AT: signal.SIGSTOP, RETURN_AT: signal.SIGCONT}
-times = []
-for setting, signals in ("2s", killed), ("1m", killed), ("1m", paused):
-    processes = []
-    try:
-        times.append(relay_time_with(setting, signals))
-    finally:
-        for process in processes:
-            process.kill()
-            process.wait()
-assert times[1] <= 2 * times[0], "the longer setting took too much time"
+with_2s, with_1m = relay_time_with("2s", killed), relay_time_with("1m", killed)
+relay_time_with("1m", paused)
+assert with_1m <= 2 * with_2s, "the longer setting took too much time"

@@ -3,30 +3,17 @@
 
 The device has two modems, a slow line and a backup, and none can carry the traffic alone.
 """
-import heapq, itertools, os, random, select, socket, subprocess, tempfile, time
+import heapq, itertools, random, select, time
+from harness import DEVICE, RELAY, bound_socket, call, run_until, run_until_paired, serve
 
-PROGRAM, PORT = os.environ["PROGRAM"], int(os.environ["PORT"])
-PAIR = "north:0123456789abcdef"
-RELAY, DEVICE, PARTNER = [("127.0.0.1", PORT + i) for i in range(3)]
 REPORT_KIND = 6
 rng = random.Random(1)
-
-
-def bound_socket():
-    each = socket.socket(socket.AF_INET, socket.SOCK_DGRAM)
-    each.setsockopt(socket.SOL_SOCKET, socket.SO_RCVBUF, 1 << 20)
-    each.bind(("127.0.0.1", 0))
-    return each
-
-
-def text(address):
-    return "%s:%d" % address
 
 
 class Path:
     def __init__(self, delay, speed, loss):
         self.delay, self.speed, self.loss = delay, speed, loss
-        self.socket, self.device, self.busy_until, self.carried = bound_socket(), None, {}, 0
+        self.socket, self.device, self.busy_until, self.carried = bound_socket(1 << 20), None, {}, 0
 
     def carry(self, datagram, sender, to):
         now = time.monotonic()
@@ -44,7 +31,7 @@ paths = {
     "127.0.0.5": Path(0.005, 200_000, 0),
 }
 *mains, backup = paths.values()
-front, office, field = bound_socket(), bound_socket(), bound_socket()
+front, office, field = [bound_socket(1 << 20) for _ in range(3)]
 on_the_way, order, sent_at, delays = [], itertools.count(), [], {}
 
 
@@ -77,60 +64,37 @@ def run(seconds, per_second=0):
                 by_socket[ready].carry(datagram, front, by_socket[ready].device)
 
 
-def start(arguments):
-    output = tempfile.NamedTemporaryFile()
-    env = {**os.environ, "PAIRS": PAIR, "PAIR": PAIR}
-    processes.append(subprocess.Popen([PROGRAM, *arguments.split()], env=env, stdout=output))
-    return lambda: open(output.name).read().splitlines()
+def step():
+    run(0.1)
 
 
-def run_until(is_done, what):
-    deadline = time.monotonic() + 20
-    while not is_done():
-        assert time.monotonic() < deadline, what
-        run(0.1)
+def accounted_for():
+    return sorted([*delays, *partner.declared()])
 
 
-def declared_lost():
-    gaps = [line[4:].split("-") for line in partner_lines() if line.startswith("gap ")]
-    return [number for first, last in gaps for number in range(int(first), int(last) + 1)]
+relay, partner = serve(), call("partner", office)
+*main_addresses, backup_address = paths
+options = f"--backup {backup_address} --report-every 7s"
+device = call("device", field, options, main_addresses, relay=front.getsockname())
+run_until_paired([device], step=step)
+run(1)
 
+run(8, per_second=200)  # With parity, that's 300 KB/s.
+run(1.5)
+count, ranked = len(sent_at), sorted(delays.values())
+print(f"{len(ranked)} of {count} arrived, over paths that carried", [p.carried for p in mains])
+print(f"median delay {ranked[len(ranked) // 2]:.3f} s, longest {ranked[-1]:.3f} s")
+assert len(ranked) > count * 0.97, "too many were lost"
+assert all(path.carried > 0 for path in mains), "a path wasn't used"
+assert backup.carried == 0, "the backup carried data while others were up"
 
-processes = []
-try:
-    start(f"serve --listen {text(RELAY)}")
-    partner_lines = start(
-        f"call partner --relay {text(RELAY)} --path 127.0.0.1"
-        f" --listen {text(PARTNER)} --deliver {text(office.getsockname())}"
-    )
-    device_lines = start(
-        f"call device --relay {text(front.getsockname())} --report-every 7s"
-        " --path 127.0.0.2 --path 127.0.0.3 --path 127.0.0.4 --backup 127.0.0.5"
-        f" --listen {text(DEVICE)} --deliver {text(field.getsockname())}"
-    )
-    run_until(lambda: "paired" in device_lines(), "the two sides weren't paired")
-    run(1)
+for path in mains:
+    path.loss = 1
+run(3, per_second=50)
+run_until(lambda: len(accounted_for()) >= len(sent_at), "a loss wasn't declared", step)
+assert accounted_for() == list(range(len(sent_at))), "a gap is wrong"
+assert all(n in delays for n in range(len(sent_at) - 25, len(sent_at))), "the backup failed"
+print(device.output(), end="")
 
-    run(8, per_second=200)  # With parity, that's 300 KB/s.
-    run(1.5)
-    count, ranked = len(sent_at), sorted(delays.values())
-    print(f"{len(ranked)} of {count} arrived, over paths that carried", [p.carried for p in mains])
-    print(f"median delay {ranked[len(ranked) // 2]:.3f} s, longest {ranked[-1]:.3f} s")
-    assert len(ranked) > count * 0.97, "too many were lost"
-    assert all(path.carried > 0 for path in mains), "a path wasn't used"
-    assert backup.carried == 0, "the backup carried data while others were up"
-
-    for path in mains:
-        path.loss = 1
-    run(3, per_second=50)
-    run_until(lambda: len(delays) + len(declared_lost()) >= len(sent_at), "a loss wasn't declared")
-    assert sorted([*delays, *declared_lost()]) == list(range(len(sent_at))), "a gap is wrong"
-    assert all(n in delays for n in range(len(sent_at) - 25, len(sent_at))), "the backup failed"
-    print(*device_lines(), sep="\n")
-
-    for process in processes:
-        process.terminate()
-        assert process.wait(10) == 0, "a program didn't stop cleanly"
-finally:
-    for process in processes:
-        process.kill()
+for program in relay, partner, device:
+    program.stop_cleanly()

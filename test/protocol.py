@@ -1,14 +1,13 @@
 #!/usr/bin/env python3
 """Callers written from PROTOCOL.md alone, against the built relay, at its largest sizes."""
-import copy, hmac, os, random, socket, struct, subprocess, time
+import copy, hmac, os, random, socket, struct, time
+from harness import RELAY, run_until, serve
 
-PORT = int(os.environ["PORT"])
 VERSION, PAIR_COUNT, MAX_PAYLOAD, MAX_HELD = 4, 100, 1280, 4096
 HELLO, WELCOME, PACKET, GAP, PARITY, REPORT = range(1, 7)
 TWICE, MAX_PATHS = 2, 8
 REPORT_FIELDS = ">qQqIIQqHI??Qq"
 ACK_FIELDS = ">QQH"
-SETTINGS = "--max-wait 1m --resend-for 1m".split()
 rng = random.Random(1)
 
 # These stay open until the relay has stopped. It reports to a silent caller for ten seconds, and
@@ -18,7 +17,7 @@ sockets = []
 
 def connected_socket():
     each = socket.socket(socket.AF_INET, socket.SOCK_DGRAM)
-    each.connect(("127.0.0.1", PORT))
+    each.connect(RELAY)
     sockets.append(each)
     return each
 
@@ -118,13 +117,13 @@ def parity(first, payloads):
     return struct.pack(">QBH", first, len(payloads), size) + total.to_bytes(longest, "little")
 
 
-def poll_until(callers, is_done, what):
-    deadline = time.monotonic() + 20
-    while not all(is_done(caller) for caller in callers):
-        assert time.monotonic() < deadline, what
+def poll_until(callers, is_done, failure):
+    def poll():
         for caller in callers:
             caller.poll()
         time.sleep(0.001)
+
+    run_until(lambda: all(is_done(caller) for caller in callers), failure, poll)
 
 
 def join(pairs):
@@ -219,15 +218,10 @@ def junk_gets_no_reply():
         pass
 
 
-def relay_time():
-    user, system = open(f"/proc/{relay.pid}/stat").read().rpartition(")")[2].split()[11:13]
-    return (int(user) + int(system)) / os.sysconf("SC_CLK_TCK")
-
-
 def relay_time_while_idle():
-    before = relay_time()
+    before = relay.processor_time()
     time.sleep(2)
-    return relay_time() - before
+    return relay.processor_time() - before
 
 
 def packets_kept_for_vanished_devices_take_no_time():
@@ -243,23 +237,14 @@ def packets_kept_for_vanished_devices_take_no_time():
 
 
 pairs = ",".join(f"{name(pair)}:{secret(pair)}" for pair in range(PAIR_COUNT))
-relay = subprocess.Popen(
-    [os.environ["PROGRAM"], "serve", "--listen", f"127.0.0.1:{PORT}", *SETTINGS],
-    env={**os.environ, "PAIRS": pairs},
-    stdout=subprocess.PIPE,
-    stderr=subprocess.DEVNULL,
-)
-try:
-    assert relay.stdout.readline().startswith(b"listening")
-    everyone_talks_at_once()
-    the_relay_says_what_it_has()
-    a_caller_who_asks_is_sent_each_packet_by_two_paths()
-    a_full_buffer_gives_up_early()
-    a_stranger_who_copies_frames_gets_no_data()
-    junk_gets_no_reply()
-    if os.path.exists("/proc/self/stat"):
-        packets_kept_for_vanished_devices_take_no_time()
-    relay.terminate()
-    assert relay.wait(10) == 0
-finally:
-    relay.kill()
+relay = serve("--max-wait 1m --resend-for 1m", pairs)
+run_until(lambda: relay.output().startswith("listening"), "the relay didn't start")
+everyone_talks_at_once()
+the_relay_says_what_it_has()
+a_caller_who_asks_is_sent_each_packet_by_two_paths()
+a_full_buffer_gives_up_early()
+a_stranger_who_copies_frames_gets_no_data()
+junk_gets_no_reply()
+if os.path.exists("/proc/self/stat"):
+    packets_kept_for_vanished_devices_take_no_time()
+relay.stop_cleanly()

@@ -4,27 +4,18 @@
 It has to get every packet that isn't declared lost. So that a busy machine can't fail the test, the
 packets go to a large buffer, and that program is worked out from when the system got each one.
 """
-import os, re, select, signal, socket, struct, subprocess, time
+import os, select, socket, struct, time
+from harness import DEVICE, RELAY, bound_socket, call, run_until, run_until_paired, serve, skip
 
-PROGRAM, PORT = os.environ["PROGRAM"], int(os.environ["PORT"])
-PAIR = "north:0123456789abcdef"
-RELAY, DEVICE, PARTNER = [("127.0.0.1", PORT + i) for i in range(3)]
 PACKET, PARITY, SO_TIMESTAMPNS = 3, 5, 35
 PACKET_SIZE, BUFFERED_PACKETS, TIME_PER_PACKET = 1200, 92, 0.0002
-
-
-def bound_socket():
-    each = socket.socket(socket.AF_INET, socket.SOCK_DGRAM)
-    each.setsockopt(socket.SOL_SOCKET, socket.SO_RCVBUF, 4 << 20)
-    each.bind(("127.0.0.1", 0))
-    return each
 
 
 class Hop:
     """A caller's line to the relay. It loses the packet `lost`, and the parity that covers it."""
 
     def __init__(self):
-        self.socket, self.caller, self.lost, self.is_cut = bound_socket(), None, -1, False
+        self.socket, self.caller, self.lost, self.is_cut = bound_socket(4 << 20), None, -1, False
 
     def carry(self):
         datagram, sender = self.socket.recvfrom(2000)
@@ -37,39 +28,23 @@ class Hop:
             self.socket.sendto(datagram, self.caller if sender == RELAY else RELAY)
 
 
-field, office, first_hop, second_hop = bound_socket(), bound_socket(), Hop(), Hop()
-processes, arrivals, sent = {}, [], 0
+field, office, first_hop, second_hop = bound_socket(4 << 20), bound_socket(4 << 20), Hop(), Hop()
+arrivals, sent = [], 0
 
 
-def start(name, arguments):
-    env = {**os.environ, "PAIRS": PAIR, "PAIR": PAIR}
-    with open(name, "w") as output:
-        processes[name] = subprocess.Popen([PROGRAM, *arguments.split()], env=env, stdout=output)
-
-
-def call(side, hop, listen, deliver):
-    relay = hop.socket.getsockname()
-    ends = "--relay %s:%d --listen %s:%d --deliver %s:%d" % (*relay, *listen, *deliver)
-    start(side, f"call {side} --path 127.0.0.1 {ends}")
-
-
-def run_until(is_done, what):
-    deadline = time.monotonic() + 20
+def step():
     hops = {hop.socket: hop for hop in (first_hop, second_hop)}
-    while not is_done():
-        assert time.monotonic() < deadline, what
-        for ready in select.select([office, *hops], [], [], 0.0005)[0]:
-            if ready is office:
-                packet, [(_, _, stamp)], _, _ = office.recvmsg(2000, 64)
-                seconds, nanos = struct.unpack("qq", stamp)
-                arrivals.append((int.from_bytes(packet[:4], "big"), seconds + nanos / 1e9))
-            else:
-                hops[ready].carry()
+    for ready in select.select([office, *hops], [], [], 0.0005)[0]:
+        if ready is office:
+            packet, [(_, _, stamp)], _, _ = office.recvmsg(2000, 64)
+            seconds, nanos = struct.unpack("qq", stamp)
+            arrivals.append((int.from_bytes(packet[:4], "big"), seconds + nanos / 1e9))
+        else:
+            hops[ready].carry()
 
 
-def declared(start):
-    gaps = re.findall(r"^gap (\d+)-(\d+)\n", open("partner").read(), re.M)
-    return [n for first, last in gaps for n in range(int(first), int(last) + 1) if n >= start]
+def declared_from(first):
+    return [number for number in partner.declared() if number >= first]
 
 
 def read_slowly():
@@ -89,42 +64,35 @@ def stream(count, per_second, lossy_hop=None, paused=None, cut_hop=None):
         lossy_hop.lost = first + 100
     arrivals.clear()
     for at in range(count):
-        run_until(lambda: time.monotonic() >= began + at / per_second, "the clock stopped")
-        if paused and at in (100, 100 + per_second * 4 // 10):
-            processes[paused].send_signal(signal.SIGSTOP if at == 100 else signal.SIGCONT)
+        run_until(lambda: time.monotonic() >= began + at / per_second, "the clock stopped", step)
+        if paused and at == 100:
+            paused.pause()
+        if paused and at == 100 + per_second * 4 // 10:
+            paused.resume()
         if cut_hop:
             cut_hop.is_cut = 100 <= at < 100 + per_second * 3
         field.sendto(sent.to_bytes(4, "big").ljust(PACKET_SIZE), DEVICE)
         sent += 1
-    run_until(lambda: len(arrivals) + len(declared(first)) >= count, "a packet didn't come")
+    run_until(lambda: len(arrivals) + len(declared_from(first)) >= count, "a packet didn't come", step)
     if lossy_hop:
-        assert declared(first) == [lossy_hop.lost], "the gap is wrong"
+        assert declared_from(first) == [lossy_hop.lost], "the gap is wrong"
     heard, expected = read_slowly(), [number for number, _ in arrivals]
     assert heard == expected, f"{len(expected) - len(heard)} of {count} vanished"
     assert heard == sorted(set(heard)), "a packet is repeated or out of order"
 
 
 if os.uname().sysname != "Linux":
-    with open(os.environ["SKIP_FILE"], "w") as reason:
-        reason.write("this reads Linux's times of arrival")
-    raise SystemExit
+    skip("this reads Linux's times of arrival")
 
-try:
-    office.setsockopt(socket.SOL_SOCKET, SO_TIMESTAMPNS, 1)
-    start("relay", "serve --listen %s:%d" % RELAY)
-    call("partner", second_hop, PARTNER, office.getsockname())
-    call("device", first_hop, DEVICE, field.getsockname())
-    run_until(
-        lambda: all("paired" in open(side).read().split() for side in ("device", "partner")),
-        "the two sides weren't paired",
-    )
+office.setsockopt(socket.SOL_SOCKET, SO_TIMESTAMPNS, 1)
+relay = serve()
+partner = call("partner", office, relay=second_hop.socket.getsockname())
+device = call("device", field, relay=first_hop.socket.getsockname())
+run_until_paired([device, partner], step=step)
 
-    stream(1500, 500, first_hop)
-    for hop in first_hop, second_hop:
-        stream(1000, 1000, hop)
-    for name in processes:
-        stream(1000, 1000, paused=name)
-    stream(4500, 1000, cut_hop=first_hop)
-finally:
-    for process in processes.values():
-        process.kill()
+stream(1500, 500, first_hop)
+for hop in first_hop, second_hop:
+    stream(1000, 1000, hop)
+for program in relay, partner, device:
+    stream(1000, 1000, paused=program)
+stream(4500, 1000, cut_hop=first_hop)

@@ -4,24 +4,15 @@
 From the start of the call, they copy all that the device sends, and get it to the relay first. They
 also pass the relay's reports on to the device, so that their own address will seem to reach it.
 """
-import collections, os, select, socket, subprocess, time
+import collections, select, time
+from harness import PARTNER, RELAY, bound_socket, call, run_until, run_until_paired, serve
 
-PROGRAM, PORT = os.environ["PROGRAM"], int(os.environ["PORT"])
-PAIR = "north:0123456789abcdef"
-RELAY, DEVICE, PARTNER = [("127.0.0.1", PORT + i) for i in range(3)]
 WELCOME, REPORT = 2, 6
 LINE_DELAY = 0.12  # More than a report's interval, so the stranger's probe is answered first.
 
-
-def bound_socket():
-    each = socket.socket(socket.AF_INET, socket.SOCK_DGRAM)
-    each.bind(("127.0.0.1", 0))
-    return each
-
-
 # The device's line runs from `front`, which it takes for the relay, to `back`.
 front, back, stranger, field, office = sockets = [bound_socket() for _ in range(5)]
-on_the_line, heard, stolen, processes, modem = collections.deque(), [], [], [], None
+on_the_line, heard, modem = collections.deque(), [], None
 
 
 def run(seconds):
@@ -41,43 +32,23 @@ def run(seconds):
                 on_the_line.append((now + LINE_DELAY, front, datagram, modem))
             elif ready is field:
                 heard.append(datagram)
-            elif datagram[1] in (WELCOME, REPORT):
-                stranger.sendto(datagram, modem)
             else:
-                stolen.append(datagram)
+                assert datagram[1] in (WELCOME, REPORT), "the stranger was sent data"
+                stranger.sendto(datagram, modem)
 
 
-def run_until(is_done, what):
-    deadline = time.monotonic() + 20
-    while not is_done():
-        assert not stolen, "the stranger was sent data"
-        assert time.monotonic() < deadline, what
-        run(0.05)
+def step():
+    run(0.05)
 
 
-def start(name, arguments):
-    env = {**os.environ, "PAIRS": PAIR, "PAIR": PAIR}
-    with open(name, "w") as output:
-        processes.append(subprocess.Popen([PROGRAM, *arguments.split()], env=env, stdout=output))
+serve()
+partner = call("partner", office)
+call("device", field, relay=front.getsockname())
+run_until_paired([partner], step=step)
 
-
-def call(side, relay, listen, deliver):
-    ends = "--relay %s:%d --listen %s:%d --deliver %s:%d" % (*relay, *listen, *deliver)
-    start(side, f"call {side} --path 127.0.0.1 {ends}")
-
-
-try:
-    start("relay", "serve --listen %s:%d" % RELAY)
-    call("partner", RELAY, PARTNER, office.getsockname())
-    call("device", front.getsockname(), DEVICE, field.getsockname())
-    run_until(lambda: "paired" in open("partner").read().split(), "the two sides weren't paired")
-
-    sent = [b"packet %d" % number for number in range(200)]
-    for packet in sent:
-        office.sendto(packet, PARTNER)
-        run(0.01)
-    run_until(lambda: len(heard) >= len(sent), "the device lost packets")
-    assert heard == sent and not stolen
-finally:
-    for process in processes:
-        process.kill()
+sent = [b"packet %d" % number for number in range(200)]
+for packet in sent:
+    office.sendto(packet, PARTNER)
+    run(0.01)
+run_until(lambda: len(heard) >= len(sent), "the device lost packets", step)
+assert heard == sent
