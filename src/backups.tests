@@ -1,5 +1,6 @@
 // Whole calls in which the device has a backup, which may only be used while its main path is down.
 import ./line { Quality }
+import ./mishaps { Tenths }
 import ./world { Phone, World, new_relay }
 
 // A modem of 1,000 kbit/s, whose network holds a burst and drops none of it.
@@ -62,8 +63,6 @@ test "a picture that's sent to the device doesn't put the device's packets on it
   world.talk(3s, "a")
   expect world.phones[0].lanes.carried()[1] == 0
 }
-
-type Tenths = Int where 0 <= it <= 15
 
 // The two take four seconds at most, so the round trip stays under its limit of five.
 data Bursts { is_device_first: Bool, first: u8, pause_tenths: Tenths, reply: u8 }
