@@ -93,8 +93,8 @@ Stet proves these rules about what each end decides to send, and what it does wi
   waiting. Just when it happens, and that a held packet goes later, are only tested.
 - **Choice of path.** Of the paths that may carry data, the one with the earliest expected arrival is
   chosen. After a session's first five seconds there's always one, if any is up. With `--twice`, a new
-  packet that isn't held back also goes by the next earliest. That nothing else goes twice is only tested,
-  and **so are the estimates of delay, loss and speed**.
+  packet that isn't held back also goes by the next earliest. It's only tested that nothing else goes
+  twice, and that either sending is enough. **The estimates of delay, loss and speed are only tested too.**
 - **Backups.** A backup is given data only while every other path is down, which means a second without a
   new answer, or no answer in a session's first five. Arriving data can stretch that second to five, but
   not to over a second after it stops. The relay counts only paths that it has heard from, and uses no
@@ -119,7 +119,7 @@ lose, repeat, reorder, fill up and go down, and run the built program on real so
 pairs. **Nothing has been tried on real modems.**
 
 ## Settings and limits
-The figures are from simulations. "The modems" have 1,500 kbit/s and 40 ms, and 1,000 kbit/s and 70 ms.
+Most figures are from simulated paths. "The modems" have 1,500 kbit/s and 40 ms, and 1,000 kbit/s and 70 ms.
 "Speech" is 50 packets of 172 bytes a second.
 
 ### Setting up
